@@ -1,0 +1,180 @@
+// A file of numbered pages with checksums, which only changes through a journal.
+//
+// A store is a folder. Its file `pages` starts with a label page that never changes. A commit first
+// saves the new images of its pages as the file `journal`, which appears whole or not at all, and
+// from then on the change counts. It then copies them into `pages`, and removes the journal. After
+// a crash, a reader looks in the journal first, and the next writer finishes the copy.
+import crc
+import io
+import ./junctions { PageNumber }
+
+// Pages are whole disk sectors, so a torn write of one can't harm its neighbor.
+pub type PageSize = Int
+  where 512 <= it <= 65_536 and (it & (it - 1)) == 0, "must be a power of two from 512 to 65536"
+
+pub type Access = reading | writing
+pub type FolderProblem = no_store | store_exists
+
+// The files aren't as this program would have left them.
+pub data Damage { detail: Text }
+
+// A page's image starts with a checksum of the rest, and then its own number.
+const frame_bytes = 8
+const label = "roads packed by connection, format 1\n"
+
+// A journal is a count of pages, and then their images.
+const count_bytes = 4
+
+type Journal { file: io.File, offsets: Map<PageNumber, Int> }
+
+pub type PageFile {
+  folder: Path,
+  pub readonly page_size: PageSize,
+  file: io.File,
+  journal: Journal?,
+  _lock: io.Lock,
+}
+
+pub fn damage(number: PageNumber, what: Str) -> Damage { Damage { detail: "page {number} {what}" } }
+
+// Makes a store whose pages, from number 1 on, have these payloads.
+pub fn create(folder: Path, page_size: PageSize, payloads: [List<u8>]) {
+  io.make_folders(folder)
+  _lock = io.lock("{folder}/")
+
+  // A journal that has lost its pages would be replayed over the new ones.
+  if io.exists("{folder}/pages") or io.exists("{folder}/journal") {
+    fail FolderProblem.store_exists
+  }
+
+  var bytes = image_of(0, concat([label, u32(page_size).le_bytes()]), page_size)
+  for index, payload in payloads { bytes.append(image_of(u32(index + 1), payload, page_size)) }
+  io.save("{folder}/pages", bytes)
+}
+
+// Waits for its turn. Any number of readers may have a store open, or else one writer.
+pub fn open(folder: Path, access: Access) -> PageFile {
+  if not io.exists("{folder}/pages") { fail FolderProblem.no_store }
+
+  lock = io.lock("{folder}/", shared: access is :reading)
+  file = match access {
+    :reading => io.open("{folder}/pages")
+    :writing => io.open_to_write("{folder}/pages", create: false)
+  }
+
+  var pages = PageFile { folder, page_size: read_label(file), file, journal: none, _lock: lock }
+  if io.exists("{folder}/journal") {
+    match access {
+      :reading => pages.journal = pages.open_journal()
+      :writing => pages.replay_journal()
+    }
+  }
+
+  pages
+}
+
+fn read_label(file: io.File) -> PageSize {
+  start = file.read_exact(frame_bytes, label.size + 4) else fail damage(0, "is cut short")
+  size_bytes = start.strip_prefix(label) else fail damage(0, "isn't the label of a road store")
+  page_size = PageSize.of(size_bytes.load_le32(0)) else fail damage(0, "gives no page size")
+  _ = read_payload(file, 0, 0, page_size)
+  page_size
+}
+
+// The most bytes that a page's payload may have.
+pub fn PageFile.payload_bytes(self) -> Size { @page_size - frame_bytes }
+
+// Returns the page's payload, padded with zeros.
+pub fn PageFile.read(self, number: PageNumber) -> List<u8> {
+  if @journal is some(journal) and journal.offsets.get(number) is some(offset) {
+    return read_payload(journal.file, offset, number, @page_size)
+  }
+
+  read_payload(@file, Int(number) * @page_size, number, @page_size)
+}
+
+// The change is safe either way. If it's left in the journal, the next writer finishes it.
+pub type Commit = finished | left_in_journal(reason: Text)
+
+// Replaces or adds the pages with these numbers, all or none.
+pub fn PageFile.commit(
+  take self,
+  numbers: [PageNumber],
+  payload_of: fn(PageNumber) -> List<u8>,
+) -> Commit {
+  // No page is overwritten until the journal has been saved.
+  claim before PageFile.replay_journal(_) { io.save_with returned _ }
+
+  if numbers.is_empty() { return :finished }
+
+  io.save_with("{@folder}/journal", add => {
+    add(u32(numbers.size).le_bytes())
+    for number in numbers { add(image_of(number, payload_of(number), @page_size)) }
+  })
+
+  @replay_journal() catch io.Error(e) { return :left_in_journal("{e}") }
+  :finished
+}
+
+// Checks the whole journal, so that a damaged one isn't used in part.
+fn PageFile.open_journal(self) -> Journal {
+  file = io.open("{@folder}/journal")
+  size = file.size()
+  count = file.read_exact(0, count_bytes)?.le32(0)
+  if count is not some(pages) or size != count_bytes + Int(pages) * @page_size {
+    fail Damage { detail: "the journal has the wrong size" }
+  }
+
+  var offsets = Map<PageNumber, Int>()
+  for offset in count_bytes..size by @page_size {
+    image = file.read_exact(offset, @page_size) else fail Damage { detail: "the journal shrank" }
+    number = number_in(image) else fail Damage { detail: "the journal has a wrong checksum" }
+    offsets[number] = offset
+  }
+
+  Journal { file, offsets }
+}
+
+// Copies the journal into the pages. It does no harm to repeat this, or to stop partway.
+fn PageFile.replay_journal(self) {
+  // The journal is durable before any page is overwritten, and stays until the pages are durable.
+  claim before io.File.write_at(_, _, _) { io.sync_parent returned _ and not io.File.sync called }
+  claim before io.remove(_, _) { io.File.sync returned _ }
+
+  journal = @open_journal()
+
+  // Whoever saved the journal may have been killed before its name reached the disk.
+  io.sync_parent("{@folder}/journal")
+  for number, offset in journal.offsets {
+    image = journal.file.read_exact(offset, @page_size) else fail damage(number, "is cut short")
+    @file.write_at(Int(number) * @page_size, image)
+  }
+
+  @file.sync()
+  io.remove("{@folder}/journal")
+}
+
+fn image_of(number: PageNumber, payload: [u8], page_size: PageSize) -> List<u8> {
+  require payload.size <= page_size - frame_bytes
+  claim result.size == page_size
+
+  var image = List.filled(4, u8(0))
+  image.put_le32(number)
+  image.extend(payload)
+  image.grow_to(page_size, 0)
+  image.store_le32(0, crc.crc32c(0, image[4..]))
+  image
+}
+
+// Returns the number that the image was written for, or none if its checksum is wrong.
+fn number_in(image: [u8]) -> PageNumber? {
+  number = try image.le32(4)
+  if image.le32(0) == crc.crc32c(0, image[4..]) { number } else { none }
+}
+
+fn read_payload(file: io.File, offset: Int, number: PageNumber, page_size: PageSize) -> List<u8> {
+  image = file.read_exact(offset, page_size) else fail damage(number, "is cut short")
+  found = number_in(image) else fail damage(number, "has a wrong checksum")
+  if found != number { fail damage(number, "holds page {found} instead") }
+  copy image[frame_bytes..]
+}

@@ -1,0 +1,92 @@
+import system { FakeDisk }
+
+with Fs, Disk, FileInfo, FileControl = FakeDisk.new()
+
+fn create_two_pages() { create("store", 512, [[10], [20]]) }
+
+// Changes page 2, and adds page 3.
+fn commit_change() -> Commit {
+  open("store", :writing).commit([2, 3], number => [u8(number)])
+}
+
+fn first_bytes(access: Access, count: u32) -> List<u8> {
+  pages = open("store", access)
+  List.filled_by(count, index => pages.read(u32(index + 1))[0])
+}
+
+// The disk has room for the journal, but not for the new page as well.
+fn commit_without_copying() {
+  Fs.free_bytes = 1100
+  expect commit_change() is :left_in_journal(_)
+  Fs.free_bytes = 1_000_000
+}
+
+test "a commit changes its pages alone, and leaves no journal" {
+  create_two_pages()
+  expect commit_change() is :finished
+  expect first_bytes(:reading, 3) == [10, 2, 3]
+  expect not Fs.files.has("store/journal")
+}
+
+test "a store is made only once, and isn't made by opening it" {
+  expect open("store", :writing) fails FolderProblem.no_store
+  create_two_pages()
+  expect create_two_pages() fails FolderProblem.store_exists
+}
+
+test "a power cut leaves the old pages or the new, for readers and writers alike" {
+  create_two_pages()
+  Disk.power_loss_after = each(0..14)
+  was_confirmed = {
+    _ = commit_change()
+    true
+  } catch _ {
+    false
+  }
+
+  Disk.restart(each(0..10))
+
+  is_new = first_bytes(:reading, 2) != [10, 20]
+  expect is_new or not was_confirmed
+  for access in Access.all {
+    if is_new { expect first_bytes(access, 3) == [10, 2, 3] }
+    if not is_new { expect first_bytes(access, 2) == [10, 20] }
+  }
+}
+
+test "a reader sees a change in the journal, and a writer finishes it" {
+  create_two_pages()
+  commit_without_copying()
+  expect first_bytes(:reading, 3) == [10, 2, 3] and Fs.files.has("store/journal")
+  expect first_bytes(:writing, 3) == [10, 2, 3] and not Fs.files.has("store/journal")
+}
+
+test "a changed byte in any page is noticed" {
+  create_two_pages()
+  at = each(0..3 * 512)
+  Fs.files["store/pages"][at] ^= 1
+  expect first_bytes(:reading, 2) fails Damage { .. }
+}
+
+test "a page that was written in the wrong place is noticed" {
+  create_two_pages()
+  bytes = copy Fs.files["store/pages"]
+  Fs.files["store/pages"] = bytes[..1024] + bytes[512..1024]
+  expect first_bytes(:reading, 2) fails Damage { detail: "page 2 holds page 1 instead" }
+}
+
+test "no part of a damaged journal is used" {
+  create_two_pages()
+  commit_without_copying()
+  before = copy Fs.files["store/pages"]
+  if each(true, false) {
+    size = each(0, 4, 516, 1000)
+    Fs.files["store/journal"].truncate(size)
+  } else {
+    at = each(0, 4, 8, 1027)
+    Fs.files["store/journal"][at] ^= 1
+  }
+
+  expect open("store", each(Access.all)) fails Damage { .. }
+  expect Fs.files["store/pages"] == before
+}
