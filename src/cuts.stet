@@ -1,0 +1,156 @@
+// Looks for a way to put junctions on two sides that cuts little weight of roads, by the method of
+// Fiduccia and Mattheyses. It only proposes. The module pairs decides what may be stored.
+import ./junctions { Junction, JunctionId }
+
+// A pass gives up after this many moves in a row that don't beat its best division.
+const patience = 16
+
+// A split grows a side from this many different junctions, and keeps the best.
+const seed_count = 4
+
+data Link { to: Size, weight: Int }
+
+// Junctions by position. A road links both of its ends, and one that leaves the group is left out,
+// since it's a crossing whichever side it starts on.
+type Graph { ids: List<JunctionId>, bytes: List<Int>, links: List<List<Link>> }
+
+// `gains` says for each junction how much `cut` would fall if it changed sides.
+type Division {
+  is_right: List<Bool>,
+  gains: List<Int>,
+  cut: Int = 0,
+  left_bytes: Int,
+  right_bytes: Int = 0,
+}
+
+// Returns the junctions for the right side of a division in which neither side has more than
+// `limit` bytes, or none if it found no such division.
+pub fn bisect(junctions: [Junction], limit: Int) -> Set<JunctionId>? {
+  graph = Graph.of(junctions)
+  var best: Division? = none
+  for seed in 0..junctions.size by max(junctions.size.ceil_div(seed_count), 1) {
+    var division = Division.grown_from(graph, seed)
+    division.refine(graph, limit)
+    if division.fits(limit) and (best is not some(other) or division.cut < other.cut) {
+      best = division
+    }
+  }
+
+  (try best).right_ids(graph)
+}
+
+// Returns the junctions for the right side of a division that cuts less than this one, if it finds
+// one within the limit. Either side may end up empty.
+pub fn improve(left: [Junction], right: [Junction], limit: Int) -> Set<JunctionId>? {
+  graph = Graph.of(left + right)
+  var division = Division.all_left(graph)
+  for at in left.size..graph.ids.size { division.flip(graph, at) }
+
+  // Single moves can lose patience before they reach a merge, which cuts nothing.
+  if division.cut > 0 and division.left_bytes + division.right_bytes <= limit { return Set() }
+
+  cut_before = division.cut
+  division.refine(graph, limit)
+  if division.cut < cut_before { division.right_ids(graph) } else { none }
+}
+
+fn Graph.of(junctions: [Junction]) -> Graph {
+  ids = junctions.map(junction => junction.id)
+  var positions = Map<JunctionId, Size>()
+  for at, id in ids { positions[id] = at }
+
+  var links = List.filled(junctions.size, List<Link>())
+  for from, junction in junctions {
+    for road in junction.roads {
+      if positions.get(road.to) is some(to) and to != from {
+        links[from].push(Link { to, weight: road.weight() })
+        links[to].push(Link { to: from, weight: road.weight() })
+      }
+    }
+  }
+
+  Graph { ids, bytes: junctions.map(junction => Int(junction.bytes())), links }
+}
+
+fn Division.all_left(graph: Graph) -> Division {
+  Division {
+    is_right: List.filled(graph.ids.size, false),
+    gains: graph.links.map(links => -links.sum(link => link.weight)),
+    left_bytes: graph.bytes.sum(),
+  }
+}
+
+// Starts the right side with `seed`, and adds its closest neighbors until it's the larger side.
+fn Division.grown_from(graph: Graph, seed: Size) -> Division {
+  var division = Division.all_left(graph)
+  division.flip(graph, seed)
+  while division.right_bytes < division.left_bytes {
+    next = division.best_move(at => not division.is_right[at]) else panic("the left side is empty")
+    division.flip(graph, next)
+  }
+
+  division
+}
+
+fn Division.fits(self, limit: Int) -> Bool { @left_bytes <= limit and @right_bytes <= limit }
+
+fn Division.right_ids(self, graph: Graph) -> Set<JunctionId> {
+  var ids = Set<JunctionId>()
+  for at, id in graph.ids {
+    if @is_right[at] { ids.add(id) }
+  }
+
+  ids
+}
+
+// Moves a junction to the other side.
+fn Division.flip(edit self, graph: Graph, at: Size) {
+  is_right = not @is_right[at]
+  @is_right[at] = is_right
+  moved_right = if is_right { graph.bytes[at] } else { -graph.bytes[at] }
+  @left_bytes -= moved_right
+  @right_bytes += moved_right
+  @cut -= @gains[at]
+  @gains[at] = -@gains[at]
+  for link in graph.links[at] {
+    @gains[link.to] += if @is_right[link.to] == is_right {
+      -2 * link.weight
+    } else {
+      2 * link.weight
+    }
+  }
+}
+
+fn Division.best_move(self, may_move: fn(Size) -> Bool) -> Size? {
+  var best: Size? = none, best_gain = Int.min_value()
+  for at, gain in @gains {
+    if gain > best_gain and may_move(at) { (best, best_gain) = (at, gain) }
+  }
+
+  best
+}
+
+fn Division.refine(edit self, graph: Graph, limit: Int) {
+  while @try_pass(graph, limit) {}
+}
+
+// Moves each junction at most once, best first and even at a loss, and then goes back to the best
+// division on the way that fits. Returns whether that beats the one it started with.
+fn Division.try_pass(edit self, graph: Graph, limit: Int) -> Bool {
+  var has_moved = List.filled(graph.ids.size, false), moves = List<Size>()
+  var best_cut = if @fits(limit) { @cut } else { Int.max_value() }, moves_to_keep = 0
+  while moves.size < moves_to_keep + patience {
+    // A side may overflow by one junction on the way, or two full pages could never swap any.
+    next = @best_move(at => {
+      not has_moved[at] and (if @is_right[at] { @left_bytes } else { @right_bytes }) <= limit
+    }) else break
+
+    @flip(graph, next)
+    has_moved[next] = true
+    moves.push(next)
+    if @fits(limit) and @cut < best_cut { (best_cut, moves_to_keep) = (@cut, moves.size) }
+  }
+
+  for at in moves[moves_to_keep..] { @flip(graph, at) }
+  moves_to_keep > 0
+}
