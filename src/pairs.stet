@@ -1,0 +1,112 @@
+// Shares junctions between two pages. This is the only way that a junction changes page, whether in
+// a split or in a reorganization.
+import ./cuts
+import ./junctions { Junction, JunctionId, Page, PageNumber, Road, crossings_of }
+
+pub data Pair { left: Page, right: Page }
+
+// Which of the junctions on two pages end up on the right one. The rest end up on the left.
+pub data Plan { left: PageNumber, right: PageNumber, goes_right: Set<JunctionId> }
+
+// A pair's new contents. The plan says how to mend the roads that come to it from other pages.
+pub data Repacking { plan: Plan, after: Pair }
+
+// A junction as the map knows it, with nothing about where its neighbors are stored.
+pub spec fn on_map(junction: Junction) -> Junction {
+  Junction { ..junction, roads: junction.roads.map(road => Road { ..road, page: 0 }) }
+}
+
+pub spec fn map_of(pair: Pair) -> [Junction] {
+  (pair.left.junctions + pair.right.junctions).map(junction => on_map(junction))
+}
+
+pub spec fn leads_to(road: Road, page: Page) -> Bool {
+  road.page == page.number and any junction in page.junctions { junction.id == road.to }
+}
+
+pub spec fn leads_into(road: Road, pair: Pair) -> Bool {
+  leads_to(road, pair.left) or leads_to(road, pair.right)
+}
+
+pub fn Plan.home_of(self, id: JunctionId) -> PageNumber {
+  if @goes_right.has(id) { @right } else { @left }
+}
+
+pub fn Plan.mended_road(self, road: Road) -> Road {
+  if road.page == @left or road.page == @right {
+    Road { ..road, page: @home_of(road.to) }
+  } else {
+    road
+  }
+}
+
+fn Plan.mended_junction(self, junction: Junction) -> Junction {
+  claim on_map(result) == on_map(junction)
+  claim result.bytes() == junction.bytes()
+
+  Junction { ..junction, roads: junction.roads.map(road => @mended_road(road)) }
+}
+
+// Mends a page that has roads into the pair.
+pub fn Plan.mended_page(self, page: Page) -> Page {
+  claim result.number == page.number and result.bytes() == page.bytes()
+  claim result.junctions.map(each => on_map(each)) == page.junctions.map(each => on_map(each))
+
+  // So what the pair saves is what the whole store saves.
+  claim if page.number != @left and page.number != @right {
+    crossings_of(result) == crossings_of(page)
+  }
+
+  Page { number: page.number, junctions: page.junctions.map(each => @mended_junction(each)) }
+}
+
+fn repack(pair: Pair, take goes_right: Set<JunctionId>) -> Repacking {
+  claim result.after.left.number == pair.left.number
+  claim result.after.right.number == pair.right.number
+  claim is_permutation(map_of(result.after), map_of(pair))
+
+  // A road that led to its junction in the pair does so again once it's mended.
+  claim every road: Road {
+    if leads_into(road, pair) { leads_into(result.plan.mended_road(road), result.after) }
+  }
+
+  plan = Plan { left: pair.left.number, right: pair.right.number, goes_right }
+  all = (pair.left.junctions + pair.right.junctions).map(each => plan.mended_junction(each))
+  left = Page { number: plan.left, junctions: all.filter(each => not plan.goes_right.has(each.id)) }
+  right = Page { number: plan.right, junctions: all.filter(each => plan.goes_right.has(each.id)) }
+  prove is_permutation(left.junctions + right.junctions, all) by {
+    permutation_partition(
+      all,
+      each => not plan.goes_right.has(each.id),
+      each => plan.goes_right.has(each.id),
+    )
+  }
+  prove all.map(each => on_map(each)) == map_of(pair)
+  proof permutation_map(left.junctions + right.junctions, all, each => on_map(each))
+  Repacking { plan, after: Pair { left, right } }
+}
+
+fn Pair.fits(self, capacity: Int) -> Bool {
+  @left.bytes() <= capacity and @right.bytes() <= capacity
+}
+
+// Divides an overfull page between itself and the empty page `spare`. It must have fitted until one
+// of its junctions grew or arrived, and that junction must fit on a page alone.
+pub fn split(page: Page, spare: PageNumber, capacity: Size) -> Repacking {
+  claim result.after.left.bytes() <= capacity and result.after.right.bytes() <= capacity
+  claim is_permutation(map_of(result.after), page.junctions.map(each => on_map(each)))
+
+  // The cheapest cut of all takes off one junction, and the page would soon be full again.
+  limit = min(capacity, page.bytes() * 3 / 5)
+  goes_right = cuts.bisect(page.junctions, limit) else largest_junction(page)
+  repacking = repack(Pair { left: page, right: Page { number: spare } }, goes_right)
+  if not repacking.after.fits(capacity) { panic("the page was too full to split in two") }
+  repacking
+}
+
+// Moving this one always makes room, since it's at least as large as the one that overfilled the
+// page.
+fn largest_junction(page: Page) -> Set<JunctionId> {
+  largest = page.junctions.max_by(junction => junction.bytes()) else panic("the page is empty")
+  Set.of([largest.id])
+}
