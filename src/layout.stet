@@ -2,8 +2,8 @@
 import cursor { Cursor }
 import ./junctions { Junction, JunctionId, PageNumber, Road }
 
-// Where a store's structures start. `first_free` is 0 if no page is free.
-pub data Header { page_count: PageNumber, directory_root: PageNumber, first_free: PageNumber }
+// Free pages form a list, which ends with 0.
+pub data Header { page_count: PageNumber, first_free: PageNumber }
 
 // A node of the directory. At level 0, an entry gives the page of the junction `id`. Above that, it
 // gives the node for the ids from `id` up.
@@ -36,7 +36,6 @@ pub fn encode(content: Content) -> List<u8> {
     :header(header) => {
       put_prefix(edit out, header_kind)
       out.put_le32(header.page_count)
-      out.put_le32(header.directory_root)
       out.put_le32(header.first_free)
     }
     :junctions(list) => {
@@ -92,11 +91,7 @@ fn read_content(edit input: Cursor) -> Content? {
   level = input.u8()
   count = input.le16()
   match kind {
-    layout.header_kind => :header(Header {
-      page_count: input.le32(),
-      directory_root: input.le32(),
-      first_free: input.le32(),
-    })
+    layout.header_kind => :header(Header { page_count: input.le32(), first_free: input.le32() })
     layout.junctions_kind => :junctions(List.filled_by(count, _ => read_junction(edit input)))
     layout.directory_kind => {
       entries = List.filled_by(count, _ => Entry { id: input.le64(), page: input.le32() })

@@ -81,6 +81,7 @@ fn repack(pair: Pair, take goes_right: Set<JunctionId>) -> Repacking {
       each => plan.goes_right.has(each.id),
     )
   }
+
   prove all.map(each => on_map(each)) == map_of(pair)
   proof permutation_map(left.junctions + right.junctions, all, each => on_map(each))
   Repacking { plan, after: Pair { left, right } }

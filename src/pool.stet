@@ -1,0 +1,125 @@
+// The pages that one command has read or changed. Nothing reaches the disk until `commit`, so a
+// command that fails halfway leaves no trace.
+import io
+import ./junctions { Junction, PageNumber }
+import ./layout { Content, Header, Node }
+import ./page_file { Access, Commit, Damage, PageFile, PageSize, damage }
+
+const header_page: PageNumber = 1
+pub const directory_root: PageNumber = 2
+
+pub type Pool {
+  file: PageFile,
+  pub readonly header: Header,
+  cache: Map<PageNumber, Content> = Map(),
+  changed: Set<PageNumber> = Set(),
+}
+
+pub fn create(folder: Path, page_size: PageSize) {
+  header = Header { page_count: directory_root + 1, first_free: 0 }
+  pages: List<Content> = [:header(header), :directory(Node { level: 0 })]
+  page_file.create(folder, page_size, pages.map(content => layout.encode(content)))
+}
+
+pub fn open(folder: Path, access: Access) -> Pool {
+  file = page_file.open(folder, access)
+  :header(header) = fetch(file, header_page) else fail damage(header_page, "isn't the header")
+  Pool { file, header }
+}
+
+fn fetch(file: PageFile, number: PageNumber) -> Content {
+  layout.decode(file.read(number)) else fail damage(number, "can't be decoded")
+}
+
+pub fn Pool.commit(take self) -> Commit {
+  Pool { file, header, cache, changed } = take self
+  file.commit(changed.keys().sorted(), number => {
+    if number == header_page {
+      layout.encode(:header(header))
+    } else {
+      layout.encode(cache[number])
+    }
+  })
+}
+
+pub fn Pool.page_size(self) -> PageSize { @file.page_size }
+
+// The bytes that a page has for its junctions or entries.
+pub fn Pool.capacity(self) -> Size { @file.payload_bytes() - layout.prefix_bytes }
+
+pub fn Pool.cached_count(self) -> Size { @cache.size }
+
+fn Pool.load(edit self, number: PageNumber) -> edit Content fails io.Error | Damage {
+  position = @cache.position(number) else {
+    @cache[number] = fetch(@file, number)
+    @cache.size - 1
+  }
+
+  @cache.value_at(position)
+}
+
+// Pages are lent to a closure for reading, so that no change can escape the next commit.
+pub fn Pool.read_junctions<T: Owned>(
+  edit self,
+  number: PageNumber,
+  look: fn([Junction]) -> T,
+) -> T {
+  :junctions(list) = @load(number) else fail damage(number, "should hold junctions")
+  look(list)
+}
+
+pub fn Pool.read_node<T: Owned>(edit self, number: PageNumber, look: fn(Node) -> T) -> T {
+  :directory(node) = @load(number) else fail damage(number, "should be part of the directory")
+  look(node)
+}
+
+pub fn Pool.edit_junctions(edit self, number: PageNumber) -> edit List<Junction>
+    fails io.Error | Damage {
+  @changed.add(number)
+  if edit @load(number) is :junctions(list) { return list }
+  fail damage(number, "should hold junctions")
+}
+
+pub fn Pool.edit_node(edit self, number: PageNumber) -> edit Node fails io.Error | Damage {
+  @changed.add(number)
+  if edit @load(number) is :directory(node) { return node }
+  fail damage(number, "should be part of the directory")
+}
+
+// Visits every page after the header, without keeping those that aren't in the pool already.
+pub fn Pool.each_page<E>(self, visit: fn(PageNumber, Content) fails E) {
+  for number in header_page + 1..@header.page_count {
+    if @cache.get(number) is some(content) {
+      visit(number, content)
+    } else {
+      visit(number, fetch(@file, number))
+    }
+  }
+}
+
+// Stores the content on a free page, or else on a new one.
+pub fn Pool.allocate(edit self, take content: Content) -> PageNumber {
+  var number = @header.first_free
+  if number == 0 {
+    number = @header.page_count
+    @header.page_count += 1
+  } else {
+    :free(next) = @load(number) else fail damage(number, "is in use, but listed as free")
+    @header.first_free = next
+  }
+
+  @changed.add(header_page)
+  @put(number, content)
+  number
+}
+
+pub fn Pool.free(edit self, number: PageNumber) {
+  @put(number, :free(@header.first_free))
+  @header.first_free = number
+  @changed.add(header_page)
+}
+
+pub fn Pool.put(edit self, number: PageNumber, take content: Content) {
+  @cache[number] = content
+  @changed.add(number)
+}

@@ -1,0 +1,35 @@
+import system { FakeDisk }
+
+with Fs, Disk, FileInfo, FileControl = FakeDisk.new()
+
+fn new_pool() -> Pool {
+  create("store", 512)
+  open("store", :writing)
+}
+
+test "changes last only if they're committed" {
+  var pool = new_pool()
+  number = pool.allocate(:junctions([Junction { id: 1 }]))
+  expect pool.commit() is :finished
+
+  var dropped = open("store", :writing)
+  dropped.edit_junctions(number).push(Junction { id: 2 })
+  _ = take dropped
+
+  var reader = open("store", :reading)
+  expect reader.read_junctions(number, list => list.map(junction => junction.id)) == [1]
+  expect reader.read_node(number, node => node.level) fails Damage {
+    detail: "page 3 should be part of the directory",
+  }
+}
+
+test "freed pages are used again before the file grows" {
+  var pool = new_pool()
+  for number in u32(3)..6 { expect pool.allocate(:junctions([])) == number }
+  pool.free(3)
+  pool.free(5)
+  expect pool.commit() is :finished
+
+  var next = open("store", :writing)
+  for number in [u32(5), 3, 6] { expect next.allocate(:junctions([])) == number }
+}
