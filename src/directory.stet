@@ -1,0 +1,99 @@
+// A B+ tree that gives the page of each junction. A route search only asks it for the two ends.
+//
+// The root stays on one page. A node's first child takes every id below its second, whatever the
+// first entry's id says. Nodes aren't merged, but one that empties is freed.
+import ./junctions { JunctionId, PageNumber }
+import ./layout { Entry, Node }
+import ./page_file { damage }
+import ./pool { Pool, directory_root }
+
+// A node on the way from the root to an id. In a leaf, `at` is where that id is or would go.
+data Step { page: PageNumber, at: Size }
+
+pub fn find(edit pages: Pool, id: JunctionId) -> PageNumber? {
+  entry = try nearest(edit pages, id)
+  if entry.id == id { entry.page } else { none }
+}
+
+// Returns the junction's entry if it has one, and otherwise that of the next id up or down. It's
+// none only if there are no junctions.
+pub fn nearest(edit pages: Pool, id: JunctionId) -> Entry? {
+  (_, leaf) = path_to(edit pages, id)
+  pages.read_node(leaf.page, node => copy (node.entries.get(leaf.at) else node.entries.last()))
+}
+
+pub fn put(edit pages: Pool, id: JunctionId, page: PageNumber) {
+  (branches, leaf) = path_to(edit pages, id)
+  edit entries = pages.edit_node(leaf.page).entries
+  if edit entries.get(leaf.at) is some(entry) and entry.id == id {
+    entry.page = page
+    return
+  }
+
+  entries.insert(leaf.at, Entry { id, page })
+  var grown = leaf.page
+  for parent in reverse branches {
+    sibling = split_if_overfull(edit pages, grown) else return
+    pages.edit_node(parent.page).entries.insert(parent.at + 1, sibling)
+    grown = parent.page
+  }
+
+  if split_if_overfull(edit pages, directory_root) is some(sibling) {
+    add_level(edit pages, sibling)
+  }
+}
+
+// The id has to be in the directory.
+pub fn remove(edit pages: Pool, id: JunctionId) {
+  (branches, leaf) = path_to(edit pages, id)
+  for step in reverse branches + [leaf] {
+    edit node = pages.edit_node(step.page)
+    _ = node.entries.remove(step.at)
+    if not node.entries.is_empty() { return }
+    if step.page == directory_root { node.level = 0 } else { pages.free(step.page) }
+  }
+}
+
+// Returns the steps through the branches, from the root down, and then the one in the leaf.
+fn path_to(edit pages: Pool, id: JunctionId) -> (List<Step>, Step) {
+  var branches = List<Step>(), page = directory_root, level_above = 256
+  loop {
+    (level, at, child) = pages.read_node(page, node => {
+      position = position_in(node, id)
+      (node.level, position, node.entries.get(position)?.page)
+    })
+
+    if level >= level_above { fail damage(page, "is at the wrong level of the directory") }
+    if level == 0 { return (branches, Step { page, at }) }
+
+    branches.push(Step { page, at })
+    page = child else fail damage(page, "is an empty branch of the directory")
+    level_above = level
+  }
+}
+
+fn position_in(node: Node, id: JunctionId) -> Size {
+  if node.level == 0 or node.entries.is_empty() {
+    node.entries.partition_point(entry => entry.id < id)
+  } else {
+    node.entries[1..].partition_point(entry => entry.id <= id)
+  }
+}
+
+// Moves the upper half to a new page, and returns the entry that the parent needs for it.
+fn split_if_overfull(edit pages: Pool, page: PageNumber) -> Entry? {
+  capacity = pages.capacity()
+  edit node = pages.edit_node(page)
+  if node.entries.size * layout.entry_bytes <= capacity { return none }
+
+  upper = Node { level: node.level, entries: node.entries.split_off(node.entries.size / 2) }
+  Entry { id: upper.entries[0].id, page: pages.allocate(:directory(upper)) }
+}
+
+// Moves what's left in the root down a level, beside the sibling that was split from it.
+fn add_level(edit pages: Pool, sibling: Entry) {
+  lower = pages.read_node(directory_root, node => copy node)
+  level = lower.level + 1
+  first = Entry { id: 0, page: pages.allocate(:directory(lower)) }
+  pages.put(directory_root, :directory(Node { level, entries: [first, sibling] }))
+}
