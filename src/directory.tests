@@ -1,12 +1,8 @@
 import random
 import system { FakeDisk }
+import ./model { new_pool }
 
 with Fs, Disk, FileInfo, FileControl = FakeDisk.new()
-
-fn new_pool() -> Pool {
-  pool.create("store", 512)
-  pool.open("store", :writing)
-}
 
 fn node_count(pages: Pool) -> Int {
   var count = 0

@@ -1,0 +1,153 @@
+// Finds, adds, removes and moves junctions and roads, keeping the directory and each road's page
+// number true.
+import io
+import ./directory
+import ./junctions { Junction, JunctionId, Page, PageNumber, Road }
+import ./page_file { Damage, damage }
+import ./pairs { Pair, Repacking }
+import ./pool { Pool }
+
+// Why a sound store can't do what was asked.
+pub type Refusal =
+  | no_junction(id: JunctionId)
+  | no_road(from: JunctionId, to: JunctionId)
+  | too_many_roads(id: JunctionId)
+
+pub fn locate(edit pages: Pool, id: JunctionId) -> PageNumber {
+  directory.find(edit pages, id) else fail Refusal.no_junction(id)
+}
+
+// For an id that came from the store itself.
+fn locate_stored(edit pages: Pool, id: JunctionId) -> PageNumber {
+  directory.find(edit pages, id) else fail Damage { detail: "the directory lacks junction {id}" }
+}
+
+pub fn read_page(edit pages: Pool, number: PageNumber) -> Page {
+  pages.read_junctions(number, junctions => Page { number, junctions: copy junctions })
+}
+
+pub fn read_junction<T: Owned>(
+  edit pages: Pool,
+  page: PageNumber,
+  id: JunctionId,
+  look: fn(Junction) -> T,
+) -> T {
+  found = pages.read_junctions(page, list => list.first_where(each => each.id == id).map(look))
+  found else fail damage(page, "lacks junction {id}")
+}
+
+pub fn edit_junction(edit pages: Pool, page: PageNumber, id: JunctionId) -> edit Junction
+    fails io.Error | Damage {
+  edit list = pages.edit_junctions(page)
+  at = list.find_where(each => each.id == id) else fail damage(page, "lacks junction {id}")
+  list[at]
+}
+
+// Adds a road and any end of it that's new. If the road is there already, only its length changes.
+pub fn set_road(edit pages: Pool, from: JunctionId, to: JunctionId, length: u32) {
+  add_if_new(edit pages, from, beside: to)
+  add_if_new(edit pages, to, beside: from)
+  edit start = edit_junction(edit pages, locate(edit pages, from), from)
+  if edit start.roads.first_where(road => road.to == to) is some(road) {
+    road.length = length
+    return
+  }
+
+  // The far end grows first, since that may move it, and the road has to name its final page.
+  grow(edit pages, to, (edit junction) => junction.sources.push(from))
+  page = locate(edit pages, to)
+  grow(edit pages, from, (edit junction) => junction.roads.push(Road { to, page, length }))
+}
+
+// A junction whose neighbor is new too goes beside the nearest id, rather than on a page of its
+// own.
+fn add_if_new(edit pages: Pool, id: JunctionId, beside: JunctionId) {
+  if directory.find(edit pages, id) is not none { return }
+
+  page = directory.find(edit pages, beside)
+    else directory.nearest(edit pages, id)?.page
+    else pages.allocate(:junctions([]))
+  pages.edit_junctions(page).push(Junction { id })
+  directory.put(edit pages, id, page)
+  split_if_overfull(edit pages, page)
+}
+
+fn grow(edit pages: Pool, id: JunctionId, change: fn(edit Junction)) {
+  capacity = pages.capacity()
+  page = locate(edit pages, id)
+  edit junction = edit_junction(edit pages, page, id)
+  change(edit junction)
+  if junction.bytes() > capacity { fail Refusal.too_many_roads(id) }
+  split_if_overfull(edit pages, page)
+}
+
+fn split_if_overfull(edit pages: Pool, number: PageNumber) {
+  capacity = pages.capacity()
+  if pages.read_junctions(number, list => list.sum(each => each.bytes())) <= capacity { return }
+
+  spare = Page { number: pages.allocate(:junctions([])) }
+  before = Pair { left: read_page(edit pages, number), right: spare }
+  store_repacking(edit pages, before, pairs.split(before.left, spare.number, capacity))
+}
+
+// Replaces a pair of pages, and mends all that pointed to the junctions that moved.
+pub fn store_repacking(edit pages: Pool, before: Pair, take repacking: Repacking) {
+  Repacking { plan, after } = take repacking
+  moved = before.left.junctions.filter(each => plan.home_of(each.id) != plan.left)
+    + before.right.junctions.filter(each => plan.home_of(each.id) != plan.right)
+  for junction in moved {
+    directory.put(edit pages, junction.id, plan.home_of(junction.id))
+  }
+
+  var source_pages = Set<PageNumber>()
+  for junction in moved {
+    for source in junction.sources { source_pages.add(locate_stored(edit pages, source)) }
+  }
+
+  for number in source_pages {
+    if number != plan.left and number != plan.right {
+      store_page(edit pages, plan.mended_page(read_page(edit pages, number)))
+    }
+  }
+
+  store_page(edit pages, after.left)
+  store_page(edit pages, after.right)
+}
+
+fn store_page(edit pages: Pool, take page: Page) {
+  Page { number, junctions } = take page
+  if junctions.is_empty() { pages.free(number) } else { pages.put(number, :junctions(junctions)) }
+}
+
+// The road's junctions stay, even if it was their last.
+pub fn remove_road(edit pages: Pool, from: JunctionId, to: JunctionId) {
+  if not try_unlink(edit pages, locate(edit pages, from), from, to) {
+    fail Refusal.no_road(from, to)
+  }
+}
+
+// Removes the junction, and every road to or from it.
+pub fn remove_junction(edit pages: Pool, id: JunctionId) {
+  number = locate(edit pages, id)
+  junction = read_junction(edit pages, number, id, found => copy found)
+  roads = junction.roads.map(road => (id, road.to))
+    + junction.sources.filter(source => source != id).map(source => (source, id))
+  for (from, to) in roads {
+    home = locate_stored(edit pages, from)
+    if not try_unlink(edit pages, home, from, to) { fail damage(home, "lacks road {from} {to}") }
+  }
+
+  var page = read_page(edit pages, number)
+  page.junctions.retain(each => each.id != id)
+  store_page(edit pages, page)
+  directory.remove(edit pages, id)
+}
+
+// Returns false if there's no such road.
+fn try_unlink(edit pages: Pool, home: PageNumber, from: JunctionId, to: JunctionId) -> Bool {
+  edit roads = edit_junction(edit pages, home, from).roads
+  at = roads.find_where(road => road.to == to) else return false
+  removed = roads.remove(at)
+  edit_junction(edit pages, removed.page, to).sources.retain(source => source != from)
+  true
+}
