@@ -1,0 +1,40 @@
+// What each command does to an open store. Each returns the text to print.
+import ./junctions { JunctionId }
+import ./network
+import ./pool { Pool }
+
+pub fn add_road(
+  edit pages: Pool,
+  from: JunctionId,
+  to: JunctionId,
+  length: u32,
+  both_ways: Bool,
+) -> Text {
+  network.set_road(edit pages, from, to, length)
+  if both_ways { network.set_road(edit pages, to, from, length) }
+  ""
+}
+
+pub fn remove_road(edit pages: Pool, from: JunctionId, to: JunctionId, both_ways: Bool) -> Text {
+  network.remove_road(edit pages, from, to)
+  if both_ways and from != to { network.remove_road(edit pages, to, from) }
+  ""
+}
+
+pub fn remove_junction(edit pages: Pool, id: JunctionId) -> Text {
+  network.remove_junction(edit pages, id)
+  ""
+}
+
+pub fn show(edit pages: Pool, id: JunctionId) -> Text {
+  page = network.locate(edit pages, id)
+  network.read_junction(edit pages, page, id, junction => {
+    var text = "junction {id} on page {page}\n"
+    for road in junction.roads {
+      text.add("to {road.to} on page {road.page}, length {road.length}, trips {road.trips}\n")
+    }
+
+    for source in junction.sources { text.add("from {source}\n") }
+    text
+  })
+}
