@@ -1,4 +1,5 @@
 // What each command does to an open store. Each returns the text to print.
+import ./audit
 import ./junctions { JunctionId }
 import ./network
 import ./pool { Pool }
@@ -37,4 +38,9 @@ pub fn show(edit pages: Pool, id: JunctionId) -> Text {
     for source in junction.sources { text.add("from {source}\n") }
     text
   })
+}
+
+pub fn check(edit pages: Pool) -> Text {
+  audit.check(edit pages)
+  "ok\n"
 }

@@ -18,8 +18,9 @@ type Command =
   // add a road, or set its length
   | add_road(from: JunctionId, to: JunctionId, length: u32, Directions)
   | remove_road(from: JunctionId, to: JunctionId, Directions)  // remove a road
-  | remove_junction(junction: JunctionId)                      // remove a junction and its roads
-  | show(junction: JunctionId)                                 // print a junction's page and roads
+  | remove_junction(junction: JunctionId)  // remove a junction and its roads
+  | show(junction: JunctionId)  // print a junction's page and roads
+  | check  // read the whole store, and report any damage
 
 data Creation {
   page_size: PageSize = 4096,  // bytes in a page
@@ -49,6 +50,7 @@ fn run(store: Path, command: Command) -> Text {
     })
     :remove_junction(id) => change(store, (edit pages) => commands.remove_junction(edit pages, id))
     :show(id) => inspect(store, (edit pages) => commands.show(edit pages, id))
+    :check => inspect(store, (edit pages) => commands.check(edit pages))
   }
 }
 

@@ -77,10 +77,13 @@ test "a missing or damaged store is reported" with scenarios {
       == CommandResult { exit_code: 2, stderr: "roads: other holds no store\n" }
 
     _ = output_of("add-road 1 2 10")
+    expect output_of("check") == "ok\n"
     var bytes = read_file_bytes("map/pages") else panic("the store has no pages")
     bytes[3 * 512 + 40] ^= 1
     write_file("map/pages", bytes)
-    expect_error("show 1", 3, "the store is damaged: page 3 has a wrong checksum")
+    for command in ["show 1", "add-road 1 3 5", "check"] {
+      expect_error(command, 3, "the store is damaged: page 3 has a wrong checksum")
+    }
   })
 }
 
