@@ -1,8 +1,9 @@
 // What each command does to an open store. Each returns the text to print.
 import ./audit
 import ./junctions { JunctionId }
-import ./network
+import ./network { Refusal }
 import ./pool { Pool }
+import ./routes
 
 pub fn add_road(
   edit pages: Pool,
@@ -38,6 +39,17 @@ pub fn show(edit pages: Pool, id: JunctionId) -> Text {
     for source in junction.sources { text.add("from {source}\n") }
     text
   })
+}
+
+pub fn route(edit pages: Pool, from: JunctionId, to: JunctionId) -> Text {
+  found = routes.shortest(edit pages, from, to) else fail Refusal.no_route(from, to)
+  """
+    length: {found.length}
+    junctions: {found.stops.map(stop => "{stop.id}").join(" ")}
+    page crossings: {found.crossings()}
+    pages searched: {found.pages_read}
+
+    """
 }
 
 pub fn check(edit pages: Pool) -> Text {

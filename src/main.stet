@@ -20,6 +20,7 @@ type Command =
   | remove_road(from: JunctionId, to: JunctionId, Directions)  // remove a road
   | remove_junction(junction: JunctionId)  // remove a junction and its roads
   | show(junction: JunctionId)  // print a junction's page and roads
+  | route(from: JunctionId, to: JunctionId)  // find a shortest route
   | check  // read the whole store, and report any damage
 
 data Creation {
@@ -50,6 +51,7 @@ fn run(store: Path, command: Command) -> Text {
     })
     :remove_junction(id) => change(store, (edit pages) => commands.remove_junction(edit pages, id))
     :show(id) => inspect(store, (edit pages) => commands.show(edit pages, id))
+    :route(from, to) => inspect(store, (edit pages) => commands.route(edit pages, from, to))
     :check => inspect(store, (edit pages) => commands.check(edit pages))
   }
 }
@@ -75,6 +77,7 @@ fn explain(refusal: Refusal) -> Text {
   match refusal {
     :no_junction(id) => "there is no junction {id}"
     :no_road(from, to) => "there is no road from {from} to {to}"
+    :no_route(from, to) => "there is no route from {from} to {to}"
     :too_many_roads(id) => "junction {id} would have more roads than fit on a page"
   }
 }

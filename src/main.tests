@@ -42,6 +42,17 @@ test "roads are added, changed and removed" with scenarios {
   })
 }
 
+test "a route follows one-way roads" with scenarios {
+  with_store(() => {
+    for road in ["1 2 10", "2 3 0", "1 3 11"] { _ = output_of("add-road {road}") }
+    expect output_of("route 1 3")
+      == "length: 10\njunctions: 1 2 3\npage crossings: 0\npages searched: 1\n"
+    expect output_of("route 2 2").starts_with("length: 0\njunctions: 2\n")
+    expect_error("route 3 1", 1, "there is no route from 3 to 1")
+    expect_error("route 1 4", 1, "there is no junction 4")
+  })
+}
+
 test "a refused command changes nothing" with scenarios {
   with_store(() => {
     _ = output_of("add-road 1 2 10")

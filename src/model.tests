@@ -67,3 +67,16 @@ pub fn Model.expect_same(self, edit pages: Pool) {
   for (id, page) in targets { expect homes.get(id) == page }
   for id, page in homes { expect network.locate(edit pages, id) == page }
 }
+
+// The length of the shortest route from `start` to each junction that it reaches, by Bellman-Ford.
+pub fn Model.distances(self, start: u64) -> Map<u64, Int> {
+  var distances = Map.of_pairs([(start, 0)])
+  for _ in 0..@ids.size {
+    for (from, to), length in @lengths {
+      so_far = copy (distances.get(from) else continue)
+      distances[to] = min(so_far + length, distances.get(to) else Int.max_value())
+    }
+  }
+
+  distances
+}

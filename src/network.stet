@@ -11,6 +11,7 @@ import ./pool { Pool }
 pub type Refusal =
   | no_junction(id: JunctionId)
   | no_road(from: JunctionId, to: JunctionId)
+  | no_route(from: JunctionId, to: JunctionId)
   | too_many_roads(id: JunctionId)
 
 pub fn locate(edit pages: Pool, id: JunctionId) -> PageNumber {

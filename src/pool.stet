@@ -47,8 +47,6 @@ pub fn Pool.page_size(self) -> PageSize { @file.page_size }
 // The bytes that a page has for its junctions or entries.
 pub fn Pool.capacity(self) -> Size { @file.payload_bytes() - layout.prefix_bytes }
 
-pub fn Pool.cached_count(self) -> Size { @cache.size }
-
 fn Pool.load(edit self, number: PageNumber) -> edit Content fails io.Error | Damage {
   position = @cache.position(number) else {
     @cache[number] = fetch(@file, number)
