@@ -1,6 +1,8 @@
 // What each command does to an open store. Each returns the text to print.
 import ./audit
 import ./junctions { JunctionId }
+import ./listings { ListedRoad }
+import ./loading
 import ./network { Refusal }
 import ./pool { Pool }
 import ./routes
@@ -26,6 +28,26 @@ pub fn remove_road(edit pages: Pool, from: JunctionId, to: JunctionId, both_ways
 pub fn remove_junction(edit pages: Pool, id: JunctionId) -> Text {
   network.remove_junction(edit pages, id)
   ""
+}
+
+pub fn import_roads(edit pages: Pool, roads: [ListedRoad]) -> Text {
+  loading.add_all(edit pages, roads)
+  "imported {roads.size.with_noun("road", "roads")}\n"
+}
+
+// The roads are sorted, so that the text depends on the map alone, and not on its pages.
+pub fn export_roads(pages: Pool) -> Text {
+  var roads = List<(JunctionId, JunctionId, u32)>()
+  pages.each_page((_, content) => if content is :junctions(list) {
+    for junction in list {
+      for road in junction.roads { roads.push((junction.id, road.to, road.length)) }
+    }
+  })
+
+  roads.sort()
+  var text = ""
+  for (from, to, length) in roads { text.add("{from} {to} {length}\n") }
+  text
 }
 
 pub fn show(edit pages: Pool, id: JunctionId) -> Text {

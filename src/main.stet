@@ -6,6 +6,7 @@ import io
 import system
 import ./commands
 import ./junctions { JunctionId }
+import ./listings { InputError }
 import ./network { Refusal }
 import ./page_file { Damage, FolderProblem, PageSize }
 import ./pool { Pool }
@@ -19,6 +20,8 @@ type Command =
   | add_road(from: JunctionId, to: JunctionId, length: u32, Directions)
   | remove_road(from: JunctionId, to: JunctionId, Directions)  // remove a road
   | remove_junction(junction: JunctionId)  // remove a junction and its roads
+  | import(file: cli.File?)  // add roads from lines of FROM TO LENGTH
+  | export  // print every road in that form
   | show(junction: JunctionId)  // print a junction's page and roads
   | route(from: JunctionId, to: JunctionId)  // find a shortest route
   | check  // read the whole store, and report any damage
@@ -50,6 +53,11 @@ fn run(store: Path, command: Command) -> Text {
       commands.remove_road(edit pages, from, to, directions.both_ways)
     })
     :remove_junction(id) => change(store, (edit pages) => commands.remove_junction(edit pages, id))
+    :import(file) => {
+      roads = listings.read_roads(file?.path())
+      change(store, (edit pages) => commands.import_roads(edit pages, roads))
+    }
+    :export => inspect(store, (edit pages) => commands.export_roads(pages))
     :show(id) => inspect(store, (edit pages) => commands.show(edit pages, id))
     :route(from, to) => inspect(store, (edit pages) => commands.route(edit pages, from, to))
     :check => inspect(store, (edit pages) => commands.check(edit pages))
@@ -94,6 +102,9 @@ fn main() -> u8 {
       Refusal(refusal) => report(refused, explain(refusal))
       FolderProblem(:store_exists) => report(refused, "{name} already holds a store")
       FolderProblem(:no_store) => report(bad_input, "{name} holds no store")
+      InputError(:bad_line(number, expected)) =>
+        report(bad_input, "line {number}: expected {expected}")
+      InputError(:unreadable(reason)) => report(bad_input, reason)
       Damage(damage) => report(store_failed, "the store is damaged: {damage.detail}")
       io.Error(error) => report(store_failed, "{error}")
     }

@@ -53,6 +53,18 @@ test "a route follows one-way roads" with scenarios {
   })
 }
 
+test "roads are imported from a file or standard input, and exported in order" with scenarios {
+  with_store(() => {
+    write_file("in", "# from to length\n10 2 5\r\n\n2 10 6\n10 2 7")
+    expect output_of("import in") == "imported 3 roads\n"
+    expect output_of("import", "2 2 1\n") == "imported 1 road\n"
+    expect output_of("import", "") == "imported 0 roads\n"
+    expect output_of("export") == "2 2 1\n2 10 6\n10 2 7\n"
+    expect_error("import", 2, "line 2: expected FROM TO LENGTH", input: "5 6 7\n8 9\n")
+    expect_error("import missing", 2, "\"missing\": no such file or folder")
+  })
+}
+
 test "a refused command changes nothing" with scenarios {
   with_store(() => {
     _ = output_of("add-road 1 2 10")

@@ -1,0 +1,44 @@
+// The text files that commands read: one item on each line, as numbers with spaces between them.
+// Blank lines are skipped, and # starts a comment.
+import io
+import ./junctions { JunctionId }
+
+pub data ListedRoad { from: JunctionId, to: JunctionId, length: u32 }
+
+pub type InputError = bad_line(number: Int, expected: Text) | unreadable(reason: Text)
+
+// Reads standard input if there's no file.
+pub fn read_roads(file: Path?) -> List<ListedRoad> {
+  read_items(file, "FROM TO LENGTH", parse_road)
+}
+
+fn parse_road(numbers: [u64]) -> ListedRoad? {
+  [from, to, length] = numbers else return none
+  ListedRoad { from, to, length: try u32.of(length) }
+}
+
+fn read_items<T: Owned>(file: Path?, expected: Str, parse: fn([u64]) -> T?) -> List<T> {
+  var items = List<T>(), line_number = 0
+  io.reader_or_stdin(file).each_line(line => {
+    line_number += 1
+    numbers = numbers_in(line) else fail InputError.bad_line(line_number, expected)
+    if numbers.is_empty() { return }
+    items.push(parse(numbers) else fail InputError.bad_line(line_number, expected))
+  }) catch io.Error(e) {
+    fail InputError.unreadable("{e}")
+  }
+
+  items
+}
+
+fn numbers_in(line: [u8]) -> List<u64>? {
+  var numbers = List<u64>()
+  for word in line.cut('#').0.words() { numbers.push(try word.to_u64()) }
+  numbers
+}
+
+test "a line is whole numbers, up to a comment" {
+  expect numbers_in(" 1\t22  3 # 4") == [1, 22, 3]
+  expect numbers_in(each("1 -2", "1 2.5", "1 x", "18446744073709551616")) is none
+  expect parse_road([1, 2]) is none and parse_road([1, 2, 1 << 32]) is none
+}
