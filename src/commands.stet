@@ -1,11 +1,13 @@
 // What each command does to an open store. Each returns the text to print.
 import ./audit
 import ./junctions { JunctionId }
-import ./listings { ListedRoad }
+import ./listings { Journey, ListedRoad }
 import ./loading
 import ./network { Refusal }
 import ./pool { Pool }
 import ./routes
+import ./survey
+import ./traffic { Percent }
 
 pub fn add_road(
   edit pages: Pool,
@@ -70,6 +72,40 @@ pub fn route(edit pages: Pool, from: JunctionId, to: JunctionId) -> Text {
     junctions: {found.stops.map(stop => "{stop.id}").join(" ")}
     page crossings: {found.crossings()}
     pages searched: {found.pages_read}
+
+    """
+}
+
+pub fn sample(edit pages: Pool, journeys: [Journey]) -> Text {
+  tally = traffic.sample(edit pages, journeys)
+  """
+    trips: {tally.trips}
+    page crossings: {tally.crossings}
+    trips with no route: {tally.trips_without_route}
+
+    """
+}
+
+pub fn forget(edit pages: Pool, keep: Percent) -> Text {
+  traffic.forget(edit pages, keep)
+  ""
+}
+
+pub fn stats(pages: Pool) -> Text {
+  counts = survey.of_store(pages)
+  percent_full = if counts.pages == 0 {
+    0
+  } else {
+    100 * counts.bytes / (counts.pages * pages.capacity())
+  }
+
+  """
+    junctions: {counts.junctions}
+    roads: {counts.roads}
+    pages of junctions: {counts.pages}, of {pages.page_size()} bytes, {percent_full}% full
+    roads between pages: {counts.crossing_roads}
+    sample crossings: {counts.sample_crossings()}
+    weighted crossings: {counts.weighted_crossings}
 
     """
 }

@@ -4,12 +4,25 @@ import io
 import ./junctions { JunctionId }
 
 pub data ListedRoad { from: JunctionId, to: JunctionId, length: u32 }
+pub data Journey { from: JunctionId, to: JunctionId, trips: u32 }
 
 pub type InputError = bad_line(number: Int, expected: Text) | unreadable(reason: Text)
 
 // Reads standard input if there's no file.
 pub fn read_roads(file: Path?) -> List<ListedRoad> {
   read_items(file, "FROM TO LENGTH", parse_road)
+}
+
+pub fn read_journeys(file: Path?) -> List<Journey> {
+  read_items(file, "FROM TO, or FROM TO TRIPS", parse_journey)
+}
+
+fn parse_journey(numbers: [u64]) -> Journey? {
+  match numbers {
+    [from, to] => Journey { from, to, trips: 1 }
+    [from, to, trips] => Journey { from, to, trips: try u32.of(trips) }
+    else => none
+  }
 }
 
 fn parse_road(numbers: [u64]) -> ListedRoad? {

@@ -10,6 +10,7 @@ import ./listings { InputError }
 import ./network { Refusal }
 import ./page_file { Damage, FolderProblem, PageSize }
 import ./pool { Pool }
+import ./traffic { Percent }
 
 // Keeps a road network in the folder STORE, with well-connected junctions on the same page.
 data Options { store: cli.File, command: Command }
@@ -24,6 +25,9 @@ type Command =
   | export  // print every road in that form
   | show(junction: JunctionId)  // print a junction's page and roads
   | route(from: JunctionId, to: JunctionId)  // find a shortest route
+  | sample(file: cli.File?)  // count the routes for lines of FROM TO [TRIPS]
+  | forget(Forgetting)  // drop or scale down the counts of sample routes
+  | stats  // print sizes and page crossings
   | check  // read the whole store, and report any damage
 
 data Creation {
@@ -32,6 +36,10 @@ data Creation {
 
 data Directions {
   both_ways: Bool,  // do the same for the road back
+}
+
+data Forgetting {
+  keep: Percent = 0,  // the percentage of each count to keep
 }
 
 Options is cli.Cli { store as "STORE", command as "COMMAND" }
@@ -60,6 +68,13 @@ fn run(store: Path, command: Command) -> Text {
     :export => inspect(store, (edit pages) => commands.export_roads(pages))
     :show(id) => inspect(store, (edit pages) => commands.show(edit pages, id))
     :route(from, to) => inspect(store, (edit pages) => commands.route(edit pages, from, to))
+    :sample(file) => {
+      journeys = listings.read_journeys(file?.path())
+      change(store, (edit pages) => commands.sample(edit pages, journeys))
+    }
+    :forget(forgetting) =>
+      change(store, (edit pages) => commands.forget(edit pages, forgetting.keep))
+    :stats => inspect(store, (edit pages) => commands.stats(pages))
     :check => inspect(store, (edit pages) => commands.check(edit pages))
   }
 }
@@ -87,6 +102,7 @@ fn explain(refusal: Refusal) -> Text {
     :no_road(from, to) => "there is no road from {from} to {to}"
     :no_route(from, to) => "there is no route from {from} to {to}"
     :too_many_roads(id) => "junction {id} would have more roads than fit on a page"
+    :too_many_trips(from, to) => "the road from {from} to {to} can't count so many trips"
   }
 }
 

@@ -65,6 +65,44 @@ test "roads are imported from a file or standard input, and exported in order" w
   })
 }
 
+// A one-way street from 0 to 19, which takes two pages.
+fn import_street() {
+  _ = output_of("import", List.filled_by(19, from => "{from} {from + 1} 1\n").join(""))
+}
+
+test "sample routes add to the weight of crossings, until they're forgotten" with scenarios {
+  with_store(() => {
+    expect output_of("stats").contains("pages of junctions: 0, of 512 bytes, 0% full\n")
+    import_street()
+    expect output_of("sample", "0 19 8\n0 1\n19 0 3\n0 19\n")
+      == "trips: 10\npage crossings: 9\ntrips with no route: 3\n"
+    expect output_of("stats") == """
+      junctions: 20
+      roads: 19
+      pages of junctions: 2, of 512 bytes, 77% full
+      roads between pages: 1
+      sample crossings: 9
+      weighted crossings: 10
+
+      """
+
+    _ = output_of("add-road 0 1 5")
+    expect output_of("show 0").contains("length 5, trips 10\n")
+    expect output_of("forget --keep 50") == "" and output_of("show 1").contains("trips 4\n")
+    expect output_of("forget") == "" and output_of("stats").contains("weighted crossings: 1\n")
+  })
+}
+
+test "a bad sample counts nothing" with scenarios {
+  with_store(() => {
+    import_street()
+    expect_error("sample", 1, "there is no junction 20", input: "0 19\n0 20\n")
+    expect_error("sample", 2, "line 1: expected FROM TO, or FROM TO TRIPS", input: "0\n")
+    too_many = "the road from 1 to 2 can't count so many trips"
+    expect_error("sample", 1, too_many, input: "1 2 4294967295\n0 2\n")
+  })
+}
+
 test "a refused command changes nothing" with scenarios {
   with_store(() => {
     _ = output_of("add-road 1 2 10")

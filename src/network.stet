@@ -13,6 +13,7 @@ pub type Refusal =
   | no_road(from: JunctionId, to: JunctionId)
   | no_route(from: JunctionId, to: JunctionId)
   | too_many_roads(id: JunctionId)
+  | too_many_trips(from: JunctionId, to: JunctionId)
 
 pub fn locate(edit pages: Pool, id: JunctionId) -> PageNumber {
   directory.find(edit pages, id) else fail Refusal.no_junction(id)
