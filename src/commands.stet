@@ -5,6 +5,7 @@ import ./listings { Journey, ListedRoad }
 import ./loading
 import ./network { Refusal }
 import ./pool { Pool }
+import ./reorganization
 import ./routes
 import ./survey
 import ./traffic { Percent }
@@ -89,6 +90,27 @@ pub fn sample(edit pages: Pool, journeys: [Journey]) -> Text {
 pub fn forget(edit pages: Pool, keep: Percent) -> Text {
   traffic.forget(edit pages, keep)
   ""
+}
+
+pub fn reorganize(edit pages: Pool) -> Text {
+  before = survey.of_store(pages)
+  outcome = reorganization.run(edit pages)
+  after = survey.of_store(pages)
+
+  // Each trade only looked at its own two pages. Nothing is saved unless a full recount agrees.
+  if before.weighted_crossings - after.weighted_crossings != outcome.saved {
+    panic("the trades didn't save what they promised")
+  }
+
+  """
+    trades: {outcome.trades}
+    pages of junctions: {before.pages} -> {after.pages}
+    roads between pages: {before.crossing_roads} -> {after.crossing_roads}
+    sample crossings: {before.sample_crossings()} -> {after.sample_crossings()}
+    weighted crossings: {before.weighted_crossings} -> {after.weighted_crossings}
+    saved: {outcome.saved}
+
+    """
 }
 
 pub fn stats(pages: Pool) -> Text {

@@ -27,6 +27,7 @@ type Command =
   | route(from: JunctionId, to: JunctionId)  // find a shortest route
   | sample(file: cli.File?)  // count the routes for lines of FROM TO [TRIPS]
   | forget(Forgetting)  // drop or scale down the counts of sample routes
+  | reorganize(Reorganizing)  // trade junctions between pages to save crossings
   | stats  // print sizes and page crossings
   | check  // read the whole store, and report any damage
 
@@ -40,6 +41,10 @@ data Directions {
 
 data Forgetting {
   keep: Percent = 0,  // the percentage of each count to keep
+}
+
+data Reorganizing {
+  dry_run: Bool,  // only print what it would save
 }
 
 Options is cli.Cli { store as "STORE", command as "COMMAND" }
@@ -74,6 +79,10 @@ fn run(store: Path, command: Command) -> Text {
     }
     :forget(forgetting) =>
       change(store, (edit pages) => commands.forget(edit pages, forgetting.keep))
+    :reorganize(how) if how.dry_run => {
+      inspect(store, (edit pages) => commands.reorganize(edit pages)) + "dry run: nothing changed\n"
+    }
+    :reorganize(_) => change(store, (edit pages) => commands.reorganize(edit pages))
     :stats => inspect(store, (edit pages) => commands.stats(pages))
     :check => inspect(store, (edit pages) => commands.check(edit pages))
   }

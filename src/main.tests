@@ -93,6 +93,33 @@ test "sample routes add to the weight of crossings, until they're forgotten" wit
   })
 }
 
+test "a reorganization moves a page boundary off a busy road" with scenarios {
+  with_store(() => {
+    import_street()
+    expect output_of("sample", "5 11 30\n").contains("page crossings: 30\n")
+    report = """
+      trades: 1
+      pages of junctions: 2 -> 2
+      roads between pages: 1 -> 1
+      sample crossings: 30 -> 0
+      weighted crossings: 31 -> 1
+      saved: 30
+
+      """
+
+    before = read_file_bytes("map/pages")
+    expect output_of("reorganize --dry-run") == report + "dry run: nothing changed\n"
+    expect read_file_bytes("map/pages") == before
+
+    expect output_of("reorganize") == report and output_of("check") == "ok\n"
+    expect output_of("route 5 11").contains("page crossings: 0\n")
+
+    settled = read_file_bytes("map/pages")
+    expect output_of("reorganize").ends_with("saved: 0\n")
+    expect read_file_bytes("map/pages") == settled
+  })
+}
+
 test "a bad sample counts nothing" with scenarios {
   with_store(() => {
     import_street()

@@ -91,6 +91,38 @@ fn Pair.fits(self, capacity: Int) -> Bool {
   @left.bytes() <= capacity and @right.bytes() <= capacity
 }
 
+pub fn Pair.crossings(self) -> Int {
+  claim result == crossings_of(@left) + crossings_of(@right)
+
+  @left.crossings() + @right.crossings()
+}
+
+// Returns a better way for two pages to share their junctions, if one is found.
+pub fn trade(pair: Pair, capacity: Size) -> Repacking? {
+  claim if result is some(Repacking { after, .. }) {
+    crossings_of(after.left) + crossings_of(after.right)
+      < crossings_of(pair.left) + crossings_of(pair.right)
+  }
+
+  claim if result is some(Repacking { after, .. }) {
+    after.left.bytes() <= capacity and after.right.bytes() <= capacity
+  }
+
+  claim if result is some(Repacking { after, .. }) { is_permutation(map_of(after), map_of(pair)) }
+
+  goes_right = try cuts.improve(pair.left.junctions, pair.right.junctions, capacity)
+  accept_if_better(pair, repack(pair, goes_right), capacity)
+}
+
+// Recounts from the pages themselves, so nothing here trusts the search's own figures.
+fn accept_if_better(pair: Pair, take proposal: Repacking, capacity: Size) -> Repacking? {
+  if proposal.after.fits(capacity) and proposal.after.crossings() < pair.crossings() {
+    proposal
+  } else {
+    none
+  }
+}
+
 // Divides an overfull page between itself and the empty page `spare`. It must have fitted until one
 // of its junctions grew or arrived, and that junction must fit on a page alone.
 pub fn split(page: Page, spare: PageNumber, capacity: Size) -> Repacking {

@@ -35,3 +35,26 @@ test "any page that one junction overfilled can be split" (roads: List<Sketch>, 
   expect (after.left.ids() + after.right.ids()).sorted() == page.ids()
   expect_true_roads(after)
 }
+
+// The two towns on pages 0 and 1, with the junctions 8 and 9 each among the wrong town's.
+fn muddled_towns() -> Pair {
+  one_page = Pair { left: Page { number: 0, junctions: two_towns() }, right: Page { number: 1 } }
+  repack(one_page, Set.of([1, 3, 5, 7, 8])).after
+}
+
+test "a trade puts strays back with their towns, and then there's no better one" {
+  after = (try trade(muddled_towns(), 360)).after
+  expect after.left.ids() == [0, 2, 4, 6, 8] and after.crossings() == 1
+  expect_true_roads(after)
+  expect trade(after, 360) is none
+}
+
+test "a proposal is refused if it ties, is worse or doesn't fit" {
+  pair = muddled_towns()
+  proposals: List<List<JunctionId>> = [[0, 2, 4, 6, 9], [1, 3, 4, 6, 8], []]
+  for goes_right in proposals {
+    expect accept_if_better(pair, repack(pair, Set.of(goes_right)), 500) is none
+  }
+
+  expect accept_if_better(pair, repack(pair, Set()), 1000) is not none
+}
