@@ -1,5 +1,8 @@
 // These tests run the real main on a simulated machine.
-import server/scenarios { CommandResult, read_file_bytes, run_command, start_command, write_file }
+import server/scenarios {
+  CommandResult, check_all_or_nothing, check_concurrent, read_file_bytes, run_command,
+  start_command, write_file,
+}
 
 // Runs a test's commands on a machine with an empty store, `map`, whose pages are small.
 fn with_store(scene: fn()) {
@@ -180,5 +183,68 @@ test "a reader that goes away ends the tool with 141" with scenarios {
     process = start_command("--help")
     process.close_output()
     expect process.wait_for_exit(1m) == 141
+  })
+}
+
+// A street over four pages with a busy stretch, so that a reorganization has junctions to move, and
+// roads on other pages to mend.
+fn with_busy_store(scene: fn()) {
+  with_store(() => {
+    lines = List.filled_by(23, at => "{at} {at + 1} 1\n{at + 1} {at} 1\n")
+    _ = output_of("import", lines.join(""))
+    _ = output_of("sample", "3 6 20\n8 12 9\n")
+    expect not output_of("reorganize --dry-run").contains("saved: 0\n")
+    write_file("branch", "5 30 1\n30 31 1\n31 32 1\n32 33 1\n33 34 1\n34 35 1\n35 36 1\n36 20 1\n")
+    write_file("journeys", "0 23\n")
+    scene()
+  })
+}
+
+// `check` follows every road to its page, and `route` has to find its way along them.
+const state_reads: List<Text> = ["map check", "map export", "map stats", "map route 0 23"]
+
+test "whatever fails, a reorganization is whole or absent" with scenarios {
+  set_time_limit(120s)
+  with_busy_store(() => check_all_or_nothing("map reorganize", reads: state_reads))
+}
+
+test "whatever fails, an import that splits pages is whole or absent" with scenarios {
+  set_time_limit(120s)
+  with_busy_store(() => check_all_or_nothing("map import branch", reads: state_reads))
+}
+
+test "whatever fails, a sample is counted once or not at all" with scenarios {
+  set_time_limit(120s)
+  with_busy_store(() => check_all_or_nothing("map sample journeys", reads: state_reads))
+}
+
+test "whatever fails, a junction is removed with all of its roads or none" with scenarios {
+  set_time_limit(120s)
+  with_busy_store(() => check_all_or_nothing("map remove-junction 5", reads: state_reads))
+}
+
+test "whatever fails, a new store is whole or absent" with scenarios {
+  set_time_limit(120s)
+  scenarios.run(main, autostart: false, () => check_all_or_nothing("map create", reads: [
+    "map stats",
+  ]))
+}
+
+table Concurrent | arguments: Str {
+  reorganize     | "map reorganize"
+  import         | "map import branch"
+  sample         | "map sample journeys"
+  route          | "map route 0 23"
+}
+
+test "two commands at once act as if one ran after the other" with scenarios {
+  set_time_limit(120s)
+  (first, second) = (each(Concurrent.all), each(Concurrent.all))
+  with_busy_store(() => check_concurrent(first.arguments, second.arguments, reads: state_reads))
+}
+
+test "only one of two commands at once creates the store" with scenarios {
+  scenarios.run(main, autostart: false, () => {
+    check_concurrent("map create", "map create --page-size 512", reads: ["map stats"])
   })
 }
