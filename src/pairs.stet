@@ -28,11 +28,37 @@ pub spec fn leads_into(road: Road, pair: Pair) -> Bool {
   leads_to(road, pair.left) or leads_to(road, pair.right)
 }
 
+pub spec fn keeps_map(before: Pair, after: Pair) -> Bool {
+  is_permutation(map_of(after), map_of(before))
+}
+
+// Each of the pair's roads that names one of its two pages finds its junction there.
+pub spec fn has_true_roads(pair: Pair) -> Bool {
+  every junction in pair.left.junctions + pair.right.junctions {
+    every road in junction.roads {
+      if road.page == pair.left.number or road.page == pair.right.number { leads_into(road, pair) }
+    }
+  }
+}
+
+// No road within the pair goes astray, and nor does one from elsewhere once the plan has mended it.
+pub spec fn keeps_roads_true(before: Pair, repacking: Repacking) -> Bool {
+  Repacking { plan, after } = repacking
+  after.left.number == before.left.number
+    and after.right.number == before.right.number
+    and (not has_true_roads(before) or has_true_roads(after))
+    and every road: Road {
+      if leads_into(road, before) { leads_into(plan.mended_road(road), after) }
+    }
+}
+
 pub fn Plan.home_of(self, id: JunctionId) -> PageNumber {
   if @goes_right.has(id) { @right } else { @left }
 }
 
 pub fn Plan.mended_road(self, road: Road) -> Road {
+  claim if road.page != @left and road.page != @right { result == road }
+
   if road.page == @left or road.page == @right {
     Road { ..road, page: @home_of(road.to) }
   } else {
@@ -51,6 +77,9 @@ fn Plan.mended_junction(self, junction: Junction) -> Junction {
 pub fn Plan.mended_page(self, page: Page) -> Page {
   claim result.number == page.number and result.bytes() == page.bytes()
   claim result.junctions.map(each => on_map(each)) == page.junctions.map(each => on_map(each))
+  claim every at, junction in page.junctions {
+    result.junctions[at].roads == junction.roads.map(road => @mended_road(road))
+  }
 
   // So what the pair saves is what the whole store saves.
   claim if page.number != @left and page.number != @right {
@@ -61,14 +90,8 @@ pub fn Plan.mended_page(self, page: Page) -> Page {
 }
 
 fn repack(pair: Pair, take goes_right: Set<JunctionId>) -> Repacking {
-  claim result.after.left.number == pair.left.number
-  claim result.after.right.number == pair.right.number
-  claim is_permutation(map_of(result.after), map_of(pair))
-
-  // A road that led to its junction in the pair does so again once it's mended.
-  claim every road: Road {
-    if leads_into(road, pair) { leads_into(result.plan.mended_road(road), result.after) }
-  }
+  claim keeps_map(pair, result.after)
+  claim keeps_roads_true(pair, result)
 
   plan = Plan { left: pair.left.number, right: pair.right.number, goes_right }
   all = (pair.left.junctions + pair.right.junctions).map(each => plan.mended_junction(each))
@@ -84,7 +107,21 @@ fn repack(pair: Pair, take goes_right: Set<JunctionId>) -> Repacking {
 
   prove all.map(each => on_map(each)) == map_of(pair)
   proof permutation_map(left.junctions + right.junctions, all, each => on_map(each))
-  Repacking { plan, after: Pair { left, right } }
+  after = Pair { left, right }
+  prove every road: Road {
+    if leads_into(road, pair) { leads_into(plan.mended_road(road), after) }
+  }
+
+  prove if has_true_roads(pair) {
+    every junction in all {
+      every road in junction.roads {
+        if road.page == plan.left or road.page == plan.right { leads_into(road, after) }
+      }
+    }
+  }
+
+  prove if has_true_roads(pair) { has_true_roads(after) }
+  Repacking { plan, after }
 }
 
 fn Pair.fits(self, capacity: Int) -> Bool {
@@ -108,7 +145,8 @@ pub fn trade(pair: Pair, capacity: Size) -> Repacking? {
     after.left.bytes() <= capacity and after.right.bytes() <= capacity
   }
 
-  claim if result is some(Repacking { after, .. }) { is_permutation(map_of(after), map_of(pair)) }
+  claim if result is some(Repacking { after, .. }) { keeps_map(pair, after) }
+  claim if result is some(repacking) { keeps_roads_true(pair, repacking) }
 
   goes_right = try cuts.improve(pair.left.junctions, pair.right.junctions, capacity)
   accept_if_better(pair, repack(pair, goes_right), capacity)
@@ -127,7 +165,8 @@ fn accept_if_better(pair: Pair, take proposal: Repacking, capacity: Size) -> Rep
 // of its junctions grew or arrived, and that junction must fit on a page alone.
 pub fn split(page: Page, spare: PageNumber, capacity: Size) -> Repacking {
   claim result.after.left.bytes() <= capacity and result.after.right.bytes() <= capacity
-  claim is_permutation(map_of(result.after), page.junctions.map(each => on_map(each)))
+  claim keeps_map(Pair { left: page, right: Page { number: spare } }, result.after)
+  claim keeps_roads_true(Pair { left: page, right: Page { number: spare } }, result)
 
   // The cheapest cut of all takes off one junction, and the page would soon be full again.
   limit = min(capacity, page.bytes() * 3 / 5)
