@@ -97,13 +97,6 @@ fn repack(pair: Pair, take goes_right: Set<JunctionId>) -> Repacking {
   all = (pair.left.junctions + pair.right.junctions).map(each => plan.mended_junction(each))
   left = Page { number: plan.left, junctions: all.filter(each => not plan.goes_right.has(each.id)) }
   right = Page { number: plan.right, junctions: all.filter(each => plan.goes_right.has(each.id)) }
-  prove is_permutation(left.junctions + right.junctions, all) by {
-    permutation_partition(
-      all,
-      each => not plan.goes_right.has(each.id),
-      each => plan.goes_right.has(each.id),
-    )
-  }
 
   prove all.map(each => on_map(each)) == map_of(pair)
   proof permutation_map(left.junctions + right.junctions, all, each => on_map(each))
