@@ -2,11 +2,9 @@
 // Fiduccia and Mattheyses. It only proposes. The module pairs decides what may be stored.
 import ./junctions { Junction, JunctionId }
 
-// A pass gives up after this many moves in a row that don't beat its best division.
-const patience = 16
-
-// A split grows a side from this many different junctions, and keeps the best.
-const seed_count = 4
+// How many different junctions a side is grown from. Trades are tried far more often than splits.
+const split_seeds = 4
+const trade_seeds = 2
 
 data Link { to: Size, weight: Int }
 
@@ -27,16 +25,7 @@ type Division {
 // `limit` bytes, or none if it found no such division.
 pub fn bisect(junctions: [Junction], limit: Int) -> Set<JunctionId>? {
   graph = Graph.of(junctions)
-  var best: Division? = none
-  for seed in 0..junctions.size by max(junctions.size.ceil_div(seed_count), 1) {
-    var division = Division.grown_from(graph, seed)
-    division.refine(graph, limit)
-    if division.fits(limit) and (best is not some(other) or division.cut < other.cut) {
-      best = division
-    }
-  }
-
-  (try best).right_ids(graph)
+  (try Division.best_grown(graph, limit, split_seeds)).right_ids(graph)
 }
 
 // Returns the junctions for the right side of a division that cuts less than this one, if it finds
@@ -46,12 +35,18 @@ pub fn improve(left: [Junction], right: [Junction], limit: Int) -> Set<JunctionI
   var division = Division.all_left(graph)
   for at in left.size..graph.ids.size { division.flip(graph, at) }
 
+  if division.cut == 0 { return none }
+
   // Single moves can lose patience before they reach a merge, which cuts nothing.
-  if division.cut > 0 and division.left_bytes + division.right_bytes <= limit { return Set() }
+  if division.left_bytes + division.right_bytes <= limit { return Set() }
 
   cut_before = division.cut
   division.refine(graph, limit)
-  if division.cut < cut_before { division.right_ids(graph) } else { none }
+  if division.cut < cut_before { return division.right_ids(graph) }
+
+  // Shifting the boundary can't turn it to run along the traffic, but starting afresh can.
+  fresh = try Division.best_grown(graph, limit, trade_seeds)
+  if fresh.cut < cut_before { fresh.right_ids(graph) } else { none }
 }
 
 fn Graph.of(junctions: [Junction]) -> Graph {
@@ -78,6 +73,19 @@ fn Division.all_left(graph: Graph) -> Division {
     gains: graph.links.map(links => -links.sum(link => link.weight)),
     left_bytes: graph.bytes.sum(),
   }
+}
+
+fn Division.best_grown(graph: Graph, limit: Int, seed_count: Int) -> Division? {
+  var best: Division? = none
+  for seed in 0..graph.ids.size by max(graph.ids.size.ceil_div(seed_count), 1) {
+    var division = Division.grown_from(graph, seed)
+    division.refine(graph, limit)
+    if division.fits(limit) and (best is not some(other) or division.cut < other.cut) {
+      best = division
+    }
+  }
+
+  best
 }
 
 // Starts the right side with `seed`, and adds its closest neighbors until it's the larger side.
@@ -139,6 +147,9 @@ fn Division.refine(edit self, graph: Graph, limit: Int) {
 fn Division.try_pass(edit self, graph: Graph, limit: Int) -> Bool {
   var has_moved = List.filled(graph.ids.size, false), moves = List<Size>()
   var best_cut = if @fits(limit) { @cut } else { Int.max_value() }, moves_to_keep = 0
+
+  // The pass ends after this many moves in a row that don't beat the best.
+  patience = max(16, graph.ids.size / 4)
   while moves.size < moves_to_keep + patience {
     // A side may overflow by one junction on the way, or two full pages could never swap any.
     next = @best_move(at => {

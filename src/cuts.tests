@@ -1,3 +1,4 @@
+import ./junctions { Road }
 import ./sketches { Sketch, SmallId, junctions_of, two_towns }
 
 const evens: Set<JunctionId> = Set.of([0, 2, 4, 6, 8])
@@ -34,6 +35,32 @@ test "two full sides swap the junctions that belong on the other" {
   left = [0, 2, 4, 6, 9].map(at => towns[at])
   right = [1, 3, 5, 7, 8].map(at => towns[at])
   expect improve(left, right, larger_side(towns, odds)) == odds
+}
+
+test "a boundary across two busy streets is turned to run between them" {
+  // The streets are the even and the odd junctions below 200, with a quiet link at every tenth.
+  all = List.filled_by(200, at => {
+    var junction = Junction { id: u64(at) }
+    if at < 198 {
+      junction.roads.push(Road { to: u64(at + 2), page: 0, length: 1, trips: 100 })
+    }
+
+    if at % 20 == 0 {
+      junction.roads.push(Road { to: u64(at + 1), page: 0, length: 1 })
+    }
+
+    junction
+  })
+
+  // A reorganization keeps asking until there's no improvement.
+  var right = Set.of(all[100..].map(junction => junction.id))
+  loop {
+    on_left = all.filter(junction => not right.has(junction.id))
+    on_right = all.filter(junction => right.has(junction.id))
+    right = improve(on_left, on_right, 3500) else break
+  }
+
+  expect plain_cut(all, right) == 10
 }
 
 test "sides that fit together are merged" {
