@@ -19,3 +19,23 @@
 5. A command's change is saved whole or not at all, and one that was confirmed is never lost.
 6. A route that is printed is a real one, and none is shorter.
 7. A damaged page is reported, and never used for an answer.
+
+## Other rules
+- A junction and its roads must fit on one page, and a road past that is refused. A junction takes
+  12 bytes, a road out 20 and a road in 8, so a page of 4096 bytes allows 145 two-way roads.
+- A road may have length 0, or lead back to its own junction.
+- Removing a junction's last road leaves the junction. `export` doesn't list such a junction, or any
+  trips, so a backup is a copy of the whole folder, taken while no command is changing it.
+- Setting a road's length keeps its trips. No edit sends earlier samples along another route.
+- If an import lists a road twice, the later line sets its length.
+- In an input file, blank lines are skipped and `#` starts a comment.
+- One bad line, unknown junction or overflowing count refuses a whole import or sample. A sample
+  with no route isn't an error, and its trips are reported apart.
+- `remove-road --both-ways` is refused unless both roads exist.
+- `forget --keep` rounds each count down.
+- Among routes of equal length, the choice doesn't depend on the pages.
+- A change waits for all other commands on its store, and commands that only read run side by side.
+- A change counts once its journal is saved. If the disk fails after that, the command warns and
+  exits with 0, and the next change finishes the work. After exit code 3, a change may be wholly
+  saved or wholly absent, so look before repeating a `sample` or a `forget --keep`.
+- Emptied pages are reused, but the file never shrinks.
