@@ -104,6 +104,7 @@ pub fn PageFile.commit(
 ) -> Commit {
   // No page is overwritten until the journal has been saved.
   claim before PageFile.replay_journal(_) { io.save_with returned _ }
+  claim never uses files except [io.save_with, PageFile.replay_journal]
 
   if numbers.is_empty() { return :finished }
 
