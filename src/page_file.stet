@@ -4,6 +4,7 @@
 // saves the new images of its pages as the file `journal`, which appears whole or not at all, and
 // from then on the change counts. It then copies them into `pages`, and removes the journal. After
 // a crash, a reader looks in the journal first, and the next writer finishes the copy.
+import cores
 import crc
 import io
 import ./junctions { PageNumber }
@@ -25,7 +26,11 @@ const label = "roads packed by connection, format 1\n"
 // A journal is a count of pages, and then their images.
 const count_bytes = 4
 
-type Journal { file: io.File, offsets: Map<PageNumber, Int> }
+// Many pages are read or written in batches of this size, which a core's cache can hold.
+const batch_bytes = 256 * 1024
+
+// `numbers` are the pages in the order of their images.
+type Journal { file: io.File, numbers: List<PageNumber>, offsets: Map<PageNumber, Int> = Map() }
 
 pub type PageFile {
   folder: Path,
@@ -47,8 +52,9 @@ pub fn create(folder: Path, page_size: PageSize, payloads: [List<u8>]) {
     fail FolderProblem.store_exists
   }
 
-  var bytes = image_of(0, concat([label, u32(page_size).le_bytes()]), page_size)
-  for index, payload in payloads { bytes.append(image_of(u32(index + 1), payload, page_size)) }
+  var bytes = List<u8>()
+  put_image(edit bytes, 0, concat([label, u32(page_size).le_bytes()]), page_size)
+  for index, payload in payloads { put_image(edit bytes, u32(index + 1), payload, page_size) }
   io.save("{folder}/pages", bytes)
 }
 
@@ -65,7 +71,14 @@ pub fn open(folder: Path, access: Access) -> PageFile {
   var pages = PageFile { folder, page_size: read_label(file), file, journal: none, _lock: lock }
   if io.exists("{folder}/journal") {
     match access {
-      :reading => pages.journal = pages.open_journal()
+      :reading => {
+        var journal = pages.open_journal()
+        for index, number in journal.numbers {
+          journal.offsets[number] = pages.offset_in_journal(index)
+        }
+
+        pages.journal = journal
+      }
       :writing => pages.replay_journal()
     }
   }
@@ -96,11 +109,14 @@ pub fn PageFile.read(self, number: PageNumber) -> List<u8> {
 // The change is safe either way. If it's left in the journal, the next writer finishes it.
 pub type Commit = finished | left_in_journal(reason: Text)
 
-// Replaces or adds the pages with these numbers, all or none.
-pub fn PageFile.commit(
-  take self,
+pub fn PageFile.pages_in_batch(self) -> Size { batch_bytes / @page_size }
+
+// Replaces or adds the pages with these numbers, all or none. `payloads_of` is given the numbers in
+// batches, on several cores, and passes on each one's payload. It may read the old pages.
+pub fn PageFile.commit<E: Copy>(
+  self,
   numbers: [PageNumber],
-  payload_of: fn(PageNumber) -> List<u8>,
+  payloads_of: concurrent fn([PageNumber]) -> List<List<u8>> fails E,
 ) -> Commit {
   // No page is overwritten until the journal has been saved.
   claim before PageFile.replay_journal(_) { io.save_with returned _ }
@@ -108,13 +124,31 @@ pub fn PageFile.commit(
 
   if numbers.is_empty() { return :finished }
 
+  page_size = @page_size
   io.save_with("{@folder}/journal", add => {
     add(u32(numbers.size).le_bytes())
-    for number in numbers { add(image_of(number, payload_of(number), @page_size)) }
+    for batches in numbers.chunks(@pages_in_batch()).list().chunks(32) {
+      for images in cores.map(batches, batch => images_of(batch, payloads_of(batch), page_size)) {
+        add(images)
+      }
+    }
   })
 
   @replay_journal() catch io.Error(e) { return :left_in_journal("{e}") }
   :finished
+}
+
+fn PageFile.offset_in_journal(self, index: Int) -> Int { count_bytes + index * @page_size }
+
+// The ranges of `count` pages that are handled together.
+fn PageFile.batches(self, count: Size) -> List<(Int, Int)> {
+  step = @pages_in_batch()
+  List.filled_by(count.ceil_div(step), at => (at * step, min((at + 1) * step, count)))
+}
+
+fn PageFile.journal_images(self, journal: io.File, first: Int, end: Int) -> List<u8> {
+  journal.read_exact(@offset_in_journal(first), (end - first) * @page_size)
+    else fail Damage { detail: "the journal shrank" }
 }
 
 // Checks the whole journal, so that a damaged one isn't used in part.
@@ -122,18 +156,17 @@ fn PageFile.open_journal(self) -> Journal {
   file = io.open("{@folder}/journal")
   size = file.size()
   count = file.read_exact(0, count_bytes)?.le32(0)
-  if count is not some(pages) or size != count_bytes + Int(pages) * @page_size {
+  if count is not some(pages) or size != @offset_in_journal(pages) {
     fail Damage { detail: "the journal has the wrong size" }
   }
 
-  var offsets = Map<PageNumber, Int>()
-  for offset in count_bytes..size by @page_size {
-    image = file.read_exact(offset, @page_size) else fail Damage { detail: "the journal shrank" }
-    number = number_in(image) else fail Damage { detail: "the journal has a wrong checksum" }
-    offsets[number] = offset
-  }
+  numbers = cores.map(@batches((size - count_bytes) / @page_size), ((first, end)) => {
+    @journal_images(file, first, end).chunks(@page_size).map(image => {
+      number_in(image) else fail Damage { detail: "the journal has a wrong checksum" }
+    })
+  })
 
-  Journal { file, offsets }
+  Journal { file, numbers: numbers.flatten() }
 }
 
 // Copies the journal into the pages. It does no harm to repeat this, or to stop partway.
@@ -146,25 +179,55 @@ fn PageFile.replay_journal(self) {
 
   // Whoever saved the journal may have been killed before its name reached the disk.
   io.sync_parent("{@folder}/journal")
-  for number, offset in journal.offsets {
-    image = journal.file.read_exact(offset, @page_size) else fail damage(number, "is cut short")
-    @file.write_at(Int(number) * @page_size, image)
+  for (first, end) in @batches(journal.numbers.size) {
+    images = @journal_images(journal.file, first, end)
+    for run in runs_in(journal.numbers[first..end]) {
+      @file.write_at(
+        Int(run.first) * @page_size,
+        images[run.at * @page_size..][..run.count * @page_size],
+      )
+    }
   }
 
   @file.sync()
   io.remove("{@folder}/journal")
 }
 
-fn image_of(number: PageNumber, payload: [u8], page_size: PageSize) -> List<u8> {
-  require payload.size <= page_size - frame_bytes
-  claim result.size == page_size
+// Pages that follow one another in the file, and start at position `at` of a list.
+data Run { at: Size, first: PageNumber, count: Size }
 
-  var image = List.filled(4, u8(0))
-  image.put_le32(number)
-  image.extend(payload)
-  image.grow_to(page_size, 0)
-  image.store_le32(0, crc.crc32c(0, image[4..]))
-  image
+fn runs_in(numbers: [PageNumber]) -> List<Run> {
+  var runs = List<Run>()
+  for at, number in numbers {
+    if edit runs.last() is some(run) and Int(run.first) + run.count == number {
+      run.count += 1
+    } else {
+      runs.push(Run { at, first: number, count: 1 })
+    }
+  }
+
+  runs
+}
+
+fn images_of(numbers: [PageNumber], payloads: [List<u8>], page_size: PageSize) -> List<u8> {
+  require payloads.size == numbers.size
+
+  var images = List<u8>()
+  images.reserve_exact(numbers.size * page_size)
+  for at, number in numbers { put_image(edit images, number, payloads[at], page_size) }
+  images
+}
+
+fn put_image(edit out: List<u8>, number: PageNumber, payload: [u8], page_size: PageSize) {
+  require payload.size <= page_size - frame_bytes
+  claim out.size == old out.size + page_size
+
+  start = out.size
+  out.put_le32(0)
+  out.put_le32(number)
+  out.extend(payload)
+  out.grow_to(start + page_size, 0)
+  out.store_le32(start, crc.crc32c(0, out[start + 4..]))
 }
 
 // Returns the number that the image was written for, or none if its checksum is wrong.

@@ -6,7 +6,7 @@ fn create_two_pages() { create("store", 512, [[10], [20]]) }
 
 // Changes page 2, and adds page 3.
 fn commit_change() -> Commit {
-  open("store", :writing).commit([2, 3], number => [u8(number)])
+  open("store", :writing).commit([2, 3], batch => batch.map(number => [u8(number)]))
 }
 
 fn first_bytes(access: Access, count: u32) -> List<u8> {
@@ -26,6 +26,15 @@ test "a commit changes its pages alone, and leaves no journal" {
   expect commit_change() is :finished
   expect first_bytes(:reading, 3) == [10, 2, 3]
   expect not Fs.files.has("store/journal")
+}
+
+test "a commit of many batches, with gaps between its pages, changes those alone" {
+  create("store", 65_536, List.filled(200, [0]))
+  numbers = List.filled_by(200, at => u32(at + 1)).filter(number => number % 7 != 0)
+  outcome = open("store", :writing).commit(numbers, batch => batch.map(number => [u8(number)]))
+  expect outcome is :finished
+  expect first_bytes(:reading, 200)
+    == List.filled_by(200, at => if at % 7 == 6 { 0 } else { u8(at + 1) })
 }
 
 test "a store is made only once, and isn't made by opening it" {

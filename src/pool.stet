@@ -33,13 +33,13 @@ fn fetch(file: PageFile, number: PageNumber) -> Content {
 
 pub fn Pool.commit(take self) -> Commit {
   Pool { file, header, cache, changed } = take self
-  file.commit(changed.keys().sorted(), number => {
+  file.commit(changed.keys().sorted(), batch => batch.map(number => {
     if number == header_page {
       layout.encode(:header(header))
     } else {
       layout.encode(cache[number])
     }
-  })
+  }))
 }
 
 pub fn Pool.page_size(self) -> PageSize { @file.page_size }
