@@ -13,6 +13,9 @@ pub data Junction { id: JunctionId, roads: List<Road> = [], sources: List<Juncti
 
 pub data Page { number: PageNumber, junctions: List<Junction> = [] }
 
+// A junction, and the page that it's on.
+pub data Stop { id: JunctionId, page: PageNumber }
+
 // Every field has a fixed width, so counting a trip or mending a road never overfills a page.
 pub const junction_bytes = 12
 pub const road_bytes = 20

@@ -1,6 +1,8 @@
 // What each kind of page holds, and how that is written as bytes. Numbers are little-endian.
 import cursor { Cursor }
-import ./junctions { Junction, JunctionId, PageNumber, Road }
+import ./junctions {
+  Junction, JunctionId, PageNumber, Road, junction_bytes, road_bytes, source_bytes,
+}
 
 // Free pages form a list, which ends with 0.
 pub data Header { page_count: PageNumber, first_free: PageNumber }
@@ -114,4 +116,41 @@ fn read_junction(edit input: Cursor) -> Junction {
   })
 
   Junction { id, roads, sources: List.filled_by(source_count, _ => input.le64()) }
+}
+
+// A junction where it lies in a page's bytes, for code that reads many pages without decoding them.
+pub data Record { id: JunctionId, at: Size, end: Size, road_count: u16 }
+
+// Returns none for any other kind of page.
+pub fn junction_count(payload: [u8]) -> u16? {
+  if payload.get(0) == junctions_kind { payload.le16(2) } else { none }
+}
+
+// Visits the junctions on a page of junctions. Returns false if one of them is cut short.
+pub inline fn each_record<E>(payload: [u8], visit: fn(Record) fails E) -> Bool {
+  var at: Size = prefix_bytes
+  for _ in 0..payload.load_le16(2) {
+    head = payload.slice(at, at + junction_bytes) else return false
+    road_count = head.load_le16(8)
+    end = at
+      + junction_bytes
+      + road_bytes * Int(road_count)
+      + source_bytes * Int(head.load_le16(10))
+    if end > payload.size { return false }
+
+    visit(Record { id: head.load_le64(0), at, end, road_count })
+    at = end
+  }
+
+  true
+}
+
+pub inline fn road_at(payload: [u8], at: Size) -> Road {
+  bytes = payload[at..at + road_bytes]
+  Road {
+    to: bytes.load_le64(0),
+    page: bytes.load_le32(8),
+    length: bytes.load_le32(12),
+    trips: bytes.load_le32(16),
+  }
 }

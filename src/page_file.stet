@@ -90,7 +90,8 @@ fn read_label(file: io.File) -> PageSize {
   start = file.read_exact(frame_bytes, label.size + 4) else fail damage(0, "is cut short")
   size_bytes = start.strip_prefix(label) else fail damage(0, "isn't the label of a road store")
   page_size = PageSize.of(size_bytes.load_le32(0)) else fail damage(0, "gives no page size")
-  _ = read_payload(file, 0, 0, page_size)
+  var image = List.filled(page_size, u8(0))
+  read_image(file, 0, 0, edit image)
   page_size
 }
 
@@ -99,12 +100,24 @@ pub fn PageFile.payload_bytes(self) -> Size { @page_size - frame_bytes }
 
 // Returns the page's payload, padded with zeros.
 pub fn PageFile.read(self, number: PageNumber) -> List<u8> {
-  if @journal is some(journal) and journal.offsets.get(number) is some(offset) {
-    return read_payload(journal.file, offset, number, @page_size)
-  }
-
-  read_payload(@file, Int(number) * @page_size, number, @page_size)
+  var image = List.filled(@page_size, u8(0))
+  @read_image(number, edit image)
+  image.remove_range(0, frame_bytes)
+  image
 }
+
+// Reads and checks a page, whose payload is then `payload_in(image)`.
+pub fn PageFile.read_image(self, number: PageNumber, edit image: [u8]) {
+  require image.size == @page_size
+
+  if @journal is some(journal) and journal.offsets.get(number) is some(offset) {
+    read_image(journal.file, offset, number, edit image)
+  } else {
+    read_image(@file, Int(number) * @page_size, number, edit image)
+  }
+}
+
+pub fn payload_in(image: [u8]) -> edit [u8] { image[frame_bytes..] }
 
 // The change is safe either way. If it's left in the journal, the next writer finishes it.
 pub type Commit = finished | left_in_journal(reason: Text)
@@ -236,9 +249,8 @@ fn number_in(image: [u8]) -> PageNumber? {
   if image.le32(0) == crc.crc32c(0, image[4..]) { number } else { none }
 }
 
-fn read_payload(file: io.File, offset: Int, number: PageNumber, page_size: PageSize) -> List<u8> {
-  image = file.read_exact(offset, page_size) else fail damage(number, "is cut short")
+fn read_image(file: io.File, offset: Int, number: PageNumber, edit image: [u8]) {
+  if file.read_at(offset, edit image) < image.size { fail damage(number, "is cut short") }
   found = number_in(image) else fail damage(number, "has a wrong checksum")
   if found != number { fail damage(number, "holds page {found} instead") }
-  copy image[frame_bytes..]
 }

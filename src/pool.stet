@@ -47,6 +47,16 @@ pub fn Pool.page_size(self) -> PageSize { @file.page_size }
 // The bytes that a page has for its junctions or entries.
 pub fn Pool.capacity(self) -> Size { @file.payload_bytes() - layout.prefix_bytes }
 
+// Reads a page as bytes, with any change so far, and doesn't keep it.
+pub fn Pool.read_image(self, number: PageNumber, edit image: [u8]) {
+  if @changed.has(number) and @cache.get(number) is some(content) {
+    payload = layout.encode(content)
+    page_file.payload_in(edit image)[..payload.size].copy_from(payload)
+  } else {
+    @file.read_image(number, edit image)
+  }
+}
+
 fn Pool.load(edit self, number: PageNumber) -> edit Content fails io.Error | Damage {
   position = @cache.position(number) else {
     @cache[number] = fetch(@file, number)

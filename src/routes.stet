@@ -1,66 +1,104 @@
-// Finds shortest routes by Dijkstra's algorithm, going from page to page by the roads' own numbers.
-import ./junctions { JunctionId, PageNumber }
+// Finds shortest routes.
+//
+// The module dijkstra defines which route is chosen, and which pages count as searched. This one
+// gets the same answers from a faster search, and asks that one only when it can't tell.
+import ./dijkstra { Route }
+import ./junctions { JunctionId, PageNumber, Stop }
 import ./network
+import ./page_file { Damage }
 import ./pool { Pool }
+import ./searches { Arrival, Search, Way, unreached }
+import ./sheets { Sheet, SheetReader }
 
-pub data Stop { id: JunctionId, page: PageNumber }
-
-// `pages_read` counts the different pages of junctions that the search looked at.
-pub data Route { length: Int, stops: List<Stop>, pages_read: Size }
-
-// The shortest way to a junction that has been found so far.
-data Label { distance: Int, page: PageNumber, previous: JunctionId? }
-
-data Candidate { distance: Int, id: JunctionId }
-
-// Ties go by id and never by page, so moving junctions doesn't even change which route is chosen.
-fn is_nearer(a: Candidate, b: Candidate) -> Bool { (a.distance, a.id) < (b.distance, b.id) }
+// Roads of length 0 have left it open in which order some junctions at the same distance come.
+pub data Tangled {}
 
 // Returns none if no roads lead from one to the other.
 pub fn shortest(edit pages: Pool, from: JunctionId, to: JunctionId) -> Route? {
-  var labels = Map<JunctionId, Label>(), queue = Heap<Candidate>(), seen = Set<PageNumber>()
-  labels[from] = Label { distance: 0, page: network.locate(edit pages, from), previous: none }
-  _ = network.locate(edit pages, to)
-  queue.push(Candidate { distance: 0, id: from }, is_nearer)
-  loop {
-    Candidate { distance, id } = try queue.pop(is_nearer)
-    label = copy labels[id]
-    if distance > label.distance { continue }
-
-    seen.add(label.page)
-    if id == to {
-      return Route { length: distance, stops: stops_to(to, labels), pages_read: seen.size }
+  start = Stop { id: from, page: network.locate(edit pages, from) }
+  end = Stop { id: to, page: network.locate(edit pages, to) }
+  by_pages(pages, start, end) catch e {
+    match e {
+      // A damaged page may be one that was read early, and that the route doesn't depend on.
+      Tangled(_) | Damage(_) => dijkstra.shortest(edit pages, from, to)
+      else => fail e
     }
-
-    network.read_junction(
-      edit pages,
-      label.page,
-      id,
-      junction => for road in junction.roads {
-        further = distance + road.length
-        if labels.get(road.to) is not some(known) or further < known.distance {
-          labels[road.to] = Label { distance: further, page: road.page, previous: id }
-          queue.push(Candidate { distance: further, id: road.to }, is_nearer)
-        }
-      },
-    )
   }
 }
 
-fn stops_to(end: JunctionId, labels: Map<JunctionId, Label>) -> List<Stop> {
-  var stops = List<Stop>(), next: JunctionId? = end
-  while next is some(id) {
-    stops.push(Stop { id, page: labels[id].page })
-    next = labels[id].previous
+fn by_pages(pages: Pool, start: Stop, end: Stop) -> Route? {
+  var search = Search.new(pages.header.page_count), reader = SheetReader.new(pages.page_size())
+  length =
+    distance_between(edit search, start, end, page => Frozen.of(reader.read(pages, page)), _ => 0)
+  if length == unreached { return none }
+
+  stops = stops_between(
+    start,
+    end,
+    stop => search.ways_into(stop, page => Frozen.of(reader.read(pages, page))),
+  )
+  end_is_prompt = is_prompt(
+    end,
+    start,
+    stop => search.ways_into(stop, page => Frozen.of(reader.read(pages, page))),
+  )
+  Route { length, stops, pages_read: 1 + other_pages_before(search, end, length, end_is_prompt) }
+}
+
+pub inline fn distance_between<E>(
+  edit search: Search,
+  start: Stop,
+  end: Stop,
+  load: fn(PageNumber) -> Frozen<Sheet> fails E,
+  still_to_go: fn(PageNumber) -> Int,
+) -> Int {
+  var best = unreached, sent = List<Arrival>()
+  search.deliver(searches.starting_at(start), still_to_go)
+  while search.next_key() <= min(best, unreached - 1) {
+    if search.take_turn(edit sent, load) == end.page { best = search.distance_to(end, load) }
+    for arrival in sent { search.deliver(arrival, still_to_go) }
+    sent.clear()
+  }
+
+  best
+}
+
+// Dijkstra's algorithm takes junctions in order of distance and then of id, and keeps the first
+// road that gives each its final distance. That's the longest such road, or of several, the one
+// from the lowest id.
+pub fn stops_between<E>(
+  start: Stop,
+  end: Stop,
+  ways_into: fn(Stop) -> List<Way> fails E,
+) -> List<Stop> {
+  var stops: List<Stop> = [end], stop = end
+  while stop.id != start.id {
+    ways = ways_into(stop)
+    first = ways.min_by(way => (-Int(way.length), way.from.id)) else panic("the stop was reached")
+    is_tied = ways.any(way => way.length == first.length and way.from != first.from)
+    if is_tied and not is_prompt(first.from, start, ways_into) { fail Tangled {} }
+    stop = first.from
+    stops.push(stop)
   }
 
   stops.reverse()
   stops
 }
 
-// The times that the route goes from one page to another.
-pub fn Route.crossings(self) -> Int {
-  var count = 0
-  for at in 1..@stops.size { count += Int(@stops[at].page != @stops[at - 1].page) }
-  count
+// Whether a junction is waiting by the time that any at its distance is taken, and so comes before
+// all those with higher ids. One that's only reached by roads of length 0 isn't.
+fn is_prompt<E>(stop: Stop, start: Stop, ways_into: fn(Stop) -> List<Way> fails E) -> Bool {
+  stop.id == start.id or ways_into(stop).any(way => way.length > 0)
+}
+
+// Counts the pages, apart from the end's own, with a junction that's taken before the end.
+fn other_pages_before(search: Search, end: Stop, length: Int, end_is_prompt: Bool) -> Size {
+  search.patches.count(patch => {
+    if patch.page == end.page or patch.nearest > length { return false }
+    if patch.nearest < length { return true }
+
+    ties = patch.arrivals.filter(arrival => arrival.distance == length)
+    if not end_is_prompt or ties.any(arrival => arrival.length == 0) { fail Tangled {} }
+    ties.any(arrival => arrival.id < end.id)
+  })
 }

@@ -1,5 +1,6 @@
 import system { FakeDisk }
 import ./model { Edit, Model, new_pool }
+import ./towns { Lengths, some_ends, store_of, town }
 
 with Fs, Disk, FileInfo, FileControl = FakeDisk.new()
 
@@ -32,4 +33,56 @@ test "a long street crosses each page once, and a short trip reads just one" {
   expect route.length == 100 * 4_294_967_295
   expect route.pages_read > 8 and route.crossings() == route.pages_read - 1
   expect shortest(edit pages, 0, 1)?.pages_read == 1
+}
+
+test "routes and their counts are the plain search's, even with ties" (edits: List<Edit>) {
+  var pages = new_pool(), expected = Model {}
+  for change in edits {
+    expected.apply(edit pages, match change {
+      :road(from, to, length) => :road(from, to, length % 3)
+      :hub(id, length) => :hub(id, length % 3)
+      else => change
+    })
+  }
+
+  for from in expected.ids {
+    for to in expected.ids {
+      expect shortest(edit pages, from, to) == dijkstra.shortest(edit pages, from, to)
+    }
+  }
+}
+
+test "routes across a town are the plain search's" {
+  lengths = each(Lengths.all)
+  roads = town(30, lengths, 1)
+  var pages = store_of("store", roads)
+  for (from, to) in some_ends(roads, 40, 2) + [(roads[0].from, roads[0].from)] {
+    expect shortest(edit pages, from, to) == dijkstra.shortest(edit pages, from, to)
+  }
+}
+
+test "without roads of length 0, the plain search is never needed" {
+  roads = town(12, each(Lengths.varied, Lengths.equal), 3)
+  var pages = store_of("store", roads)
+  for (from, to) in some_ends(roads, 40, 4) {
+    start = Stop { id: from, page: network.locate(edit pages, from) }
+    end = Stop { id: to, page: network.locate(edit pages, to) }
+    expect by_pages(pages, start, end) == dijkstra.shortest(edit pages, from, to)
+  }
+}
+
+test "a damaged page fails the routes that depend on it, and no others" {
+  roads = town(8, :varied, 5)
+  _ = store_of("store", roads)
+  page = each(3, 5, 9)
+  Fs.files["store/pages"][512 * page + 100] ^= 1
+  var pages = pool.open("store", :reading)
+  for (from, to) in some_ends(roads, 60, 6) {
+    plain = dijkstra.shortest(edit pages, from, to) catch Damage(_) {
+      expect shortest(edit pages, from, to) fails Damage { .. }
+      continue
+    }
+
+    expect shortest(edit pages, from, to) == plain
+  }
 }

@@ -1,9 +1,10 @@
 // Counts the trips of sample routes on each road, which is what makes some crossings cost more.
+import ./dijkstra { Route }
 import ./junctions { PageNumber }
 import ./listings { Journey }
 import ./network { Refusal }
 import ./pool { Pool }
-import ./routes { Route }
+import ./routes
 
 pub type Percent = Int where 0 <= it <= 100
 
