@@ -2,13 +2,21 @@
 //
 // The module dijkstra defines which route is chosen, and which pages count as searched. This one
 // gets the same answers from a faster search, and asks that one only when it can't tell.
+import cores
+import ./crews
 import ./dijkstra { Route }
 import ./junctions { JunctionId, PageNumber, Stop }
 import ./network
 import ./page_file { Damage }
 import ./pool { Pool }
-import ./searches { Arrival, Search, Way, unreached }
+import ./searches { Search, Way, share_of, unreached }
 import ./sheets { Sheet, SheetReader }
+
+// A search that comes to more pages than this is worth starting other cores for.
+const pages_for_one_core = 800
+
+// The edge of a search has too few pages to keep more than this busy.
+const most_cores = 8
 
 // Roads of length 0 have left it open in which order some junctions at the same distance come.
 pub data Tangled {}
@@ -26,41 +34,39 @@ pub fn shortest(edit pages: Pool, from: JunctionId, to: JunctionId) -> Route? {
   }
 }
 
-fn by_pages(pages: Pool, start: Stop, end: Stop) -> Route? {
-  var search = Search.new(pages.header.page_count), reader = SheetReader.new(pages.page_size())
-  length =
-    distance_between(edit search, start, end, page => Frozen.of(reader.read(pages, page)), _ => 0)
-  if length == unreached { return none }
-
-  stops = stops_between(
-    start,
-    end,
-    stop => search.ways_into(stop, page => Frozen.of(reader.read(pages, page))),
-  )
-  end_is_prompt = is_prompt(
-    end,
-    start,
-    stop => search.ways_into(stop, page => Frozen.of(reader.read(pages, page))),
-  )
-  Route { length, stops, pages_read: 1 + other_pages_before(search, end, length, end_is_prompt) }
-}
-
-pub inline fn distance_between<E>(
-  edit search: Search,
+fn by_pages(
+  pages: Pool,
   start: Stop,
   end: Stop,
-  load: fn(PageNumber) -> Frozen<Sheet> fails E,
-  still_to_go: fn(PageNumber) -> Int,
-) -> Int {
-  var best = unreached, sent = List<Arrival>()
-  search.deliver(searches.starting_at(start), still_to_go)
-  while search.next_key() <= min(best, unreached - 1) {
-    if search.take_turn(edit sent, load) == end.page { best = search.distance_to(end, load) }
-    for arrival in sent { search.deliver(arrival, still_to_go) }
-    sent.clear()
+  solo_pages: Size = pages_for_one_core,
+  core_count: Int? = none,
+) -> Route? {
+  var search = Search.new(pages.header.page_count), reader = SheetReader.new(pages.page_size())
+  best = search.run(start, end, solo_pages, page => reader.read(pages, page), _ => 0)
+  var shares = List<Search>()
+  if search.has_turn_within(best) {
+    shares = crews.finish(search, pages, end, best, core_count else min(cores.count(), most_cores))
+  } else {
+    shares.push(search)
   }
 
-  best
+  length =
+    shares[share_of(end.page, shares.size)].distance_to(end, page => reader.read(pages, page))
+  if length == unreached { return none }
+
+  stops = stops_between(start, end, stop => ways_into(edit shares, edit reader, pages, stop))
+  end_is_prompt = is_prompt(end, start, stop => ways_into(edit shares, edit reader, pages, stop))
+  others = shares.sum(share => other_pages_before(share, end, length, end_is_prompt))
+  Route { length, stops, pages_read: 1 + others }
+}
+
+fn ways_into(
+  edit shares: [Search],
+  edit reader: SheetReader,
+  pages: Pool,
+  stop: Stop,
+) -> List<Way> {
+  shares[share_of(stop.page, shares.size)].ways_into(stop, page => reader.read(pages, page))
 }
 
 // Dijkstra's algorithm takes junctions in order of distance and then of id, and keeps the first
@@ -69,14 +75,14 @@ pub inline fn distance_between<E>(
 pub fn stops_between<E>(
   start: Stop,
   end: Stop,
-  ways_into: fn(Stop) -> List<Way> fails E,
+  ways_to: fn(Stop) -> List<Way> fails E,
 ) -> List<Stop> {
   var stops: List<Stop> = [end], stop = end
   while stop.id != start.id {
-    ways = ways_into(stop)
+    ways = ways_to(stop)
     first = ways.min_by(way => (-Int(way.length), way.from.id)) else panic("the stop was reached")
     is_tied = ways.any(way => way.length == first.length and way.from != first.from)
-    if is_tied and not is_prompt(first.from, start, ways_into) { fail Tangled {} }
+    if is_tied and not is_prompt(first.from, start, ways_to) { fail Tangled {} }
     stop = first.from
     stops.push(stop)
   }
@@ -87,8 +93,8 @@ pub fn stops_between<E>(
 
 // Whether a junction is waiting by the time that any at its distance is taken, and so comes before
 // all those with higher ids. One that's only reached by roads of length 0 isn't.
-fn is_prompt<E>(stop: Stop, start: Stop, ways_into: fn(Stop) -> List<Way> fails E) -> Bool {
-  stop.id == start.id or ways_into(stop).any(way => way.length > 0)
+fn is_prompt<E>(stop: Stop, start: Stop, ways_to: fn(Stop) -> List<Way> fails E) -> Bool {
+  stop.id == start.id or ways_to(stop).any(way => way.length > 0)
 }
 
 // Counts the pages, apart from the end's own, with a junction that's taken before the end.

@@ -1,3 +1,4 @@
+import io
 import system { FakeDisk }
 import ./model { Edit, Model, new_pool }
 import ./towns { Lengths, some_ends, store_of, town }
@@ -65,8 +66,7 @@ test "without roads of length 0, the plain search is never needed" {
   roads = town(12, each(Lengths.varied, Lengths.equal), 3)
   var pages = store_of("store", roads)
   for (from, to) in some_ends(roads, 40, 4) {
-    start = Stop { id: from, page: network.locate(edit pages, from) }
-    end = Stop { id: to, page: network.locate(edit pages, to) }
+    (start, end) = (stop_at(edit pages, from), stop_at(edit pages, to))
     expect by_pages(pages, start, end) == dijkstra.shortest(edit pages, from, to)
   }
 }
@@ -85,4 +85,30 @@ test "a damaged page fails the routes that depend on it, and no others" {
 
     expect shortest(edit pages, from, to) == plain
   }
+}
+
+test "a search that several cores finish finds the same" {
+  roads = town(12, each(Lengths.varied, Lengths.few), 7)
+  var pages = store_of("store", roads)
+  (solo_pages, core_count) = (each(1, 10), each(1, 2, 5))
+  for (from, to) in some_ends(roads, 10, 8) {
+    (start, end) = (stop_at(edit pages, from), stop_at(edit pages, to))
+    expect by_pages(pages, start, end, solo_pages, core_count)
+      == dijkstra.shortest(edit pages, from, to)
+  }
+}
+
+test "cores find the same in any order, and a failed read fails the search" {
+  roads = town(7, :few, 9)
+  var pages = store_of("store", roads)
+  (start, end) = (stop_at(edit pages, roads[0].from), stop_at(edit pages, roads[1].to))
+  plain = dijkstra.shortest(edit pages, start.id, end.id)
+  simulate(() => {
+    found = by_pages(pages, start, end, 1, 3) catch io.Error(_) { return }
+    expect found == plain
+  })
+}
+
+fn stop_at(edit pages: Pool, id: JunctionId) -> Stop {
+  Stop { id, page: network.locate(edit pages, id) }
 }

@@ -63,7 +63,7 @@ pub fn Search.new(page_count: PageNumber) -> Search {
   Search { patch_of_page: List.filled(page_count, 0) }
 }
 
-pub fn starting_at(start: Stop) -> Arrival {
+fn starting_at(start: Stop) -> Arrival {
   Arrival {
     distance: 0,
     id: start.id,
@@ -72,6 +72,27 @@ pub fn starting_at(start: Stop) -> Arrival {
     from_page: start.page,
     length: 0,
   }
+}
+
+// Which of `count` shares of a search has this page.
+pub fn share_of(page: PageNumber, count: Int) -> Int { (Int(page *% 0x9e37_79b1) * count) >> 32 }
+
+pub fn Search.into_shares(take self, count: Int) -> List<Search> {
+  var shares = List.filled_by(count, _ => Search.new(u32(@patch_of_page.size)))
+  for patch in take @patches {
+    edit share = shares[share_of(patch.page, count)]
+    index = u32(share.patches.size)
+    share.patch_of_page[patch.page] = index + 1
+    if patch.sheet is not none { share.open.push(index) }
+    if patch.turn != unreached {
+      share.waiting += 1
+      share.turns.push(Turn { key: patch.turn, patch: index }, is_sooner)
+    }
+
+    share.patches.push(patch)
+  }
+
+  shares
 }
 
 pub fn Search.patch(self, page: PageNumber) -> read Patch? {
@@ -101,18 +122,39 @@ pub inline fn Search.deliver(edit self, arrival: Arrival, still_to_go: fn(PageNu
   }
 }
 
-// The key of the next turn, or `unreached` if there's none.
-pub fn Search.next_key(edit self) -> Int {
+// Searches until the distance to `end` is final, or it has come to `most_pages` pages. Returns the
+// least distance that it found.
+pub inline fn Search.run<E>(
+  edit self,
+  start: Stop,
+  end: Stop,
+  most_pages: Size,
+  load: fn(PageNumber) -> Frozen<Sheet> fails E,
+  still_to_go: fn(PageNumber) -> Int,
+) -> Int {
+  var best = unreached, sent = List<Arrival>()
+  @deliver(starting_at(start), still_to_go)
+  while @patches.size < most_pages and @has_turn_within(best) {
+    if @take_turn(edit sent, load) == end.page { best = @distance_to(end, load) }
+    for arrival in sent { @deliver(arrival, still_to_go) }
+    sent.clear()
+  }
+
+  best
+}
+
+// Whether a page is waiting that could matter to a route of this length.
+pub fn Search.has_turn_within(edit self, length: Int) -> Bool {
   while @turns.peek() is some(turn) {
-    if @patches[turn.patch].turn == turn.key { return turn.key }
+    if @patches[turn.patch].turn == turn.key { return turn.key <= length }
     @turns.pop(is_sooner)
   }
 
-  unreached
+  false
 }
 
-// Gives the next page its turn, and returns its number. `next_key` has to have found one. The
-// arrivals at other pages are added to `sent`.
+// Gives the next page its turn, and returns its number. `has_turn_within` has to have found one.
+// The arrivals at other pages are added to `sent`.
 pub inline fn Search.take_turn<E>(
   edit self,
   edit sent: List<Arrival>,

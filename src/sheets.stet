@@ -42,12 +42,12 @@ inline fn slot_of(id: JunctionId, slots: [u16], ids: [JunctionId]) -> Int {
   slot
 }
 
-pub fn SheetReader.read(edit self, pages: Pool, number: PageNumber) -> Sheet {
+pub fn SheetReader.read(edit self, pages: Pool, number: PageNumber) -> Frozen<Sheet> {
   pages.read_image(number, edit @image)
   image = @image.take()
   sheet = @decode(number, page_file.payload_in(image))
   @image = image
-  sheet
+  Frozen.of(sheet)
 }
 
 pub fn SheetReader.decode(edit self, number: PageNumber, payload: [u8]) -> Sheet {
