@@ -1,5 +1,6 @@
 // What each command does to an open store. Each returns the text to print.
 import ./audit
+import ./counts { Counts }
 import ./junctions { JunctionId }
 import ./listings { Journey, ListedRoad }
 import ./loading
@@ -77,14 +78,15 @@ pub fn route(edit pages: Pool, from: JunctionId, to: JunctionId) -> Text {
     """
 }
 
-pub fn sample(edit pages: Pool, journeys: [Journey]) -> Text {
-  tally = traffic.sample(edit pages, journeys)
-  """
+pub fn sample(edit pages: Pool, journeys: [Journey]) -> (Text, Counts) {
+  (tally, counts) = traffic.sample(edit pages, journeys)
+  report = """
     trips: {tally.trips}
     page crossings: {tally.crossings}
     trips with no route: {tally.trips_without_route}
 
     """
+  (report, counts)
 }
 
 pub fn forget(edit pages: Pool, keep: Percent) -> Text {

@@ -58,8 +58,10 @@ fn stops_to(end: JunctionId, labels: Map<JunctionId, Label>) -> List<Stop> {
 }
 
 // The times that the route goes from one page to another.
-pub fn Route.crossings(self) -> Int {
+pub fn Route.crossings(self) -> Int { crossings_along(@stops) }
+
+pub fn crossings_along(stops: [Stop]) -> Int {
   var count = 0
-  for at in 1..@stops.size { count += Int(@stops[at].page != @stops[at - 1].page) }
+  for at in 1..stops.size { count += Int(stops[at].page != stops[at - 1].page) }
   count
 }

@@ -145,12 +145,16 @@ pub inline fn each_record<E>(payload: [u8], visit: fn(Record) fails E) -> Bool {
   true
 }
 
+// Where the parts of a road are, from its start.
+pub const road_page_offset = 8
+pub const road_trips_offset = 16
+
 pub inline fn road_at(payload: [u8], at: Size) -> Road {
   bytes = payload[at..at + road_bytes]
   Road {
     to: bytes.load_le64(0),
-    page: bytes.load_le32(8),
+    page: bytes.load_le32(road_page_offset),
     length: bytes.load_le32(12),
-    trips: bytes.load_le32(16),
+    trips: bytes.load_le32(road_trips_offset),
   }
 }

@@ -9,7 +9,7 @@ import ./junctions { JunctionId }
 import ./listings { InputError }
 import ./network { Refusal }
 import ./page_file { Damage, FolderProblem, PageSize }
-import ./pool { Pool }
+import ./pool { NoRewrite, Pool, Rewrite }
 import ./traffic { Percent }
 
 // Keeps a road network in the folder STORE, with well-connected junctions on the same page.
@@ -75,7 +75,7 @@ fn run(store: Path, command: Command) -> Text {
     :route(from, to) => inspect(store, (edit pages) => commands.route(edit pages, from, to))
     :sample(file) => {
       journeys = listings.read_journeys(file?.path())
-      change(store, (edit pages) => commands.sample(edit pages, journeys))
+      rewrite(store, (edit pages) => commands.sample(edit pages, journeys))
     }
     :forget(forgetting) =>
       change(store, (edit pages) => commands.forget(edit pages, forgetting.keep))
@@ -90,9 +90,14 @@ fn run(store: Path, command: Command) -> Text {
 
 // Saves all that `work` changes, unless it fails.
 fn change<E>(store: Path, work: fn(edit Pool) -> Text fails E) -> Text {
+  rewrite(store, (edit pages) => (work(edit pages), NoRewrite {}))
+}
+
+// Also saves the pages that `work` leaves to be rewritten.
+fn rewrite<R: Rewrite + Owned, E>(store: Path, work: fn(edit Pool) -> (Text, R) fails E) -> Text {
   var pages = pool.open(store, :writing)
-  output = work(edit pages)
-  if pages.commit() is :left_in_journal(reason) {
+  (output, rest) = work(edit pages)
+  if pages.commit_with(rest) is :left_in_journal(reason) {
     io.print_error("roads: the change is saved, but only in the journal so far: {reason}")
   }
 

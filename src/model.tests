@@ -1,7 +1,11 @@
 // A plain model of a road network, which knows nothing of pages, and generated edits to try on
 // both.
+import ./counts { Tally }
+import ./layout { Header }
+import ./listings { Journey }
 import ./network { Refusal }
-import ./pool { Pool }
+import ./pool { Pool, Rewrite }
+import ./traffic
 
 // With this many, a store has several pages of 512 bytes, and no junction can outgrow one.
 pub const id_count = 16
@@ -18,6 +22,28 @@ pub data Model { ids: Set<u64> = Set(), lengths: Map<(u64, u64), u32> = Map() }
 pub fn new_pool() -> Pool {
   pool.create("store", 512)
   pool.open("store", :writing)
+}
+
+// Puts a rewrite's pages in the pool, so that a test can go on without a commit.
+pub fn apply_rewrite(edit pages: Pool, rewrite: any Rewrite) {
+  numbers = rewrite.numbers()
+  payloads = rewrite.payloads(pages, numbers)
+  for at, number in numbers {
+    pages.put(number, layout.decode(payloads[at]) else panic("bad page"))
+  }
+}
+
+pub fn count_sample(edit pages: Pool, journeys: [Journey]) -> Tally {
+  (tally, counts) = traffic.sample(edit pages, journeys)
+  apply_rewrite(edit pages, counts)
+  tally
+}
+
+// The bytes of every page after the header, and what the header says.
+pub fn contents(pages: Pool) -> (Header, List<List<u8>>) {
+  var payloads = List<List<u8>>()
+  pages.each_page((_, content) => payloads.push(layout.encode(content)))
+  (pages.header, payloads)
 }
 
 fn Model.set_road(edit self, edit pages: Pool, from: u64, to: u64, length: u32) {

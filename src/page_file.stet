@@ -29,6 +29,8 @@ const count_bytes = 4
 // Many pages are read or written in batches of this size, which a core's cache can hold.
 const batch_bytes = 256 * 1024
 
+pub data Batch { first: Int, end: Int }
+
 // `numbers` are the pages in the order of their images.
 type Journal { file: io.File, numbers: List<PageNumber>, offsets: Map<PageNumber, Int> = Map() }
 
@@ -117,12 +119,26 @@ pub fn PageFile.read_image(self, number: PageNumber, edit image: [u8]) {
   }
 }
 
+// Reads and checks the pages in a batch, and passes on each one's number and payload.
+pub fn PageFile.each_payload<E>(self, batch: Batch, visit: fn(PageNumber, [u8]) fails E) {
+  size = (batch.end - batch.first) * @page_size
+  if @journal is none and @file.read_exact(batch.first * @page_size, size) is some(images) {
+    for index in 0..batch.end - batch.first {
+      (number, image) = (u32(batch.first + index), images.chunk(index, @page_size))
+      check_image(number, image)
+      visit(number, payload_in(image))
+    }
+  } else {
+    for number in batch.first..batch.end { visit(u32(number), @read(u32(number))) }
+  }
+}
+
 pub fn payload_in(image: [u8]) -> edit [u8] { image[frame_bytes..] }
 
 // The change is safe either way. If it's left in the journal, the next writer finishes it.
 pub type Commit = finished | left_in_journal(reason: Text)
 
-pub fn PageFile.pages_in_batch(self) -> Size { batch_bytes / @page_size }
+fn PageFile.pages_in_batch(self) -> Size { batch_bytes / @page_size }
 
 // Replaces or adds the pages with these numbers, all or none. `payloads_of` is given the numbers in
 // batches, on several cores, and passes on each one's payload. It may read the old pages.
@@ -133,7 +149,7 @@ pub fn PageFile.commit<E: Copy>(
 ) -> Commit {
   // No page is overwritten until the journal has been saved.
   claim before PageFile.replay_journal(_) { io.save_with returned _ }
-  claim never uses files except [io.save_with, PageFile.replay_journal]
+  claim never uses files except [files.read, io.save_with, PageFile.replay_journal]
 
   if numbers.is_empty() { return :finished }
 
@@ -153,13 +169,17 @@ pub fn PageFile.commit<E: Copy>(
 
 fn PageFile.offset_in_journal(self, index: Int) -> Int { count_bytes + index * @page_size }
 
-// The ranges of `count` pages that are handled together.
-fn PageFile.batches(self, count: Size) -> List<(Int, Int)> {
+// Divides the first `count` pages of a file.
+pub fn PageFile.batches(self, count: Size) -> List<Batch> {
   step = @pages_in_batch()
-  List.filled_by(count.ceil_div(step), at => (at * step, min((at + 1) * step, count)))
+  List.filled_by(count.ceil_div(step), at => Batch {
+    first: at * step,
+    end: min((at + 1) * step, count),
+  })
 }
 
-fn PageFile.journal_images(self, journal: io.File, first: Int, end: Int) -> List<u8> {
+fn PageFile.journal_images(self, journal: io.File, batch: Batch) -> List<u8> {
+  Batch { first, end } = batch
   journal.read_exact(@offset_in_journal(first), (end - first) * @page_size)
     else fail Damage { detail: "the journal shrank" }
 }
@@ -173,8 +193,8 @@ fn PageFile.open_journal(self) -> Journal {
     fail Damage { detail: "the journal has the wrong size" }
   }
 
-  numbers = cores.map(@batches((size - count_bytes) / @page_size), ((first, end)) => {
-    @journal_images(file, first, end).chunks(@page_size).map(image => {
+  numbers = cores.map(@batches((size - count_bytes) / @page_size), batch => {
+    @journal_images(file, batch).chunks(@page_size).map(image => {
       number_in(image) else fail Damage { detail: "the journal has a wrong checksum" }
     })
   })
@@ -192,9 +212,9 @@ fn PageFile.replay_journal(self) {
 
   // Whoever saved the journal may have been killed before its name reached the disk.
   io.sync_parent("{@folder}/journal")
-  for (first, end) in @batches(journal.numbers.size) {
-    images = @journal_images(journal.file, first, end)
-    for run in runs_in(journal.numbers[first..end]) {
+  for batch in @batches(journal.numbers.size) {
+    images = @journal_images(journal.file, batch)
+    for run in runs_in(journal.numbers[batch.first..batch.end]) {
       @file.write_at(
         Int(run.first) * @page_size,
         images[run.at * @page_size..][..run.count * @page_size],
@@ -251,6 +271,10 @@ fn number_in(image: [u8]) -> PageNumber? {
 
 fn read_image(file: io.File, offset: Int, number: PageNumber, edit image: [u8]) {
   if file.read_at(offset, edit image) < image.size { fail damage(number, "is cut short") }
+  check_image(number, image)
+}
+
+fn check_image(number: PageNumber, image: [u8]) {
   found = number_in(image) else fail damage(number, "has a wrong checksum")
   if found != number { fail damage(number, "holds page {found} instead") }
 }

@@ -3,7 +3,7 @@
 import io
 import ./junctions { Junction, PageNumber }
 import ./layout { Content, Header, Node }
-import ./page_file { Access, Commit, Damage, PageFile, PageSize, damage }
+import ./page_file { Access, Batch, Commit, Damage, PageFile, PageSize, damage }
 
 const header_page: PageNumber = 1
 pub const directory_root: PageNumber = 2
@@ -31,15 +31,41 @@ fn fetch(file: PageFile, number: PageNumber) -> Content {
   layout.decode(file.read(number)) else fail damage(number, "can't be decoded")
 }
 
-pub fn Pool.commit(take self) -> Commit {
-  Pool { file, header, cache, changed } = take self
-  file.commit(changed.keys().sorted(), batch => batch.map(number => {
-    if number == header_page {
-      layout.encode(:header(header))
-    } else {
-      layout.encode(cache[number])
-    }
-  }))
+// A change to too many pages to hold in memory, whose bytes are made as they're saved.
+pub trait Rewrite {
+  // In order.
+  numbers(self) -> List<PageNumber>
+
+  // Returns the payloads of some of those pages. `pages` doesn't have the rewrite in it.
+  payloads(self, pages: Pool, numbers: [PageNumber]) -> List<List<u8>> fails io.Error | Damage
+}
+
+pub data NoRewrite {}
+
+pub NoRewrite is Rewrite {
+  fn numbers(self) -> List<PageNumber> { [] }
+  fn payloads(self, _pages: Pool, _numbers: [PageNumber]) -> List<List<u8>> { [] }
+}
+
+pub fn Pool.commit(take self) -> Commit { @commit_with(NoRewrite {}) }
+
+// Saves the pool's changes, and the rewrite on top of them.
+pub fn Pool.commit_with(take self, rewrite: any Rewrite) -> Commit {
+  rewritten = rewrite.numbers()
+  own = @changed.keys().filter(number => not is_among(number, rewritten)).sorted()
+  @file.commit(own + rewritten, batch => {
+    split = batch.partition_point(number => is_among(number, own))
+    var payloads = batch[..split].map(number => {
+      layout.encode(if number == header_page { :header(@header) } else { @cache[number] })
+    })
+
+    payloads.append(rewrite.payloads(self, batch[split..]))
+    payloads
+  })
+}
+
+fn is_among(number: PageNumber, sorted: [PageNumber]) -> Bool {
+  sorted.get(sorted.partition_point(each => each < number)) == number
 }
 
 pub fn Pool.page_size(self) -> PageSize { @file.page_size }
@@ -56,6 +82,23 @@ pub fn Pool.read_image(self, number: PageNumber, edit image: [u8]) {
     @file.read_image(number, edit image)
   }
 }
+
+// All of the pages, in batches for `each_payload`.
+pub fn Pool.batches(self) -> List<Batch> { @file.batches(@header.page_count) }
+
+// Like `read_image`, for the pages in a batch.
+pub fn Pool.each_payload<E>(self, batch: Batch, visit: fn(PageNumber, [u8]) fails E) {
+  if @changed.is_empty() { return @file.each_payload(batch, visit) }
+
+  var image = List.filled(@page_size(), u8(0))
+  for number in u32(batch.first)..u32(batch.end) {
+    @read_image(number, edit image)
+    visit(number, page_file.payload_in(image))
+  }
+}
+
+// Frees the memory of the pages that have only been read.
+pub fn Pool.drop_unchanged(edit self) { @cache.retain((number, _) => @changed.has(number)) }
 
 fn Pool.load(edit self, number: PageNumber) -> edit Content fails io.Error | Damage {
   position = @cache.position(number) else {

@@ -1,7 +1,7 @@
 import system { FakeDisk }
 import ./audit
 import ./listings { Journey }
-import ./model { Edit, Id, Model, new_pool }
+import ./model { Edit, Id, Model, count_sample, new_pool }
 import ./routes
 import ./survey
 import ./traffic
@@ -22,7 +22,7 @@ test "the saving is real, and the map and its routes stay the same" (
   for change in edits { expected.apply(edit pages, change) }
   for (from, to, trips) in wishes {
     if expected.ids.has(from) and expected.ids.has(to) {
-      _ = traffic.sample(edit pages, [Journey { from, to, trips }])
+      _ = count_sample(edit pages, [Journey { from, to, trips }])
     }
   }
 
@@ -58,9 +58,9 @@ test "pages follow the traffic when it changes direction" {
   columns = List.filled_by(8, at => Journey { from: u64(at), to: u64(56 + at), trips: 100 })
   for journeys in [rows, columns, rows] {
     traffic.forget(edit pages, 0)
-    before = traffic.sample(edit pages, journeys).crossings
+    before = count_sample(edit pages, journeys).crossings
     _ = run(edit pages)
-    expect traffic.sample(edit pages, journeys).crossings < before * 2 / 3
+    expect count_sample(edit pages, journeys).crossings < before * 2 / 3
     audit.check(edit pages)
   }
 }

@@ -10,6 +10,8 @@ import ./sheets { Sheet }
 
 pub const unreached = 1 << 62
 
+const fewest_to_close = 64
+
 // A way to the junction `id` from another page. `at` is its position, once its page has had a turn.
 pub data Arrival {
   distance: Int,
@@ -35,6 +37,7 @@ pub type Patch {
   pub readonly nearest: Int = unreached,
   pub readonly farthest: Int = 0,  // Of the junctions that have been reached.
   pub readonly arrivals: List<Arrival> = [],
+  still_to_go: Int,
   applied: u32 = 0,
   is_all_reached: Bool = false,
   turn: Int = unreached,
@@ -55,12 +58,20 @@ pub type Search {
   patch_of_page: List<u32>,        // Each plus 1, or 0 if there's none.
   turns: Heap<Turn> = Heap(),
   open: List<u32> = [],  // The patches that have their sheets.
-  most_open: Size = 64,
+  most_open: Size = fewest_to_close,
   worklist: Worklist = Worklist {},
 }
 
 pub fn Search.new(page_count: PageNumber) -> Search {
   Search { patch_of_page: List.filled(page_count, 0) }
+}
+
+pub fn Search.clear(edit self) {
+  for patch in @patches { @patch_of_page[patch.page] = 0 }
+  @patches.clear()
+  @turns.clear()
+  @open.clear()
+  (@waiting, @most_open) = (0, fewest_to_close)
 }
 
 fn starting_at(start: Stop) -> Arrival {
@@ -104,7 +115,7 @@ pub fn Search.patch(self, page: PageNumber) -> read Patch? {
 pub inline fn Search.deliver(edit self, arrival: Arrival, still_to_go: fn(PageNumber) -> Int) {
   edit number = @patch_of_page.get(arrival.page) else fail damage(arrival.page, "is cut short")
   if number == 0 {
-    @patches.push(Patch { page: arrival.page })
+    @patches.push(Patch { page: arrival.page, still_to_go: still_to_go(arrival.page) })
     number = u32(@patches.size)
   }
 
@@ -114,7 +125,7 @@ pub inline fn Search.deliver(edit self, arrival: Arrival, still_to_go: fn(PageNu
   if patch.arrivals.is_empty() { patch.arrivals.reserve_exact(8) }
   patch.arrivals.push(arrival)
   patch.nearest = min(patch.nearest, arrival.distance)
-  key = arrival.distance + still_to_go(arrival.page)
+  key = arrival.distance + patch.still_to_go
   if key < patch.turn {
     @waiting += Int(patch.turn == unreached)
     patch.turn = key
@@ -171,10 +182,10 @@ pub inline fn Search.take_turn<E>(
   patch.page
 }
 
-fn Search.close_behind(edit self, distance: Int) {
+fn Search.close_behind(edit self, key: Int) {
   @open.retain(index => {
     edit patch = @patches[index]
-    if patch.farthest >= distance or patch.turn != unreached { return true }
+    if patch.farthest + patch.still_to_go >= key or patch.turn != unreached { return true }
 
     patch.sheet = none
     patch.distances = []
@@ -182,7 +193,7 @@ fn Search.close_behind(edit self, distance: Int) {
     false
   })
 
-  @most_open = @open.size + max(@open.size / 4, 64)
+  @most_open = @open.size + max(@open.size / 4, fewest_to_close)
 }
 
 inline fn Search.reopen<E>(edit self, index: u32, load: fn(PageNumber) -> Frozen<Sheet> fails E) {

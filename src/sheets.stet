@@ -22,6 +22,7 @@ pub type SheetReader {
   roads: List<RoadPlace>,
   links: List<Link>,
   exits: List<Exit>,
+  pub readonly most_trips: u32 = 0,  // On any road so far.
 }
 
 pub fn SheetReader.new(page_size: Size) -> SheetReader {
@@ -78,7 +79,10 @@ pub fn SheetReader.decode(edit self, number: PageNumber, payload: [u8]) -> Sheet
   if not is_whole { fail damage(number, "can't be decoded") }
 
   // Each road is written to both lists, and counted in the one where it belongs.
-  var starts = List.filled(count + 1, u16(0)), link_count = 0, exit_count = 0
+  var starts = List.filled(count + 1, u16(0))
+  var link_count = 0
+  var exit_count = 0
+  var most_trips = @most_trips
   edit links = @links[..]
   edit exits = @exits[..]
   for RoadPlace { offset, from } in @roads[..road_count] {
@@ -87,11 +91,13 @@ pub fn SheetReader.decode(edit self, number: PageNumber, payload: [u8]) -> Sheet
     stays = (found != 0) & (road.page == number)
     links[link_count] = Link { from, to: found -% 1, length: road.length }
     exits[exit_count] = Exit { from, to: road.to, page: road.page, length: road.length }
+    most_trips = max(most_trips, road.trips)
     link_count += Int(stays)
     exit_count += Int(not stays)
     starts[Int(from) + 1] = u16(link_count)
   }
 
+  @most_trips = most_trips
   for next in 1..starts.size { starts[next] = max(starts[next], starts[next - 1]) }
   Sheet { ids, starts, links: copy links[..link_count], exits: copy exits[..exit_count] }
 }

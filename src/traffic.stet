@@ -1,4 +1,5 @@
 // Counts the trips of sample routes on each road, which is what makes some crossings cost more.
+import ./counts { Counts, Tally }
 import ./dijkstra { Route }
 import ./junctions { PageNumber }
 import ./listings { Journey }
@@ -8,22 +9,41 @@ import ./routes
 
 pub type Percent = Int where 0 <= it <= 100
 
-pub data Tally { trips: Int = 0, crossings: Int = 0, trips_without_route: Int = 0 }
+// About what even a short journey costs, in pages read.
+const typical_pages_read = 40
 
-// Sends each journey's trips along its shortest route.
-pub fn sample(edit pages: Pool, journeys: [Journey]) -> Tally {
-  var tally = Tally {}
-  for journey in journeys {
-    if routes.shortest(edit pages, journey.from, journey.to) is some(route) {
-      add_trips(edit pages, route, journey.trips)
-      tally.trips += journey.trips
-      tally.crossings += route.crossings() * journey.trips
-    } else {
-      tally.trips_without_route += journey.trips
-    }
+// Sends each journey's trips along its shortest route. Some of them may be left in the `Counts`,
+// which have to be saved along with the pool.
+pub fn sample(edit pages: Pool, journeys: [Journey]) -> (Tally, Counts) {
+  // Reading the whole map only pays if the searches would read more than that.
+  var tally = Tally {}, done = 0, pages_read = journeys.size * typical_pages_read
+  while done < journeys.size and pages_read < pages.header.page_count {
+    pages_read += sample_one(edit pages, edit tally, journeys[done])
+    done += 1
   }
 
-  tally
+  if done < journeys.size and counts.of_journeys(edit pages, journeys[done..]) is some(found) {
+    tally.trips += found.tally.trips
+    tally.crossings += found.tally.crossings
+    tally.trips_without_route += found.tally.trips_without_route
+    return (tally, found)
+  }
+
+  for journey in journeys[done..] { _ = sample_one(edit pages, edit tally, journey) }
+  (tally, Counts {})
+}
+
+// Returns about how many pages it searched.
+fn sample_one(edit pages: Pool, edit tally: Tally, journey: Journey) -> Size {
+  route = routes.shortest(edit pages, journey.from, journey.to) else {
+    tally.trips_without_route += journey.trips
+    return pages.header.page_count / 2
+  }
+
+  add_trips(edit pages, route, journey.trips)
+  tally.trips += journey.trips
+  tally.crossings += route.crossings() * journey.trips
+  route.pages_read
 }
 
 fn add_trips(edit pages: Pool, route: Route, trips: u32) {

@@ -1,6 +1,7 @@
 import system { FakeDisk }
-import ./model { Edit, Id, Model, new_pool }
+import ./model { Edit, Id, Model, contents, count_sample, new_pool }
 import ./survey
+import ./towns { Lengths, some_ends, store_of, town }
 
 with Fs, Disk, FileInfo, FileControl = FakeDisk.new()
 
@@ -14,11 +15,48 @@ test "the crossings counted along the routes are those that the roads record" (
     .map(((from, to, trips)) => Journey { from, to, trips })
     .filter(journey => expected.ids.has(journey.from) and expected.ids.has(journey.to))
 
-  tally = sample(edit pages, journeys)
+  tally = count_sample(edit pages, journeys)
   expect tally.trips + tally.trips_without_route == journeys.sum(journey => Int(journey.trips))
   expect survey.of_store(pages).sample_crossings() == tally.crossings
   expected.expect_same(edit pages)
 
   forget(edit pages, 0)
   expect survey.of_store(pages).sample_crossings() == 0
+}
+
+fn plain_sample(edit pages: Pool, journeys: [Journey]) -> Tally {
+  var tally = Tally {}
+  for journey in journeys {
+    if dijkstra.shortest(edit pages, journey.from, journey.to) is some(route) {
+      add_trips(edit pages, route, journey.trips)
+      tally.trips += journey.trips
+      tally.crossings += route.crossings() * journey.trips
+    } else {
+      tally.trips_without_route += journey.trips
+    }
+  }
+
+  tally
+}
+
+test "a sample of any size counts the same as the plain search, one journey at a time" {
+  roads = town(24, each(Lengths.all), 1)
+  var fast = store_of("fast", roads), plain = store_of("plain", roads)
+  for count in [1, 3, 60] {
+    journeys =
+      some_ends(roads, count, count).map(((from, to)) => Journey { from, to, trips: u32(to % 5) })
+    expect count_sample(edit fast, journeys) == plain_sample(edit plain, journeys)
+    expect contents(fast) == contents(plain)
+  }
+}
+
+test "counts may reach their limit, and the first journey that fails is the one reported" {
+  var pages = new_pool()
+  for from in u64(1)..4 { network.set_road(edit pages, from, from + 1, 1) }
+  most = Journey { from: 2, to: 3, trips: u32.max_value() }
+  expect count_sample(edit pages, [most, Journey { ..most, from: 3, to: 4 }]).crossings == 0
+
+  (too_many, unknown) = (Journey { from: 1, to: 4, trips: 1 }, Journey { from: 1, to: 9, trips: 1 })
+  expect sample(edit pages, [unknown, too_many]) fails Refusal.no_junction(9)
+  expect sample(edit pages, [too_many, unknown]) fails Refusal.too_many_trips(2, 3)
 }

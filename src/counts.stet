@@ -1,0 +1,130 @@
+// Routes many journeys at once on all cores, and adds their trips to the pages as those are saved.
+import cores
+import ./atlas { Atlas, Ends }
+import ./dijkstra
+import ./junctions { JunctionId, PageNumber, Stop, junction_bytes, road_bytes }
+import ./layout
+import ./listings { Journey }
+import ./network
+import ./page_file { Damage }
+import ./pool { Pool, Rewrite }
+import ./routes { Tangled }
+
+const journeys_in_batch = 8
+
+pub data Tally { trips: Int = 0, crossings: Int = 0, trips_without_route: Int = 0 }
+
+pub data Addition { from: JunctionId, to: JunctionId, trips: u32 }
+
+// The trips to add to the roads, by the number of the page that they start on.
+pub data Counts { tally: Tally = Tally {}, by_page: List<List<Addition>> = [] }
+
+type Finding = route(List<Stop>) | no_route | tangled
+
+// Returns none if a count might overflow or a page is damaged. Which journey that stops, if any, is
+// found by taking them one at a time.
+pub fn of_journeys(edit pages: Pool, journeys: [Journey]) -> Counts? {
+  try_to_count(edit pages, journeys) catch Damage(_) { none }
+}
+
+fn try_to_count(edit pages: Pool, journeys: [Journey]) -> Counts? {
+  var map = Atlas.read(pages)
+  if journeys.sum(journey => Int(journey.trips)) > u32.max_value() - map.most_trips { return none }
+
+  ends = journeys.map(journey => Ends {
+    start: Stop { id: journey.from, page: network.locate(edit pages, journey.from) },
+    end: Stop { id: journey.to, page: network.locate(edit pages, journey.to) },
+  })
+
+  pages.drop_unchanged()
+  map.prepare(ends)
+  empty = Counts { by_page: List.filled(pages.header.page_count, []) }
+  batches = List.filled_by(ends.size.ceil_div(journeys_in_batch), at => at * journeys_in_batch)
+  var (counts, tangled) = cores.fold(
+    batches,
+    :any_order,
+    (empty, List<Journey>()),
+    first => (first, find_routes(map, ends, first)),
+    (edit total, take batch) => for at, finding in batch.1 {
+      journey = journeys[batch.0 + at]
+      match finding {
+        :route(stops) => total.0.add(stops, journey.trips)
+        :no_route => total.0.tally.trips_without_route += journey.trips
+        :tangled => total.1.push(journey)
+      }
+    },
+  )
+
+  for journey in tangled {
+    route = dijkstra.shortest(edit pages, journey.from, journey.to) else panic("there was a route")
+    counts.add(route.stops, journey.trips)
+  }
+
+  counts
+}
+
+fn find_routes(map: Atlas, ends: [Ends], first: Int) -> List<Finding> {
+  var search = map.new_search()
+  List.filled_by(min(journeys_in_batch, ends.size - first), at => {
+    stops = map.route(edit search, first + at, ends[first + at]) catch Tangled(_) {
+      return :tangled
+    }
+
+    :route(stops else return :no_route)
+  })
+}
+
+fn Counts.add(edit self, stops: [Stop], trips: u32) {
+  @tally.trips += trips
+  @tally.crossings += dijkstra.crossings_along(stops) * trips
+  for at in 1..stops.size {
+    (from, to) = (stops[at - 1].id, stops[at].id)
+    edit additions = @by_page[stops[at - 1].page]
+    if edit additions.first_where(each => each.from == from and each.to == to) is some(addition) {
+      addition.trips += trips
+    } else {
+      additions.push(Addition { from, to, trips })
+    }
+  }
+}
+
+pub Counts is Rewrite {
+  fn numbers(self) -> List<PageNumber> {
+    var numbers = List<PageNumber>()
+    for number, additions in @by_page {
+      if not additions.is_empty() { numbers.push(u32(number)) }
+    }
+
+    numbers
+  }
+
+  fn payloads(self, pages: Pool, numbers: [PageNumber]) -> List<List<u8>> {
+    var image = List.filled(pages.page_size(), u8(0))
+    numbers.map(number => {
+      pages.read_image(number, edit image)
+      with_trips(page_file.payload_in(image), @by_page[number])
+    })
+  }
+}
+
+fn with_trips(payload: [u8], additions: [Addition]) -> List<u8> {
+  var changed = copy payload, done = 0
+  is_whole = layout.each_record(
+    payload,
+    record => for addition in additions {
+      if addition.from != record.id { continue }
+
+      for k in 0..record.road_count {
+        at = record.at + junction_bytes + k * road_bytes
+        road = layout.road_at(payload, at)
+        if road.to == addition.to {
+          changed.store_le32(at + layout.road_trips_offset, road.trips + addition.trips)
+          done += 1
+        }
+      }
+    },
+  )
+
+  if not is_whole or done < additions.size { panic("a route takes stored roads") }
+  changed
+}
