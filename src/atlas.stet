@@ -1,140 +1,135 @@
-// A whole map in memory, for finding many routes at once.
-//
-// Its searches are steered by landmarks: if a landmark is 100 from a route's end and at most 30
-// from any junction on some page, then that page is at least 70 from the end.
+// A whole map in a few flat lists, for the commands that use most of it. Its junctions are numbered
+// in the order of their pages.
 import cores
-import ./junctions { PageNumber, Stop }
+import parallel
+import ./junctions { JunctionId, PageNumber, Stop, junction_bytes, road_bytes }
 import ./layout
-import ./page_file { damage }
+import ./page_file { Batch, damage }
 import ./pool { Pool }
-import ./routes
-import ./searches { Search, unreached }
-import ./sheets { Sheet, SheetReader }
+import ./scans { Scanner }
 
-const landmark_count = 8
+// What's kept about each road, apart from its ends.
+pub type Measure = length | trips
 
-pub data Ends { start: Stop, end: Stop }
+pub data Arc { to: u32, amount: u32 }
 
-// `farthest` has the distance to the farthest junction that it reaches on each page. `ends` has the
-// distance to the end of each journey, or none if it doesn't reach the start, and so can't help.
-data Landmark { farthest: List<Int>, ends: List<Int?> }
-
-pub type Atlas {
-  sheets: List<Frozen<Sheet>?>,
-  pub readonly most_trips: u32,  // On any one road.
-  landmarks: List<Landmark> = [],
+// Page p has the junctions from page_starts[p] up to page_starts[p + 1], and likewise junction j
+// has the arcs from arc_starts[j]. `neighbors` lists for each page the others that it has roads to.
+pub data Atlas {
+  page_starts: List<u32> = [],
+  neighbors: List<List<PageNumber>> = [],
+  ids: List<JunctionId> = [],
+  bytes: List<u16> = [],
+  arc_starts: List<u32> = [],
+  arcs: List<Arc> = [],
+  most_trips: u32 = 0,  // On any one road.
 }
 
-pub fn Atlas.read(pages: Pool) -> Atlas {
-  batches = cores.map(pages.batches(), batch => {
-    var reader = SheetReader.new(pages.page_size()), sheets = List<Frozen<Sheet>?>()
-    pages.each_payload(batch, (number, payload) => {
-      is_sheet = layout.junction_count(payload) is not none
-      sheets.push(if is_sheet { Frozen.of(reader.decode(number, payload)) } else { none })
-    })
+// An arc that leaves its page, and can't be given its end until that's been read.
+data Exit { arc: u32, page: PageNumber, to: JunctionId }
 
-    (sheets, reader.most_trips)
+// The atlas of a batch of pages, whose numbers count from the start of the batch.
+data Part { atlas: Atlas, exits: List<Exit> }
+
+// The arcs from `first_arc` on came from one part.
+data Joint { first_arc: Int, exits: List<Exit> }
+
+pub fn Atlas.read(pages: Pool, measure: Measure) -> Atlas {
+  // Reserving the most that the pages could hold saves copying, and what isn't used costs nothing.
+  var empty = Atlas {}
+  room = Int(pages.header.page_count) * pages.capacity()
+  empty.ids.reserve_exact(room / (junction_bytes + road_bytes))
+  empty.arcs.reserve_exact(room / road_bytes)
+  var (atlas, joints) = cores.fold(
+    pages.batches(),
+    :in_order,
+    (empty, List<Joint>()),
+    batch => read_part(pages, batch, measure),
+    (edit whole, take part) => whole.1.push(whole.0.append(part)),
+  )
+
+  atlas.page_starts.push(u32(atlas.ids.size))
+  atlas.arc_starts.push(u32(atlas.arcs.size))
+  ends = parallel.map(joints, joint => atlas.ends_of(joint.exits))
+  bounds = joints.map(joint => joint.first_arc) + [atlas.arcs.size]
+  parallel.parts(edit atlas.arcs, bounds, (part, edit arcs) => {
+    for at, exit in joints[part].exits { arcs[exit.arc].to = ends[part][at] }
   })
-
-  var atlas = Atlas { sheets: [], most_trips: 0 }
-  for (sheets, most_trips) in take batches {
-    atlas.sheets.append(sheets)
-    atlas.most_trips = max(atlas.most_trips, most_trips)
-  }
 
   atlas
 }
 
-fn Atlas.sheet(self, page: PageNumber) -> Frozen<Sheet> {
-  @sheets[page] else fail damage(page, "should hold junctions")
-}
+simd fn read_part(pages: Pool, batch: Batch, measure: Measure) -> Part {
+  var part = Atlas {}, exits = List<Exit>(), scanner = Scanner(pages.page_size())
+  part.arcs.reserve_exact((batch.end - batch.first) * pages.capacity() / road_bytes)
+  pages.each_payload(batch, (number, payload) => {
+    first = part.ids.size
+    var next_arc = u32(part.arcs.size), neighbors = List<PageNumber>()
+    if layout.junction_count(payload) is not none {
+      scanner.scan(
+        number,
+        payload,
+        record => {
+          part.ids.push(record.id)
+          part.bytes.push(u16(record.end - record.at))
+          part.arc_starts.push(next_arc)
+          next_arc += record.road_count
+        },
+        (road, _, to) => {
+          if to < 0 {
+            exits.push(Exit { arc: u32(part.arcs.size), page: road.page, to: road.to })
+            neighbors.push_unique(road.page)
+          }
 
-// Sets up landmarks for these journeys, which `route` then knows by their positions.
-pub fn Atlas.prepare(edit self, journeys: [Ends]) {
-  @landmarks = cores.map(@outlying_stops(journeys), stop => @survey(stop, journeys))
-}
-
-// Junctions that are as many pages as can be from each other, and so around the map's edge.
-fn Atlas.outlying_stops(self, journeys: [Ends]) -> List<Stop> {
-  first = journeys.first() else return []
-  var neighbors = List<PageNumber>(), starts: List<Int> = [0]
-  for maybe in @sheets {
-    if maybe is some(sheet) {
-      for exit in sheet.exits {
-        if exit.page < @sheets.size and not neighbors[starts[starts.size - 1]..].has(exit.page) {
-          neighbors.push(exit.page)
-        }
-      }
+          amount = if measure is :length { road.length } else { road.trips }
+          part.arcs.push(Arc { to: u32(first + max(to, 0)), amount })
+          part.most_trips = max(part.most_trips, road.trips)
+        },
+      )
     }
 
-    starts.push(neighbors.size)
-  }
-
-  var stops = List<Stop>()
-  var hops = List.filled(@sheets.size, u32.max_value())
-  var page = first.start.page
-  for round in 0..landmark_count {
-    var queue: List<PageNumber> = [page], at = 0
-    if round == 1 { hops.fill(u32.max_value()) }  // The journey's start isn't a landmark.
-    hops[page] = 0
-    while at < queue.size {
-      from = queue[at]
-      at += 1
-      for next in neighbors[starts[from]..starts[from + 1]] {
-        if hops[next] > hops[from] + 1 {
-          hops[next] = hops[from] + 1
-          queue.push(next)
-        }
-      }
-    }
-
-    // A junction with a road off its page isn't likely to be on an island.
-    page = u32(hops.find_max_by(count => count +% 1) else panic("a store has pages"))
-    if @sheets[page] is some(sheet) and sheet.exits.first() is some(exit) {
-      stops.push_unique(Stop { id: exit.to, page: exit.page })
-    }
-  }
-
-  stops
-}
-
-fn Atlas.survey(self, from: Stop, journeys: [Ends]) -> Landmark {
-  var search = Search.new(u32(@sheets.size)), farthest = List.filled(@sheets.size, 0)
-  nowhere = Stop { id: 0, page: 0 }
-  _ = search.run(from, nowhere, @sheets.size + 1, page => @sheet(page), _ => 0)
-  for patch in search.patches { farthest[patch.page] = patch.farthest }
-  ends = journeys.map(journey => {
-    if search.distance_to(journey.start, page => @sheet(page)) == unreached { return none }
-    some(search.distance_to(journey.end, page => @sheet(page)))
+    part.page_starts.push(u32(first))
+    part.neighbors.push(neighbors)
   })
 
-  Landmark { farthest, ends }
+  Part { atlas: part, exits }
 }
 
-pub fn Atlas.new_search(self) -> Search { Search.new(u32(@sheets.size)) }
+fn Atlas.append(edit self, take part: Part) -> Joint {
+  Part { atlas, exits } = take part
+  (first, first_arc) = (u32(@ids.size), u32(@arcs.size))
+  for start in atlas.page_starts { @page_starts.push(first + start) }
+  for start in atlas.arc_starts { @arc_starts.push(first_arc + start) }
+  for arc in atlas.arcs { @arcs.push(Arc { ..arc, to: first + arc.to }) }
+  @ids.extend(atlas.ids)
+  @bytes.extend(atlas.bytes)
+  @neighbors.append(take atlas.neighbors)
+  @most_trips = max(@most_trips, atlas.most_trips)
+  Joint { first_arc, exits }
+}
 
-// The stops of the route for the journey at `index`, or none if there's no route.
-pub fn Atlas.route(self, edit search: Search, index: Size, journey: Ends) -> List<Stop>? {
-  if @landmarks.any(landmark => landmark.ends[index] == unreached) { return none }
+simd fn Atlas.ends_of(self, exits: [Exit]) -> List<u32> {
+  exits.map(exit => @number_of(Stop { id: exit.to, page: exit.page }))
+}
 
-  ends = @landmarks.map(landmark => landmark.ends[index] else 0)
-  search.clear()
-  length = search.run(
-    journey.start,
-    journey.end,
-    @sheets.size + 1,
-    page => @sheet(page),
-    page => {
-      var bound = 0
-      for at, landmark in @landmarks { bound = max(bound, ends[at] - landmark.farthest[page]) }
-      bound
-    },
-  )
+pub fn Atlas.page_count(self) -> Size { @neighbors.size }
 
-  if length == unreached { return none }
-  routes.stops_between(
-    journey.start,
-    journey.end,
-    stop => search.ways_into(stop, page => @sheet(page)),
-  )
+pub inline fn Atlas.number_of(self, stop: Stop) -> u32 {
+  if stop.page < @page_count() {
+    first = @page_starts[stop.page]
+    if @ids[first..@page_starts[stop.page + 1]].find(stop.id) is some(at) { return first + u32(at) }
+  }
+
+  fail damage(stop.page, "lacks junction {stop.id}")
+}
+
+pub fn Atlas.stop(self, junction: u32) -> Stop {
+  Stop {
+    id: @ids[junction],
+    page: u32(@page_starts.partition_point(start => start <= junction) - 1),
+  }
+}
+
+pub inline fn Atlas.arcs_from(self, junction: u32) -> [Arc] {
+  @arcs[@arc_starts[junction]..@arc_starts[Int(junction) + 1]]
 }

@@ -1,16 +1,15 @@
 // Routes many journeys at once on all cores, and adds their trips to the pages as those are saved.
 import cores
-import ./atlas { Atlas, Ends }
+import ./atlas { Atlas }
 import ./dijkstra
 import ./junctions { JunctionId, PageNumber, Stop, junction_bytes, road_bytes }
+import ./landmarks { Finder, Landmarks }
 import ./layout
 import ./listings { Journey }
 import ./network
 import ./page_file { Damage }
 import ./pool { Pool, Rewrite }
 import ./routes { Tangled }
-
-const journeys_in_batch = 8
 
 pub data Tally { trips: Int = 0, crossings: Int = 0, trips_without_route: Int = 0 }
 
@@ -19,7 +18,29 @@ pub data Addition { from: JunctionId, to: JunctionId, trips: u32 }
 // The trips to add to the roads, by the number of the page that they start on.
 pub data Counts { tally: Tally = Tally {}, by_page: List<List<Addition>> = [] }
 
+// A journey, and the numbers of its ends in the atlas.
+data Task { journey: Journey, start: u32, end: u32 }
+
 type Finding = route(List<Stop>) | no_route | tangled
+
+// The cores take the tasks in turn. Journeys that are tangled are left for the plain search.
+locked port Desk = Agenda { next, finish, close }
+
+type Agenda { tasks: List<Task>, counts: Counts, tangled: List<Journey> = [] }
+
+fn Agenda.next(edit self) -> Task? { @tasks.pop() }
+
+fn Agenda.finish(edit self, journey: Journey, finding: Finding) {
+  match finding {
+    :route(stops) => @counts.add(stops, journey.trips)
+    :no_route => @counts.tally.trips_without_route += journey.trips
+    :tangled => @tangled.push(journey)
+  }
+}
+
+fn Agenda.close(edit self) -> (Counts, List<Journey>) {
+  (replace(edit @counts, Counts {}), @tangled.take())
+}
 
 // Returns none if a count might overflow or a page is damaged. Which journey that stops, if any, is
 // found by taking them one at a time.
@@ -28,32 +49,31 @@ pub fn of_journeys(edit pages: Pool, journeys: [Journey]) -> Counts? {
 }
 
 fn try_to_count(edit pages: Pool, journeys: [Journey]) -> Counts? {
-  var map = Atlas.read(pages)
+  map = Atlas.read(pages, :length)
   if journeys.sum(journey => Int(journey.trips)) > u32.max_value() - map.most_trips { return none }
 
-  ends = journeys.map(journey => Ends {
-    start: Stop { id: journey.from, page: network.locate(edit pages, journey.from) },
-    end: Stop { id: journey.to, page: network.locate(edit pages, journey.to) },
+  tasks = journeys.map(journey => Task {
+    journey,
+    start: map.number_of(Stop { id: journey.from, page: network.locate(edit pages, journey.from) }),
+    end: map.number_of(Stop { id: journey.to, page: network.locate(edit pages, journey.to) }),
   })
 
   pages.drop_unchanged()
-  map.prepare(ends)
-  empty = Counts { by_page: List.filled(pages.header.page_count, []) }
-  batches = List.filled_by(ends.size.ceil_div(journeys_in_batch), at => at * journeys_in_batch)
-  var (counts, tangled) = cores.fold(
-    batches,
-    :any_order,
-    (empty, List<Journey>()),
-    first => (first, find_routes(map, ends, first)),
-    (edit total, take batch) => for at, finding in batch.1 {
-      journey = journeys[batch.0 + at]
-      match finding {
-        :route(stops) => total.0.add(stops, journey.trips)
-        :no_route => total.0.tally.trips_without_route += journey.trips
-        :tangled => total.1.push(journey)
+  landmarks = Landmarks.survey(map, map.stop((try tasks.first()).start).page)
+  core_count = min(cores.count(), tasks.size)
+  var (counts, tangled) = with Desk = Agenda {
+    tasks,
+    counts: Counts { by_page: List.filled(map.page_count(), []) },
+  } {
+    cores.each(core_count, _ => {
+      var finder = Finder(map)
+      while Desk.next() is some(task) {
+        Desk.finish(task.journey, find(edit finder, map, landmarks, task))
       }
-    },
-  )
+    })
+
+    Desk.close()
+  }
 
   for journey in tangled {
     route = dijkstra.shortest(edit pages, journey.from, journey.to) else panic("there was a route")
@@ -63,15 +83,9 @@ fn try_to_count(edit pages: Pool, journeys: [Journey]) -> Counts? {
   counts
 }
 
-fn find_routes(map: Atlas, ends: [Ends], first: Int) -> List<Finding> {
-  var search = map.new_search()
-  List.filled_by(min(journeys_in_batch, ends.size - first), at => {
-    stops = map.route(edit search, first + at, ends[first + at]) catch Tangled(_) {
-      return :tangled
-    }
-
-    :route(stops else return :no_route)
-  })
+fn find(edit finder: Finder, map: Atlas, landmarks: Landmarks, task: Task) -> Finding {
+  route = finder.route(map, landmarks, task.start, task.end) catch Tangled(_) { return :tangled }
+  :route((route else return :no_route).map(junction => map.stop(junction)))
 }
 
 fn Counts.add(edit self, stops: [Stop], trips: u32) {

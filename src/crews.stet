@@ -72,7 +72,7 @@ fn work(core: Int, count: Int, pages: Pool, end: Stop) {
   var sent = List<Arrival>(), outgoing = List.filled(count, List<Arrival>())
   while next_delivery(core) is :mail(arrivals, known) {
     var best = known
-    for arrival in arrivals { search.deliver(arrival, _ => 0) }
+    for arrival in arrivals { search.deliver(arrival) }
     for _ in 0..search.waiting.ceil_div(8) {
       if not search.has_turn_within(best) { break }
 
@@ -83,7 +83,7 @@ fn work(core: Int, count: Int, pages: Pool, end: Stop) {
 
       for arrival in sent {
         owner = share_of(arrival.page, count)
-        if owner == core { search.deliver(arrival, _ => 0) } else { outgoing[owner].push(arrival) }
+        if owner == core { search.deliver(arrival) } else { outgoing[owner].push(arrival) }
       }
 
       sent.clear()

@@ -42,7 +42,7 @@ fn by_pages(
   core_count: Int? = none,
 ) -> Route? {
   var search = Search.new(pages.header.page_count), reader = SheetReader.new(pages.page_size())
-  best = search.run(start, end, solo_pages, page => reader.read(pages, page), _ => 0)
+  best = search.run(start, end, solo_pages, page => reader.read(pages, page))
   var shares = List<Search>()
   if search.has_turn_within(best) {
     shares = crews.finish(search, pages, end, best, core_count else min(cores.count(), most_cores))
@@ -65,22 +65,22 @@ fn ways_into(
   edit reader: SheetReader,
   pages: Pool,
   stop: Stop,
-) -> List<Way> {
+) -> List<Way<Stop>> {
   shares[share_of(stop.page, shares.size)].ways_into(stop, page => reader.read(pages, page))
 }
 
 // Dijkstra's algorithm takes junctions in order of distance and then of id, and keeps the first
 // road that gives each its final distance. That's the longest such road, or of several, the one
 // from the lowest id.
-pub fn stops_between<E>(
-  start: Stop,
-  end: Stop,
-  ways_to: fn(Stop) -> List<Way> fails E,
-) -> List<Stop> {
-  var stops: List<Stop> = [end], stop = end
-  while stop.id != start.id {
+pub fn stops_between<Place: Plain + Equal, E>(
+  start: Place,
+  end: Place,
+  ways_to: fn(Place) -> List<Way<Place>> fails E,
+) -> List<Place> {
+  var stops: List<Place> = [end], stop = end
+  while stop != start {
     ways = ways_to(stop)
-    first = ways.min_by(way => (-Int(way.length), way.from.id)) else panic("the stop was reached")
+    first = ways.min_by(way => (-Int(way.length), way.from_id)) else panic("the stop was reached")
     is_tied = ways.any(way => way.length == first.length and way.from != first.from)
     if is_tied and not is_prompt(first.from, start, ways_to) { fail Tangled {} }
     stop = first.from
@@ -93,8 +93,12 @@ pub fn stops_between<E>(
 
 // Whether a junction is waiting by the time that any at its distance is taken, and so comes before
 // all those with higher ids. One that's only reached by roads of length 0 isn't.
-fn is_prompt<E>(stop: Stop, start: Stop, ways_to: fn(Stop) -> List<Way> fails E) -> Bool {
-  stop.id == start.id or ways_to(stop).any(way => way.length > 0)
+fn is_prompt<Place: Plain + Equal, E>(
+  stop: Place,
+  start: Place,
+  ways_to: fn(Place) -> List<Way<Place>> fails E,
+) -> Bool {
+  stop == start or ways_to(stop).any(way => way.length > 0)
 }
 
 // Counts the pages, apart from the end's own, with a junction that's taken before the end.

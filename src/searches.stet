@@ -10,8 +10,6 @@ import ./sheets { Sheet }
 
 pub const unreached = 1 << 62
 
-const fewest_to_close = 64
-
 // A way to the junction `id` from another page. `at` is its position, once its page has had a turn.
 pub data Arrival {
   distance: Int,
@@ -24,7 +22,7 @@ pub data Arrival {
 }
 
 // The last road of a shortest way to some junction.
-pub data Way { from: Stop, length: u32 }
+pub data Way<Place> { from: Place, from_id: JunctionId, length: u32 }
 
 // What a search knows about a page.
 //
@@ -37,7 +35,6 @@ pub type Patch {
   pub readonly nearest: Int = unreached,
   pub readonly farthest: Int = 0,  // Of the junctions that have been reached.
   pub readonly arrivals: List<Arrival> = [],
-  still_to_go: Int,
   applied: u32 = 0,
   is_all_reached: Bool = false,
   turn: Int = unreached,
@@ -58,20 +55,12 @@ pub type Search {
   patch_of_page: List<u32>,        // Each plus 1, or 0 if there's none.
   turns: Heap<Turn> = Heap(),
   open: List<u32> = [],  // The patches that have their sheets.
-  most_open: Size = fewest_to_close,
+  most_open: Size = 64,
   worklist: Worklist = Worklist {},
 }
 
 pub fn Search.new(page_count: PageNumber) -> Search {
   Search { patch_of_page: List.filled(page_count, 0) }
-}
-
-pub fn Search.clear(edit self) {
-  for patch in @patches { @patch_of_page[patch.page] = 0 }
-  @patches.clear()
-  @turns.clear()
-  @open.clear()
-  (@waiting, @most_open) = (0, fewest_to_close)
 }
 
 fn starting_at(start: Stop) -> Arrival {
@@ -110,12 +99,10 @@ pub fn Search.patch(self, page: PageNumber) -> read Patch? {
   @patches.get(Int(try @patch_of_page.get(page)) - 1)
 }
 
-// `still_to_go` may be any lower bound on the distance from the arrival's page to the search's end.
-// The page's turn is put off by that much.
-pub inline fn Search.deliver(edit self, arrival: Arrival, still_to_go: fn(PageNumber) -> Int) {
+pub inline fn Search.deliver(edit self, arrival: Arrival) {
   edit number = @patch_of_page.get(arrival.page) else fail damage(arrival.page, "is cut short")
   if number == 0 {
-    @patches.push(Patch { page: arrival.page, still_to_go: still_to_go(arrival.page) })
+    @patches.push(Patch { page: arrival.page })
     number = u32(@patches.size)
   }
 
@@ -125,7 +112,7 @@ pub inline fn Search.deliver(edit self, arrival: Arrival, still_to_go: fn(PageNu
   if patch.arrivals.is_empty() { patch.arrivals.reserve_exact(8) }
   patch.arrivals.push(arrival)
   patch.nearest = min(patch.nearest, arrival.distance)
-  key = arrival.distance + patch.still_to_go
+  key = arrival.distance
   if key < patch.turn {
     @waiting += Int(patch.turn == unreached)
     patch.turn = key
@@ -141,13 +128,12 @@ pub inline fn Search.run<E>(
   end: Stop,
   most_pages: Size,
   load: fn(PageNumber) -> Frozen<Sheet> fails E,
-  still_to_go: fn(PageNumber) -> Int,
 ) -> Int {
   var best = unreached, sent = List<Arrival>()
-  @deliver(starting_at(start), still_to_go)
+  @deliver(starting_at(start))
   while @patches.size < most_pages and @has_turn_within(best) {
     if @take_turn(edit sent, load) == end.page { best = @distance_to(end, load) }
-    for arrival in sent { @deliver(arrival, still_to_go) }
+    for arrival in sent { @deliver(arrival) }
     sent.clear()
   }
 
@@ -182,10 +168,10 @@ pub inline fn Search.take_turn<E>(
   patch.page
 }
 
-fn Search.close_behind(edit self, key: Int) {
+fn Search.close_behind(edit self, distance: Int) {
   @open.retain(index => {
     edit patch = @patches[index]
-    if patch.farthest + patch.still_to_go >= key or patch.turn != unreached { return true }
+    if patch.farthest >= distance or patch.turn != unreached { return true }
 
     patch.sheet = none
     patch.distances = []
@@ -193,7 +179,7 @@ fn Search.close_behind(edit self, key: Int) {
     false
   })
 
-  @most_open = @open.size + max(@open.size / 4, fewest_to_close)
+  @most_open = @open.size + max(@open.size / 4, 64)
 }
 
 inline fn Search.reopen<E>(edit self, index: u32, load: fn(PageNumber) -> Frozen<Sheet> fails E) {
@@ -315,15 +301,16 @@ pub fn Search.ways_into<E>(
   edit self,
   stop: Stop,
   load: fn(PageNumber) -> Frozen<Sheet> fails E,
-) -> List<Way> {
+) -> List<Way<Stop>> {
   @look_up(stop, load, (patch, sheet, at) => {
-    var ways = List<Way>()
+    var ways = List<Way<Stop>>()
     for link in sheet.links {
       if link.to == at
           and link.from != at
           and patch.distances[link.from] + link.length == patch.distances[at] {
         ways.push(Way {
           from: Stop { id: sheet.ids[link.from], page: stop.page },
+          from_id: sheet.ids[link.from],
           length: link.length,
         })
       }
@@ -333,6 +320,7 @@ pub fn Search.ways_into<E>(
       if arrival.at == at {
         ways.push(Way {
           from: Stop { id: arrival.from, page: arrival.from_page },
+          from_id: arrival.from,
           length: arrival.length,
         })
       }

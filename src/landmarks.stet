@@ -1,0 +1,187 @@
+// Finds routes in an atlas by the A* algorithm, steered by landmarks: if a landmark is 100 from a
+// route's end and 30 from some junction, then that junction is at least 70 from the end.
+import parallel
+import ./atlas { Atlas }
+import ./junctions { PageNumber }
+import ./routes
+import ./searches { Way }
+import ./wheel { Wheel }
+
+const landmark_count = 4
+
+// Greater distances are all recorded as `very_far`, which only weakens the bounds.
+const out_of_reach = u32.max_value()
+const very_far = out_of_reach - 1
+
+// For each junction, its distance from each landmark.
+pub type Landmarks { distances: List<[u32; landmark_count]> }
+
+// The landmarks are put around the part of the map that has the page `inside`.
+pub fn Landmarks.survey(map: Atlas, inside: PageNumber) -> Landmarks {
+  columns = parallel.map(outlying_junctions(map, inside), from => distances_from(map, from))
+  var distances = List.filled(map.ids.size, [u32(0); landmark_count])
+  distances.parallel_chunks(
+    1 << 16,
+    (first, edit rows) => for k, column in columns {
+      for at, edit row in rows { row[k] = column[first + at] }
+    },
+  )
+
+  Landmarks { distances }
+}
+
+// Junctions that are as many pages as can be from each other, and so around the map's edge.
+fn outlying_junctions(map: Atlas, inside: PageNumber) -> List<u32> {
+  var found = List<u32>(), hops = List.filled(map.page_count(), out_of_reach), page = inside
+  for round in 0..landmark_count {
+    if round == 1 { hops.fill(out_of_reach) }  // The page inside isn't a landmark.
+    var queue: List<PageNumber> = [page], at = 0
+    hops[page] = 0
+    while at < queue.size {
+      from = queue[at]
+      at += 1
+      for next in map.neighbors[from] {
+        if hops[next] > hops[from] + 1 {
+          hops[next] = hops[from] + 1
+          queue.push(next)
+        }
+      }
+    }
+
+    farthest = hops.find_max_by(count => if count == out_of_reach { -1 } else { Int(count) })
+    page = u32(farthest else panic("a store has pages"))
+
+    // A junction with a road off its page isn't likely to be on an island.
+    (first, end) = (map.page_starts[page], map.page_starts[page + 1])
+    var chosen = first
+    for junction in first..end {
+      if map.arcs_from(junction).any(arc => not (first <= arc.to < end)) { chosen = junction }
+    }
+
+    found.push_unique(chosen)
+  }
+
+  found
+}
+
+simd fn distances_from(map: Atlas, start: u32) -> List<u32> {
+  var distances = List.filled(map.ids.size, out_of_reach), queue = Wheel()
+  distances[start] = 0
+  queue.push(0, start)
+  while queue.pop() is some(from) {
+    if distances[from] < queue.key { continue }
+
+    for arc in map.arcs_from(from) {
+      distance = min(queue.key + arc.amount, very_far)
+      if distance < distances[arc.to] {
+        distances[arc.to] = u32(distance)
+        queue.push(distance, arc.to)
+        map.arcs.prefetch(map.arc_starts[arc.to])
+      }
+    }
+  }
+
+  distances
+}
+
+// A way to `junction` that was as short as any known. `from` and `tie` are positions of other
+// steps: the one that it follows, and an earlier one to the same junction at the same distance.
+data Step { distance: Int, junction: u32, from: u32, tie: u32 }
+
+// Scratch space for one search after another. Step 0 stands for none.
+pub type Finder { latest: List<u32>, steps: List<Step> }
+
+pub fn Finder.new(map: Atlas) -> Finder {
+  Finder {
+    latest: List.filled(map.ids.size, 0),
+    steps: [Step { distance: searches.unreached, junction: 0, from: 0, tie: 0 }],
+  }
+}
+
+// The junctions along the route that Dijkstra's algorithm would choose, or none if there's no
+// route.
+pub fn Finder.route(
+  edit self,
+  map: Atlas,
+  landmarks: Landmarks,
+  start: u32,
+  end: u32,
+) -> List<u32>? {
+  // A landmark that doesn't reach the start may not reach what follows it, and says nothing.
+  var targets = copy landmarks.distances[end]
+  for k, distance in landmarks.distances[start] {
+    if distance == out_of_reach { targets[k] = 0 }
+  }
+
+  if targets.has(out_of_reach) { return none }
+
+  for step in @steps[1..] { @latest[step.junction] = 0 }
+  @steps.truncate(1)
+  @search(map, landmarks, targets, start, end)
+  if @latest[end] == 0 { return none }
+
+  routes.stops_between(start, end, junction => @ways_into(map, junction))
+}
+
+// Goes on past the end until every way that ties with its shortest has been seen.
+simd fn Finder.search(
+  edit self,
+  map: Atlas,
+  landmarks: Landmarks,
+  targets: [u32; landmark_count],
+  start: u32,
+  end: u32,
+) {
+  var queue = Wheel(), best = searches.unreached
+  edit latest = @latest[..]
+  @steps.push(Step { distance: 0, junction: start, from: 0, tie: 0 })
+  latest[start] = 1
+  queue.push(0, 1)
+  while queue.pop() is some(from) and queue.key <= best {
+    step = copy @steps[from]
+    if step.distance > @steps[latest[step.junction]].distance { continue }
+    if step.junction == end { best = step.distance }
+
+    for arc in map.arcs_from(step.junction) {
+      distance = step.distance + arc.amount
+      earlier = latest[arc.to]
+      known = @steps[earlier].distance
+      if distance > known { continue }
+
+      next = u32(@steps.size)
+      latest[arc.to] = next
+      @steps.push(Step {
+        distance,
+        junction: arc.to,
+        from,
+        tie: if distance == known { earlier } else { 0 },
+      })
+
+      if distance < known {
+        queue.push(distance + still_to_go(landmarks.distances[arc.to], targets), next)
+        map.arcs.prefetch(map.arc_starts[arc.to])
+      }
+    }
+  }
+}
+
+inline fn still_to_go(distances: [u32; landmark_count], targets: [u32; landmark_count]) -> Int {
+  var bound = 0
+  for k in 0..landmark_count { bound = max(bound, Int(targets[k]) - Int(distances[k])) }
+  bound
+}
+
+fn Finder.ways_into(self, map: Atlas, junction: u32) -> List<Way<u32>> {
+  var ways = List<Way<u32>>(), step = copy @steps[@latest[junction]]
+  while step.from != 0 {
+    before = @steps[step.from]
+    if before.junction != junction {
+      length = u32(step.distance - before.distance)
+      ways.push(Way { from: before.junction, from_id: map.ids[before.junction], length })
+    }
+
+    step = @steps[step.tie]
+  }
+
+  ways
+}
