@@ -1,3 +1,4 @@
+import random
 import ./junctions { Road }
 import ./sketches { Sketch, SmallId, junctions_of, two_towns }
 
@@ -70,10 +71,10 @@ test "sides that fit together are merged" {
 
 test "the running cut and sizes match a recount" (roads: List<Sketch>, flips: List<SmallId>) {
   all = junctions_of(roads)
-  graph = Graph.of(all)
+  graph = Graph.of(Group.of(all))
   var division = Division.all_left(graph)
   for id in flips { division.flip(graph, Int(id)) }
-  right = division.right_ids(graph)
+  right = ids_on_right(all, division.is_right)
   expect division.cut == plain_cut(all, right)
   expect max(division.left_bytes, division.right_bytes) == larger_side(all, right)
 }
@@ -87,4 +88,49 @@ test "a proposal fits, and an improvement cuts less" (roads: List<Sketch>, slack
     expect larger_side(all, right) <= limit
     expect plain_cut(all, right) < plain_cut(all, last_five)
   }
+}
+
+fn expect_same_in_lanes(edit board: Board, group: Group, left_count: Size, limit: Int) {
+  expect group.bisect(edit board, limit) == plain_bisect(group, limit)
+  expect group.improve(edit board, left_count, limit) == plain_improve(group, left_count, limit)
+}
+
+test "the search in lanes proposes what the plain one does" (
+  roads: List<Sketch>,
+  left: SmallId,
+  limit: u8,
+) {
+  var board = Board()
+  expect_same_in_lanes(edit board, Group.of(junctions_of(roads)), Int(left), 4 * Int(limit))
+}
+
+test "so it does for groups of many sizes, on a board that's used again" (seed: u8) {
+  var rng = random.new(seed), board = Board()
+  for count in [1, 2, 16, 17, 1 + rng.below(150)] {
+    heaviest = [1, 3, 1000, 1 << 17, 1 << 32][rng.below(5)]
+    var group = Group { bytes: List.filled_by(count, _ => 12 + rng.below(150)) }
+    for _ in 0..3 * count {
+      from = rng.below(count)
+      to = (from + 1 + rng.below(9)) % count
+      if to != from {
+        group.ties.push(Tie { from: u32(from), to: u32(to), weight: 1 + rng.below(heaviest) })
+      }
+    }
+
+    limit = group.bytes.sum() * (45 + rng.below(30)) / 100
+    expect_same_in_lanes(edit board, group, count / 2, limit)
+  }
+}
+
+test "the heaviest roads that lanes take don't overflow them, and heavier ones are left out" {
+  var board = Board()
+  (count, excess) = (each(2, 3, 128), each(-1, 0))
+  weight = ((1 << 29) >> u64(count - 1).bit_width()) - 1 + excess
+  group = Group {
+    bytes: List.filled(count, 20),
+    ties: [Tie { from: 0, to: u32(count - 1), weight }],
+  }
+
+  expect board.load(group) == (excess < 0)
+  expect_same_in_lanes(edit board, group, 1, 10 * count + 10)
 }
