@@ -112,7 +112,7 @@ simd fn Atlas.ends_of(self, exits: [Exit]) -> List<u32> {
   exits.map(exit => @number_of(Stop { id: exit.to, page: exit.page }))
 }
 
-pub fn Atlas.page_count(self) -> Size { @neighbors.size }
+pub fn Atlas.page_count(self) -> Size { @page_starts.size - 1 }
 
 pub inline fn Atlas.number_of(self, stop: Stop) -> u32 {
   if stop.page < @page_count() {

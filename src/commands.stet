@@ -4,9 +4,10 @@ import ./counts { Counts }
 import ./junctions { JunctionId }
 import ./listings { Journey, ListedRoad }
 import ./loading
+import ./moves { Moves }
 import ./network { Refusal }
 import ./pool { Pool }
-import ./reorganization
+import ./reorganization { Outcome }
 import ./routes
 import ./survey
 import ./traffic { Percent }
@@ -94,42 +95,36 @@ pub fn forget(edit pages: Pool, keep: Percent) -> Text {
   ""
 }
 
-pub fn reorganize(edit pages: Pool) -> Text {
-  before = survey.of_store(pages)
-  outcome = reorganization.run(edit pages)
-  after = survey.of_store(pages)
-
-  // Each trade only looked at its own two pages. Nothing is saved unless a full recount agrees.
-  if before.weighted_crossings - after.weighted_crossings != outcome.saved {
-    panic("the trades didn't save what they promised")
-  }
-
-  """
-    trades: {outcome.trades}
+pub fn reorganize(edit pages: Pool) -> (Text, Moves) {
+  (Outcome { trades, saved, before, after }, moves) = reorganization.run(edit pages)
+  report = """
+    trades: {trades}
     pages of junctions: {before.pages} -> {after.pages}
-    roads between pages: {before.crossing_roads} -> {after.crossing_roads}
-    sample crossings: {before.sample_crossings()} -> {after.sample_crossings()}
-    weighted crossings: {before.weighted_crossings} -> {after.weighted_crossings}
-    saved: {outcome.saved}
+    roads between pages: {before.roads} -> {after.roads}
+    sample crossings: {before.sampled()} -> {after.sampled()}
+    weighted crossings: {before.weighted} -> {after.weighted}
+    saved: {saved}
 
     """
+  (report, moves)
 }
 
 pub fn stats(pages: Pool) -> Text {
   counts = survey.of_store(pages)
-  percent_full = if counts.pages == 0 {
+  crossings = counts.crossings
+  percent_full = if crossings.pages == 0 {
     0
   } else {
-    100 * counts.bytes / (counts.pages * pages.capacity())
+    100 * counts.bytes / (crossings.pages * pages.capacity())
   }
 
   """
     junctions: {counts.junctions}
     roads: {counts.roads}
-    pages of junctions: {counts.pages}, of {pages.page_size()} bytes, {percent_full}% full
-    roads between pages: {counts.crossing_roads}
-    sample crossings: {counts.sample_crossings()}
-    weighted crossings: {counts.weighted_crossings}
+    pages of junctions: {crossings.pages}, of {pages.page_size()} bytes, {percent_full}% full
+    roads between pages: {crossings.roads}
+    sample crossings: {crossings.sampled()}
+    weighted crossings: {crossings.weighted}
 
     """
 }

@@ -66,6 +66,13 @@ fn put_prefix(edit out: List<u8>, kind: u8, level: u8 = 0, count: Size = 0) {
   out.put_le16(u16(count))
 }
 
+// The start of a page with this many junctions, whose records follow it.
+pub fn junctions_prefix(count: Size) -> List<u8> {
+  var out = List<u8>()
+  put_prefix(edit out, junctions_kind, count: count)
+  out
+}
+
 fn put_junction(edit out: List<u8>, junction: Junction) {
   claim out.size == old out.size + junction.bytes()
 

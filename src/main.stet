@@ -80,9 +80,10 @@ fn run(store: Path, command: Command) -> Text {
     :forget(forgetting) =>
       change(store, (edit pages) => commands.forget(edit pages, forgetting.keep))
     :reorganize(how) if how.dry_run => {
-      inspect(store, (edit pages) => commands.reorganize(edit pages)) + "dry run: nothing changed\n"
+      inspect(store, (edit pages) => commands.reorganize(edit pages).0)
+        + "dry run: nothing changed\n"
     }
-    :reorganize(_) => change(store, (edit pages) => commands.reorganize(edit pages))
+    :reorganize(_) => rewrite(store, (edit pages) => commands.reorganize(edit pages))
     :stats => inspect(store, (edit pages) => commands.stats(pages))
     :check => inspect(store, (edit pages) => commands.check(edit pages))
   }

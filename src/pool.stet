@@ -137,6 +137,11 @@ pub fn Pool.edit_node(edit self, number: PageNumber) -> edit Node fails io.Error
   fail damage(number, "should be part of the directory")
 }
 
+// Returns a page, without keeping it.
+pub fn Pool.peek(self, number: PageNumber) -> Content {
+  if @cache.get(number) is some(content) { content } else { fetch(@file, number) }
+}
+
 // Visits every page after the header, without keeping those that aren't in the pool already.
 pub fn Pool.each_page<E>(self, visit: fn(PageNumber, Content) fails E) {
   for number in header_page + 1..@header.page_count {
@@ -165,9 +170,14 @@ pub fn Pool.allocate(edit self, take content: Content) -> PageNumber {
 }
 
 pub fn Pool.free(edit self, number: PageNumber) {
-  @put(number, :free(@header.first_free))
-  @header.first_free = number
+  next = @add_to_free_list(number)
+  @put(number, :free(next))
+}
+
+// Returns the next free page, which the caller has to write in this one.
+pub fn Pool.add_to_free_list(edit self, number: PageNumber) -> PageNumber {
   @changed.add(header_page)
+  replace(edit @header.first_free, number)
 }
 
 pub fn Pool.put(edit self, number: PageNumber, take content: Content) {

@@ -2,13 +2,14 @@
 import ./junctions { Page }
 import ./pool { Pool }
 
+// `pages` are those that hold junctions, and `roads` those that go from one page to another.
+pub data Crossings { pages: Int = 0, roads: Int = 0, weighted: Int = 0 }
+
 pub data Survey {
   junctions: Int = 0,
   roads: Int = 0,
-  pages: Int = 0,  // Only those that hold junctions.
   bytes: Int = 0,
-  crossing_roads: Int = 0,
-  weighted_crossings: Int = 0,
+  crossings: Crossings = Crossings {},
 }
 
 pub fn of_store(pages: Pool) -> Survey {
@@ -21,15 +22,15 @@ pub fn of_store(pages: Pool) -> Survey {
 }
 
 fn Survey.add(edit self, page: Page) {
-  @pages += 1
+  @crossings.pages += 1
   @bytes += page.bytes()
   @junctions += page.junctions.size
-  @weighted_crossings += page.crossings()
+  @crossings.weighted += page.crossings()
   for junction in page.junctions {
     @roads += junction.roads.size
-    @crossing_roads += junction.roads.count(road => road.page != page.number)
+    @crossings.roads += junction.roads.count(road => road.page != page.number)
   }
 }
 
 // The crossings that the sample routes would make with the pages as they are now.
-pub fn Survey.sample_crossings(self) -> Int { @weighted_crossings - @crossing_roads }
+pub fn Crossings.sampled(self) -> Int { @weighted - @roads }

@@ -17,11 +17,11 @@ test "the crossings counted along the routes are those that the roads record" (
 
   tally = count_sample(edit pages, journeys)
   expect tally.trips + tally.trips_without_route == journeys.sum(journey => Int(journey.trips))
-  expect survey.of_store(pages).sample_crossings() == tally.crossings
+  expect survey.of_store(pages).crossings.sampled() == tally.crossings
   expected.expect_same(edit pages)
 
   forget(edit pages, 0)
-  expect survey.of_store(pages).sample_crossings() == 0
+  expect survey.of_store(pages).crossings.sampled() == 0
 }
 
 fn plain_sample(edit pages: Pool, journeys: [Journey]) -> Tally {
