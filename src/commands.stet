@@ -2,12 +2,13 @@
 import ./audit
 import ./counts { Counts }
 import ./junctions { JunctionId }
-import ./listings { Journey, ListedRoad }
+import ./listings { Journey }
 import ./loading
 import ./moves { Moves }
 import ./network { Refusal }
 import ./pool { Pool }
 import ./reorganization { Outcome }
+import ./road_lists { RoadList }
 import ./routes
 import ./survey
 import ./traffic { Percent }
@@ -35,9 +36,10 @@ pub fn remove_junction(edit pages: Pool, id: JunctionId) -> Text {
   ""
 }
 
-pub fn import_roads(edit pages: Pool, roads: [ListedRoad]) -> Text {
-  loading.add_all(edit pages, roads)
-  "imported {roads.size.with_noun("road", "roads")}\n"
+pub fn import_roads(edit pages: Pool, take list: RoadList) -> Text {
+  report = "imported {list.roads.size.with_noun("road", "roads")}\n"
+  loading.add_all(edit pages, list)
+  report
 }
 
 // The roads are sorted, so that the text depends on the map alone, and not on its pages.

@@ -8,10 +8,7 @@ pub data Journey { from: JunctionId, to: JunctionId, trips: u32 }
 
 pub type InputError = bad_line(number: Int, expected: Text) | unreadable(reason: Text)
 
-// Reads standard input if there's no file.
-pub fn read_roads(file: Path?) -> List<ListedRoad> {
-  read_items(file, "FROM TO LENGTH", parse_road)
-}
+pub const road_form = "FROM TO LENGTH"
 
 pub fn read_journeys(file: Path?) -> List<Journey> {
   read_items(file, "FROM TO, or FROM TO TRIPS", parse_journey)
@@ -25,12 +22,13 @@ fn parse_journey(numbers: [u64]) -> Journey? {
   }
 }
 
-fn parse_road(numbers: [u64]) -> ListedRoad? {
+pub fn parse_road(numbers: [u64]) -> ListedRoad? {
   [from, to, length] = numbers else return none
   ListedRoad { from, to, length: try u32.of(length) }
 }
 
-fn read_items<T: Owned>(file: Path?, expected: Str, parse: fn([u64]) -> T?) -> List<T> {
+// Reads standard input if there's no file.
+pub fn read_items<T: Owned>(file: Path?, expected: Str, parse: fn([u64]) -> T?) -> List<T> {
   var items = List<T>(), line_number = 0
   io.reader_or_stdin(file).each_line(line => {
     line_number += 1
@@ -44,7 +42,7 @@ fn read_items<T: Owned>(file: Path?, expected: Str, parse: fn([u64]) -> T?) -> L
   items
 }
 
-fn numbers_in(line: [u8]) -> List<u64>? {
+pub fn numbers_in(line: [u8]) -> List<u64>? {
   var numbers = List<u64>()
   for word in line.cut('#').0.words() { numbers.push(try word.to_u64()) }
   numbers

@@ -10,6 +10,7 @@ import ./listings { InputError }
 import ./network { Refusal }
 import ./page_file { Damage, FolderProblem, PageSize }
 import ./pool { NoRewrite, Pool, Rewrite }
+import ./road_lists { RoadList }
 import ./traffic { Percent }
 
 // Keeps a road network in the folder STORE, with well-connected junctions on the same page.
@@ -67,8 +68,11 @@ fn run(store: Path, command: Command) -> Text {
     })
     :remove_junction(id) => change(store, (edit pages) => commands.remove_junction(edit pages, id))
     :import(file) => {
-      roads = listings.read_roads(file?.path())
-      change(store, (edit pages) => commands.import_roads(edit pages, roads))
+      var roads = road_lists.read(file?.path())
+      change(
+        store,
+        (edit pages) => commands.import_roads(edit pages, replace(edit roads, RoadList {})),
+      )
     }
     :export => inspect(store, (edit pages) => commands.export_roads(pages))
     :show(id) => inspect(store, (edit pages) => commands.show(edit pages, id))
