@@ -1,6 +1,7 @@
 // What each command does to an open store. Each returns the text to print.
 import ./audit
 import ./counts { Counts }
+import ./first_import { Import }
 import ./junctions { JunctionId }
 import ./listings { Journey }
 import ./loading
@@ -36,10 +37,9 @@ pub fn remove_junction(edit pages: Pool, id: JunctionId) -> Text {
   ""
 }
 
-pub fn import_roads(edit pages: Pool, take list: RoadList) -> Text {
+pub fn import_roads(edit pages: Pool, take list: RoadList) -> (Text, Import) {
   report = "imported {list.roads.size.with_noun("road", "roads")}\n"
-  loading.add_all(edit pages, list)
-  report
+  (report, loading.add_all(edit pages, list))
 }
 
 // The roads are sorted, so that the text depends on the map alone, and not on its pages.

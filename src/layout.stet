@@ -165,3 +165,18 @@ pub inline fn road_at(payload: [u8], at: Size) -> Road {
     trips: bytes.load_le32(road_trips_offset),
   }
 }
+
+pub inline fn store_head(edit payload: [u8], at: Size, id: JunctionId, roads: u16, sources: u16) {
+  edit bytes = payload[at..at + junction_bytes]
+  bytes.store_le64(0, id)
+  bytes.store_le16(8, roads)
+  bytes.store_le16(10, sources)
+}
+
+pub inline fn store_road(edit payload: [u8], at: Size, road: Road) {
+  edit bytes = payload[at..at + road_bytes]
+  bytes.store_le64(0, road.to)
+  bytes.store_le32(road_page_offset, road.page)
+  bytes.store_le32(12, road.length)
+  bytes.store_le32(road_trips_offset, road.trips)
+}

@@ -69,7 +69,7 @@ fn run(store: Path, command: Command) -> Text {
     :remove_junction(id) => change(store, (edit pages) => commands.remove_junction(edit pages, id))
     :import(file) => {
       var roads = road_lists.read(file?.path())
-      change(
+      rewrite(
         store,
         (edit pages) => commands.import_roads(edit pages, replace(edit roads, RoadList {})),
       )

@@ -161,13 +161,16 @@ pub fn split(page: Page, spare: PageNumber, capacity: Size) -> Repacking {
   claim keeps_map(Pair { left: page, right: Page { number: spare } }, result.after)
   claim keeps_roads_true(Pair { left: page, right: Page { number: spare } }, result)
 
-  // The cheapest cut of all takes off one junction, and the page would soon be full again.
-  limit = min(capacity, page.bytes() * 3 / 5)
+  limit = split_limit(page.bytes(), capacity)
   goes_right = cuts.bisect(page.junctions, limit) else largest_junction(page)
   repacking = repack(Pair { left: page, right: Page { number: spare } }, goes_right)
   if not repacking.after.fits(capacity) { panic("the page was too full to split in two") }
   repacking
 }
+
+// The most bytes for either half. The cheapest cut of all takes off one junction, and the page
+// would soon be full again.
+pub fn split_limit(bytes: Int, capacity: Size) -> Int { min(capacity, bytes * 3 / 5) }
 
 // Moving this one always makes room, since it's at least as large as the one that overfilled the
 // page.

@@ -169,6 +169,14 @@ pub fn Pool.allocate(edit self, take content: Content) -> PageNumber {
   number
 }
 
+// Adds pages at the end, which the caller has to write.
+pub fn Pool.grow_to(edit self, page_count: PageNumber) {
+  require page_count >= @header.page_count
+
+  @header.page_count = page_count
+  @changed.add(header_page)
+}
+
 pub fn Pool.free(edit self, number: PageNumber) {
   next = @add_to_free_list(number)
   @put(number, :free(next))
