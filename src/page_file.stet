@@ -6,6 +6,7 @@
 // a crash, a reader looks in the journal first, and the next writer finishes the copy.
 import cores
 import crc
+import file_changes
 import io
 import ./junctions { PageNumber }
 
@@ -148,19 +149,26 @@ pub fn PageFile.commit<E: Copy>(
   payloads_of: concurrent fn([PageNumber]) -> List<List<u8>> fails E,
 ) -> Commit {
   // No page is overwritten until the journal has been saved.
-  claim before PageFile.replay_journal(_) { io.save_with returned _ }
-  claim never uses files except [files.read, io.save_with, PageFile.replay_journal]
+  claim before PageFile.replay_journal(_) { file_changes.save_by_writer returned _ }
+  claim never uses files except [
+    files.read,
+    file_changes.save_by_writer,
+    file_changes.Writer.add,
+    PageFile.replay_journal,
+  ]
 
   if numbers.is_empty() { return :finished }
 
   page_size = @page_size
-  io.save_with("{@folder}/journal", add => {
-    add(u32(numbers.size).le_bytes())
-    for batches in numbers.chunks(@pages_in_batch()).list().chunks(32) {
-      for images in cores.map(batches, batch => images_of(batch, payloads_of(batch), page_size)) {
-        add(images)
-      }
-    }
+  file_changes.save_by_writer("{@folder}/journal", (edit journal) => {
+    journal.add(u32(numbers.size).le_bytes())
+    journal = cores.fold(
+      numbers.chunks(@pages_in_batch()).list(),
+      :in_order,
+      journal.take(),
+      batch => images_of(batch, payloads_of(batch), page_size),
+      (edit writer, take images) => writer.add(images),
+    )
   })
 
   @replay_journal() catch io.Error(e) { return :left_in_journal("{e}") }
@@ -212,7 +220,7 @@ fn PageFile.replay_journal(self) {
 
   // Whoever saved the journal may have been killed before its name reached the disk.
   io.sync_parent("{@folder}/journal")
-  for batch in @batches(journal.numbers.size) {
+  _ = cores.map(@batches(journal.numbers.size), batch => {
     images = @journal_images(journal.file, batch)
     for run in runs_in(journal.numbers[batch.first..batch.end]) {
       @file.write_at(
@@ -220,7 +228,7 @@ fn PageFile.replay_journal(self) {
         images[run.at * @page_size..][..run.count * @page_size],
       )
     }
-  }
+  })
 
   @file.sync()
   io.remove("{@folder}/journal")
