@@ -9,12 +9,15 @@ import ./lanes { Board }
 pub const split_seeds = 4
 pub const trade_seeds = 2
 
-// A road between two different junctions of a group, which are known by their positions.
-pub data Tie { from: u32, to: u32, weight: Int }
+// A road between two different junctions of a group, which are known by their positions. Two pages
+// of the largest size hold fewer than 11,000.
+pub data Tie { from: u16, to: u16, trips: u32 = 0 }
+
+pub fn Tie.weight(self) -> Int { 1 + Int(@trips) }
 
 // The junctions to divide. A road that leaves the group is left out, since it's a crossing
 // whichever side it starts on.
-pub data Group { bytes: List<Int> = [], ties: List<Tie> = [] }
+pub data Group { bytes: List<u16> = [], ties: List<Tie> = [] }
 
 data Link { to: Size, weight: Int }
 
@@ -94,27 +97,27 @@ fn plain_improve(group: Group, left_count: Size, limit: Int) -> List<Bool>? {
 }
 
 fn Group.of(junctions: [Junction]) -> Group {
-  var positions = Map<JunctionId, u32>(), ties = List<Tie>()
-  for at, junction in junctions { positions[junction.id] = u32(at) }
+  var positions = Map<JunctionId, u16>(), ties = List<Tie>()
+  for at, junction in junctions { positions[junction.id] = u16(at) }
   for from, junction in junctions {
     for road in junction.roads {
       if positions.get(road.to) is some(to) and to != from {
-        ties.push(Tie { from: u32(from), to, weight: road.weight() })
+        ties.push(Tie { from: u16(from), to, trips: road.trips })
       }
     }
   }
 
-  Group { bytes: junctions.map(junction => Int(junction.bytes())), ties }
+  Group { bytes: junctions.map(junction => u16(junction.bytes())), ties }
 }
 
 fn Graph.of(group: Group) -> Graph {
   var links = List.filled(group.bytes.size, List<Link>())
-  for Tie { from, to, weight } in group.ties {
-    links[from].push(Link { to, weight })
-    links[to].push(Link { to: from, weight })
+  for tie in group.ties {
+    links[tie.from].push(Link { to: tie.to, weight: tie.weight() })
+    links[tie.to].push(Link { to: tie.from, weight: tie.weight() })
   }
 
-  Graph { bytes: group.bytes, links }
+  Graph { bytes: group.bytes.map(bytes => Int(bytes)), links }
 }
 
 fn Division.all_left(graph: Graph) -> Division {

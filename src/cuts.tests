@@ -108,16 +108,16 @@ test "so it does for groups of many sizes, on a board that's used again" (seed: 
   var rng = random.new(seed), board = Board()
   for count in [1, 2, 16, 17, 1 + rng.below(150)] {
     heaviest = [1, 3, 1000, 1 << 17, 1 << 32][rng.below(5)]
-    var group = Group { bytes: List.filled_by(count, _ => 12 + rng.below(150)) }
+    var group = Group { bytes: List.filled_by(count, _ => u16(12 + rng.below(150))) }
     for _ in 0..3 * count {
       from = rng.below(count)
       to = (from + 1 + rng.below(9)) % count
       if to != from {
-        group.ties.push(Tie { from: u32(from), to: u32(to), weight: 1 + rng.below(heaviest) })
+        group.ties.push(Tie { from: u16(from), to: u16(to), trips: u32(rng.below(heaviest)) })
       }
     }
 
-    limit = group.bytes.sum() * (45 + rng.below(30)) / 100
+    limit = group.bytes.sum(bytes => Int(bytes)) * (45 + rng.below(30)) / 100
     expect_same_in_lanes(edit board, group, count / 2, limit)
   }
 }
@@ -128,7 +128,7 @@ test "the heaviest roads that lanes take don't overflow them, and heavier ones a
   weight = ((1 << 29) >> u64(count - 1).bit_width()) - 1 + excess
   group = Group {
     bytes: List.filled(count, 20),
-    ties: [Tie { from: 0, to: u32(count - 1), weight }],
+    ties: [Tie { from: 0, to: u16(count - 1), trips: u32(weight - 1) }],
   }
 
   expect board.load(group) == (excess < 0)

@@ -166,11 +166,11 @@ fn Packer.split(edit self, page: PageNumber, roads: Roads) {
   @group.ties.clear()
   for from, junction in members {
     so_far = @progress[junction]
-    @group.bytes.push(size_of(so_far.arcs, so_far.sources))
+    @group.bytes.push(u16(size_of(so_far.arcs, so_far.sources)))
     for arc in roads.arcs[roads.spans[junction].first_arc..][..so_far.arcs] {
       other = @progress[arc.to]
       if other.home == page and arc.to != junction {
-        @group.ties.push(Tie { from: u32(from), to: other.position, weight: 1 })
+        @group.ties.push(Tie { from: u16(from), to: other.position })
       }
     }
   }

@@ -41,7 +41,7 @@ pub simd fn Board.load(edit self, group: Group) -> Bool {
   if count > most_junctions { return false }
 
   shift = u64(max(count - 1, 0)).bit_width()
-  if group.ties.sum(tie => tie.weight) + 1 >= (movable / 2) >> shift { return false }
+  if group.ties.sum(tie => tie.weight()) + 1 >= (movable / 2) >> shift { return false }
 
   blocks = count.ceil_div(width)
   (@blocks, @shift) = (blocks, shift)
@@ -50,25 +50,19 @@ pub simd fn Board.load(edit self, group: Group) -> Bool {
   @start.clear()
   @start.grow_to(blocks, [0; width])
   edit moves = @moves[..]
-  for tie in group.ties {
-    step = i32.wrap(tie.weight << (shift + 1))
-    moves[tie.from * blocks + tie.to / width][tie.to % width] +%= step
-    moves[tie.to * blocks + tie.from / width][tie.from % width] +%= step
-  }
-
-  for block in 0..blocks {
-    var sums = [i32(0); width]
-    for at in 0..count {
-      row = moves[at * blocks + block]
-      for k in 0..width { sums[k] +%= row[k] }
-    }
-
-    for k in 0..width { @start[block][k] = 0 -% (sums[k] >> 1) }
-  }
-
+  edit start = @start[..]
   for at in 0..count {
-    @moves[at * blocks + at / width][at % width] = -@tag(at)
-    @start[at / width][at % width] += @tag(at)
+    tag = i32(movable + (1 << shift) - 1 - at)
+    start[at / width][at % width] = tag
+    moves[at * blocks + at / width][at % width] = -tag
+  }
+
+  for tie in group.ties {
+    step = i32.wrap(tie.weight() <<% shift)
+    moves[tie.from * blocks + tie.to / width][tie.to % width] +%= step *% 2
+    moves[tie.to * blocks + tie.from / width][tie.from % width] +%= step *% 2
+    start[tie.from / width][tie.from % width] -%= step
+    start[tie.to / width][tie.to % width] -%= step
   }
 
   @trial.grow_to(blocks, [0; width])
@@ -78,6 +72,8 @@ pub simd fn Board.load(edit self, group: Group) -> Bool {
 
 // The part of a score that goes when its junction moves.
 inline fn Board.tag(self, at: Int) -> i32 { i32(movable + (1 << @shift) - 1 - at) }
+
+inline fn total_of(bytes: [u16]) -> Int { bytes.sum(each => Int(each)) }
 
 inline fn position_in(score: Int, shift: Int) -> Int { ~score & ((1 << shift) - 1) }
 inline fn gain_in(score: Int, shift: Int) -> Int { (score - movable) >> shift }
@@ -147,25 +143,27 @@ pub simd fn Board.improve(edit self, group: Group, left_count: Size, limit: Int)
   count = group.bytes.size
   var cut = 0
   for tie in group.ties {
-    cut += tie.weight * Int((tie.from < left_count) != (tie.to < left_count))
+    cut += tie.weight() * Int((tie.from < left_count) != (tie.to < left_count))
   }
 
   if cut == 0 { return none }
 
   var balance = Balance {
     cut,
-    left_bytes: group.bytes[..left_count].sum(),
-    right_bytes: group.bytes[left_count..].sum(),
+    left_bytes: total_of(group.bytes[..left_count]),
+    right_bytes: total_of(group.bytes[left_count..]),
   }
 
   if balance.left_bytes + balance.right_bytes <= limit { return List.filled(count, false) }
 
-  @scores = copy @start
-  for block in 0..@blocks {
+  @scores.clear()
+  @scores.extend(@start)
+  blocks = @blocks
+  rows = @moves[left_count * blocks..count * blocks]
+  for block in 0..blocks {
     var sums = copy @scores[block]
-    for at in left_count..count {
-      row = @moves[at * @blocks + block]
-      for k in 0..width { sums[k] +%= row[k] }
+    for at in block..rows.size by blocks {
+      for k in 0..width { sums[k] +%= rows[at][k] }
     }
 
     @scores[block] = sums
@@ -186,7 +184,7 @@ inline fn Board.best_grown(
   seed_count: Int,
   to_beat: Int,
 ) -> List<Bool>? {
-  (count, total) = (group.bytes.size, group.bytes.sum())
+  (count, total) = (group.bytes.size, total_of(group.bytes))
   var best: List<Bool>? = none, best_cut = to_beat
   for seed in 0..count by max(count.ceil_div(seed_count), 1) {
     var balance = @grow_from(group.bytes, total, seed)
@@ -199,7 +197,7 @@ inline fn Board.best_grown(
   best
 }
 
-simd fn Board.grow_from(edit self, bytes: [Int], total: Int, seed: Int) -> Balance {
+simd fn Board.grow_from(edit self, bytes: [u16], total: Int, seed: Int) -> Balance {
   @scores.clear()
   @scores.extend(@start)
   (blocks, shift) = (@blocks, @shift)
@@ -217,7 +215,7 @@ simd fn Board.grow_from(edit self, bytes: [Int], total: Int, seed: Int) -> Balan
   Balance { cut, left_bytes: total - right_bytes, right_bytes }
 }
 
-simd fn Board.refine(edit self, bytes: [Int], edit balance: Balance, limit: Int) {
+simd fn Board.refine(edit self, bytes: [u16], edit balance: Balance, limit: Int) {
   (blocks, shift) = (@blocks, @shift)
   patience = max(16, bytes.size / 4)
   loop {
@@ -235,7 +233,7 @@ simd fn Board.refine(edit self, bytes: [Int], edit balance: Balance, limit: Int)
       at = position_in(score, shift)
       side = (from_left - from_right) >> 63
       (high, low) = add_row(edit trial, @moves[at * blocks..][..blocks], i32.wrap(side))
-      moved_right = (bytes[at] ^ side) - side
+      moved_right = (Int(bytes[at]) ^ side) - side
       now.left_bytes -= moved_right
       now.right_bytes += moved_right
       now.cut -= gain_in(score, shift)
@@ -252,7 +250,7 @@ simd fn Board.refine(edit self, bytes: [Int], edit balance: Balance, limit: Int)
     for Move { at, side } in @taken[..to_keep] {
       _ = add_row(edit @scores, @moves[Int(at) * blocks..][..blocks], side)
       @scores[at / width][at % width] -= (@tag(at) ^ side) - side
-      moved_right = (bytes[at] ^ Int(side)) - side
+      moved_right = (Int(bytes[at]) ^ Int(side)) - side
       balance.left_bytes -= moved_right
       balance.right_bytes += moved_right
     }

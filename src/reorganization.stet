@@ -10,26 +10,35 @@ import ./junctions { PageNumber }
 import ./moves { Moves }
 import ./pool { Pool }
 import ./survey { Crossings }
-import ./trades { Trade, Trader }
+import ./trades { Holding, Trade, Trader }
 
 pub data Outcome { trades: Int = 0, saved: Int = 0, before: Crossings, after: Crossings }
 
-// `failed_at` is the sum of the pages' versions when they last found no trade, or else -1.
-data Pairing { left: PageNumber, right: PageNumber, failed_at: Int = -1 }
+const emptied_version = 1 << 60
 
-// A core's scratch space, and what it found for its share of some pairs.
-type Worker { trader: Trader, found: List<(u32, Trade?)> = [] }
+// `position` is in the round. `failed_at` is the sum of the pages' versions when they last found no
+// trade, or else -1.
+data Pairing { left: PageNumber, right: PageNumber, position: u32 = 0, failed_at: Int = -1 }
 
-// `homes` and `neighbors` are as they were at the start of the round. A page's version counts its
+// A core's scratch space, and what it found for its share of some pairs. It also frees the holdings
+// that those replace, so that the others don't wait for that.
+type Worker {
+  trader: Trader = Trader(),
+  found: List<(Pairing, Trade?)> = [],
+  replaced: List<Holding> = [],
+}
+
+// `homes` and `neighbors` are as they were at the start of the round. Of two pages that a road
+// joins, at least one lists the other as a neighbor. A page's version counts its
 // trades.
 type Packing {
-  members: List<List<u32>>,
+  holdings: List<Holding>,
   homes: List<PageNumber>,
   neighbors: List<List<PageNumber>>,
-  versions: List<u32>,
+  versions: List<Int>,
   is_unsettled: List<Bool>,
   is_changed: List<Bool>,
-  emptied: List<PageNumber> = [],
+  emptied: List<(u32, PageNumber)> = [],  // With the position of its pairing in that round.
   trades: Int = 0,
   saved: Int = 0,
 }
@@ -39,16 +48,14 @@ type Packing {
 pub fn run(edit pages: Pool) -> (Outcome, Moves) {
   var map = Atlas.read(pages, :trips), packing = Packing.of(edit map), pairings = List<Pairing>()
   before = packing.recount(map)
-  var workers = List.filled_by(min(cores.count(), map.page_count().ceil_div(64)), _ => Worker {
-    trader: Trader(map),
-  })
+  var workers = List.filled_by(min(cores.count(), map.page_count().ceil_div(64)), _ => Worker {})
 
   loop {
     pairings = packing.pairings_after(pairings)
     if pairings.is_empty() { break }
 
-    packing.run_round(map, edit pairings, edit workers, pages.capacity())
-    packing.follow_moves(map)
+    packing.run_round(edit pairings, edit workers, pages.capacity())
+    packing.follow_moves()
   }
 
   // Each trade only looked at its own two pages. Nothing is saved unless a full recount agrees.
@@ -58,10 +65,12 @@ pub fn run(edit pages: Pool) -> (Outcome, Moves) {
   }
 
   _ = take workers
-  Packing { members, homes, is_changed, emptied, trades, saved, .. } = take packing
+  Packing { holdings, homes, is_changed, emptied, trades, saved, .. } = take packing
+  var members = List<List<u32>>()
+  for holding in take holdings { members.push(take holding.members) }
   (
     Outcome { trades, saved, before, after },
-    Moves.of(edit pages, map, members, homes, is_changed, emptied),
+    Moves.of(edit pages, map, members, homes, is_changed, emptied.map(each => each.1)),
   )
 }
 
@@ -69,14 +78,9 @@ fn Packing.of(edit map: Atlas) -> Packing {
   count = map.page_count()
   var homes = List<PageNumber>()
   homes.reserve_exact(map.ids.size)
-  members = List.filled_by(count, page => {
-    (first, end) = (map.page_starts[page], map.page_starts[page + 1])
-    homes.grow_to(end, u32(page))
-    List.filled_by(end - first, at => first + u32(at))
-  })
-
+  for page in 0..count { homes.grow_to(map.page_starts[page + 1], u32(page)) }
   Packing {
-    members,
+    holdings: parallel.filled_by(count, page => Holding.of(map, u32(page))),
     homes,
     neighbors: replace(edit map.neighbors, []),
     versions: List.filled(count, 0),
@@ -97,7 +101,11 @@ fn Packing.recount(self, map: Atlas) -> Crossings {
     (edit sums, take part) => { sums = (sums.0 + part.0, sums.1 + part.1) },
   )
 
-  Crossings { pages: @members.count(list => not list.is_empty()), roads, weighted: roads + trips }
+  Crossings {
+    pages: @holdings.count(holding => not holding.members.is_empty()),
+    roads,
+    weighted: roads + trips,
+  }
 }
 
 // Each pair of pages that a road joins, in either direction. Two pages that found no trade won't
@@ -124,14 +132,14 @@ fn Packing.pairings_after(self, earlier: [Pairing]) -> List<Pairing> {
 
 fn key_of(left: PageNumber, right: PageNumber) -> u64 { (u64(left) << 32) | right }
 
-// Groups the positions of the pairings so that no two in a wave share a page, and any two that do
+// Groups the pairings so that no two in a wave share a page, and any two that do
 // share one keep their order.
-fn waves_of(pairings: [Pairing], page_count: Size) -> List<List<u32>> {
-  var waves = List<List<u32>>(), next_wave = List.filled(page_count, u32(0))
+fn waves_of(pairings: [Pairing], page_count: Size) -> List<List<Pairing>> {
+  var waves = List<List<Pairing>>(), next_wave = List.filled(page_count, u32(0))
   for at, pairing in pairings {
     wave = max(next_wave[pairing.left], next_wave[pairing.right])
     if wave == waves.size { waves.push([]) }
-    waves[wave].push(u32(at))
+    waves[wave].push(Pairing { ..pairing, position: u32(at) })
     next_wave[pairing.left] = wave + 1
     next_wave[pairing.right] = wave + 1
   }
@@ -140,93 +148,94 @@ fn waves_of(pairings: [Pairing], page_count: Size) -> List<List<u32>> {
 }
 
 fn Packing.version_of(self, pairing: Pairing) -> Int {
-  Int(@versions[pairing.left]) + Int(@versions[pairing.right])
+  @versions[pairing.left] + @versions[pairing.right]
 }
 
-fn Packing.run_round(
-  edit self,
-  map: Atlas,
-  edit pairings: [Pairing],
-  edit workers: [Worker],
-  capacity: Int,
-) {
+fn Packing.run_round(edit self, edit pairings: [Pairing], edit workers: [Worker], capacity: Int) {
   @is_unsettled.fill(false)
-  var emptied = List<(u32, PageNumber)>()
-  for wave in waves_of(pairings, @members.size) {
-    due = wave.filter(at => {
-      pairing = pairings[at]
-      not @members[pairing.left].is_empty()
-        and not @members[pairing.right].is_empty()
-        and pairing.failed_at != @version_of(pairing)
+  first_emptied = @emptied.size
+  for wave in waves_of(pairings, @holdings.size) {
+    due = wave.filter(pairing => pairing.failed_at < @version_of(pairing) < emptied_version)
+    count = min(workers.size, due.size)
+    workers[..count].parallel_each((first, edit worker) => {
+      worker.try_all(
+        @holdings,
+        due[first * due.size / count..(first + 1) * due.size / count],
+        capacity,
+      )
     })
 
-    count = min(workers.size, due.size)
-    workers[..count].parallel_each(
-      (first, edit worker) => for index in first..due.size by count {
-        Pairing { left, right, .. } = pairings[due[index]]
-        worker.found.push(
-          (due[index], worker.trader.trade(map, @members[left], @members[right], capacity))
-        )
-      }
-    )
-
     for edit worker in workers {
-      while worker.found.pop() is some((at, found)) {
-        edit pairing = pairings[at]
+      while worker.found.pop() is some((pairing, found)) {
         if take found is some(trade) {
-          if @apply(pairing, trade) is some(page) { emptied.push((at, page)) }
+          @apply(pairing, trade, edit worker.replaced)
         } else {
-          pairing.failed_at = @version_of(pairing)
+          pairings[pairing.position].failed_at = @version_of(pairing)
         }
       }
     }
   }
 
-  for (_, page) in emptied.sorted() { @emptied.push(page) }
+  @emptied[first_emptied..].sort()
 }
 
-// Returns the page that the trade empties, if there is one.
-fn Packing.apply(edit self, pairing: Pairing, take trade: Trade) -> PageNumber? {
+fn Worker.try_all(edit self, holdings: [Holding], pairings: [Pairing], capacity: Int) {
+  @replaced.clear()
+  for pairing in pairings {
+    holdings.prefetch(pairing.left)
+    holdings.prefetch(pairing.right)
+  }
+
+  for at, pairing in pairings {
+    if pairings.get(at + 1) is some(next) {
+      holdings[next.left].prefetch()
+      holdings[next.right].prefetch()
+    }
+
+    @found.push((pairing, @trader.trade(holdings[pairing.left], holdings[pairing.right], capacity)))
+  }
+}
+
+fn Packing.apply(edit self, pairing: Pairing, take trade: Trade, edit replaced: List<Holding>) {
   Trade { left, right, saved } = take trade
   @trades += 1
   @saved += saved
-  @members[pairing.left] = left
-  @members[pairing.right] = right
-  var emptied: PageNumber? = none
+  replaced.push(replace(edit @holdings[pairing.left], left))
+  replaced.push(replace(edit @holdings[pairing.right], right))
   for page in [pairing.left, pairing.right] {
     @versions[page] += 1
     @is_unsettled[page] = true
-    if @members[page].is_empty() { emptied = page }
+    if @holdings[page].members.is_empty() {
+      @versions[page] = emptied_version
+      @emptied.push((pairing.position, page))
+    }
   }
-
-  emptied
 }
 
-// Brings `homes` and `neighbors` up to date. A page changes if it traded, or has a road to one that
-// did.
-fn Packing.follow_moves(edit self, map: Atlas) {
-  var stale = List<PageNumber>()
-  for page, others in @neighbors {
+// Brings `homes` and `neighbors` up to date. A page has changed if it traded, or has a road to one
+// that did.
+fn Packing.follow_moves(edit self) {
+  for page, holding in @holdings {
     if @is_unsettled[page] {
-      for junction in @members[page] { @homes[junction] = u32(page) }
+      for junction in holding.members { @homes[junction] = u32(page) }
     }
-
-    if @is_unsettled[page] or others.any(other => @is_unsettled[other]) { stale.push(u32(page)) }
   }
 
-  var lists = parallel.map(stale, page => {
-    var others = List<PageNumber>()
-    for junction in @members[page] {
-      for arc in map.arcs_from(junction) {
-        if @homes[arc.to] != page { others.push_unique(@homes[arc.to]) }
+  @neighbors.parallel_chunks(
+    1024,
+    (first, edit lists) => for at, edit others in lists {
+      if @is_unsettled[first + at] or others.any(other => @is_unsettled[other]) {
+        others.clear()
+        for exit in @holdings[first + at].exits { others.push_unique(@homes[exit.to]) }
       }
+    },
+  )
+
+  for page, others in @neighbors {
+    @is_changed[page] |= @is_unsettled[page]
+    for other in others {
+      @is_changed[page] |= @is_unsettled[other]
+      @is_changed[other] |= @is_unsettled[page]
     }
-
-    others
-  })
-
-  for at, page in stale {
-    @neighbors[page] = lists[at].take()
-    @is_changed[page] = true
   }
 }

@@ -1,74 +1,166 @@
 // Tries a trade between two pages of an atlas.
 import ./atlas { Atlas }
 import ./cuts { Group, Tie }
+import ./junctions { PageNumber }
 import ./lanes { Board }
 
-// The junctions that each page ends up with, and how much that lowers the weighted crossings.
-pub data Trade { left: List<u32>, right: List<u32>, saved: Int }
+// A tie from a member of a page to a junction on another.
+pub data Exit { from: u16, to: u32, trips: u32 }
 
-// Scratch space for one trade after another. `positions` has each junction's position in the group
-// plus 1, or else 0.
-pub type Trader {
-  positions: List<u16>,
+// What a page has now, ready to be put in a group. A tie between two pages is on just one of them.
+pub data Holding {
   members: List<u32> = [],
-  group: Group = Group {},
-  board: Board = Board(),
+  bytes: List<u16> = [],
+  ties: List<Tie> = [],
+  exits: List<Exit> = [],
 }
 
-pub fn Trader.new(map: Atlas) -> Trader { Trader { positions: List.filled(map.ids.size, 0) } }
+// What each page ends up with, and how much that lowers the weighted crossings.
+pub data Trade { left: Holding, right: Holding, saved: Int }
 
-// Returns a better way for two pages to share their junctions, if one is found.
-pub fn Trader.trade(edit self, map: Atlas, left: [u32], right: [u32], capacity: Int) -> Trade? {
-  @members.clear()
-  @members.extend(left)
-  @members.extend(right)
-  @gather(map)
-  is_right = try @group.improve(edit @board, left.size, capacity)
-  saved = try saving(@group, left.size, is_right, capacity)
-  Trade {
-    left: on_side(@members, is_right, false),
-    right: on_side(@members, is_right, true),
-    saved,
-  }
-}
-
-simd fn Trader.gather(edit self, map: Atlas) {
-  edit positions = @positions[..]
-  var arc_count = 0
-  @group.bytes.clear()
-  for at, junction in @members {
-    positions[junction] = u16(at + 1)
-    @group.bytes.push(map.bytes[junction])
-    arc_count += map.arcs_from(junction).size
-    map.arcs.prefetch(map.arc_starts[junction])
+// The two roads of a two-way street make one tie, if its trips fit.
+pub fn Holding.of(map: Atlas, page: PageNumber) -> Holding {
+  (first, end) = (map.page_starts[page], map.page_starts[Int(page) + 1])
+  var holding = Holding {
+    members: List.filled_by(end - first, at => first + u32(at)),
+    bytes: copy map.bytes[first..end],
   }
 
-  // Every road is written down, and then counted only if it's a tie.
-  @group.ties.grow_to(arc_count, Tie { from: 0, to: 0, weight: 0 })
-  edit ties = @group.ties[..]
-  var count = 0
-  for from, junction in @members {
+  holding.ties.reserve_exact(map.arc_starts[end] - map.arc_starts[first])
+  for junction in first..end {
     for arc in map.arcs_from(junction) {
-      to = u32(positions[arc.to])
-      ties[count] = Tie { from: u32(from), to: to -% 1, weight: 1 + Int(arc.amount) }
-      count += Int((to != 0) & (arc.to != junction))
+      var both = Int.max_value()
+      for back in map.arcs_from(arc.to) {
+        both = if back.to == junction { Int(arc.amount) + back.amount + 1 } else { both }
+      }
+
+      if arc.to == junction or (arc.to < junction and both <= u32.max_value()) { continue }
+
+      (from, trips) = (u16(junction - first), u32.of(both) else arc.amount)
+      if first <= arc.to < end {
+        holding.ties.push(Tie { from, to: u16(arc.to - first), trips })
+      } else {
+        holding.exits.push(Exit { from, to: arc.to, trips })
+      }
     }
   }
 
-  @group.ties.truncate(count)
-  for junction in @members { positions[junction] = 0 }
+  holding.ties.shrink_to_fit()
+  holding
+}
+
+pub inline fn Holding.prefetch(self) {
+  for line in 0..3 { @members.prefetch(16 * line) }
+  for line in 0..2 { @bytes.prefetch(32 * line) }
+  for line in 0..7 { @ties.prefetch(8 * line) }
+  for line in 0..2 { @exits.prefetch(5 * line) }
+}
+
+// Scratch space for one trade after another. It holds two pages as one, with `exits` to other
+// pages.
+pub type Trader {
+  members: List<u32> = [],
+  group: Group = Group {},
+  exits: List<Exit> = [],
+  board: Board = Board(),
+  positions: List<u16> = [],
+}
+
+pub fn Trader.new() -> Trader { Trader {} }
+
+// Returns a better way for two pages to share their junctions, if one is found.
+pub fn Trader.trade(edit self, left: Holding, right: Holding, capacity: Int) -> Trade? {
+  @join(left, right)
+  is_right = try @group.improve(edit @board, left.members.size, capacity)
+  saved = try saving(@group, left.members.size, is_right, capacity)
+  (new_left, new_right) = @divide(is_right)
+  Trade { left: new_left, right: new_right, saved }
+}
+
+simd fn Trader.join(edit self, left: Holding, right: Holding) {
+  @members.clear()
+  @group.bytes.clear()
+  @group.ties.clear()
+  @exits.clear()
+  @add(left, 0, right, u16(left.members.size))
+  @add(right, u16(left.members.size), left, 0)
+}
+
+inline fn Trader.add(edit self, page: Holding, first: u16, other: Holding, others_first: u16) {
+  @members.extend(page.members)
+  @group.bytes.extend(page.bytes)
+  @group.ties.extend(page.ties)
+  if first > 0 {
+    for edit tie in @group.ties.last_items(page.ties.size) {
+      tie = Tie { ..tie, from: first + tie.from, to: first + tie.to }
+    }
+  }
+
+  for exit in page.exits {
+    from = first + exit.from
+    if position_of(exit.to, other.members) is some(at) {
+      @group.ties.push(Tie { from, to: others_first + at, trips: exit.trips })
+    } else {
+      @exits.push(Exit { ..exit, from })
+    }
+  }
+}
+
+// Like `find`, but it always looks at them all, which is faster than a branch that's hard to
+// predict.
+inline fn position_of(junction: u32, members: [u32]) -> u16? {
+  var found: u32 = 0
+  for at, member in members {
+    found |= if member == junction { u32.wrap(at) +% 1 } else { 0 }
+  }
+
+  if found == 0 { none } else { u16(found - 1) }
+}
+
+fn Trader.divide(edit self, is_right: [Bool]) -> (Holding, Holding) {
+  var sides = [Holding {}, Holding {}], tie_counts = [0, 0]
+  right_count = is_right.sum(each => Int(each))
+  for tie in @group.ties { tie_counts[Int(is_right[tie.from])] += 1 }
+  for side, count in [is_right.size - right_count, right_count] {
+    sides[side].members.reserve_exact(count)
+    sides[side].bytes.reserve_exact(count)
+    sides[side].ties.reserve_exact(tie_counts[side])
+  }
+
+  @positions.clear()
+  for at, junction in @members {
+    edit side = sides[Int(is_right[at])]
+    @positions.push(u16(side.members.size))
+    side.members.push(junction)
+    side.bytes.push(@group.bytes[at])
+  }
+
+  for Tie { from, to, trips } in @group.ties {
+    edit side = sides[Int(is_right[from])]
+    if is_right[from] == is_right[to] {
+      side.ties.push(Tie { from: @positions[from], to: @positions[to], trips })
+    } else {
+      side.exits.push(Exit { from: @positions[from], to: @members[to], trips })
+    }
+  }
+
+  for exit in @exits {
+    sides[Int(is_right[exit.from])].exits.push(Exit { ..exit, from: @positions[exit.from] })
+  }
+
+  (replace(edit sides[0], Holding {}), replace(edit sides[1], Holding {}))
 }
 
 spec fn cut_before(group: Group, left_count: Size) -> Int {
   group.ties.sum(tie => if (tie.from < left_count) != (tie.to < left_count) {
-    tie.weight
+    tie.weight()
   } else {
     0
   })
 }
 
 spec fn cut_after(group: Group, is_right: [Bool]) -> Int {
-  group.ties.sum(tie => if is_right[tie.from] != is_right[tie.to] { tie.weight } else { 0 })
+  group.ties.sum(tie => if is_right[tie.from] != is_right[tie.to] { tie.weight() } else { 0 })
 }
 
 // Returns how much a division saves, unless it saves nothing or a side doesn't fit. It counts from
@@ -81,7 +173,7 @@ fn saving(group: Group, left_count: Size, is_right: [Bool], capacity: Int) -> In
   var saved = 0, left_bytes = 0, right_bytes = 0
   for tie in group.ties {
     was_cut = (tie.from < left_count) != (tie.to < left_count)
-    saved += tie.weight * (Int(was_cut) - Int(is_right[tie.from] != is_right[tie.to]))
+    saved += tie.weight() * (Int(was_cut) - Int(is_right[tie.from] != is_right[tie.to]))
   }
 
   for at, bytes in group.bytes {
@@ -90,14 +182,4 @@ fn saving(group: Group, left_count: Size, is_right: [Bool], capacity: Int) -> In
   }
 
   if saved > 0 and left_bytes <= capacity and right_bytes <= capacity { saved } else { none }
-}
-
-fn on_side(members: [u32], is_right: [Bool], side: Bool) -> List<u32> {
-  var found = List<u32>()
-  found.reserve_exact(is_right.count(each => each == side))
-  for at, junction in members {
-    if is_right[at] == side { found.push(junction) }
-  }
-
-  found
 }
