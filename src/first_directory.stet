@@ -1,6 +1,7 @@
 // The directory that a new store would have after some junctions were put in it one by one, worked
 // out before their pages are known. It splits just the nodes that the module directory would.
 import sorted/numbers
+import ./first_pages { Place }
 import ./junctions { JunctionId, PageNumber }
 import ./layout { Entry, Node }
 
@@ -116,12 +117,12 @@ fn Draft.split(edit self, ids: [JunctionId]) -> (JunctionId, Draft) {
   (middle, Draft { level: 0, items: upper })
 }
 
-// `homes` has each junction's page, and `pages` each node's.
+// `pages` has the page of each node.
 pub fn FirstDirectory.node(
   self,
   number: u32,
   ids: [JunctionId],
-  homes: [PageNumber],
+  places: [Place],
   pages: [PageNumber],
 ) -> Node {
   Draft { level, keys, items } = @nodes[number]
@@ -136,7 +137,7 @@ pub fn FirstDirectory.node(
     level,
     entries: sorted_by_id(items.map(junction => Entry {
       id: ids[junction],
-      page: homes[junction],
+      page: places[junction].home,
     })),
   }
 }

@@ -1,0 +1,293 @@
+// The pages that a new store would have after some roads were added one by one, by the steps of
+// `network.set_road`.
+//
+// What becomes of a page depends only on the roads of its own junctions, since a new junction joins
+// a neighbor's page. So the roads are taken a stretch at a time, and dealt out to the pages as they
+// were at its start. Those then grow and split side by side, and the new pages are numbered last.
+import parallel
+import ./cuts { Group, Tie }
+import ./first_directory { FirstDirectory }
+import ./first_roads { Roads, size_of }
+import ./junctions { PageNumber, junction_bytes, road_bytes, source_bytes }
+import ./lanes { Board }
+import ./pairs
+import ./pool { directory_root }
+import ./road_lists { NumberedRoad }
+
+const longest_stretch = 1 << 17
+
+// A junction, and how many of its roads and sources it has so far.
+pub data Member { junction: u32, arcs: u16 = 0, sources: u16 = 0 }
+
+// `position` is among the page's members, and then its newcomers.
+pub data Place { home: PageNumber, position: u32 }
+
+// Pages of the directory have no members. `node_pages` has the page of each of its nodes, in order.
+pub data FirstPages {
+  members: List<List<Member>> = [],
+  places: List<Place> = [],
+  node_pages: List<PageNumber> = [],
+}
+
+// Adding a road has these parts, in this order, and each may allocate pages.
+type Phase = origin_entered | origin_placed | end_entered | end_placed | source_added | road_added
+
+// `road` is a position in the stretch.
+fn time_of(road: u32, phase: Phase) -> Int { Int(road) * Phase.all.size + Int(phase) }
+
+// A road, with the positions of those of its ends that are on the page. If it isn't `is_road`, it
+// only puts the newcomer `to`, from which a walk starts, beside `from`.
+data Step { road: u32, from: u32, to: u32, is_road: Bool = true }
+
+const elsewhere = u32.max_value()
+
+// What happens to a page in a stretch.
+data Job { page: PageNumber, newcomers: List<u32> = [], steps: List<Step> = [] }
+
+// A page that a job ends up with, and when it was split off.
+data Part { birth: Int, members: List<Member> }
+
+pub fn FirstPages.of(
+  listed: [NumberedRoad],
+  roads: Roads,
+  directory: FirstDirectory,
+  capacity: Size,
+) -> FirstPages {
+  var pages = FirstPages {
+    members: List.filled(directory_root + 1, []),
+    node_pages: [directory_root],
+  }
+
+  pages.members.push([Member { junction: 0 }])
+  pages.places.reserve_exact(roads.spans.size)
+  pages.places.push(Place { home: directory_root + 1, position: 0 })
+  var dealer = Dealer {}, done = 0
+  while done < listed.size {
+    stretch = listed[done..].first_items((done / 8).clamp(256, longest_stretch))
+    dealer.deal(stretch, edit pages, directory)
+    outcomes = parallel.map(dealer.jobs.chunks(8).list(), jobs => {
+      var grower = Grower { capacity }
+      jobs.map(job => grower.run(job, pages, roads))
+    })
+
+    pages.settle(dealer.jobs, outcomes, dealer.node_births)
+    done += stretch.size
+  }
+
+  pages
+}
+
+// `job_of_page` has positions in `jobs`, each plus 1. `origins` and `nodes` count from the first
+// road.
+type Dealer {
+  jobs: List<Job> = [],
+  job_of_page: List<u32> = [],
+  node_births: List<Int> = [],
+  origins: Size = 0,
+  nodes: Size = 0,
+}
+
+// Gives each new junction a place on the page that it will join, or that one will be split from.
+fn Dealer.deal(
+  edit self,
+  stretch: [NumberedRoad],
+  edit pages: FirstPages,
+  directory: FirstDirectory,
+) {
+  for job in @jobs { @job_of_page[job.page] = 0 }
+  @job_of_page.grow_to(pages.members.size, 0)
+  @jobs.clear()
+  @node_births.clear()
+  for at, NumberedRoad { from, to, .. } in stretch {
+    road = u32(at)
+    if from == pages.places.size and from <= to {
+      beside = copy pages.places[directory.nearest[@origins]]
+      @origins += 1
+      @welcome(beside.home, time_of(road, :origin_entered), edit pages, directory)
+      @job(beside.home).steps
+        .push(Step { road, from: beside.position, to: pages.places[from].position, is_road: false })
+    }
+
+    if max(from, to) == pages.places.size {
+      @welcome(pages.places[min(from, to)].home, time_of(road, :end_entered), edit pages, directory)
+    }
+
+    (start, end) = (pages.places[from], pages.places[to])
+    if start.home == end.home {
+      @job(start.home).steps.push(Step { road, from: start.position, to: end.position })
+    } else {
+      @job(start.home).steps.push(Step { road, from: start.position, to: elsewhere })
+      @job(end.home).steps.push(Step { road, from: elsewhere, to: end.position })
+    }
+  }
+}
+
+inline fn Dealer.job(edit self, page: PageNumber) -> edit Job {
+  if @job_of_page[page] == 0 {
+    @jobs.push(Job { page })
+    @job_of_page[page] = u32(@jobs.size)
+  }
+
+  @jobs[@job_of_page[page] - 1]
+}
+
+inline fn Dealer.welcome(
+  edit self,
+  home: PageNumber,
+  time: Int,
+  edit pages: FirstPages,
+  directory: FirstDirectory,
+) {
+  junction = u32(pages.places.size)
+  edit newcomers = @job(home).newcomers
+  pages.places.push(Place { home, position: u32(pages.members[home].size + newcomers.size) })
+  newcomers.push(junction)
+  while directory.births.get(@nodes) == junction {
+    @node_births.push(time)
+    @nodes += 1
+  }
+}
+
+// Numbers the new pages and nodes in the order that they were allocated.
+fn FirstPages.settle(
+  edit self,
+  jobs: [Job],
+  take outcomes: List<List<List<Part>>>,
+  node_births: [Int],
+) {
+  var parts = node_births.map(birth => Part { birth, members: [] }), at = 0
+  for batch in take outcomes {
+    for outcome in take batch {
+      for part in take outcome {
+        if part.birth < 0 { @put(jobs[at].page, take part.members) } else { parts.push(part) }
+      }
+
+      at += 1
+    }
+  }
+
+  parts.sort_by(part => part.birth)
+  for part in take parts {
+    page = u32(@members.size)
+    @members.push([])
+    if part.members.is_empty() { @node_pages.push(page) } else { @put(page, take part.members) }
+  }
+}
+
+fn FirstPages.put(edit self, home: PageNumber, take members: List<Member>) {
+  for at, member in members { @places[member.junction] = Place { home, position: u32(at) } }
+  @members[home] = members
+}
+
+// A junction of a job, and where it is among the job's pages.
+data Local { member: Member, part: u32, position: u16 }
+
+data Growing { birth: Int, locals: List<u32> = [], bytes: Int = 0 }
+
+// Scratch space for one job after another.
+type Grower {
+  capacity: Size,
+  locals: List<Local> = [],
+  parts: List<Growing> = [],
+  group: Group = Group {},
+  board: Board = Board(),
+}
+
+// The page that keeps the job's number has a birth of -1.
+fn Grower.run(edit self, job: Job, pages: FirstPages, roads: Roads) -> List<Part> {
+  @locals.clear()
+  @parts = [Growing { birth: -1 }]
+  first_newcomer = pages.members[job.page].size
+  for member in pages.members[job.page] { @add(member, 0) }
+  for Step { road, from, to, is_road } in job.steps {
+    if from == @locals.size or to == @locals.size {
+      part = @locals[min(from, to)].part
+      @add(Member { junction: job.newcomers[@locals.size - first_newcomer] }, part)
+      @fit(
+        part,
+        time_of(road, if is_road { :end_placed } else { :origin_placed }),
+        job.page,
+        pages,
+        roads,
+      )
+    }
+
+    if is_road and to != elsewhere {
+      @locals[to].member.sources += 1
+      @parts[@locals[to].part].bytes += source_bytes
+      @fit(@locals[to].part, time_of(road, :source_added), job.page, pages, roads)
+    }
+
+    if is_road and from != elsewhere {
+      @locals[from].member.arcs += 1
+      @parts[@locals[from].part].bytes += road_bytes
+      @fit(@locals[from].part, time_of(road, :road_added), job.page, pages, roads)
+    }
+  }
+
+  @parts.map(part => Part { birth: part.birth, members: part.locals.map(at => @locals[at].member) })
+}
+
+inline fn Grower.add(edit self, member: Member, part: u32) {
+  @locals.push(Local { member, part, position: 0 })
+  @put(u32(@locals.size - 1), part)
+}
+
+inline fn Grower.put(edit self, at: u32, part: u32) {
+  edit growing = @parts[part]
+  edit local = @locals[at]
+  (local.part, local.position) = (part, u16(growing.locals.size))
+  growing.locals.push(at)
+  growing.bytes += size_of(local.member.arcs, local.member.sources)
+}
+
+inline fn Grower.fit(
+  edit self,
+  part: u32,
+  time: Int,
+  page: PageNumber,
+  pages: FirstPages,
+  roads: Roads,
+) {
+  if @parts[part].bytes > @capacity { @split(part, time, page, pages, roads) }
+}
+
+// The choice is that of `pairs.split`.
+fn Grower.split(
+  edit self,
+  part: u32,
+  time: Int,
+  page: PageNumber,
+  pages: FirstPages,
+  roads: Roads,
+) {
+  full = replace(edit @parts[part], Growing { birth: @parts[part].birth })
+  @group.bytes.clear()
+  @group.ties.clear()
+  for from, at in full.locals {
+    Member { junction, arcs, sources } = @locals[at].member
+    @group.bytes.push(u16(size_of(arcs, sources)))
+    for arc in roads.arcs_from(junction)[..arcs] {
+      place = pages.places[arc.to]
+      if place.home == page and @locals[place.position].part == part and arc.to != junction {
+        @group.ties.push(Tie { from: u16(from), to: @locals[place.position].position })
+      }
+    }
+  }
+
+  is_right = @group.bisect(edit @board, pairs.split_limit(full.bytes, @capacity)) else {
+    largest = @group.bytes.find_max_by(size => size)
+    List.filled_by(full.locals.size, at => at == largest)
+  }
+
+  spare = u32(@parts.size)
+  @parts.push(Growing { birth: time })
+  for half in [part, spare] { @parts[half].locals.reserve_exact(2 * full.locals.size) }
+  for position, at in full.locals {
+    @put(at, if is_right[position] { spare } else { part })
+  }
+
+  if max(@parts[part].bytes, @parts[spare].bytes) > @capacity {
+    panic("the page was too full to split in two")
+  }
+}
