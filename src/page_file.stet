@@ -220,15 +220,20 @@ fn PageFile.replay_journal(self) {
 
   // Whoever saved the journal may have been killed before its name reached the disk.
   io.sync_parent("{@folder}/journal")
-  _ = cores.map(@batches(journal.numbers.size), batch => {
-    images = @journal_images(journal.file, batch)
-    for run in runs_in(journal.numbers[batch.first..batch.end]) {
-      @file.write_at(
-        Int(run.first) * @page_size,
-        images[run.at * @page_size..][..run.count * @page_size],
-      )
-    }
-  })
+
+  // Writes to one file don't overlap, so the other cores only read ahead.
+  _ = cores.fold(
+    @batches(journal.numbers.size),
+    :in_order,
+    (),
+    batch => (
+      runs_in(journal.numbers[batch.first..batch.end]),
+      @journal_images(journal.file, batch),
+    ),
+    (edit _, take piece) => for Run { at, first, count } in piece.0 {
+      @file.write_at(Int(first) * @page_size, piece.1[at * @page_size..(at + count) * @page_size])
+    },
+  )
 
   @file.sync()
   io.remove("{@folder}/journal")

@@ -4,6 +4,7 @@
 // order of number. At a junction it takes the roads that haven't been taken, in the order of the
 // list. It queues the ends of the roads out in that order too, and then those of the roads in, by
 // number.
+import parallel
 import ./road_lists { NumberedRoad, RoadList }
 
 // A road as one of its junctions sees it: twice the number of the other, plus 1 if it comes in.
@@ -21,36 +22,61 @@ const numbered: u32 = 3
 // How many items ahead to fetch from the large lists, which are used in no order.
 const lead = 16
 
+const range_count = 4
+const smallest_range = 1024
+const batch_roads = 256
+
+// Each core takes a range of the junctions, and goes through all of the roads for their ends.
 fn Ends.of(list: RoadList) -> Ends {
-  var starts = List.filled(list.ids.size + 2, u32(0))
-  for road in list.roads {
-    starts[Int(road.from) + 2] += 1
-    starts[Int(road.to) + 2] += 1
-  }
+  range_size = max(list.ids.size.ceil_div(range_count), smallest_range)
+  var starts = List.filled(list.ids.size + 1, u32(0))
+  starts[1..].parallel_chunks(range_size, (first, edit counts) => {
+    each_batch(
+      list.roads,
+      first,
+      counts.size,
+      batch => for (junction, _) in batch { counts[junction] += 1 },
+    )
+  })
 
-  for at in 2..starts.size { starts[at] += starts[at - 1] }
+  for at in 1..starts.size { starts[at] += starts[at - 1] }
 
-  // Each junction's start moves up to the next one's as its ends are filled in.
+  firsts = List.filled_by(
+    list.ids.size.ceil_div(range_size) + 1,
+    at => min(at * range_size, list.ids.size),
+  )
   var ends = List.filled(2 * list.roads.size, End { other: 0, length: 0 })
-  edit next = starts[1..]
-  for at, road in list.roads {
-    if list.roads.get(at + 2 * lead) is some(later) {
-      next.prefetch(later.from)
-      next.prefetch(later.to)
-    }
-
-    if list.roads.get(at + lead) is some(later) {
-      ends.prefetch(next[later.from])
-      ends.prefetch(next[later.to])
-    }
-
-    ends[next[road.from]] = End { other: 2 * road.to, length: road.length }
-    next[road.from] += 1
-    ends[next[road.to]] = End { other: 2 * road.from + 1, length: road.length }
-    next[road.to] += 1
-  }
+  parallel.parts(edit ends, firsts.map(first => Int(starts[first])), (range, edit own) => {
+    first = firsts[range]
+    var next = starts[first..firsts[range + 1]].map(start => start - starts[first])
+    each_batch(list.roads, first, next.size, batch => {
+      for (junction, _) in batch { own.prefetch(next[junction]) }
+      for (junction, end) in batch {
+        own[next[junction]] = end
+        next[junction] += 1
+      }
+    })
+  })
 
   Ends { starts, ends }
+}
+
+// Passes on the ends at the `count` junctions from `first` on, with each one's position among
+// those.
+inline fn each_batch(roads: [NumberedRoad], first: Int, count: Size, visit: fn([(u32, End)])) {
+  var batch = [(u32(0), End { other: 0, length: 0 }); 2 * batch_roads]
+  (start, size) = (u32(first), u32(count))
+  for some_roads in roads.chunks(batch_roads) {
+    var found = 0
+    for NumberedRoad { from, to, length } in some_roads {
+      batch[found] = (from -% start, End { other: 2 * to, length })
+      found += Int(from -% start < size)
+      batch[found] = (to -% start, End { other: 2 * from + 1, length })
+      found += Int(to -% start < size)
+    }
+
+    visit(batch[..found])
+  }
 }
 
 inline fn Ends.at(self, junction: u32) -> [End] {
