@@ -7,6 +7,12 @@ import ./pool { Pool }
 import ./searches { Arrival, Search, share_of, unreached }
 import ./sheets { SheetReader }
 
+// A core that ran further ahead would mostly find distances that the others then improve.
+const most_lead = 3
+
+// A round takes the nearest of the pages that are waiting: one in this many.
+const round_fraction = 8
+
 const posted = tasks.Notify.new()
 
 locked port Post = PostOffice { take_share, return_share, send, receive }
@@ -43,14 +49,15 @@ fn PostOffice.send(edit self, core: Int, outgoing: [List<Arrival>], is_busy: Boo
   posted.wake_all()
 }
 
-// Returns none if the core has to wait. One that ran far ahead would only find distances that the
-// others then improve.
+// Returns none if the core has to wait.
 fn PostOffice.receive(edit self, core: Int) -> Delivery? {
   if not @members.any(member => member.has_work()) { return :finished }
 
   rounds = @members[core].rounds
   if not @members[core].has_work() { return none }
-  if @members.any(member => member.has_work() and member.rounds + 1 < rounds) { return none }
+  if @members.any(member => member.has_work() and member.rounds + most_lead < rounds) {
+    return none
+  }
 
   @members[core].is_busy = true
   :mail(@members[core].mail.take(), @best)
@@ -73,7 +80,7 @@ fn work(core: Int, count: Int, pages: Pool, end: Stop) {
   while next_delivery(core) is :mail(arrivals, known) {
     var best = known
     for arrival in arrivals { search.deliver(arrival) }
-    for _ in 0..search.waiting.ceil_div(8) {
+    for _ in 0..search.waiting.ceil_div(round_fraction) {
       if not search.has_turn_within(best) { break }
 
       searched = search.take_turn(edit sent, page => reader.read(pages, page))

@@ -20,7 +20,7 @@ pub fn locate(edit pages: Pool, id: JunctionId) -> PageNumber {
 }
 
 // For an id that came from the store itself.
-fn locate_stored(edit pages: Pool, id: JunctionId) -> PageNumber {
+pub fn locate_stored(edit pages: Pool, id: JunctionId) -> PageNumber {
   directory.find(edit pages, id) else fail Damage { detail: "the directory lacks junction {id}" }
 }
 

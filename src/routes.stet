@@ -18,6 +18,9 @@ const pages_for_one_core = 800
 // The edge of a search has too few pages to keep more than this busy.
 const most_cores = 8
 
+// The most junctions to go back through from the end of a long search.
+const most_cut_off = 500
+
 // Roads of length 0 have left it open in which order some junctions at the same distance come.
 pub data Tangled {}
 
@@ -25,7 +28,7 @@ pub data Tangled {}
 pub fn shortest(edit pages: Pool, from: JunctionId, to: JunctionId) -> Route? {
   start = Stop { id: from, page: network.locate(edit pages, from) }
   end = Stop { id: to, page: network.locate(edit pages, to) }
-  by_pages(pages, start, end) catch e {
+  by_pages(edit pages, start, end) catch e {
     match e {
       // A damaged page may be one that was read early, and that the route doesn't depend on.
       Tangled(_) | Damage(_) => dijkstra.shortest(edit pages, from, to)
@@ -35,7 +38,7 @@ pub fn shortest(edit pages: Pool, from: JunctionId, to: JunctionId) -> Route? {
 }
 
 fn by_pages(
-  pages: Pool,
+  edit pages: Pool,
   start: Stop,
   end: Stop,
   solo_pages: Size = pages_for_one_core,
@@ -45,6 +48,7 @@ fn by_pages(
   best = search.run(start, end, solo_pages, page => reader.read(pages, page))
   var shares = List<Search>()
   if search.has_turn_within(best) {
+    if is_cut_off(edit pages, start, end) { return none }
     shares = crews.finish(search, pages, end, best, core_count else min(cores.count(), most_cores))
   } else {
     shares.push(search)
@@ -58,6 +62,31 @@ fn by_pages(
   end_is_prompt = is_prompt(end, start, stop => ways_into(edit shares, edit reader, pages, stop))
   others = shares.sum(share => other_pages_before(share, end, length, end_is_prompt))
   Route { length, stops, pages_read: 1 + others }
+}
+
+// Whether only a few junctions lead to the end, and the start isn't among them. A search from the
+// start would have to read all that it can reach to find that out.
+fn is_cut_off(edit pages: Pool, start: Stop, end: Stop) -> Bool {
+  var found: List<Stop> = [end], ids = Set.of([end.id]), at = 0
+  while found.get(at) is some(stop) {
+    if stop.id == start.id or at == most_cut_off { return false }
+
+    junction = network.read_junction(edit pages, stop.page, stop.id, each => copy each)
+    for source in junction.sources {
+      if not ids.add(source) { continue }
+
+      // Most roads have a road back, which saves asking the directory.
+      back = junction.roads.first_where(road => road.to == source)
+      found.push(Stop {
+        id: source,
+        page: back?.page else network.locate_stored(edit pages, source),
+      })
+    }
+
+    at += 1
+  }
+
+  true
 }
 
 fn ways_into(

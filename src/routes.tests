@@ -67,7 +67,7 @@ test "without roads of length 0, the plain search is never needed" {
   var pages = store_of("store", roads)
   for (from, to) in some_ends(roads, 40, 4) {
     (start, end) = (stop_at(edit pages, from), stop_at(edit pages, to))
-    expect by_pages(pages, start, end) == dijkstra.shortest(edit pages, from, to)
+    expect by_pages(edit pages, start, end) == dijkstra.shortest(edit pages, from, to)
   }
 }
 
@@ -93,7 +93,7 @@ test "a search that several cores finish finds the same" {
   (solo_pages, core_count) = (each(1, 10), each(1, 2, 5))
   for (from, to) in some_ends(roads, 10, 8) {
     (start, end) = (stop_at(edit pages, from), stop_at(edit pages, to))
-    expect by_pages(pages, start, end, solo_pages, core_count)
+    expect by_pages(edit pages, start, end, solo_pages, core_count)
       == dijkstra.shortest(edit pages, from, to)
   }
 }
@@ -104,11 +104,25 @@ test "cores find the same in any order, and a failed read fails the search" {
   (start, end) = (stop_at(edit pages, roads[0].from), stop_at(edit pages, roads[1].to))
   plain = dijkstra.shortest(edit pages, start.id, end.id)
   simulate(() => {
-    found = by_pages(pages, start, end, 1, 3) catch io.Error(_) { return }
+    found = by_pages(edit pages, start, end, 1, 3) catch io.Error(_) { return }
     expect found == plain
   })
 }
 
 fn stop_at(edit pages: Pool, id: JunctionId) -> Stop {
   Stop { id, page: network.locate(edit pages, id) }
+}
+
+test "an end is cut off only if there's no route to it" {
+  roads = town(8, :varied, 11)
+  var pages = store_of("store", roads), cut_off = 0
+  from = roads[0].from
+  for road in roads {
+    (start, end) = (stop_at(edit pages, from), stop_at(edit pages, road.from))
+    answer = is_cut_off(edit pages, start, end)
+    expect answer == (dijkstra.shortest(edit pages, from, road.from) is none)
+    cut_off += Int(answer)
+  }
+
+  expect cut_off > 0
 }

@@ -9,14 +9,14 @@ data RoadPlace { offset: u16, from: u16 }
 // Scratch space for reading one page after another.
 pub type Scanner {
   slots: List<u16>,  // A hash table of positions, each plus 1. A page fills a third of it at most.
-  ids: List<JunctionId>,
+  ids: List<JunctionId>,  // By position plus 1.
   roads: List<RoadPlace>,
 }
 
 pub fn Scanner.new(page_size: Size) -> Scanner {
   Scanner {
     slots: List.filled(page_size / 4, 0),
-    ids: List.filled(page_size / junction_bytes, 0),
+    ids: List.filled(page_size / junction_bytes + 1, 0),
     roads: List.filled(page_size / road_bytes + 4, RoadPlace { offset: 0, from: 0 }),
   }
 }
@@ -24,7 +24,7 @@ pub fn Scanner.new(page_size: Size) -> Scanner {
 // The slot that has this id, or else the empty one where it would go.
 inline fn slot_of(id: JunctionId, slots: [u16], ids: [JunctionId]) -> Int {
   var slot = Int((id *% 0x9e37_79b9_7f4a_7c15).mul_high(u64(slots.size)))
-  while slots[slot] != 0 and ids[slots[slot] - 1] != id { slot = (slot + 1) & (slots.size - 1) }
+  while (slots[slot] != 0) & (ids[slots[slot]] != id) { slot = (slot + 1) & (slots.size - 1) }
   slot
 }
 
@@ -45,7 +45,7 @@ pub inline fn Scanner.scan(
   slots.fill(0)
   is_whole = layout.each_record(payload, record => {
     visit_junction(record)
-    ids[at] = record.id
+    ids[at + 1] = record.id
     slot = slot_of(record.id, slots, ids)
     if slots[slot] == 0 { slots[slot] = at + 1 }
 
