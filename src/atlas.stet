@@ -38,7 +38,9 @@ pub fn Atlas.read(pages: Pool, measure: Measure) -> Atlas {
   // Reserving the most that the pages could hold saves copying, and what isn't used costs nothing.
   var empty = Atlas {}
   room = Int(pages.header.page_count) * pages.capacity()
-  empty.ids.reserve_exact(room / (junction_bytes + road_bytes))
+  empty.ids.reserve_exact(room / junction_bytes)
+  empty.bytes.reserve_exact(room / junction_bytes)
+  empty.arc_starts.reserve_exact(room / junction_bytes)
   empty.arcs.reserve_exact(room / road_bytes)
   var (atlas, joints) = cores.fold(
     pages.batches(),
@@ -92,6 +94,7 @@ simd fn read_part(pages: Pool, batch: Batch, measure: Measure) -> Part {
     part.neighbors.push(neighbors)
   })
 
+  exits.shrink_to_fit()
   Part { atlas: part, exits }
 }
 
@@ -123,6 +126,18 @@ pub inline fn Atlas.number_of(self, stop: Stop) -> u32 {
   fail damage(stop.page, "lacks junction {stop.id}")
 }
 
+// The numbers of those of these junctions that are on the map.
+pub fn Atlas.numbers_of(self, ids: [JunctionId]) -> Map<JunctionId, u32> {
+  wanted = Set.of(ids)
+  parallel.fold(
+    @ids.size,
+    @ids.size / (1 << 16) + 1,
+    Map<JunctionId, u32>(),
+    (edit found, at) => if wanted.has(@ids[at]) { found[@ids[at]] = u32(at) },
+    (edit found, take more) => for id, number in more { found[id] = number },
+  )
+}
+
 pub fn Atlas.stop(self, junction: u32) -> Stop {
   Stop {
     id: @ids[junction],
@@ -132,4 +147,24 @@ pub fn Atlas.stop(self, junction: u32) -> Stop {
 
 pub inline fn Atlas.arcs_from(self, junction: u32) -> [Arc] {
   @arcs[@arc_starts[junction]..@arc_starts[Int(junction) + 1]]
+}
+
+// An atlas of just the arcs, each turned around.
+pub fn Atlas.reversed(self) -> Atlas {
+  var arc_starts = List.filled(@ids.size + 2, u32(0))
+  var arcs = List.filled(@arcs.size, Arc { to: 0, amount: 0 })
+  for arc in @arcs { arc_starts[Int(arc.to) + 2] += 1 }
+  for at in 2..arc_starts.size { arc_starts[at] += arc_starts[at - 1] }
+
+  // Each junction's start moves up to the next one's as its arcs are filled in.
+  for from in 0..u32(@ids.size) {
+    for arc in @arcs_from(from) {
+      edit next = arc_starts[Int(arc.to) + 1]
+      arcs[next] = Arc { ..arc, to: from }
+      next += 1
+    }
+  }
+
+  _ = arc_starts.pop()
+  Atlas { arc_starts, arcs }
 }

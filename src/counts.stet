@@ -6,7 +6,7 @@ import ./junctions { JunctionId, PageNumber, Stop, junction_bytes, road_bytes }
 import ./landmarks { Finder, Landmarks }
 import ./layout
 import ./listings { Journey }
-import ./network
+import ./network { Refusal }
 import ./page_file { Damage }
 import ./pool { Pool, Rewrite }
 import ./routes { Tangled }
@@ -52,13 +52,13 @@ fn try_to_count(edit pages: Pool, journeys: [Journey]) -> Counts? {
   map = Atlas.read(pages, :length)
   if journeys.sum(journey => Int(journey.trips)) > u32.max_value() - map.most_trips { return none }
 
+  numbers = map.numbers_of(journeys.flat_map(journey => [journey.from, journey.to].list()))
   tasks = journeys.map(journey => Task {
     journey,
-    start: map.number_of(Stop { id: journey.from, page: network.locate(edit pages, journey.from) }),
-    end: map.number_of(Stop { id: journey.to, page: network.locate(edit pages, journey.to) }),
+    start: numbers.get(journey.from) else fail Refusal.no_junction(journey.from),
+    end: numbers.get(journey.to) else fail Refusal.no_junction(journey.to),
   })
 
-  pages.drop_unchanged()
   landmarks = Landmarks.survey(map, map.stop((try tasks.first()).start).page)
   core_count = min(cores.count(), tasks.size)
   var (counts, tangled) = with Desk = Agenda {

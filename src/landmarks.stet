@@ -13,21 +13,45 @@ const landmark_count = 4
 const out_of_reach = u32.max_value()
 const very_far = out_of_reach - 1
 
-// For each junction, its distance from each landmark.
-pub type Landmarks { distances: List<[u32; landmark_count]> }
+// A junction's distance from each landmark, and then its distance to each with the bits flipped. So
+// either way, a route is at least as long as its end's number exceeds its start's.
+type Row = [u32; 2 * landmark_count]
+
+pub type Landmarks { rows: List<Row> }
 
 // The landmarks are put around the part of the map that has the page `inside`.
 pub fn Landmarks.survey(map: Atlas, inside: PageNumber) -> Landmarks {
-  columns = parallel.map(outlying_junctions(map, inside), from => distances_from(map, from))
-  var distances = List.filled(map.ids.size, [u32(0); landmark_count])
-  distances.parallel_chunks(
-    1 << 16,
+  (backward, chosen) =
+    parallel.both_complete(() => map.reversed(), () => outlying_junctions(map, inside))
+  inward = parallel.map(chosen, landmark => distances_from(backward, landmark))
+  _ = take backward
+  var landmarks = Landmarks { rows: List.filled(map.ids.size, [u32(0); 2 * landmark_count]) }
+  landmarks.fill(inward, landmark_count, flipped: u32.max_value())
+  landmarks.fill(parallel.map(chosen, landmark => distances_from(map, landmark)), 0, flipped: 0)
+  landmarks
+}
+
+fn Landmarks.fill(edit self, take columns: List<List<u32>>, first_column: Size, flipped: u32) {
+  @rows.parallel_chunks(
+    1 << 12,
     (first, edit rows) => for k, column in columns {
-      for at, edit row in rows { row[k] = column[first + at] }
+      for at, edit row in rows { row[first_column + k] = column[first + at] ^ flipped }
     },
   )
+}
 
-  Landmarks { distances }
+// Whether a landmark reaches the start and not the end, or is reached from the end and not the
+// start.
+fn Landmarks.rule_out(self, start: u32, end: u32) -> Bool {
+  (from, to) = (@rows[start], @rows[end])
+  for k in 0..landmark_count {
+    if from[k] != out_of_reach and to[k] == out_of_reach { return true }
+    if ~from[landmark_count + k] == out_of_reach and ~to[landmark_count + k] != out_of_reach {
+      return true
+    }
+  }
+
+  false
 }
 
 // Junctions that are as many pages as can be from each other, and so around the map's edge.
@@ -65,7 +89,7 @@ fn outlying_junctions(map: Atlas, inside: PageNumber) -> List<u32> {
 }
 
 simd fn distances_from(map: Atlas, start: u32) -> List<u32> {
-  var distances = List.filled(map.ids.size, out_of_reach), queue = Wheel()
+  var distances = List.filled(map.arc_starts.size - 1, out_of_reach), queue = Wheel()
   distances[start] = 0
   queue.push(0, start)
   while queue.pop() is some(from) {
@@ -107,32 +131,20 @@ pub fn Finder.route(
   start: u32,
   end: u32,
 ) -> List<u32>? {
-  // A landmark that doesn't reach the start may not reach what follows it, and says nothing.
-  var targets = copy landmarks.distances[end]
-  for k, distance in landmarks.distances[start] {
-    if distance == out_of_reach { targets[k] = 0 }
-  }
-
-  if targets.has(out_of_reach) { return none }
+  if landmarks.rule_out(start, end) { return none }
 
   for step in @steps[1..] { @latest[step.junction] = 0 }
   @steps.truncate(1)
-  @search(map, landmarks, targets, start, end)
+  @search(map, landmarks, start, end)
   if @latest[end] == 0 { return none }
 
   routes.stops_between(start, end, junction => @ways_into(map, junction))
 }
 
 // Goes on past the end until every way that ties with its shortest has been seen.
-simd fn Finder.search(
-  edit self,
-  map: Atlas,
-  landmarks: Landmarks,
-  targets: [u32; landmark_count],
-  start: u32,
-  end: u32,
-) {
+simd fn Finder.search(edit self, map: Atlas, landmarks: Landmarks, start: u32, end: u32) {
   var queue = Wheel(), best = searches.unreached
+  targets = copy landmarks.rows[end]
   edit latest = @latest[..]
   @steps.push(Step { distance: 0, junction: start, from: 0, tie: 0 })
   latest[start] = 1
@@ -158,16 +170,18 @@ simd fn Finder.search(
       })
 
       if distance < known {
-        queue.push(distance + still_to_go(landmarks.distances[arc.to], targets), next)
+        // The junctions with nearby numbers are on the same page, and are likely to come soon.
+        for offset in [-4, -2, 2, 4] { landmarks.rows.prefetch(Int(arc.to) + offset) }
         map.arcs.prefetch(map.arc_starts[arc.to])
+        queue.push(distance + still_to_go(landmarks.rows[arc.to], targets), next)
       }
     }
   }
 }
 
-inline fn still_to_go(distances: [u32; landmark_count], targets: [u32; landmark_count]) -> Int {
-  var bound = 0
-  for k in 0..landmark_count { bound = max(bound, Int(targets[k]) - Int(distances[k])) }
+inline fn still_to_go(row: Row, targets: Row) -> u32 {
+  var bound: u32 = 0
+  for k in 0..row.size { bound = max(bound, targets[k].saturating_sub(row[k])) }
   bound
 }
 

@@ -97,9 +97,6 @@ pub fn Pool.each_payload<E>(self, batch: Batch, visit: fn(PageNumber, [u8]) fail
   }
 }
 
-// Frees the memory of the pages that have only been read.
-pub fn Pool.drop_unchanged(edit self) { @cache.retain((number, _) => @changed.has(number)) }
-
 fn Pool.load(edit self, number: PageNumber) -> edit Content fails io.Error | Damage {
   position = @cache.position(number) else {
     @cache[number] = fetch(@file, number)
