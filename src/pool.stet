@@ -77,6 +77,7 @@ pub fn Pool.capacity(self) -> Size { @file.payload_bytes() - layout.prefix_bytes
 pub fn Pool.read_image(self, number: PageNumber, edit image: [u8]) {
   if @changed.has(number) and @cache.get(number) is some(content) {
     payload = layout.encode(content)
+    image.fill(0)
     page_file.payload_in(edit image)[..payload.size].copy_from(payload)
   } else {
     @file.read_image(number, edit image)

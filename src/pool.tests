@@ -33,3 +33,13 @@ test "freed pages are used again before the file grows" {
   var next = open("store", :writing)
   for number in [u32(5), 3, 6] { expect next.allocate(:junctions([])) == number }
 }
+
+test "a changed page reads as the bytes that will be saved, padding and all" {
+  var pool = new_pool(), before = List.filled(512, u8(7)), after = List.filled(512, u8(7))
+  number = pool.allocate(:junctions([Junction { id: 1 }]))
+  pool.read_image(number, edit before)
+  expect pool.commit() is :finished
+
+  open("store", :reading).read_image(number, edit after)
+  expect page_file.payload_in(before) == page_file.payload_in(after)
+}
