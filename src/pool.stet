@@ -27,8 +27,10 @@ pub fn open(folder: Path, access: Access) -> Pool {
   Pool { file, header }
 }
 
-fn fetch(file: PageFile, number: PageNumber) -> Content {
-  layout.decode(file.read(number)) else fail damage(number, "can't be decoded")
+fn fetch(file: PageFile, number: PageNumber) -> Content { decode(number, file.read(number)) }
+
+fn decode(number: PageNumber, payload: [u8]) -> Content {
+  layout.decode(payload) else fail damage(number, "can't be decoded")
 }
 
 // A change to too many pages to hold in memory, whose bytes are made as they're saved.
@@ -142,12 +144,15 @@ pub fn Pool.peek(self, number: PageNumber) -> Content {
 
 // Visits every page after the header, without keeping those that aren't in the pool already.
 pub fn Pool.each_page<E>(self, visit: fn(PageNumber, Content) fails E) {
-  for number in header_page + 1..@header.page_count {
-    if @cache.get(number) is some(content) {
-      visit(number, content)
-    } else {
-      visit(number, fetch(@file, number))
-    }
+  if not @changed.is_empty() {
+    for number in header_page + 1..@header.page_count { visit(number, @peek(number)) }
+    return
+  }
+
+  for batch in @batches() {
+    @file.each_payload(batch, (number, payload) => if number > header_page {
+      visit(number, decode(number, payload))
+    })
   }
 }
 

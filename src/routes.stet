@@ -21,6 +21,9 @@ const most_cores = 8
 // The most junctions to go back through from the end of a long search.
 const most_cut_off = 500
 
+// The most junctions at one distance whose order is worked out here.
+const most_peers = 64
+
 // Roads of length 0 have left it open in which order some junctions at the same distance come.
 pub data Tangled {}
 
@@ -98,9 +101,8 @@ fn ways_into(
   shares[share_of(stop.page, shares.size)].ways_into(stop, page => reader.read(pages, page))
 }
 
-// Dijkstra's algorithm takes junctions in order of distance and then of id, and keeps the first
-// road that gives each its final distance. That's the longest such road, or of several, the one
-// from the lowest id.
+// Dijkstra's algorithm keeps the first road that gives a junction its final distance. That's the
+// longest such road, or of several, the one whose start is taken first.
 pub fn stops_between<Place: Plain + Equal, E>(
   start: Place,
   end: Place,
@@ -108,16 +110,57 @@ pub fn stops_between<Place: Plain + Equal, E>(
 ) -> List<Place> {
   var stops: List<Place> = [end], stop = end
   while stop != start {
-    ways = ways_to(stop)
-    first = ways.min_by(way => (-Int(way.length), way.from_id)) else panic("the stop was reached")
-    is_tied = ways.any(way => way.length == first.length and way.from != first.from)
-    if is_tied and not is_prompt(first.from, start, ways_to) { fail Tangled {} }
-    stop = first.from
+    var ways = ways_to(stop)
+    longest = ways.max_by(way => way.length)?.length else panic("the stop was reached")
+    ways.retain(way => way.length == longest)
+    stop = if ways.size == 1 { ways[0].from } else { first_taken(ways, start, ways_to) }
     stops.push(stop)
   }
 
   stops.reverse()
   stops
+}
+
+// A junction among some at one distance. `feeders` are those with a road of length 0 to it.
+data Peer<Place> {
+  place: Place,
+  id: JunctionId,
+  feeders: List<Place> = [],
+  is_waiting: Bool = false,
+}
+
+// The ways start at junctions that are at one distance. Those are taken in order of id, but one
+// that's only reached by roads of length 0 has to wait for the start of such a road.
+fn first_taken<Place: Plain + Equal, E>(
+  ways: [Way<Place>],
+  start: Place,
+  ways_to: fn(Place) -> List<Way<Place>> fails E,
+) -> Place {
+  lowest = ways.min_by(way => way.from_id) else panic("there are several ways")
+  if is_prompt(lowest.from, start, ways_to) { return lowest.from }
+
+  var peers = ways.map(way => Peer { place: way.from, id: way.from_id }), at = 0
+  while at < peers.size {
+    if peers.size > most_peers { fail Tangled {} }
+
+    place = copy peers[at].place
+    peers[at].is_waiting = is_prompt(place, start, ways_to)
+    for way in if peers[at].is_waiting { [] } else { ways_to(place) } {
+      peers[at].feeders.push(way.from)
+      if not peers.any(peer => peer.place == way.from) {
+        peers.push(Peer { place: way.from, id: way.from_id })
+      }
+    }
+
+    at += 1
+  }
+
+  loop {
+    next = peers.find_min_by(peer => (not peer.is_waiting, peer.id)) else panic("one is taken")
+    taken = peers.swap_remove(next).place
+    if ways.any(way => way.from == taken) { return taken }
+    for edit peer in peers { peer.is_waiting |= peer.feeders.has(taken) }
+  }
 }
 
 // Whether a junction is waiting by the time that any at its distance is taken, and so comes before
