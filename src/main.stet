@@ -8,8 +8,8 @@ import ./commands
 import ./junctions { JunctionId }
 import ./listings { InputError }
 import ./network { Refusal }
-import ./page_file { Damage, FolderProblem, PageSize }
-import ./pool { NoRewrite, Pool, Rewrite }
+import ./page_file { Commit, Damage, FolderProblem, PageSize }
+import ./pool { Pool, Rewrite }
 import ./road_lists { RoadList }
 import ./traffic { Percent }
 
@@ -95,18 +95,24 @@ fn run(store: Path, command: Command) -> Text {
 
 // Saves all that `work` changes, unless it fails.
 fn change<E>(store: Path, work: fn(edit Pool) -> Text fails E) -> Text {
-  rewrite(store, (edit pages) => (work(edit pages), NoRewrite {}))
+  var pages = pool.open(store, :writing)
+  output = work(edit pages)
+  warn_if_unfinished(pages.commit())
+  output
 }
 
 // Also saves the pages that `work` leaves to be rewritten.
 fn rewrite<R: Rewrite + Owned, E>(store: Path, work: fn(edit Pool) -> (Text, R) fails E) -> Text {
   var pages = pool.open(store, :writing)
   (output, rest) = work(edit pages)
-  if pages.commit_with(rest) is :left_in_journal(reason) {
+  warn_if_unfinished(pages.commit_with(rest))
+  output
+}
+
+fn warn_if_unfinished(commit: Commit) {
+  if commit is :left_in_journal(reason) {
     io.print_error("roads: the change is saved, but only in the journal so far: {reason}")
   }
-
-  output
 }
 
 // Drops anything that `work` changes.

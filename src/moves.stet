@@ -28,6 +28,10 @@ pub fn Moves.of(
 ) -> Moves {
   var moves = Moves { map, members, homes, is_changed }
   if moves.is_changed.has(true) {
+    if not is_each_placed_once(moves.members, moves.homes) {
+      panic("the trades lost track of a junction")
+    }
+
     others = List
       .filled_by(moves.members.size, page => u32(page))
       .filter(page => page >= pool.directory_root and not moves.had_junctions(page))
@@ -40,6 +44,26 @@ pub fn Moves.of(
 
   for page in emptied { moves.freed[page] = pages.add_to_free_list(page) }
   moves
+}
+
+// Whether each junction is a member of just one page, and that's the one that its roads will name.
+fn is_each_placed_once(members: [List<u32>], homes: [PageNumber]) -> Bool {
+  var is_placed = List.filled(homes.size, false)
+  for page, junctions in members {
+    for junction in junctions {
+      if homes[junction] != page or replace(edit is_placed[junction], true) { return false }
+    }
+  }
+
+  not is_placed.has(false)
+}
+
+test "a junction that's lost, doubled or on another page than its home is noticed" {
+  homes: List<PageNumber> = [1, 0, 1]
+  expect is_each_placed_once([[1], [2, 0]], homes)
+  expect not is_each_placed_once([[1], [2]], homes)
+  expect not is_each_placed_once([[1], [2, 0, 2]], homes)
+  expect not is_each_placed_once([[1, 0], [2]], homes)
 }
 
 fn Moves.had_junctions(self, page: PageNumber) -> Bool {

@@ -45,27 +45,6 @@ pub fn edit_junction(edit pages: Pool, page: PageNumber, id: JunctionId) -> edit
   list[at]
 }
 
-// The other pages that have a road to or from this one.
-pub fn neighboring_pages(edit pages: Pool, number: PageNumber) -> Set<PageNumber> {
-  var found = Set<PageNumber>(), sources = Set<JunctionId>()
-  pages.read_junctions(number, list => {
-    for junction in list { sources.extend(junction.sources) }
-
-    // Most roads have a road back, which saves asking the directory.
-    for junction in list {
-      _ = sources.swap_remove(junction.id)
-      for road in junction.roads {
-        found.add(road.page)
-        _ = sources.swap_remove(road.to)
-      }
-    }
-  })
-
-  for source in sources { found.add(locate_stored(edit pages, source)) }
-  _ = found.swap_remove(number)
-  found
-}
-
 // Adds a road and any end of it that's new. If the road is there already, only its length changes.
 pub fn set_road(edit pages: Pool, from: JunctionId, to: JunctionId, length: u32) {
   add_if_new(edit pages, from, beside: to)

@@ -1,5 +1,5 @@
-// Shares junctions between two pages. This is the only way that a junction changes page, whether in
-// a split or in a reorganization.
+// Shares junctions between two pages. Edits split pages here. A reorganization and a store's first
+// import have faster forms, which tests compare with these.
 import ./cuts
 import ./junctions { Junction, JunctionId, Page, PageNumber, Road, crossings_of }
 
@@ -127,7 +127,8 @@ pub fn Pair.crossings(self) -> Int {
   @left.crossings() + @right.crossings()
 }
 
-// Returns a better way for two pages to share their junctions, if one is found.
+// Returns a better way for two pages to share their junctions, if one is found. This is the plain
+// form of `Trader.trade`, and only tests call it.
 pub fn trade(pair: Pair, capacity: Size) -> Repacking? {
   claim if result is some(Repacking { after, .. }) {
     crossings_of(after.left) + crossings_of(after.right)

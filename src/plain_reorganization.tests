@@ -1,6 +1,6 @@
 // The plain form of a reorganization, which the fast one is compared with. It stores each trade as
 // it goes, and mends the roads and the directory each time.
-import ./junctions { PageNumber }
+import ./junctions { JunctionId, PageNumber }
 import ./network
 import ./pairs { Pair }
 import ./pool { Pool }
@@ -42,10 +42,31 @@ pub fn run(edit pages: Pool) -> Outcome {
 fn neighbors_of(edit pages: Pool, among: Set<PageNumber>) -> List<(PageNumber, PageNumber)> {
   var found = Set<(PageNumber, PageNumber)>()
   for number in among {
-    for other in network.neighboring_pages(edit pages, number) {
+    for other in neighboring_pages(edit pages, number) {
       found.add((min(number, other), max(number, other)))
     }
   }
 
   found.keys().sorted()
+}
+
+// The other pages that have a road to or from this one.
+fn neighboring_pages(edit pages: Pool, number: PageNumber) -> Set<PageNumber> {
+  var found = Set<PageNumber>(), sources = Set<JunctionId>()
+  pages.read_junctions(number, list => {
+    for junction in list { sources.extend(junction.sources) }
+
+    // Most roads have a road back, which saves asking the directory.
+    for junction in list {
+      _ = sources.swap_remove(junction.id)
+      for road in junction.roads {
+        found.add(road.page)
+        _ = sources.swap_remove(road.to)
+      }
+    }
+  })
+
+  for source in sources { found.add(network.locate_stored(edit pages, source)) }
+  _ = found.swap_remove(number)
+  found
 }

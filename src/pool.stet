@@ -42,9 +42,9 @@ pub trait Rewrite {
   payloads(self, pages: Pool, numbers: [PageNumber]) -> List<List<u8>> fails io.Error | Damage
 }
 
-pub data NoRewrite {}
+data NoRewrite {}
 
-pub NoRewrite is Rewrite {
+NoRewrite is Rewrite {
   fn numbers(self) -> List<PageNumber> { [] }
   fn payloads(self, _pages: Pool, _numbers: [PageNumber]) -> List<List<u8>> { [] }
 }

@@ -163,11 +163,20 @@ spec fn cut_after(group: Group, is_right: [Bool]) -> Int {
   group.ties.sum(tie => if is_right[tie.from] != is_right[tie.to] { tie.weight() } else { 0 })
 }
 
+spec fn bytes_on(group: Group, is_right: [Bool], side: Bool) -> Int {
+  range_list(0, group.bytes.size)
+    .sum(at => if is_right[at] == side { Int(group.bytes[at]) } else { 0 })
+}
+
 // Returns how much a division saves, unless it saves nothing or a side doesn't fit. It counts from
 // the roads themselves, so nothing here trusts the search's own figures.
 fn saving(group: Group, left_count: Size, is_right: [Bool], capacity: Int) -> Int? {
-  tested claim if result is some(amount) {
+  claim if result is some(amount) {
     amount > 0 and amount == cut_before(group, left_count) - cut_after(group, is_right)
+  }
+
+  claim if result is not none {
+    bytes_on(group, is_right, false) <= capacity and bytes_on(group, is_right, true) <= capacity
   }
 
   var saved = 0, left_bytes = 0, right_bytes = 0
