@@ -108,18 +108,19 @@ simd fn distances_from(map: Atlas, start: u32) -> List<u32> {
   distances
 }
 
-// A way to `junction` that was as short as any known. `from` and `tie` are positions of other
-// steps: the one that it follows, and an earlier one to the same junction at the same distance.
-data Step { distance: Int, junction: u32, from: u32, tie: u32 }
+// The best way to `junction` so far. `from` and `tie` are positions of other steps: the one that it
+// follows, and another way to the same junction at the same distance.
+data Step { distance: Int, junction: u32, from: u32 = 0, tie: u32 = 0, is_followed: Bool = false }
 
 // Scratch space for one search after another. Step 0 stands for none.
-pub type Finder { latest: List<u32>, steps: List<Step> }
+pub type Finder { step_to: List<u32>, steps: List<Step> }
 
 pub fn Finder.new(map: Atlas) -> Finder {
-  Finder {
-    latest: List.filled(map.ids.size, 0),
-    steps: [Step { distance: searches.unreached, junction: 0, from: 0, tie: 0 }],
-  }
+  // Room that isn't used costs nothing, but growing would leave the smaller lists behind in the
+  // heap.
+  var steps: List<Step> = [Step { distance: searches.unreached, junction: 0 }]
+  steps.reserve_exact(map.ids.size)
+  Finder { step_to: List.filled(map.ids.size, 0), steps }
 }
 
 // The junctions along the route that Dijkstra's algorithm would choose, or none if there's no
@@ -133,10 +134,10 @@ pub fn Finder.route(
 ) -> List<u32>? {
   if landmarks.rule_out(start, end) { return none }
 
-  for step in @steps[1..] { @latest[step.junction] = 0 }
+  for step in @steps[1..] { @step_to[step.junction] = 0 }
   @steps.truncate(1)
   @search(map, landmarks, start, end)
-  if @latest[end] == 0 { return none }
+  if @step_to[end] == 0 { return none }
 
   routes.stops_between(start, end, junction => @ways_into(map, junction))
 }
@@ -145,36 +146,43 @@ pub fn Finder.route(
 simd fn Finder.search(edit self, map: Atlas, landmarks: Landmarks, start: u32, end: u32) {
   var queue = Wheel(), best = searches.unreached
   targets = copy landmarks.rows[end]
-  edit latest = @latest[..]
-  @steps.push(Step { distance: 0, junction: start, from: 0, tie: 0 })
-  latest[start] = 1
+  edit step_to = @step_to[..]
+  @steps.push(Step { distance: 0, junction: start })
+  step_to[start] = 1
   queue.push(0, 1)
   while queue.pop() is some(from) and queue.key <= best {
     step = copy @steps[from]
-    if step.distance > @steps[latest[step.junction]].distance { continue }
+    if step.is_followed { continue }
+
+    @steps[from].is_followed = true
     if step.junction == end { best = step.distance }
 
     for arc in map.arcs_from(step.junction) {
       distance = step.distance + arc.amount
-      earlier = latest[arc.to]
-      known = @steps[earlier].distance
-      if distance > known { continue }
+      var next = step_to[arc.to]
+      known = copy @steps[next]
+      if distance > known.distance { continue }
 
-      next = u32(@steps.size)
-      latest[arc.to] = next
-      @steps.push(Step {
-        distance,
-        junction: arc.to,
-        from,
-        tie: if distance == known { earlier } else { 0 },
-      })
-
-      if distance < known {
-        // The junctions with nearby numbers are on the same page, and are likely to come soon.
-        for offset in [-4, -2, 2, 4] { landmarks.rows.prefetch(Int(arc.to) + offset) }
-        map.arcs.prefetch(map.arc_starts[arc.to])
-        queue.push(distance + still_to_go(landmarks.rows[arc.to], targets), next)
+      way = Step { distance, junction: arc.to, from }
+      if distance == known.distance {
+        @steps[next].tie = u32(@steps.size)
+        @steps.push(Step { ..way, tie: known.tie })
+        continue
       }
+
+      // No step follows one that can still be bettered, so it can be replaced.
+      if next == 0 {
+        next = u32(@steps.size)
+        step_to[arc.to] = next
+        @steps.push(way)
+      } else {
+        @steps[next] = way
+      }
+
+      // The junctions with nearby numbers are on the same page, and are likely to come soon.
+      for offset in [-4, -2, 2, 4] { landmarks.rows.prefetch(Int(arc.to) + offset) }
+      map.arcs.prefetch(map.arc_starts[arc.to])
+      queue.push(distance + still_to_go(landmarks.rows[arc.to], targets), next)
     }
   }
 }
@@ -186,7 +194,7 @@ inline fn still_to_go(row: Row, targets: Row) -> u32 {
 }
 
 fn Finder.ways_into(self, map: Atlas, junction: u32) -> List<Way<u32>> {
-  var ways = List<Way<u32>>(), step = copy @steps[@latest[junction]]
+  var ways = List<Way<u32>>(), step = copy @steps[@step_to[junction]]
   while step.from != 0 {
     before = @steps[step.from]
     if before.junction != junction {
