@@ -34,6 +34,10 @@
 - `remove-road --both-ways` is refused unless both roads exist.
 - `forget --keep` rounds each count down.
 - Among routes of equal length, the choice doesn't depend on the pages.
+- `pages searched` counts the pages that Dijkstra's algorithm would look at before it reaches the
+  end. The search that's run may read a few more, and damage to those doesn't stop the route.
+- A journey may be found to have no route without reading all that its start can reach, so damage
+  there may go unreported until `check`. A large sample doesn't read the directory either.
 - A change waits for all other commands on its store, and commands that only read run side by side.
 - A change counts once its journal is saved. If the disk fails after that, the command warns and
   exits with 0, and the next change finishes the work. After exit code 3, a change may be wholly

@@ -50,36 +50,67 @@ route, 2 for bad input, and 3 for damage or a failed disk. NOTES.md has the fine
 
 ## How it works
 A junction is stored with its outgoing roads, and each road names the page of its far end, so a
-search only uses the directory (a B+ tree) for its two ends. Divisions are proposed by a
-Fiduccia-Mattheyses search (src/cuts.stet) and judged by a recount (src/pairs.stet). It's a
-heuristic, so the packing is good but not the best possible. Each command saves its changed pages in
-a journal before it overwrites any (src/page_file.stet), and the next command recovers by itself.
+search follows roads without asking the directory (a B+ tree). Divisions are proposed by a
+Fiduccia-Mattheyses search and judged by a recount. It's a heuristic, so the packing is good but not
+the best possible. Each command saves its changed pages in a journal before it overwrites any
+(src/page_file.stet), and the next command recovers by itself.
 
-A command holds the pages that it uses in memory. On a map of a million junctions and three million
-roads (190 MB), none took over 300 MB. An edit took under 10 ms, a long route 0.25 s, the import
-14 s and a reorganization 30 s, which removed 65% of the sample's crossings.
+The heavy jobs each have a plain form, which defines the answer, and a fast one that gives the same
+output and the same pages on any number of cores. These are the modules in src/:
+
+| Job | Plain | Fast |
+|-|-|-|
+| Find a division | cuts | lanes, in vectors |
+| Find a route | dijkstra | routes, searches and crews, a page at a time |
+| Count a large sample | traffic, one journey at a time | counts and landmarks, by A* |
+| Reorganize | pairs, plain_reorganization.tests | reorganization, trades and moves |
+| Import into a new store | network, plain_loading.tests | road_lists, walks and first_import |
+
+## Speed
+`slow/national.py FOLDER PROGRAM...` times a map of a million junctions and 2.8 million roads
+(180 MB), and checks that the programs agree. On four cores:
+
+| | Time | Peak memory |
+|-|-|-|
+| `import` | 0.7 s | 130 MB |
+| `sample` of 2,000 journeys, a tenth of them long | 0.45 s | 135 MB |
+| `reorganize`, which removes 58% of the sample's crossings | 0.75 s | 100 MB |
+| A short `route`, and a long one | 1.5 ms, 30 ms | under 20 MB |
+| An edit | 1.3 ms | under 20 MB |
+
+An import into a store that has been used is about ten times slower. So is a reorganization with
+pages of 64 KB, and a route through a large patch of roads of length 0 needs the plain search.
 
 ## What's proved, checked and tested
 **Proved,** about pages in memory:
-- A trade is accepted only if it lowers its two pages' weighted crossings and both pages fit. The
-  search isn't trusted for this: the proof rests on a recount that's made for every trade.
-- A trade or a split keeps every junction of its two pages, with the same roads, lengths and trips.
-- A road that led to a junction on those pages still does once it's mended, and the pages' own roads
-  are mended.
-- Mending another page changes nothing but its roads' page numbers, and keeps its size and crossings.
-- The size that's used to decide whether junctions fit is the size that's written.
+- A trade is accepted only if it lowers the weight of the roads between its two pages and both pages
+  fit, by the lists of roads and sizes that it's given. The search isn't trusted for this: the proof
+  rests on a recount that's made for every trade. Making those lists is only tested.
+- A split by an edit, or by an import into a store that has been used, keeps every junction with the
+  same roads, lengths and trips. A road that led to one of them still does once it's mended, and the
+  two pages' own roads are mended.
+- Mending another page after such a split changes nothing but its roads' page numbers, and keeps its
+  size and crossings.
+- For the pages that those commands write, the size that's used to decide whether junctions fit is
+  the size that's written.
+
+The plain form of a trade is proved to save crossings, fit, keep the map and mend its roads, but
+`reorganize` doesn't run it.
 
 It's also proved that a commit saves its journal before it overwrites a page, and syncs the pages
 before it removes the journal.
 
-**Checked on every call:** both halves of a split fit, a page that's written fits, a page that's read
-has the right checksum and number, and a reorganization's saving matches a recount of the whole
-store before it's saved.
+**Checked on every call:** both halves of a split fit, a page that's written fits, and a page that's
+read has the right checksum and number. Before a reorganization is saved, its saving matches a
+recount of the whole map, and each junction is on just one page.
 
 **Only tested:**
-- Finding the pages whose roads need mending, storing a trade, the directory, and reading a page
-  back. Generated edits are compared with a plain model.
-- That routes are shortest, and are the same after a reorganization.
+- That a reorganization and a store's first import keep the map, and leave every road leading to its
+  junction. Their pages are compared byte for byte with the plain forms', as a sample's are.
+- Finding the pages whose roads need mending, the directory, and reading a page back. Generated
+  edits are compared with a plain model.
+- That routes are shortest, are the ones that the plain search picks, and are the same after a
+  reorganization.
 - That the search finds good divisions.
 - That a command is saved whole or not at all, with every road leading to its junction. Simulation
   tries kills, power cuts, disk failures and two commands at once, and a script kills real runs.

@@ -213,6 +213,14 @@ test "whatever fails, an import that splits pages is whole or absent" with scena
   with_busy_store(() => check_all_or_nothing("map import branch", reads: state_reads))
 }
 
+test "whatever fails, a store's first import is whole or absent" with scenarios {
+  set_time_limit(120s)
+  with_store(() => {
+    write_file("street", List.filled_by(23, at => "{at} {at + 1} 1\n").join(""))
+    check_all_or_nothing("map import street", reads: state_reads)
+  })
+}
+
 test "whatever fails, a sample is counted once or not at all" with scenarios {
   set_time_limit(120s)
   with_busy_store(() => check_all_or_nothing("map sample journeys", reads: state_reads))

@@ -14,6 +14,7 @@ import ./trades { Holding, Trade, Trader }
 
 pub data Outcome { trades: Int = 0, saved: Int = 0, before: Crossings, after: Crossings }
 
+// The version of a page that has no junctions left, and so takes no part in any more trades.
 const emptied_version = 1 << 60
 
 // `position` is in the round. `failed_at` is the sum of the pages' versions when they last found no
@@ -29,8 +30,7 @@ type Worker {
 }
 
 // `homes` and `neighbors` are as they were at the start of the round. Of two pages that a road
-// joins, at least one lists the other as a neighbor. A page's version counts its
-// trades.
+// joins, at least one lists the other as a neighbor. A page's version counts its trades.
 type Packing {
   holdings: List<Holding>,
   homes: List<PageNumber>,
@@ -132,8 +132,8 @@ fn Packing.pairings_after(self, earlier: [Pairing]) -> List<Pairing> {
 
 fn key_of(left: PageNumber, right: PageNumber) -> u64 { (u64(left) << 32) | right }
 
-// Groups the pairings so that no two in a wave share a page, and any two that do
-// share one keep their order.
+// Groups the pairings so that no two in a wave share a page, and any two that do share one keep
+// their order.
 fn waves_of(pairings: [Pairing], page_count: Size) -> List<List<Pairing>> {
   var waves = List<List<Pairing>>(), next_wave = List.filled(page_count, u32(0))
   for at, pairing in pairings {
