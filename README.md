@@ -78,14 +78,16 @@ output and the same pages on any number of cores. These are the modules in src/:
 | A short `route`, and a long one | 1.5 ms, 30 ms | under 20 MB |
 | An edit | 1.3 ms | under 20 MB |
 
-An import into a store that has been used is about ten times slower. So is a reorganization with
-pages of 64 KB, and a route through a large patch of roads of length 0 needs the plain search.
+Some inputs miss the fast forms. An import into a store that has been used is about ten times slower.
+A reorganization is far slower with pages of 64 KB or with millions of trips on a road, and so is a
+route through a large patch of roads of length 0.
 
 ## What's proved, checked and tested
 **Proved,** about pages in memory:
 - A trade is accepted only if it lowers the weight of the roads between its two pages and both pages
   fit, by the lists of roads and sizes that it's given. The search isn't trusted for this: the proof
-  rests on a recount that's made for every trade. Making those lists is only tested.
+  rests on a recount that's made for every trade. Making those lists, and moving the junctions as
+  accepted, is only tested.
 - A split by an edit, or by an import into a store that has been used, keeps every junction with the
   same roads, lengths and trips. A road that led to one of them still does once it's mended, and the
   two pages' own roads are mended.
