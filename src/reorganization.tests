@@ -115,3 +115,18 @@ test "so is any small map" (edits: List<Edit>) {
 
   expect_same_as_plain(edit fast, edit plain)
 }
+
+test "so is a town whose two-way streets have more trips than one count can hold" {
+  roads = town(10, :varied, 2)
+  var stores = [store_of("fast", roads), store_of("plain", roads)]
+  for edit pages in stores {
+    for listed in roads {
+      page = network.locate(edit pages, listed.from)
+      for edit road in network.edit_junction(edit pages, page, listed.from).roads {
+        road.trips = [0, (1 << 31) - 1, 1 << 31, u32.max_value()][Int((road.to >> 40) % 4)]
+      }
+    }
+  }
+
+  stores.edit_two(0, 1, (edit fast, edit plain) => expect_same_as_plain(edit fast, edit plain))
+}
