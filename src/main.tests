@@ -208,6 +208,23 @@ test "whatever fails, a reorganization is whole or absent" with scenarios {
   with_busy_store(() => check_all_or_nothing("map reorganize", reads: state_reads))
 }
 
+test "whatever fails, a reorganization of several batches is whole or absent" with scenarios {
+  set_time_limit(300s)
+  scenarios.run(main, autostart: false, () => {
+    // A batch is four of these pages. Junctions with many roads fill them at the least cost.
+    _ = output_of("create --page-size 65536")
+    lines = List.filled_by(7000, at => "{at / 50} {(at / 50 + 1 + at % 50) % 140} 1\n")
+    _ = output_of("import", lines.join(""))
+    before = read_file_bytes("map/pages") else panic("the store has no pages")
+    _ = output_of("reorganize")
+    after = read_file_bytes("map/pages") else panic("the store has no pages")
+    expect before.chunks(65_536).filter(page => not after.chunks(65_536).has(page)).size > 4
+
+    write_file("map/pages", before)
+    check_all_or_nothing("map reorganize", reads: ["map stats", "map show 0", "map show 70"])
+  })
+}
+
 test "whatever fails, an import that splits pages is whole or absent" with scenarios {
   set_time_limit(120s)
   with_busy_store(() => check_all_or_nothing("map import branch", reads: state_reads))

@@ -99,3 +99,29 @@ test "no part of a damaged journal is used" {
   expect open("store", each(Access.all)) fails Damage { .. }
   expect Fs.files["store/pages"] == before
 }
+
+test "damage in a journal's last batch keeps its first from being used" {
+  create("store", 65_536, [[10]])
+  numbers = List.filled_by(9, at => u32(at + 1))
+  var journal = concat([u32(9).le_bytes(), images_of(numbers, List.filled(9, [1]), 65_536)])
+  journal[journal.size - 1] ^= 1
+  Fs.files["store/journal"] = journal
+  before = copy Fs.files["store/pages"]
+
+  expect open("store", each(Access.all)) fails Damage { detail: "the journal has a wrong checksum" }
+  expect Fs.files["store/pages"] == before
+}
+
+test "a page that's changed or cut short is noticed when it's read in a batch too" {
+  create_two_pages()
+  is_cut = each(true, false)
+  if is_cut { Fs.files["store/pages"].truncate(1500) } else { Fs.files["store/pages"][1500] ^= 1 }
+
+  var visited = List<PageNumber>()
+  pages = open("store", :reading)
+  expect pages.each_payload(
+    Batch { first: 1, end: 3 },
+    (number, _) => visited.push(number),
+  ) fails Damage { .. }
+  expect visited == [1]
+}

@@ -43,3 +43,27 @@ test "a changed page reads as the bytes that will be saved, padding and all" {
   open("store", :reading).read_image(number, edit after)
   expect page_file.payload_in(before) == page_file.payload_in(after)
 }
+
+// Writes a junction 1 on each of its pages.
+data Ones { pages: List<PageNumber> }
+
+Ones is Rewrite {
+  fn numbers(self) -> List<PageNumber> { @pages }
+
+  fn payloads(self, _pages: Pool, numbers: [PageNumber]) -> List<List<u8>> {
+    numbers.map(_ => layout.encode(:junctions([Junction { id: 1 }])))
+  }
+}
+
+test "a rewrite is saved on top of the pool's changes, wherever the batches divide them" {
+  create("store", 65_536)
+  var pool = open("store", :writing)
+  numbers = List.filled_by(10, _ => pool.allocate(:junctions([Junction { id: 0 }])))
+  rewritten = copy numbers[..each(0..=10)]
+  expect pool.commit_with(Ones { pages: rewritten }) is :finished
+
+  reader = open("store", :reading)
+  for number in numbers {
+    expect reader.peek(number) == :junctions([Junction { id: u64(rewritten.has(number)) }])
+  }
+}
