@@ -1,5 +1,5 @@
 // What each kind of page holds, and how that is written as bytes. Numbers are little-endian.
-import cursor { Cursor }
+import ./format
 import ./junctions {
   Junction, JunctionId, PageNumber, Road, junction_bytes, road_bytes, source_bytes,
 }
@@ -28,6 +28,8 @@ const directory_kind = 3
 const free_kind = 4
 
 pub fn encode(content: Content) -> List<u8> {
+  claim format.holds(result, content)
+
   // The sizes that decide whether junctions fit on a page are the sizes that get written.
   claim if content is :junctions(list) {
     result.size == prefix_bytes + list.sum(junction => junction.bytes())
@@ -42,11 +44,21 @@ pub fn encode(content: Content) -> List<u8> {
     }
     :junctions(list) => {
       put_prefix(edit out, junctions_kind, count: list.size)
-      for junction in list { put_junction(edit out, junction) }
+      for at, junction in list {
+        invariant format.has_prefix(out, 2, list.size) and format.has_junctions(out, list[..at])
+        invariant out.size == format.end_of(list[..at])
+
+        spec before = out
+        put_junction(edit out, junction)
+        proof format.junction_is_added(before, out, list[..at], junction)
+      }
     }
     :directory(node) => {
       put_prefix(edit out, directory_kind, node.level, node.entries.size)
-      for entry in node.entries {
+      for at, entry in node.entries {
+        invariant out.size == 4 + 12 * at and format.has_entries(out, node.entries[..at])
+        invariant format.has_prefix(out, 3, node.entries.size) and out[1] == node.level
+
         out.put_le64(entry.id)
         out.put_le32(entry.page)
       }
@@ -75,6 +87,7 @@ pub fn junctions_prefix(count: Size) -> List<u8> {
 
 fn put_junction(edit out: List<u8>, junction: Junction) {
   claim out.size == old out.size + junction.bytes()
+  claim out[..old out.size] == old out and format.has_junction(out, old out.size, junction)
 
   out.put_le64(junction.id)
   out.put_le16(u16(junction.roads.size))
@@ -91,65 +104,150 @@ fn put_junction(edit out: List<u8>, junction: Junction) {
 
 // Returns none if the bytes aren't a page. Padding after the content is ignored.
 pub fn decode(bytes: [u8]) -> Content? {
-  var input = cursor.new(bytes)
-  read_content(edit input) catch cursor.Error(_) { none }
-}
+  claim every content: Content {
+    if format.holds(bytes, content) { result == content }
+  }
 
-fn read_content(edit input: Cursor) -> Content? {
-  kind = input.u8()
-  level = input.u8()
-  count = input.le16()
-  match kind {
-    layout.header_kind => :header(Header { page_count: input.le32(), first_free: input.le32() })
-    layout.junctions_kind => :junctions(List.filled_by(count, _ => read_junction(edit input)))
-    layout.directory_kind => {
-      entries = List.filled_by(count, _ => Entry { id: input.le64(), page: input.le32() })
-      :directory(Node { level, entries })
+  count = try bytes.le16(2)
+  match bytes[0] {
+    layout.header_kind => {
+      :header(Header { page_count: try bytes.le32(4), first_free: try bytes.le32(8) })
     }
-    layout.free_kind => :free(input.le32())
+    layout.junctions_kind => :junctions(try read_junctions(bytes))
+    layout.directory_kind => {
+      :directory(Node { level: bytes[1], entries: try read_entries(bytes, count) })
+    }
+    layout.free_kind => :free(try bytes.le32(4))
     else => none
   }
 }
 
-fn read_junction(edit input: Cursor) -> Junction {
-  id = input.le64()
-  road_count = input.le16()
-  source_count = input.le16()
-  roads = List.filled_by(road_count, _ => Road {
-    to: input.le64(),
-    page: input.le32(),
-    length: input.le32(),
-    trips: input.le32(),
-  })
+// A page reads back as it was written, whatever it's padded with.
+pub proof fn reads_back(content: Content, padded: [u8]) {
+  claim if encode(content) returns written and decode(padded) returns found {
+    if written.is_prefix_of(padded) { found == content }
+  }
 
-  Junction { id, roads, sources: List.filled_by(source_count, _ => input.le64()) }
+  if encode(content) returns written and written.is_prefix_of(padded) {
+    format.content_stays(written, padded, content)
+  }
+}
+
+fn read_entries(bytes: [u8], count: u16) -> List<Entry>? {
+  claim every entries: List<Entry> {
+    if format.has_prefix(bytes, 3, count)
+        and entries.size == count
+        and format.has_entries(bytes, entries) {
+      result == entries
+    }
+  }
+
+  if prefix_bytes + entry_bytes * Int(count) > bytes.size { return none }
+
+  List.filled_by(count, k => Entry {
+    id: bytes.load_le64(prefix_bytes + entry_bytes * k),
+    page: bytes.load_le32(prefix_bytes + entry_bytes * k + 8),
+  })
+}
+
+fn read_junctions(bytes: [u8]) -> List<Junction>? {
+  claim every list: List<Junction> {
+    if format.holds_junctions(bytes, list) { result == list }
+  }
+
+  (try records(bytes)).map(record => junction_at(bytes, record))
+}
+
+fn junction_at(bytes: [u8], record: Record) -> Junction {
+  claim every junction: Junction {
+    if record.is_of(bytes, junction) { result == junction }
+  }
+
+  roads_at = record.at + junction_bytes
+  sources_at = roads_at + road_bytes * Int(record.road_count)
+  Junction {
+    id: record.id,
+    roads: List.filled_by(record.road_count, k => road_at(bytes, roads_at + road_bytes * k)),
+    sources: List.filled_by(
+      record.source_count,
+      k => bytes.load_le64(sources_at + source_bytes * k),
+    ),
+  }
 }
 
 // A junction where it lies in a page's bytes, for code that reads many pages without decoding them.
-pub data Record { id: JunctionId, at: Size, end: Size, road_count: u16 }
+pub data Record { id: JunctionId, at: Size, end: Size, road_count: u16, source_count: u16 }
+
+pub spec fn Record.is_of(self, bytes: [u8], junction: Junction) -> Bool {
+  format.has_junction(bytes, @at, junction)
+    and @end == @at + format.size_of(junction)
+    and @id == junction.id
+    and @road_count == junction.roads.size
+    and @source_count == junction.sources.size
+}
+
+pub spec fn are_records_of(found: [Record], bytes: [u8], list: [Junction]) -> Bool {
+  found.size <= list.size and every i, record in found {
+    record.at == format.end_of(list[..i]) and record.is_of(bytes, list[i])
+  }
+}
 
 // Returns none for any other kind of page.
 pub fn junction_count(payload: [u8]) -> u16? {
   if payload.get(0) == junctions_kind { payload.le16(2) } else { none }
 }
 
+// Returns none if the junction is cut short.
+inline fn record_at(payload: [u8], at: Size) -> Record? {
+  claim every junction: Junction {
+    if format.has_junction(payload, at, junction) {
+      result is some(record) and record.at == at and record.is_of(payload, junction)
+    }
+  }
+
+  head = try payload.slice(at, at + junction_bytes)
+  (road_count, source_count) = (head.load_le16(8), head.load_le16(10))
+  end = at + junction_bytes + road_bytes * Int(road_count) + source_bytes * Int(source_count)
+  if end > payload.size { return none }
+
+  Record { id: head.load_le64(0), at, end, road_count, source_count }
+}
+
 // Visits the junctions on a page of junctions. Returns false if one of them is cut short.
 pub inline fn each_record<E>(payload: [u8], visit: fn(Record) fails E) -> Bool {
   var at: Size = prefix_bytes
-  for _ in 0..payload.load_le16(2) {
-    head = payload.slice(at, at + junction_bytes) else return false
-    road_count = head.load_le16(8)
-    end = at
-      + junction_bytes
-      + road_bytes * Int(road_count)
-      + source_bytes * Int(head.load_le16(10))
-    if end > payload.size { return false }
+  for i in 0..payload.load_le16(2) {
+    invariant every list: List<Junction> {
+      if format.holds_junctions(payload, list) { at == format.end_of(list[..i]) }
+    }
 
-    visit(Record { id: head.load_le64(0), at, end, road_count })
-    at = end
+    record = record_at(payload, at) else return false
+    visit(record)
+    at = record.end
   }
 
   true
+}
+
+// What `each_record` visits, as a list.
+pub fn records(payload: [u8]) -> List<Record>? {
+  claim every list: List<Junction> {
+    if format.holds_junctions(payload, list) {
+      result is some(all) and all.size == list.size and are_records_of(all, payload, list)
+    }
+  }
+
+  var found = List<Record>()
+  found.reserve_exact(try junction_count(payload))
+  is_whole = each_record(payload, record => {
+    invariant every list: List<Junction> {
+      if format.holds_junctions(payload, list) { are_records_of(found, payload, list) }
+    }
+
+    found.push(record)
+  })
+
+  if is_whole { found } else { none }
 }
 
 // Where the parts of a road are, from its start.
@@ -157,6 +255,8 @@ pub const road_page_offset = 8
 pub const road_trips_offset = 16
 
 pub inline fn road_at(payload: [u8], at: Size) -> Road {
+  claim format.has_road(payload, at, result)
+
   bytes = payload[at..at + road_bytes]
   Road {
     to: bytes.load_le64(0),
