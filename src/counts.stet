@@ -2,7 +2,8 @@
 import cores
 import ./atlas { Atlas }
 import ./dijkstra
-import ./junctions { JunctionId, PageNumber, Stop, junction_bytes, road_bytes }
+import ./format
+import ./junctions { Junction, JunctionId, PageNumber, Road, Stop }
 import ./landmarks { Finder, Landmarks }
 import ./layout
 import ./listings { Journey }
@@ -121,24 +122,69 @@ pub Counts is Rewrite {
   }
 }
 
+spec fn trips_for(additions: [Addition], from: JunctionId, to: JunctionId) -> Int {
+  additions.sum(each => if each.from == from and each.to == to { Int(each.trips) } else { 0 })
+}
+
+// Each road has gained just its own additions, and nothing else has changed.
+spec fn has_gained(before: Junction, after: Junction, additions: [Addition]) -> Bool {
+  after.id == before.id
+    and after.sources == before.sources
+    and after.roads.size == before.roads.size
+    and every k, road in before.roads {
+      after.roads[k] == Road { ..road, trips: after.roads[k].trips }
+        and after.roads[k].trips == road.trips + trips_for(additions, before.id, road.to)
+    }
+}
+
+spec fn have_gained(before: [Junction], after: [Junction], additions: [Addition]) -> Bool {
+  after.size == before.size
+    and every i, junction in after { has_gained(before[i], junction, additions) }
+}
+
 fn with_trips(payload: [u8], additions: [Addition]) -> List<u8> {
-  var changed = copy payload, done = 0
-  is_whole = layout.each_record(
-    payload,
-    record => for addition in additions {
-      if addition.from != record.id { continue }
+  claim any after: List<Junction> {
+    format.holds_junctions(result, after) and every before: List<Junction> {
+      if format.holds_junctions(payload, before) { have_gained(before, after, additions) }
+    }
+  }
 
-      for k in 0..record.road_count {
-        at = record.at + junction_bytes + k * road_bytes
-        road = layout.road_at(payload, at)
-        if road.to == addition.to {
-          changed.store_le32(at + layout.road_trips_offset, road.trips + addition.trips)
-          done += 1
-        }
+  records = layout.records(payload) else panic("a route takes stored roads")
+  var writer = layout.Writer(records.size, payload.size), junction = Junction { id: 0 }, done = 0
+  for at, record in records {
+    invariant writer.count == records.size and writer.junctions.size == at
+    invariant every before: List<Junction> {
+      if format.holds_junctions(payload, before) {
+        have_gained(before[..at], writer.junctions, additions)
       }
-    },
-  )
+    }
 
-  if not is_whole or done < additions.size { panic("a route takes stored roads") }
-  changed
+    layout.read_junction(payload, record, edit junction)
+    done += add_trips(edit junction, additions)
+    writer.add(junction)
+  }
+
+  if done < additions.size { panic("a route takes stored roads") }
+  writer.finish()
+}
+
+// Returns how many of the additions were for its roads.
+inline fn add_trips(edit junction: Junction, additions: [Addition]) -> Int {
+  claim has_gained(old junction, junction, additions)
+
+  var done = 0
+  for at, addition in additions {
+    invariant has_gained(old junction, junction, additions[..at])
+
+    if addition.from != junction.id { continue }
+
+    for edit road in junction.roads {
+      if road.to == addition.to {
+        road.trips += addition.trips
+        done += 1
+      }
+    }
+  }
+
+  done
 }

@@ -4,7 +4,7 @@ import parallel
 import ./first_directory { FirstDirectory }
 import ./first_pages { FirstPages, Member }
 import ./first_roads { Roads, size_of }
-import ./junctions { JunctionId, PageNumber, Road, junction_bytes, road_bytes, source_bytes }
+import ./junctions { Junction, JunctionId, PageNumber, Road }
 import ./layout
 import ./pool { Pool, Rewrite, directory_root }
 import ./road_lists { RoadList }
@@ -50,22 +50,23 @@ pub Import is Rewrite {
 }
 
 fn Import.junctions_payload(self, members: [Member]) -> List<u8> {
-  var payload = layout.junctions_prefix(members.size), at = layout.prefix_bytes
-  payload.grow_by(members.sum(member => size_of(member.arcs, member.sources)), 0)
-  for Member { junction, arcs, sources } in members {
-    layout.store_head(edit payload, at, @ids[junction], arcs, sources)
-    at += junction_bytes
-    for arc in @roads.arcs_from(junction) {
-      road = Road { to: @ids[arc.to], page: @pages.places[arc.to].home, length: arc.amount }
-      layout.store_road(edit payload, at, road)
-      at += road_bytes
-    }
-
-    for source in @roads.sources_of(junction) {
-      payload.store_le64(at, @ids[source])
-      at += source_bytes
-    }
+  size = layout.prefix_bytes + members.sum(member => size_of(member.arcs, member.sources))
+  var writer = layout.Writer(members.size, size), junction = Junction { id: 0 }
+  for member in members {
+    @read_junction(member.junction, edit junction)
+    writer.add(junction)
   }
 
-  payload
+  writer.finish()
+}
+
+inline fn Import.read_junction(self, number: u32, edit into: Junction) {
+  into.id = @ids[number]
+  into.roads.clear()
+  for arc in @roads.arcs_from(number) {
+    into.roads.push(Road { to: @ids[arc.to], page: @pages.places[arc.to].home, length: arc.amount })
+  }
+
+  into.sources.clear()
+  for source in @roads.sources_of(number) { into.sources.push(@ids[source]) }
 }

@@ -43,15 +43,14 @@ pub fn encode(content: Content) -> List<u8> {
       out.put_le32(header.first_free)
     }
     :junctions(list) => {
-      put_prefix(edit out, junctions_kind, count: list.size)
+      var writer = Writer(list.size)
       for at, junction in list {
-        invariant format.has_prefix(out, 2, list.size) and format.has_junctions(out, list[..at])
-        invariant out.size == format.end_of(list[..at])
+        invariant writer.junctions == list[..at] and writer.count == list.size
 
-        spec before = out
-        put_junction(edit out, junction)
-        proof format.junction_is_added(before, out, list[..at], junction)
+        writer.add(junction)
       }
+
+      return writer.finish()
     }
     :directory(node) => {
       put_prefix(edit out, directory_kind, node.level, node.entries.size)
@@ -78,14 +77,40 @@ fn put_prefix(edit out: List<u8>, kind: u8, level: u8 = 0, count: Size = 0) {
   out.put_le16(u16(count))
 }
 
-// The start of a page with this many junctions, whose records follow it.
-pub fn junctions_prefix(count: Size) -> List<u8> {
+// Writes a page of `count` junctions one at a time, so that one scratch junction can serve for all.
+pub type Writer {
+  out: List<u8>,
+  pub readonly count: Size,
+  pub readonly junctions: ProofOnly<List<Junction>> = proof_only([]),
+}
+  claim format.has_prefix(@out, 2, @count) and format.has_junctions(@out, @junctions)
+  claim @out.size == format.end_of(@junctions)
+
+pub fn Writer.new(count: Size, reserved_bytes: Size = 0) -> Writer {
+  claim result.count == count and result.junctions.size == 0
+
   var out = List<u8>()
+  out.reserve_exact(reserved_bytes)
   put_prefix(edit out, junctions_kind, count: count)
-  out
+  Writer { out, count }
 }
 
-fn put_junction(edit out: List<u8>, junction: Junction) {
+pub inline fn Writer.add(edit self, junction: Junction) {
+  claim @junctions == old @junctions + [junction] and @count == old @count
+
+  put_junction(edit @out, junction)
+  proof format.junction_is_added(old @out, @out, @junctions, junction)
+  @junctions = proof_only(@junctions + [junction])
+}
+
+pub fn Writer.finish(take self) -> List<u8> {
+  proved require @junctions.size == @count
+  claim format.holds_junctions(result, @junctions) and result.size == format.end_of(@junctions)
+
+  take @out
+}
+
+inline fn put_junction(edit out: List<u8>, junction: Junction) {
   claim out.size == old out.size + junction.bytes()
   claim out[..old out.size] == old out and format.has_junction(out, old out.size, junction)
 
@@ -163,15 +188,34 @@ fn junction_at(bytes: [u8], record: Record) -> Junction {
     if record.is_of(bytes, junction) { result == junction }
   }
 
+  var found = Junction { id: 0 }
+  found.roads.reserve_exact(record.road_count)
+  found.sources.reserve_exact(record.source_count)
+  read_junction(bytes, record, edit found)
+  found
+}
+
+// Overwrites `into`, and keeps the room that its lists have.
+pub inline fn read_junction(bytes: [u8], record: Record, edit into: Junction) {
+  claim every junction: Junction {
+    if record.is_of(bytes, junction) { into == junction }
+  }
+
   roads_at = record.at + junction_bytes
   sources_at = roads_at + road_bytes * Int(record.road_count)
-  Junction {
-    id: record.id,
-    roads: List.filled_by(record.road_count, k => road_at(bytes, roads_at + road_bytes * k)),
-    sources: List.filled_by(
-      record.source_count,
-      k => bytes.load_le64(sources_at + source_bytes * k),
-    ),
+  into.id = record.id
+  into.roads.clear()
+  for k in 0..record.road_count {
+    invariant into.roads.size == k and format.has_roads(bytes, roads_at, into.roads)
+
+    into.roads.push(road_at(bytes, roads_at + road_bytes * k))
+  }
+
+  into.sources.clear()
+  for k in 0..record.source_count {
+    invariant into.sources.size == k and format.has_ids(bytes, sources_at, into.sources)
+
+    into.sources.push(bytes.load_le64(sources_at + source_bytes * k))
   }
 }
 
@@ -250,33 +294,14 @@ pub fn records(payload: [u8]) -> List<Record>? {
   if is_whole { found } else { none }
 }
 
-// Where the parts of a road are, from its start.
-pub const road_page_offset = 8
-pub const road_trips_offset = 16
-
 pub inline fn road_at(payload: [u8], at: Size) -> Road {
   claim format.has_road(payload, at, result)
 
   bytes = payload[at..at + road_bytes]
   Road {
     to: bytes.load_le64(0),
-    page: bytes.load_le32(road_page_offset),
+    page: bytes.load_le32(8),
     length: bytes.load_le32(12),
-    trips: bytes.load_le32(road_trips_offset),
+    trips: bytes.load_le32(16),
   }
-}
-
-pub inline fn store_head(edit payload: [u8], at: Size, id: JunctionId, roads: u16, sources: u16) {
-  edit bytes = payload[at..at + junction_bytes]
-  bytes.store_le64(0, id)
-  bytes.store_le16(8, roads)
-  bytes.store_le16(10, sources)
-}
-
-pub inline fn store_road(edit payload: [u8], at: Size, road: Road) {
-  edit bytes = payload[at..at + road_bytes]
-  bytes.store_le64(0, road.to)
-  bytes.store_le32(road_page_offset, road.page)
-  bytes.store_le32(12, road.length)
-  bytes.store_le32(road_trips_offset, road.trips)
 }

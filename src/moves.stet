@@ -2,8 +2,8 @@
 // pages, and then has its roads mended.
 import cores
 import ./atlas { Atlas }
-import ./junctions { PageNumber, Stop, junction_bytes, road_bytes }
-import ./layout { Content, Node }
+import ./junctions { Junction, PageNumber, Stop }
+import ./layout { Content, Node, Record }
 import ./page_file
 import ./pool { Pool, Rewrite }
 
@@ -86,11 +86,10 @@ pub Moves is Rewrite {
   }
 
   fn payloads(self, pages: Pool, numbers: [PageNumber]) -> List<List<u8>> {
-    var image = List.filled(pages.page_size(), u8(0))
     numbers.map(number => if @freed.get(number) is some(next) {
       layout.encode(:free(next))
     } else if @had_junctions(number) {
-      @junctions_payload(pages, number, edit image)
+      @junctions_payload(@old_pages_for(pages, number), number)
     } else {
       @leaf_payload(pages, number)
     })
@@ -111,40 +110,42 @@ simd fn Moves.leaf_payload(self, pages: Pool, number: PageNumber) -> List<u8> {
   layout.encode(:directory(Node { level: 0, entries }))
 }
 
-simd fn Moves.junctions_payload(
-  self,
-  pages: Pool,
-  number: PageNumber,
-  edit image: [u8],
-) -> List<u8> {
-  members = @members[number]
-  var size = layout.prefix_bytes
-  var waiting = members.map(junction => {
-    size += @map.bytes[junction]
-    (junction, size - @map.bytes[junction])
-  })
+// A page as it's stored now. Its junctions have the atlas's numbers from `first` on.
+data OldPage { first: u32, image: List<u8>, records: List<Record> }
 
-  var payload = layout.junctions_prefix(members.size)
-  payload.grow_to(size, 0)
+fn OldPage.has(self, junction: u32) -> Bool { @first <= junction < @first + @records.size }
 
-  // Each old page is read once, for all the junctions that come from it.
-  while waiting.first() is some(next) {
-    old_page = @map.stop(next.0).page
-    (first, end) = (@map.page_starts[old_page], @map.page_starts[old_page + 1])
-    pages.read_image(old_page, edit image)
-    waiting.retain(((junction, at)) => {
-      if not (first <= junction < end) { return true }
+// Each old page is read once, for all the junctions that come from it.
+fn Moves.old_pages_for(self, pages: Pool, number: PageNumber) -> List<OldPage> {
+  var found = List<OldPage>()
+  for member in @members[number] {
+    if found.any(page => page.has(member)) { continue }
 
-      old_at = layout.prefix_bytes + @map.bytes[first..junction].sum(bytes => Int(bytes))
-      edit record = payload[at..at + @map.bytes[junction]]
-      record.copy_from(page_file.payload_in(image)[old_at..old_at + record.size])
-      for k, arc in @map.arcs_from(junction) {
-        record.store_le32(junction_bytes + k * road_bytes + layout.road_page_offset, @homes[arc.to])
-      }
-
-      false
-    })
+    page = @map.stop(member).page
+    var image = List.filled(pages.page_size(), u8(0))
+    pages.read_image(page, edit image)
+    records = layout.records(page_file.payload_in(image))
+      else fail page_file.damage(page, "can't be decoded")
+    found.push(OldPage { first: @map.page_starts[page], image, records })
   }
 
-  payload
+  found
+}
+
+fn Moves.junctions_payload(self, old_pages: [OldPage], number: PageNumber) -> List<u8> {
+  members = @members[number]
+  size = layout.prefix_bytes + members.sum(member => Int(@map.bytes[member]))
+  var writer = layout.Writer(members.size, size), junction = Junction { id: 0 }
+  for member in members {
+    page = old_pages.first_where(each => each.has(member)) else panic("its page has been read")
+    layout.read_junction(
+      page_file.payload_in(page.image),
+      page.records[member - page.first],
+      edit junction,
+    )
+    for k, arc in @map.arcs_from(member) { junction.roads[k].page = @homes[arc.to] }
+    writer.add(junction)
+  }
+
+  writer.finish()
 }
