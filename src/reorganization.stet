@@ -67,7 +67,7 @@ pub fn run(edit pages: Pool) -> (Outcome, Moves) {
   _ = take workers
   Packing { holdings, homes, is_changed, emptied, trades, saved, .. } = take packing
   var members = List<List<u32>>()
-  for holding in take holdings { members.push(take holding.members) }
+  for holding in take holdings { members.push(holding.into_members()) }
   (
     Outcome { trades, saved, before, after },
     Moves.of(edit pages, map, members, homes, is_changed, emptied.map(each => each.1)),

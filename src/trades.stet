@@ -1,5 +1,7 @@
 // Tries a trade between two pages of an atlas.
-import ./atlas { Atlas }
+part trades/joining, trades/dividing
+
+import ./atlas { Arc, Atlas }
 import ./cuts { Group, Tie }
 import ./junctions { PageNumber }
 import ./lanes { Board }
@@ -8,45 +10,86 @@ import ./lanes { Board }
 pub data Exit { from: u16, to: u32, trips: u32 }
 
 // What a page has now, ready to be put in a group. A tie between two pages is on just one of them.
-pub data Holding {
-  members: List<u32> = [],
-  bytes: List<u16> = [],
-  ties: List<Tie> = [],
-  exits: List<Exit> = [],
+pub type Holding {
+  pub readonly members: List<u32> = [],
+  pub readonly bytes: List<u16> = [],
+  pub readonly ties: List<Tie> = [],
+  pub readonly exits: List<Exit> = [],
 }
+  claim @bytes.size == @members.size and are_within(@ties, @exits, @members.size)
+
+spec fn are_within(ties: [Tie], exits: [Exit], count: Int) -> Bool {
+  (every tie in ties { tie.from < count and tie.to < count })
+    and every exit in exits { exit.from < count }
+}
+
+// A tie or an exit by the atlas's numbers for its ends, which don't depend on the pages.
+data Link { from: u32, to: u32, trips: u32 }
+
+spec fn member_at(members: [u32], at: u16) -> u32 { members.get(at) else 0 }
+
+spec fn tie_links(members: [u32], ties: [Tie]) -> [Link] {
+  ties.map(tie => Link {
+    from: member_at(members, tie.from),
+    to: member_at(members, tie.to),
+    trips: tie.trips,
+  })
+}
+
+spec fn exit_links(members: [u32], exits: [Exit]) -> [Link] {
+  exits.map(exit => Link { from: member_at(members, exit.from), to: exit.to, trips: exit.trips })
+}
+
+spec fn copies(members: [u32], ties: [Tie], exits: [Exit], link: Link) -> Int {
+  tie_links(members, ties).count_of(link) + exit_links(members, exits).count_of(link)
+}
+
+spec fn Holding.copies_of(self, link: Link) -> Int { copies(@members, @ties, @exits, link) }
+
+// `sizes` has the bytes of each junction of the atlas.
+spec fn have_sizes(members: [u32], bytes: [u16], sizes: [u16]) -> Bool {
+  bytes.size == members.size and every at, member in members { sizes.get(member) == bytes[at] }
+}
+
+spec fn Holding.has_sizes(self, sizes: [u16]) -> Bool { have_sizes(@members, @bytes, sizes) }
+
+spec fn total_of(bytes: [u16]) -> Int { bytes.sum(each => Int(each)) }
+spec fn weight_of(exits: [Exit]) -> Int { exits.sum(exit => 1 + exit.trips) }
+
+pub fn Holding.into_members(take self) -> List<u32> { take @members }
 
 // What each page ends up with, and how much that lowers the weighted crossings.
 pub data Trade { left: Holding, right: Holding, saved: Int }
 
-// The two roads of a two-way street make one tie, if its trips fit.
 pub fn Holding.of(map: Atlas, page: PageNumber) -> Holding {
   (first, end) = (map.page_starts[page], map.page_starts[Int(page) + 1])
-  var holding = Holding {
-    members: List.filled_by(end - first, at => first + u32(at)),
-    bytes: copy map.bytes[first..end],
-  }
-
-  holding.ties.reserve_exact(map.arc_starts[end] - map.arc_starts[first])
+  members = List.filled_by(end - first, at => first + u32(at))
+  var ties = List<Tie>(), exits = List<Exit>()
+  ties.reserve_exact(map.arc_starts[end] - map.arc_starts[first])
   for junction in first..end {
     for arc in map.arcs_from(junction) {
-      var both = Int.max_value()
-      for back in map.arcs_from(arc.to) {
-        both = if back.to == junction { Int(arc.amount) + back.amount + 1 } else { both }
-      }
-
-      if arc.to == junction or (arc.to < junction and both <= u32.max_value()) { continue }
-
-      (from, trips) = (u16(junction - first), u32.of(both) else arc.amount)
+      trips = tie_trips(map, junction, arc) else continue
+      from = u16(junction - first)
       if first <= arc.to < end {
-        holding.ties.push(Tie { from, to: u16(arc.to - first), trips })
+        ties.push(Tie { from, to: u16(arc.to - first), trips })
       } else {
-        holding.exits.push(Exit { from, to: arc.to, trips })
+        exits.push(Exit { from, to: arc.to, trips })
       }
     }
   }
 
-  holding.ties.shrink_to_fit()
-  holding
+  ties.shrink_to_fit()
+  Holding { members, bytes: copy map.bytes[first..end], ties, exits }
+}
+
+inline fn tie_trips(map: Atlas, junction: u32, arc: Arc) -> u32? {
+  var both = Int.max_value()
+  for back in map.arcs_from(arc.to) {
+    both = if back.to == junction { Int(arc.amount) + back.amount + 1 } else { both }
+  }
+
+  if arc.to == junction or (arc.to < junction and both <= u32.max_value()) { return none }
+  u32.of(both) else arc.amount
 }
 
 pub inline fn Holding.prefetch(self) {
@@ -70,6 +113,39 @@ pub fn Trader.new() -> Trader { Trader {} }
 
 // Returns a better way for two pages to share their junctions, if one is found.
 pub fn Trader.trade(edit self, left: Holding, right: Holding, capacity: Int) -> Trade? {
+  // It lowers the weight of the ties that leave the two pages, by just what it says.
+  claim if result is some(after) {
+    after.saved > 0
+      and weight_of(after.left.exits) + weight_of(after.right.exits)
+        == weight_of(left.exits) + weight_of(right.exits) - after.saved
+  }
+
+  // Both pages fit.
+  claim if result is some(after) {
+    total_of(after.left.bytes) <= capacity and total_of(after.right.bytes) <= capacity
+  }
+
+  // No junction is lost or doubled, and each keeps its size.
+  claim if result is some(after) {
+    is_permutation(after.left.members + after.right.members, left.members + right.members)
+  }
+
+  claim if result is some(after) {
+    every sizes: List<u16> {
+      if left.has_sizes(sizes) and right.has_sizes(sizes) {
+        after.left.has_sizes(sizes) and after.right.has_sizes(sizes)
+      }
+    }
+  }
+
+  // No tie is lost or doubled, and each keeps its junctions and its trips.
+  claim if result is some(after) {
+    every link: Link {
+      after.left.copies_of(link) + after.right.copies_of(link)
+        == left.copies_of(link) + right.copies_of(link)
+    }
+  }
+
   @join(left, right)
   is_right = try @group.improve(edit @board, left.members.size, capacity)
   saved = try saving(@group, left.members.size, is_right, capacity)
@@ -77,106 +153,28 @@ pub fn Trader.trade(edit self, left: Holding, right: Holding, capacity: Int) -> 
   Trade { left: new_left, right: new_right, saved }
 }
 
-simd fn Trader.join(edit self, left: Holding, right: Holding) {
-  @members.clear()
-  @group.bytes.clear()
-  @group.ties.clear()
-  @exits.clear()
-  @add(left, 0, right, u16(left.members.size))
-  @add(right, u16(left.members.size), left, 0)
+spec fn cut_before(ties: [Tie], left_count: Size) -> Int {
+  ties.sum(tie => if (tie.from < left_count) != (tie.to < left_count) { 1 + tie.trips } else { 0 })
 }
 
-inline fn Trader.add(edit self, page: Holding, first: u16, other: Holding, others_first: u16) {
-  @members.extend(page.members)
-  @group.bytes.extend(page.bytes)
-  @group.ties.extend(page.ties)
-  if first > 0 {
-    for edit tie in @group.ties.last_items(page.ties.size) {
-      tie = Tie { ..tie, from: first + tie.from, to: first + tie.to }
-    }
-  }
-
-  for exit in page.exits {
-    from = first + exit.from
-    if position_of(exit.to, other.members) is some(at) {
-      @group.ties.push(Tie { from, to: others_first + at, trips: exit.trips })
-    } else {
-      @exits.push(Exit { ..exit, from })
-    }
-  }
+spec fn cut_after(ties: [Tie], is_right: [Bool]) -> Int {
+  ties.sum(tie => if is_right.get(tie.from) != is_right.get(tie.to) { 1 + tie.trips } else { 0 })
 }
 
-// Like `find`, but it always looks at them all, which is faster than a branch that's hard to
-// predict.
-inline fn position_of(junction: u32, members: [u32]) -> u16? {
-  var found: u32 = 0
-  for at, member in members {
-    found |= if member == junction { u32.wrap(at) +% 1 } else { 0 }
-  }
-
-  if found == 0 { none } else { u16(found - 1) }
-}
-
-fn Trader.divide(edit self, is_right: [Bool]) -> (Holding, Holding) {
-  var sides = [Holding {}, Holding {}], tie_counts = [0, 0]
-  right_count = is_right.sum(each => Int(each))
-  for tie in @group.ties { tie_counts[Int(is_right[tie.from])] += 1 }
-  for side, count in [is_right.size - right_count, right_count] {
-    sides[side].members.reserve_exact(count)
-    sides[side].bytes.reserve_exact(count)
-    sides[side].ties.reserve_exact(tie_counts[side])
-  }
-
-  @positions.clear()
-  for at, junction in @members {
-    edit side = sides[Int(is_right[at])]
-    @positions.push(u16(side.members.size))
-    side.members.push(junction)
-    side.bytes.push(@group.bytes[at])
-  }
-
-  for Tie { from, to, trips } in @group.ties {
-    edit side = sides[Int(is_right[from])]
-    if is_right[from] == is_right[to] {
-      side.ties.push(Tie { from: @positions[from], to: @positions[to], trips })
-    } else {
-      side.exits.push(Exit { from: @positions[from], to: @members[to], trips })
-    }
-  }
-
-  for exit in @exits {
-    sides[Int(is_right[exit.from])].exits.push(Exit { ..exit, from: @positions[exit.from] })
-  }
-
-  (replace(edit sides[0], Holding {}), replace(edit sides[1], Holding {}))
-}
-
-spec fn cut_before(group: Group, left_count: Size) -> Int {
-  group.ties.sum(tie => if (tie.from < left_count) != (tie.to < left_count) {
-    tie.weight()
-  } else {
-    0
-  })
-}
-
-spec fn cut_after(group: Group, is_right: [Bool]) -> Int {
-  group.ties.sum(tie => if is_right[tie.from] != is_right[tie.to] { tie.weight() } else { 0 })
-}
-
-spec fn bytes_on(group: Group, is_right: [Bool], side: Bool) -> Int {
-  range_list(0, group.bytes.size)
-    .sum(at => if is_right[at] == side { Int(group.bytes[at]) } else { 0 })
+spec fn bytes_on(bytes: [u16], is_right: [Bool], side: Bool) -> Int {
+  range_list(0, bytes.size).sum(at => if is_right.get(at) == side { Int(bytes[at]) } else { 0 })
 }
 
 // Returns how much a division saves, unless it saves nothing or a side doesn't fit. It counts from
 // the roads themselves, so nothing here trusts the search's own figures.
 fn saving(group: Group, left_count: Size, is_right: [Bool], capacity: Int) -> Int? {
   claim if result is some(amount) {
-    amount > 0 and amount == cut_before(group, left_count) - cut_after(group, is_right)
+    amount > 0 and amount == cut_before(group.ties, left_count) - cut_after(group.ties, is_right)
   }
 
   claim if result is not none {
-    bytes_on(group, is_right, false) <= capacity and bytes_on(group, is_right, true) <= capacity
+    bytes_on(group.bytes, is_right, false) <= capacity
+      and bytes_on(group.bytes, is_right, true) <= capacity
   }
 
   var saved = 0, left_bytes = 0, right_bytes = 0
