@@ -117,6 +117,13 @@ simd fn Atlas.ends_of(self, exits: [Exit]) -> List<u32> {
 
 pub fn Atlas.page_count(self) -> Size { @page_starts.size - 1 }
 
+// These are the numbers of the page's junctions, in order.
+pub spec fn Atlas.has_page(self, page: Int, junctions: [u32]) -> Bool {
+  0 <= page < @page_starts.size - 1
+    and junctions.size == @page_starts[page + 1] - @page_starts[page]
+    and every at, junction in junctions { junction == @page_starts[page] + at }
+}
+
 pub inline fn Atlas.number_of(self, stop: Stop) -> u32 {
   if stop.page < @page_count() {
     first = @page_starts[stop.page]
@@ -145,7 +152,16 @@ pub fn Atlas.stop(self, junction: u32) -> Stop {
   }
 }
 
+// A number that isn't a junction's has none.
+pub spec fn Atlas.arcs_of(self, junction: Int) -> [Arc] {
+  first = @arc_starts.get(junction) else return []
+  end = @arc_starts.get(junction + 1) else return []
+  if first <= end <= @arcs.size { @arcs[first..end] } else { [] }
+}
+
 pub inline fn Atlas.arcs_from(self, junction: u32) -> [Arc] {
+  claim result == @arcs_of(junction)
+
   @arcs[@arc_starts[junction]..@arc_starts[Int(junction) + 1]]
 }
 

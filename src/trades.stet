@@ -1,5 +1,5 @@
 // Tries a trade between two pages of an atlas.
-part trades/joining, trades/dividing
+part trades/gathering, trades/joining, trades/dividing
 
 import ./atlas { Arc, Atlas }
 import ./cuts { Group, Tie }
@@ -53,6 +53,13 @@ spec fn have_sizes(members: [u32], bytes: [u16], sizes: [u16]) -> Bool {
 
 spec fn Holding.has_sizes(self, sizes: [u16]) -> Bool { have_sizes(@members, @bytes, sizes) }
 
+spec fn all_leave(exits: [Exit], members: [u32]) -> Bool {
+  every exit in exits { not members.has(exit.to) }
+}
+
+spec fn Holding.has_true_exits(self) -> Bool { all_leave(@exits, @members) }
+
+spec fn are_distinct(members: [u32]) -> Bool { members.all_distinct(member => member) }
 spec fn total_of(bytes: [u16]) -> Int { bytes.sum(each => Int(each)) }
 spec fn weight_of(exits: [Exit]) -> Int { exits.sum(exit => 1 + exit.trips) }
 
@@ -60,37 +67,6 @@ pub fn Holding.into_members(take self) -> List<u32> { take @members }
 
 // What each page ends up with, and how much that lowers the weighted crossings.
 pub data Trade { left: Holding, right: Holding, saved: Int }
-
-pub fn Holding.of(map: Atlas, page: PageNumber) -> Holding {
-  (first, end) = (map.page_starts[page], map.page_starts[Int(page) + 1])
-  members = List.filled_by(end - first, at => first + u32(at))
-  var ties = List<Tie>(), exits = List<Exit>()
-  ties.reserve_exact(map.arc_starts[end] - map.arc_starts[first])
-  for junction in first..end {
-    for arc in map.arcs_from(junction) {
-      trips = tie_trips(map, junction, arc) else continue
-      from = u16(junction - first)
-      if first <= arc.to < end {
-        ties.push(Tie { from, to: u16(arc.to - first), trips })
-      } else {
-        exits.push(Exit { from, to: arc.to, trips })
-      }
-    }
-  }
-
-  ties.shrink_to_fit()
-  Holding { members, bytes: copy map.bytes[first..end], ties, exits }
-}
-
-inline fn tie_trips(map: Atlas, junction: u32, arc: Arc) -> u32? {
-  var both = Int.max_value()
-  for back in map.arcs_from(arc.to) {
-    both = if back.to == junction { Int(arc.amount) + back.amount + 1 } else { both }
-  }
-
-  if arc.to == junction or (arc.to < junction and both <= u32.max_value()) { return none }
-  u32.of(both) else arc.amount
-}
 
 pub inline fn Holding.prefetch(self) {
   for line in 0..3 { @members.prefetch(16 * line) }
@@ -118,6 +94,13 @@ pub fn Trader.trade(edit self, left: Holding, right: Holding, capacity: Int) -> 
     after.saved > 0
       and weight_of(after.left.exits) + weight_of(after.right.exits)
         == weight_of(left.exits) + weight_of(right.exits) - after.saved
+  }
+
+  // An exit stays a real crossing, which never leads to a member of its own page.
+  claim if result is some(after) and are_distinct(left.members + right.members) {
+    if left.has_true_exits() and right.has_true_exits() {
+      after.left.has_true_exits() and after.right.has_true_exits()
+    }
   }
 
   // Both pages fit.

@@ -37,6 +37,19 @@ spec fn are_placed(members: [u32], is_right: [Bool], positions: [u16], sides: Si
   }
 }
 
+// No member is on both sides, and the sides have no others.
+spec fn are_apart(members: [u32], is_right: [Bool], sides: Sides) -> Bool {
+  members.size <= is_right.size
+    and (every member in sides[0].members + sides[1].members { members.has(member) })
+    and every at, member in members {
+      not (if is_right[at] { sides[0].members } else { sides[1].members }).has(member)
+    }
+}
+
+spec fn have_true_exits(sides: Sides) -> Bool {
+  all_leave(sides[0].exits, sides[0].members) and all_leave(sides[1].exits, sides[1].members)
+}
+
 fn Trader.divide(edit self, is_right: [Bool]) -> (Holding, Holding) {
   proved require @group.bytes.size == @members.size
   claim is_permutation(result.0.members + result.1.members, @members)
@@ -54,6 +67,9 @@ fn Trader.divide(edit self, is_right: [Bool]) -> (Holding, Holding) {
 
   claim weight_of(result.0.exits) + weight_of(result.1.exits)
     == cut_after(@group.ties, is_right) + weight_of(@exits)
+  claim if are_distinct(@members) and all_leave(@exits, @members) {
+    result.0.has_true_exits() and result.1.has_true_exits()
+  }
 
   var sides = [Side {}, Side {}], tie_counts = [0, 0]
   right_count = is_right.sum(each => Int(each))
@@ -90,6 +106,7 @@ inline fn Trader.deal_members(edit self, is_right: [Bool], edit sides: Sides) {
 
   claim total_of(sides[0].bytes) == bytes_on(@group.bytes, is_right, false)
   claim total_of(sides[1].bytes) == bytes_on(@group.bytes, is_right, true)
+  claim if are_distinct(@members) { are_apart(@members, is_right, sides) }
 
   @positions.clear()
   for at, junction in @members {
@@ -101,6 +118,7 @@ inline fn Trader.deal_members(edit self, is_right: [Bool], edit sides: Sides) {
 
     invariant total_of(sides[0].bytes) == bytes_on(@group.bytes[..at], is_right, false)
     invariant total_of(sides[1].bytes) == bytes_on(@group.bytes[..at], is_right, true)
+    invariant if are_distinct(@members) { are_apart(@members[..at], is_right, sides) }
 
     edit side = sides[Int(is_right[at])]
     @positions.push(u16(side.members.size))
@@ -129,6 +147,7 @@ inline fn Trader.deal_ties(self, is_right: [Bool], edit sides: Sides) {
   }
 
   claim crossings_on(sides) == cut_after(@group.ties, is_right)
+  claim if are_apart(@members, is_right, old sides) { have_true_exits(sides) }
 
   for done, Tie { from, to, trips } in @group.ties {
     invariant have_same_members(sides, old sides) and are_whole(sides)
@@ -156,6 +175,9 @@ inline fn Trader.deal_exits(self, is_right: [Bool], edit sides: Sides) {
   }
 
   claim crossings_on(sides) == crossings_on(old sides) + weight_of(@exits)
+  claim if are_apart(@members, is_right, old sides) and have_true_exits(old sides) {
+    if all_leave(@exits, @members) { have_true_exits(sides) }
+  }
 
   for done, exit in @exits {
     invariant have_same_members(sides, old sides) and are_whole(sides)

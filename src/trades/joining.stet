@@ -15,6 +15,7 @@ simd fn Trader.join(edit self, left: Holding, right: Holding) {
   }
 
   claim @crossings(left.members.size) == weight_of(left.exits) + weight_of(right.exits)
+  claim if left.has_true_exits() and right.has_true_exits() { all_leave(@exits, @members) }
 
   @members.clear()
   @members.extend(left.members)
@@ -67,6 +68,7 @@ inline fn Trader.add_exits(edit self, exits: [Exit], left_count: u16, is_right: 
   }
 
   claim @crossings(left_count) == (old self).crossings(left_count) + weight_of(exits)
+  claim if all_leave(old @exits, @members) and all_leave(exits, own) { all_leave(@exits, @members) }
 
   (first, others_first) = if is_right { (left_count, u16(0)) } else { (u16(0), left_count) }
   others = if is_right { @members[..left_count] } else { @members[left_count..] }
