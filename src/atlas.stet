@@ -124,7 +124,13 @@ pub spec fn Atlas.has_page(self, page: Int, junctions: [u32]) -> Bool {
     and every at, junction in junctions { junction == @page_starts[page] + at }
 }
 
+pub spec fn Atlas.is_on(self, junction: u32, page: PageNumber) -> Bool {
+  page < @page_starts.size - 1 and @page_starts[page] <= junction < @page_starts[page + 1]
+}
+
 pub inline fn Atlas.number_of(self, stop: Stop) -> u32 {
+  claim if succeeds { @ids.get(result) == stop.id and @is_on(result, stop.page) }
+
   if stop.page < @page_count() {
     first = @page_starts[stop.page]
     if @ids[first..@page_starts[stop.page + 1]].find(stop.id) is some(at) { return first + u32(at) }

@@ -1,69 +1,59 @@
 // Saves a reorganization. Each new page is put together from the junctions' bytes on their old
 // pages, and then has its roads mended.
 import cores
+import parallel
 import ./atlas { Atlas }
 import ./junctions { Junction, PageNumber, Stop }
 import ./layout { Content, Node, Record }
 import ./page_file
+import ./placements { Placement }
 import ./pool { Pool, Rewrite }
 
-// `members` and `homes` say where the junctions of the atlas go. `freed` has each emptied page's
-// link in the list of free pages.
+// `is_changed` marks the pages to write. `freed` has each emptied page's link in the list of free
+// pages.
 pub type Moves {
-  map: Atlas,
-  members: List<List<u32>>,
-  homes: List<PageNumber>,
+  pub readonly map: Atlas,
+  pub readonly placement: Placement,
   is_changed: List<Bool>,
   freed: Map<PageNumber, PageNumber> = Map(),
 }
+  // No page that needs mending is left out.
+  claim @is_changed.size == @placement.members.size
+  claim every page, is_marked in @is_changed { is_marked or @placement.leaves_alone(@map, page) }
 
-// `is_changed` marks the pages of junctions to write. This adds the directory's.
+// The emptied pages are freed in the order given.
 pub fn Moves.of(
   edit pages: Pool,
   take map: Atlas,
-  take members: List<List<u32>>,
-  take homes: List<PageNumber>,
-  take is_changed: List<Bool>,
+  take placement: Placement,
   emptied: [PageNumber],
 ) -> Moves {
-  var moves = Moves { map, members, homes, is_changed }
-  if moves.is_changed.has(true) {
-    if not is_each_placed_once(moves.members, moves.homes) {
-      panic("the trades lost track of a junction")
-    }
+  claim if succeeds { result.map == map and result.placement == placement }
 
-    others = List
-      .filled_by(moves.members.size, page => u32(page))
-      .filter(page => page >= pool.directory_root and not moves.had_junctions(page))
-    stale = cores.map(
-      others.chunks(64).list(),
-      batch => batch.filter(page => moves.is_stale_leaf(pages, page)),
-    )
-    for page in stale.flatten() { moves.is_changed[page] = true }
+  // A page is only freed if it has no junctions left.
+  claim before Pool.add_to_free_list(_, page) { placement.members.get(page)?.size == 0 }
+
+  is_changed = parallel.filled_by(placement.members.size, page => placement.changes(map, page))
+  var moves = Moves { map, placement, is_changed }
+  if moves.is_changed.has(true) {
+    for page in moves.stale_leaves(pages) { moves.is_changed[page] = true }
   }
 
-  for page in emptied { moves.freed[page] = pages.add_to_free_list(page) }
+  for page in emptied {
+    if not moves.placement.members[page].is_empty() { panic("a page in use was to be freed") }
+    moves.freed[page] = pages.add_to_free_list(page)
+  }
+
   moves
 }
 
-// Whether each junction is a member of just one page, and that's the one that its roads will name.
-fn is_each_placed_once(members: [List<u32>], homes: [PageNumber]) -> Bool {
-  var is_placed = List.filled(homes.size, false)
-  for page, junctions in members {
-    for junction in junctions {
-      if homes[junction] != page or replace(edit is_placed[junction], true) { return false }
-    }
-  }
-
-  not is_placed.has(false)
-}
-
-test "a junction that's lost, doubled or on another page than its home is noticed" {
-  homes: List<PageNumber> = [1, 0, 1]
-  expect is_each_placed_once([[1], [2, 0]], homes)
-  expect not is_each_placed_once([[1], [2]], homes)
-  expect not is_each_placed_once([[1], [2, 0, 2]], homes)
-  expect not is_each_placed_once([[1, 0], [2]], homes)
+fn Moves.stale_leaves(self, pages: Pool) -> List<PageNumber> {
+  others = List
+    .filled_by(@is_changed.size, page => u32(page))
+    .filter(page => page >= pool.directory_root and not @had_junctions(page))
+  cores
+    .map(others.chunks(64).list(), batch => batch.filter(page => @is_stale_leaf(pages, page)))
+    .flatten()
 }
 
 fn Moves.had_junctions(self, page: PageNumber) -> Bool {
@@ -71,7 +61,7 @@ fn Moves.had_junctions(self, page: PageNumber) -> Bool {
 }
 
 fn Moves.home_of(self, entry: layout.Entry) -> PageNumber {
-  @homes[@map.number_of(Stop { id: entry.id, page: entry.page })]
+  @placement.homes[@map.number_of(Stop { id: entry.id, page: entry.page })]
 }
 
 fn Moves.is_stale_leaf(self, pages: Pool, page: PageNumber) -> Bool {
@@ -82,6 +72,10 @@ fn Moves.is_stale_leaf(self, pages: Pool, page: PageNumber) -> Bool {
 
 pub Moves is Rewrite {
   fn numbers(self) -> List<PageNumber> {
+    claim every page: PageNumber {
+      if page < @placement.members.size { result.has(page) or @placement.leaves_alone(@map, page) }
+    }
+
     List.filled_by(@is_changed.size, page => u32(page)).filter(page => @is_changed[page])
   }
 
@@ -102,7 +96,7 @@ simd fn Moves.leaf_payload(self, pages: Pool, number: PageNumber) -> List<u8> {
   for entry in node.entries {
     if @map.page_starts.get(entry.page) is some(first) {
       for line in 0..4 { @map.ids.prefetch(first + 8 * line) }
-      @homes.prefetch(first + 8)
+      @placement.homes.prefetch(first + 8)
     }
   }
 
@@ -118,7 +112,7 @@ fn OldPage.has(self, junction: u32) -> Bool { @first <= junction < @first + @rec
 // Each old page is read once, for all the junctions that come from it.
 fn Moves.old_pages_for(self, pages: Pool, number: PageNumber) -> List<OldPage> {
   var found = List<OldPage>()
-  for member in @members[number] {
+  for member in @placement.members[number] {
     if found.any(page => page.has(member)) { continue }
 
     page = @map.stop(member).page
@@ -133,7 +127,7 @@ fn Moves.old_pages_for(self, pages: Pool, number: PageNumber) -> List<OldPage> {
 }
 
 fn Moves.junctions_payload(self, old_pages: [OldPage], number: PageNumber) -> List<u8> {
-  members = @members[number]
+  members = @placement.members[number]
   size = layout.prefix_bytes + members.sum(member => Int(@map.bytes[member]))
   var writer = layout.Writer(members.size, size), junction = Junction { id: 0 }
   for member in members {
@@ -143,7 +137,7 @@ fn Moves.junctions_payload(self, old_pages: [OldPage], number: PageNumber) -> Li
       page.records[member - page.first],
       edit junction,
     )
-    for k, arc in @map.arcs_from(member) { junction.roads[k].page = @homes[arc.to] }
+    for k, arc in @map.arcs_from(member) { junction.roads[k].page = @placement.homes[arc.to] }
     writer.add(junction)
   }
 

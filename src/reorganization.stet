@@ -8,6 +8,7 @@ import sorted/numbers
 import ./atlas { Atlas }
 import ./junctions { PageNumber }
 import ./moves { Moves }
+import ./placements { Placement }
 import ./pool { Pool }
 import ./survey { Crossings }
 import ./trades { Holding, Trade, Trader }
@@ -37,7 +38,6 @@ type Packing {
   neighbors: List<List<PageNumber>>,
   versions: List<Int>,
   is_unsettled: List<Bool>,
-  is_changed: List<Bool>,
   emptied: List<(u32, PageNumber)> = [],  // With the position of its pairing in that round.
   trades: Int = 0,
   saved: Int = 0,
@@ -65,12 +65,13 @@ pub fn run(edit pages: Pool) -> (Outcome, Moves) {
   }
 
   _ = take workers
-  Packing { holdings, homes, is_changed, emptied, trades, saved, .. } = take packing
+  Packing { holdings, homes, emptied, trades, saved, .. } = take packing
   var members = List<List<u32>>()
   for holding in take holdings { members.push(holding.into_members()) }
+  placement = Placement.of(members, homes) else panic("the trades lost track of a junction")
   (
     Outcome { trades, saved, before, after },
-    Moves.of(edit pages, map, members, homes, is_changed, emptied.map(each => each.1)),
+    Moves.of(edit pages, map, placement, emptied.map(each => each.1)),
   )
 }
 
@@ -85,7 +86,6 @@ fn Packing.of(edit map: Atlas) -> Packing {
     neighbors: replace(edit map.neighbors, []),
     versions: List.filled(count, 0),
     is_unsettled: List.filled(count, true),
-    is_changed: List.filled(count, false),
   }
 }
 
@@ -212,8 +212,7 @@ fn Packing.apply(edit self, pairing: Pairing, take trade: Trade, edit replaced: 
   }
 }
 
-// Brings `homes` and `neighbors` up to date. A page has changed if it traded, or has a road to one
-// that did.
+// Brings `homes` and `neighbors` up to date.
 fn Packing.follow_moves(edit self) {
   for page, holding in @holdings {
     if @is_unsettled[page] {
@@ -230,12 +229,4 @@ fn Packing.follow_moves(edit self) {
       }
     },
   )
-
-  for page, others in @neighbors {
-    @is_changed[page] |= @is_unsettled[page]
-    for other in others {
-      @is_changed[page] |= @is_unsettled[other]
-      @is_changed[other] |= @is_unsettled[page]
-    }
-  }
 }
