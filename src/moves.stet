@@ -1,11 +1,15 @@
-// Saves a reorganization. Each new page is put together from the junctions' bytes on their old
+// Saves a reorganization. Each new page is put together from the junctions on their old
 // pages, and then has its roads mended.
+part moves/writing
+
 import cores
 import parallel
-import ./atlas { Atlas }
-import ./junctions { Junction, PageNumber, Stop }
+import ./atlas { Arc, Atlas }
+import ./format
+import ./junctions { Junction, PageNumber, Road, Stop, crossings_from }
 import ./layout { Content, Node, Record }
 import ./page_file
+import ./pairs { on_map }
 import ./placements { Placement }
 import ./pool { Pool, Rewrite }
 
@@ -35,7 +39,7 @@ pub fn Moves.of(
 
   is_changed = parallel.filled_by(placement.members.size, page => placement.changes(map, page))
   var moves = Moves { map, placement, is_changed }
-  if moves.is_changed.has(true) {
+  if not moves.is_empty() {
     for page in moves.stale_leaves(pages) { moves.is_changed[page] = true }
   }
 
@@ -46,6 +50,9 @@ pub fn Moves.of(
 
   moves
 }
+
+// Whether there's no page to write.
+pub fn Moves.is_empty(self) -> Bool { not @is_changed.has(true) }
 
 fn Moves.stale_leaves(self, pages: Pool) -> List<PageNumber> {
   others = List
@@ -80,66 +87,46 @@ pub Moves is Rewrite {
   }
 
   fn payloads(self, pages: Pool, numbers: [PageNumber]) -> List<List<u8>> {
-    numbers.map(number => if @freed.get(number) is some(next) {
-      layout.encode(:free(next))
-    } else if @had_junctions(number) {
-      @junctions_payload(@old_pages_for(pages, number), number)
-    } else {
-      @leaf_payload(pages, number)
-    })
+    numbers.map(number => @payload(pages, number))
   }
 }
 
-simd fn Moves.leaf_payload(self, pages: Pool, number: PageNumber) -> List<u8> {
+fn Moves.payload(self, pages: Pool, number: PageNumber) -> List<u8> {
+  // A page that's given junctions is written with just those, and their roads are mended.
+  claim if succeeds and @placement.members[number].size > 0 {
+    any written: List<Junction> {
+      format.holds_junctions(result, written) and @is_page(number, written)
+    }
+  }
+
+  match (@had_junctions(number), not @placement.members[number].is_empty()) {
+    (true, true) => @junctions_payload(@old_pages_for(pages, number), number)
+    (true, false) => layout.encode(:free(@freed[number]))
+    (false, false) => @leaf_payload(pages, number)
+    (false, true) => panic("a junction was traded to a page of another kind")
+  }
+}
+
+fn Moves.leaf_payload(self, pages: Pool, number: PageNumber) -> List<u8> {
   :directory(node) =
     pages.peek(number) else fail page_file.damage(number, "should be part of the directory")
-  for entry in node.entries {
+  layout.encode(:directory(Node { level: 0, entries: @mended_entries(node.entries) }))
+}
+
+simd fn Moves.mended_entries(self, entries: [layout.Entry]) -> List<layout.Entry> {
+  // A leaf keeps its ids, and gives each one's new page.
+  claim if succeeds {
+    result.size == entries.size and every at, entry in result {
+      entry.id == entries[at].id and @placement.puts(@map, entry.id, entry.page)
+    }
+  }
+
+  for entry in entries {
     if @map.page_starts.get(entry.page) is some(first) {
       for line in 0..4 { @map.ids.prefetch(first + 8 * line) }
       @placement.homes.prefetch(first + 8)
     }
   }
 
-  entries = node.entries.map(entry => layout.Entry { ..entry, page: @home_of(entry) })
-  layout.encode(:directory(Node { level: 0, entries }))
-}
-
-// A page as it's stored now. Its junctions have the atlas's numbers from `first` on.
-data OldPage { first: u32, image: List<u8>, records: List<Record> }
-
-fn OldPage.has(self, junction: u32) -> Bool { @first <= junction < @first + @records.size }
-
-// Each old page is read once, for all the junctions that come from it.
-fn Moves.old_pages_for(self, pages: Pool, number: PageNumber) -> List<OldPage> {
-  var found = List<OldPage>()
-  for member in @placement.members[number] {
-    if found.any(page => page.has(member)) { continue }
-
-    page = @map.stop(member).page
-    var image = List.filled(pages.page_size(), u8(0))
-    pages.read_image(page, edit image)
-    records = layout.records(page_file.payload_in(image))
-      else fail page_file.damage(page, "can't be decoded")
-    found.push(OldPage { first: @map.page_starts[page], image, records })
-  }
-
-  found
-}
-
-fn Moves.junctions_payload(self, old_pages: [OldPage], number: PageNumber) -> List<u8> {
-  members = @placement.members[number]
-  size = layout.prefix_bytes + members.sum(member => Int(@map.bytes[member]))
-  var writer = layout.Writer(members.size, size), junction = Junction { id: 0 }
-  for member in members {
-    page = old_pages.first_where(each => each.has(member)) else panic("its page has been read")
-    layout.read_junction(
-      page_file.payload_in(page.image),
-      page.records[member - page.first],
-      edit junction,
-    )
-    for k, arc in @map.arcs_from(member) { junction.roads[k].page = @placement.homes[arc.to] }
-    writer.add(junction)
-  }
-
-  writer.finish()
+  entries.map(entry => layout.Entry { ..entry, page: @home_of(entry) })
 }

@@ -85,3 +85,9 @@ pub fn Placement.changes(self, map: Atlas, page: Size) -> Bool {
 
   false
 }
+
+// The weight of a junction's roads that lead to other pages.
+pub spec fn crossings_at(map: Atlas, homes: [PageNumber], junction: Int) -> Int {
+  map.arcs_of(junction)
+    .sum(arc => if homes.get(arc.to) == homes.get(junction) { 0 } else { 1 + arc.amount })
+}

@@ -86,6 +86,15 @@ pub fn Pool.read_image(self, number: PageNumber, edit image: [u8]) {
   }
 }
 
+// Like `read_image`, for a caller that keeps the bytes. They may lack their padding.
+pub fn Pool.read_payload(self, number: PageNumber) -> List<u8> {
+  if @changed.has(number) and @cache.get(number) is some(content) {
+    layout.encode(content)
+  } else {
+    @file.read(number)
+  }
+}
+
 // All of the pages, in batches for `each_payload`.
 pub fn Pool.batches(self) -> List<Batch> { @file.batches(@header.page_count) }
 

@@ -18,6 +18,9 @@ pub data Outcome { trades: Int = 0, saved: Int = 0, before: Crossings, after: Cr
 // The version of a page that has no junctions left, and so takes no part in any more trades.
 const emptied_version = 1 << 60
 
+// How many junctions a core recounts at a time.
+const part_size = 1 << 16
+
 // `position` is in the round. `failed_at` is the sum of the pages' versions when they last found no
 // trade, or else -1.
 data Pairing { left: PageNumber, right: PageNumber, position: u32 = 0, failed_at: Int = -1 }
@@ -46,6 +49,14 @@ type Packing {
 // Each trade lowers the weighted count of crossings, so this ends. The moves have to be saved along
 // with the pool.
 pub fn run(edit pages: Pool) -> (Outcome, Moves) {
+  // The count that it reports is that of the moves, and no page changes unless that's lower.
+  claim if succeeds and result is (outcome, moves) {
+    outcome.after.weighted
+        == crossings_among(moves.map, moves.placement.homes, 0, moves.placement.homes.size)
+      and outcome.saved == outcome.before.weighted - outcome.after.weighted
+      and (outcome.saved > 0 or moves.is_empty())
+  }
+
   var map = Atlas.read(pages, :trips), packing = Packing.of(edit map), pairings = List<Pairing>()
   before = packing.recount(map)
   var workers = List.filled_by(min(cores.count(), map.page_count().ceil_div(64)), _ => Worker {})
@@ -69,10 +80,10 @@ pub fn run(edit pages: Pool) -> (Outcome, Moves) {
   var members = List<List<u32>>()
   for holding in take holdings { members.push(holding.into_members()) }
   placement = Placement.of(members, homes) else panic("the trades lost track of a junction")
-  (
-    Outcome { trades, saved, before, after },
-    Moves.of(edit pages, map, placement, emptied.map(each => each.1)),
-  )
+  moves = Moves.of(edit pages, map, placement, emptied.map(each => each.1))
+  if saved <= 0 and not moves.is_empty() { panic("junctions were moved for nothing") }
+
+  (Outcome { trades, saved, before, after }, moves)
 }
 
 fn Packing.of(edit map: Atlas) -> Packing {
@@ -89,23 +100,42 @@ fn Packing.of(edit map: Atlas) -> Packing {
   }
 }
 
-fn Packing.recount(self, map: Atlas) -> Crossings {
-  (roads, trips) = parallel.fold(
-    @homes.size,
-    @homes.size.ceil_div(1 << 16) + 1,
-    (0, 0),
-    (edit sums, junction) => for arc in map.arcs_from(u32(junction)) {
-      crosses = Int(@homes[arc.to] != @homes[junction])
-      sums = (sums.0 + crosses, sums.1 + crosses * arc.amount)
-    },
-    (edit sums, take part) => { sums = (sums.0 + part.0, sums.1 + part.1) },
-  )
+// The weighted crossings of the junctions from `first` up to `end`, if they're on these pages.
+pub spec fn crossings_among(map: Atlas, homes: [PageNumber], first: Int, end: Int) -> Int {
+  range_list(first, end).sum(junction => placements.crossings_at(map, homes, junction))
+}
 
-  Crossings {
-    pages: @holdings.count(holding => not holding.members.is_empty()),
-    roads,
-    weighted: roads + trips,
+fn Packing.recount(self, map: Atlas) -> Crossings {
+  claim result.weighted == crossings_among(map, @homes, 0, @homes.size)
+
+  parts = parallel.filled_by(@homes.size.ceil_div(part_size), at => {
+    recount_part(map, @homes, at * part_size, min((at + 1) * part_size, @homes.size))
+  })
+
+  var total = Crossings { pages: @holdings.count(holding => not holding.members.is_empty()) }
+  for at, part in parts {
+    invariant total.weighted == crossings_among(map, @homes, 0, min(at * part_size, @homes.size))
+
+    total.roads += part.roads
+    total.weighted += part.weighted
   }
+
+  total
+}
+
+fn recount_part(map: Atlas, homes: [PageNumber], first: Size, end: Size) -> Crossings {
+  claim result.weighted == crossings_among(map, homes, first, end)
+
+  var roads = 0, weighted = 0
+  for junction in first..end {
+    for arc in map.arcs_from(u32(junction)) {
+      crosses = homes[arc.to] != homes[junction]
+      roads += Int(crosses)
+      weighted += Int(crosses) * (1 + Int(arc.amount))
+    }
+  }
+
+  Crossings { roads, weighted }
 }
 
 // Each pair of pages that a road joins, in either direction. Two pages that found no trade won't
