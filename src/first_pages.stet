@@ -4,7 +4,7 @@
 // What becomes of a page depends only on the roads of its own junctions, since a new junction joins
 // a neighbor's page. So the roads are taken a stretch at a time, and dealt out to the pages as they
 // were at its start. Those then grow and split side by side, and the new pages are numbered last.
-part first_pages/growing
+part first_pages/growing, first_pages/bookkeeping
 
 import parallel
 import ./cuts { Group, Tie }
@@ -20,6 +20,12 @@ const longest_stretch = 1 << 17
 
 // A junction, and how many of its roads and sources it has so far.
 pub data Member { junction: u32, arcs: u16 = 0, sources: u16 = 0 }
+
+pub spec fn Member.size(self) -> Int { 12 + 20 * @arcs + 8 * @sources }
+
+pub spec fn fit_in(members: [Member], capacity: Int) -> Bool {
+  members.sum(member => member.size()) <= capacity
+}
 
 // `position` is among the page's members, and then its newcomers.
 pub data Place { home: PageNumber, position: u32 }
