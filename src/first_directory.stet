@@ -1,7 +1,6 @@
 // The directory that a new store would have after some junctions were put in it one by one, worked
 // out before their pages are known. It splits just the nodes that the module directory would.
 import sorted/numbers
-import ./first_pages { Place }
 import ./junctions { JunctionId, PageNumber }
 import ./layout { Entry, Node }
 
@@ -122,7 +121,7 @@ pub fn FirstDirectory.node(
   self,
   number: u32,
   ids: [JunctionId],
-  places: [Place],
+  homes: [PageNumber],
   pages: [PageNumber],
 ) -> Node {
   Draft { level, keys, items } = @nodes[number]
@@ -137,7 +136,7 @@ pub fn FirstDirectory.node(
     level,
     entries: sorted_by_id(items.map(junction => Entry {
       id: ids[junction],
-      page: places[junction].home,
+      page: homes[junction],
     })),
   }
 }

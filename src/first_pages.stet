@@ -37,6 +37,10 @@ pub data FirstPages {
   node_pages: List<PageNumber> = [],
 }
 
+pub spec fn FirstPages.all_fit(self, capacity: Int) -> Bool {
+  every members in @members { fit_in(members, capacity) }
+}
+
 // Adding a road has these parts, in this order, and each may allocate pages.
 type Phase = origin_entered | origin_placed | end_entered | end_placed | source_added | road_added
 
@@ -55,12 +59,25 @@ data Job { page: PageNumber, newcomers: List<u32> = [], steps: List<Step> = [] }
 // A page that a job ends up with, and when it was split off.
 data Part { birth: Int, members: List<Member> }
 
+spec fn parts_fit(parts: [Part], capacity: Int) -> Bool {
+  every part in parts { fit_in(part.members, capacity) }
+}
+
+spec fn outcomes_fit(outcomes: [List<List<Part>>], capacity: Int) -> Bool {
+  every batch in outcomes {
+    every parts in batch { parts_fit(parts, capacity) }
+  }
+}
+
 pub fn FirstPages.of(
   listed: [NumberedRoad],
   roads: Roads,
   directory: FirstDirectory,
   capacity: Size,
 ) -> FirstPages {
+  require capacity >= junction_bytes
+  claim result.all_fit(capacity)
+
   var pages = FirstPages {
     members: List.filled(directory_root + 1, []),
     node_pages: [directory_root],
@@ -71,18 +88,26 @@ pub fn FirstPages.of(
   pages.places.push(Place { home: directory_root + 1, position: 0 })
   var dealer = Dealer {}, done = 0
   while done < listed.size {
+    invariant pages.all_fit(capacity)
+
     stretch = listed[done..].first_items((done / 8).clamp(256, longest_stretch))
     dealer.deal(stretch, edit pages, directory)
-    outcomes = parallel.map(dealer.jobs.chunks(8).list(), jobs => {
-      var grower = Grower { capacity }
-      jobs.map(job => grower.run(job, pages, roads))
-    })
-
+    outcomes =
+      parallel.map(dealer.jobs.chunks(8).list(), jobs => run_jobs(jobs, pages, roads, capacity))
     pages.settle(dealer.jobs, outcomes, dealer.node_births)
     done += stretch.size
   }
 
   pages
+}
+
+fn run_jobs(jobs: [Job], pages: FirstPages, roads: Roads, capacity: Size) -> List<List<Part>> {
+  claim if pages.all_fit(capacity) {
+    every parts in result { parts_fit(parts, capacity) }
+  }
+
+  var grower = Grower { capacity }
+  jobs.map(job => grower.run(job, pages, roads))
 }
 
 // `job_of_page` has positions in `jobs`, each plus 1. `origins` and `nodes` count from the first
@@ -163,6 +188,10 @@ fn FirstPages.settle(
   take outcomes: List<List<List<Part>>>,
   node_births: [Int],
 ) {
+  claim every capacity: Size {
+    if (old self).all_fit(capacity) and outcomes_fit(outcomes, capacity) { @all_fit(capacity) }
+  }
+
   var parts = node_births.map(birth => Part { birth, members: [] }), at = 0
   for batch in take outcomes {
     for outcome in take batch {
@@ -171,6 +200,12 @@ fn FirstPages.settle(
       }
 
       at += 1
+    }
+  }
+
+  prove every capacity: Size {
+    if (old self).all_fit(capacity) and outcomes_fit(old outcomes, capacity) {
+      @all_fit(capacity) and parts_fit(parts, capacity)
     }
   }
 

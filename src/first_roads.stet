@@ -52,10 +52,32 @@ pub fn Roads.gather(edit listed: List<NumberedRoad>, ids: [JunctionId], capacity
   Roads { spans, arcs, sources }
 }
 
+pub spec fn Roads.arcs_listed(self, junction: u32) -> [Arc] {
+  Span { first_arc, arcs, .. } = @spans.get(junction) else return []
+  if first_arc + arcs <= @arcs.size { @arcs[first_arc..first_arc + arcs] } else { [] }
+}
+
+pub spec fn Roads.sources_listed(self, junction: u32) -> [u32] {
+  Span { first_source, sources, .. } = @spans.get(junction) else return []
+  if first_source + sources <= @sources.size {
+    @sources[first_source..first_source + sources]
+  } else {
+    []
+  }
+}
+
+pub spec fn Roads.bytes_of(self, junction: u32) -> Int {
+  12 + 20 * @arcs_listed(junction).size + 8 * @sources_listed(junction).size
+}
+
 pub inline fn Roads.arcs_from(self, junction: u32) -> [Arc] {
+  claim result == @arcs_listed(junction)
+
   @arcs[@spans[junction].first_arc..][..@spans[junction].arcs]
 }
 
 pub inline fn Roads.sources_of(self, junction: u32) -> [u32] {
+  claim result == @sources_listed(junction)
+
   @sources[@spans[junction].first_source..][..@spans[junction].sources]
 }

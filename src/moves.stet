@@ -117,7 +117,7 @@ simd fn Moves.mended_entries(self, entries: [layout.Entry]) -> List<layout.Entry
   // A leaf keeps its ids, and gives each one's new page.
   claim if succeeds {
     result.size == entries.size and every at, entry in result {
-      entry.id == entries[at].id and @placement.puts(@map, entry.id, entry.page)
+      entry.id == entries[at].id and @placement.puts(@map.ids, entry.id, entry.page)
     }
   }
 

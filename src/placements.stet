@@ -1,6 +1,6 @@
-// Where a reorganization leaves the junctions of an atlas.
+// Which page each junction ends up on, after a reorganization or a store's first import.
 import ./atlas { Atlas }
-import ./junctions { PageNumber }
+import ./junctions { JunctionId, PageNumber }
 
 // `members` are by page, and `homes` by junction.
 pub type Placement { pub readonly members: List<List<u32>>, pub readonly homes: List<PageNumber> }
@@ -19,6 +19,12 @@ spec fn are_on(junctions: [u32], page: Int, homes: [PageNumber]) -> Bool {
 
 spec fn are_at_home(members: [List<u32>], homes: [PageNumber]) -> Bool {
   every page, junctions in members { are_on(junctions, page, homes) }
+}
+
+pub fn Placement.empty() -> Placement {
+  claim result.members.size == 0
+
+  Placement { members: [], homes: [] }
 }
 
 // Returns none if a junction is lost, doubled or on another page than its home.
@@ -51,8 +57,8 @@ test "a junction that's lost, doubled or on another page than its home is notice
 }
 
 // A junction with this id ends up on this page.
-pub spec fn Placement.puts(self, map: Atlas, id: u64, page: PageNumber) -> Bool {
-  page < @members.size and any member in @members[page] { map.ids.get(member) == id }
+pub spec fn Placement.puts(self, ids: [JunctionId], id: JunctionId, page: PageNumber) -> Bool {
+  page < @members.size and any member in @members[page] { ids.get(member) == id }
 }
 
 spec fn Placement.stays(self, map: Atlas, junction: u32) -> Bool {

@@ -46,7 +46,7 @@ spec fn Moves.is_member(self, member: u32, home: PageNumber, junction: Junction)
   @map.ids.get(member) == junction.id
     and @size_of(member) == format.size_of(junction)
     and crossings_from(junction, home) == placements.crossings_at(@map, @placement.homes, member)
-    and every road in junction.roads { @placement.puts(@map, road.to, road.page) }
+    and every road in junction.roads { @placement.puts(@map.ids, road.to, road.page) }
 }
 
 spec fn Moves.size_of(self, member: u32) -> Int { Int(@map.bytes.get(member) else 0) }
