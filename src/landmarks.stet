@@ -1,13 +1,19 @@
 // Finds routes in an atlas by the A* algorithm, steered by landmarks: if a landmark is 100 from a
 // route's end and 30 from some junction, then that junction is at least 70 from the end.
+part landmarks/bounds
+
 import parallel
-import ./atlas { Atlas }
+import ./atlas { Arc, Atlas }
 import ./junctions { PageNumber }
 import ./routes
 import ./searches { Way }
+import ./trails { is_trail, length_of, stop_on }
 import ./wheel { Wheel }
 
 const landmark_count = 4
+
+// How many junctions' rows a core fills or checks at a time.
+const part_size = 1 << 12
 
 // Greater distances are all recorded as `very_far`, which only weakens the bounds.
 const out_of_reach = u32.max_value()
@@ -21,6 +27,8 @@ pub type Landmarks { rows: List<Row> }
 
 // The landmarks are put around the part of the map that has the page `inside`.
 pub fn Landmarks.survey(map: Atlas, inside: PageNumber) -> Landmarks {
+  claim result.suit(map)
+
   (backward, chosen) =
     parallel.both_complete(() => map.reversed(), () => outlying_junctions(map, inside))
   inward = parallel.map(chosen, landmark => distances_from(backward, landmark))
@@ -28,30 +36,18 @@ pub fn Landmarks.survey(map: Atlas, inside: PageNumber) -> Landmarks {
   var landmarks = Landmarks { rows: List.filled(map.ids.size, [u32(0); 2 * landmark_count]) }
   landmarks.fill(inward, landmark_count, flipped: u32.max_value())
   landmarks.fill(parallel.map(chosen, landmark => distances_from(map, landmark)), 0, flipped: 0)
+  if not landmarks.check(map) { panic("a landmark's distances are wrong") }
+
   landmarks
 }
 
 fn Landmarks.fill(edit self, take columns: List<List<u32>>, first_column: Size, flipped: u32) {
   @rows.parallel_chunks(
-    1 << 12,
+    part_size,
     (first, edit rows) => for k, column in columns {
       for at, edit row in rows { row[first_column + k] = column[first + at] ^ flipped }
     },
   )
-}
-
-// Whether a landmark reaches the start and not the end, or is reached from the end and not the
-// start.
-fn Landmarks.rule_out(self, start: u32, end: u32) -> Bool {
-  (from, to) = (@rows[start], @rows[end])
-  for k in 0..landmark_count {
-    if from[k] != out_of_reach and to[k] == out_of_reach { return true }
-    if ~from[landmark_count + k] == out_of_reach and ~to[landmark_count + k] != out_of_reach {
-      return true
-    }
-  }
-
-  false
 }
 
 // Junctions that are as many pages as can be from each other, and so around the map's edge.
@@ -132,7 +128,7 @@ pub fn Finder.route(
   start: u32,
   end: u32,
 ) -> List<u32>? {
-  if landmarks.rule_out(start, end) { return none }
+  if not is_allowed(landmarks.rows[start], landmarks.rows[end], any_length) { return none }
 
   for step in @steps[1..] { @step_to[step.junction] = 0 }
   @steps.truncate(1)
@@ -185,12 +181,6 @@ simd fn Finder.search(edit self, map: Atlas, landmarks: Landmarks, start: u32, e
       queue.push(distance + still_to_go(landmarks.rows[arc.to], targets), next)
     }
   }
-}
-
-inline fn still_to_go(row: Row, targets: Row) -> u32 {
-  var bound: u32 = 0
-  for k in 0..row.size { bound = max(bound, targets[k].saturating_sub(row[k])) }
-  bound
 }
 
 fn Finder.ways_into(self, map: Atlas, junction: u32) -> List<Way<u32>> {

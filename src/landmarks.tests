@@ -1,0 +1,34 @@
+import system { FakeDisk }
+import ./towns { store_of, town }
+
+with Fs, Disk, FileInfo, FileControl = FakeDisk.new()
+
+test "a distance that would make a bound too high, or rule out a route, is noticed" {
+  map = Atlas { arc_starts: [0, 1, 1], arcs: [Arc { to: 1, amount: 10 }] }
+  (column, from, to, is_right) = each(
+    (0, u32(30), u32(40), true),
+    (0, u32(30), u32(41), false),
+    (7, ~u32(40), ~u32(30), true),
+    (7, ~u32(41), ~u32(30), false),
+    (3, out_of_reach, very_far, true),
+    (3, very_far, out_of_reach, false),
+    (4, ~very_far, ~out_of_reach, true),
+    (4, ~out_of_reach, ~very_far, false),
+  )
+
+  var rows = List.filled(2, [u32(5); 8])
+  (rows[0][column], rows[1][column]) = (from, to)
+  expect Landmarks { rows }.check(map) == is_right
+}
+
+// Bounds of 0 would pass every claim, and only make a sample slow.
+test "most roads of a town are exactly as long as their bounds" {
+  map = Atlas.read(store_of("store", town(12, :varied, 1)), :length)
+  rows = Landmarks.survey(map, 3).rows
+  var exact = 0
+  for from, row in rows {
+    exact += map.arcs_from(u32(from)).count(arc => still_to_go(row, rows[arc.to]) == arc.amount)
+  }
+
+  expect exact > map.arcs.size / 2
+}
