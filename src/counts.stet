@@ -85,6 +85,8 @@ fn try_to_count(edit pages: Pool, journeys: [Journey]) -> Counts? {
 }
 
 fn find(edit finder: Finder, map: Atlas, landmarks: Landmarks, task: Task) -> Finding {
+  proved require landmarks.suit(map)
+
   route = finder.route(map, landmarks, task.start, task.end) catch Tangled(_) { return :tangled }
   :route((route else return :no_route).map(junction => map.stop(junction)))
 }

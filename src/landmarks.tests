@@ -32,3 +32,14 @@ test "most roads of a town are exactly as long as their bounds" {
 
   expect exact > map.arcs.size / 2
 }
+
+test "a search that stops before its end is nearest is noticed" {
+  map = Atlas { ids: [7, 8], arc_starts: [0, 1, 1], arcs: [Arc { to: 1, amount: 10 }] }
+  landmarks = Landmarks { rows: List.filled(2, [u32(5); 8]) }
+  var finder = Finder(map)
+  finder.restart(0)
+  expect not finder.check_done(landmarks, 1)
+
+  finder.search(map, landmarks, 0, 1)
+  expect finder.check_done(landmarks, 1)
+}
