@@ -1,6 +1,8 @@
 // Finds shortest routes by Dijkstra's algorithm, going from page to page by the roads' own numbers.
 // It's the plain form of the search in the module routes.
-import ./junctions { JunctionId, PageNumber, Stop }
+part dijkstra/shortest
+
+import ./junctions { JunctionId, PageNumber, Road, Stop }
 import ./network
 import ./pool { Pool }
 
@@ -12,37 +14,79 @@ data Label { distance: Int, page: PageNumber, previous: JunctionId? }
 
 data Candidate { distance: Int, id: JunctionId }
 
+type Frontier { labels: Map<JunctionId, Label> = Map(), queue: Heap<Candidate> = Heap() }
+
 // Ties go by id and never by page, so moving junctions doesn't even change which route is chosen.
 fn is_nearer(a: Candidate, b: Candidate) -> Bool { (a.distance, a.id) < (b.distance, b.id) }
 
 // Returns none if no roads lead from one to the other.
 pub fn shortest(edit pages: Pool, from: JunctionId, to: JunctionId) -> Route? {
-  var labels = Map<JunctionId, Label>(), queue = Heap<Candidate>(), seen = Set<PageNumber>()
-  labels[from] = Label { distance: 0, page: network.locate(edit pages, from), previous: none }
+  // If there's a route, one is found, and none is shorter.
+  claim every map: RoadMap {
+    every trail: List<Road> {
+      if succeeds and was_read_from(map) and is_trail(map, trail, from, to) {
+        result is some(route) and route.length <= length_of(trail)
+      }
+    }
+  }
+
+  var frontier = Frontier {}, seen = Set<PageNumber>()
+  frontier.offer(from, Label {
+    distance: 0,
+    page: network.locate(edit pages, from),
+    previous: none,
+  })
+
   _ = network.locate(edit pages, to)
-  queue.push(Candidate { distance: 0, id: from }, is_nearer)
   loop {
-    Candidate { distance, id } = try queue.pop(is_nearer)
-    label = copy labels[id]
+    invariant frontier.is_in_order() and frontier.reaches(from, 0) and frontier.is_due(to)
+    invariant every map: RoadMap { not was_read_from(map) or frontier.has_followed(map) }
+
+    prove every map: RoadMap {
+      every trail: List<Road> {
+        if was_read_from(map) and is_trail(map, trail, from, to) {
+          frontier.has_waiting(length_of(trail))
+        }
+      }
+    } by {
+      some_stop_is_waiting(frontier, map, trail, from, to, 0)
+    }
+
+    Candidate { distance, id } = try frontier.queue.pop(is_nearer)
+    label = copy frontier.labels[id]
     if distance > label.distance { continue }
 
     seen.add(label.page)
     if id == to {
-      return Route { length: distance, stops: stops_to(to, labels), pages_read: seen.size }
+      return Route { length: distance, stops: stops_to(to, frontier.labels), pages_read: seen.size }
     }
 
-    network.read_junction(
-      edit pages,
-      label.page,
-      id,
-      junction => for road in junction.roads {
-        further = distance + road.length
-        if labels.get(road.to) is not some(known) or further < known.distance {
-          labels[road.to] = Label { distance: further, page: road.page, previous: id }
-          queue.push(Candidate { distance: further, id: road.to }, is_nearer)
-        }
-      },
-    )
+    frontier.follow(id, distance, roads_from(edit pages, Stop { id, page: label.page }))
+  }
+}
+
+fn roads_from(edit pages: Pool, stop: Stop) -> List<Road> {
+  network.read_junction(edit pages, stop.page, stop.id, junction => copy junction.roads)
+}
+
+fn Frontier.follow(edit self, from: JunctionId, distance: Int, roads: [Road]) {
+  proved require @is_in_order()
+  claim @is_in_order() and @follows_on(old self) and @has_tried(roads, distance)
+
+  for at, road in roads {
+    invariant @is_in_order() and @follows_on(old self) and @has_tried(roads[..at], distance)
+
+    @offer(road.to, Label { distance: distance + road.length, page: road.page, previous: from })
+  }
+}
+
+fn Frontier.offer(edit self, id: JunctionId, label: Label) {
+  proved require @is_in_order()
+  claim @is_in_order() and @follows_on(old self) and @reaches(id, label.distance)
+
+  if @labels.get(id) is not some(known) or label.distance < known.distance {
+    @labels[id] = label
+    @queue.push(Candidate { distance: label.distance, id }, is_nearer)
   }
 }
 
