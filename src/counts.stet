@@ -10,6 +10,7 @@ import ./listings { Journey }
 import ./network { Refusal }
 import ./page_file { Damage }
 import ./pool { Pool, Rewrite }
+import ./real_routes
 import ./routes { Tangled }
 
 pub data Tally { trips: Int = 0, crossings: Int = 0, trips_without_route: Int = 0 }
@@ -78,6 +79,10 @@ fn try_to_count(edit pages: Pool, journeys: [Journey]) -> Counts? {
 
   for journey in tangled {
     route = dijkstra.shortest(edit pages, journey.from, journey.to) else panic("there was a route")
+    if not real_routes.check(pages, route, journey.from, journey.to) {
+      panic("a route takes stored roads")
+    }
+
     counts.add(route.stops, journey.trips)
   }
 

@@ -183,7 +183,7 @@ fn read_junctions(bytes: [u8]) -> List<Junction>? {
   (try records(bytes)).map(record => junction_at(bytes, record))
 }
 
-fn junction_at(bytes: [u8], record: Record) -> Junction {
+pub fn junction_at(bytes: [u8], record: Record) -> Junction {
   claim every junction: Junction {
     if record.is_of(bytes, junction) { result == junction }
   }

@@ -9,6 +9,7 @@ import ./junctions { JunctionId, PageNumber, Stop }
 import ./network
 import ./page_file { Damage }
 import ./pool { Pool }
+import ./real_routes { Store, is_real }
 import ./searches { Search, Way, share_of, unreached }
 import ./sheets { Sheet, SheetReader }
 
@@ -29,6 +30,20 @@ pub data Tangled {}
 
 // Returns none if no roads lead from one to the other.
 pub fn shortest(edit pages: Pool, from: JunctionId, to: JunctionId) -> Route? {
+  // It takes stored roads from one to the other, and its length is theirs.
+  claim every store: Store {
+    if succeeds and result is some(route) and real_routes.was_read_from(store) {
+      is_real(store, route, from, to)
+    }
+  }
+
+  found = try by_either_search(edit pages, from, to)
+  if not real_routes.check(pages, found, from, to) { panic("a route takes stored roads") }
+
+  found
+}
+
+fn by_either_search(edit pages: Pool, from: JunctionId, to: JunctionId) -> Route? {
   start = Stop { id: from, page: network.locate(edit pages, from) }
   end = Stop { id: to, page: network.locate(edit pages, to) }
   by_pages(edit pages, start, end) catch e {
