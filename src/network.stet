@@ -4,7 +4,7 @@ import io
 import ./directory
 import ./junctions { Junction, JunctionId, Page, PageNumber, Road }
 import ./page_file { Damage, damage }
-import ./pairs { Pair, Repacking }
+import ./pairs { Pair, Plan, Repacking }
 import ./pool { Pool }
 
 // Why a sound store can't do what was asked.
@@ -92,31 +92,130 @@ fn split_if_overfull(edit pages: Pool, number: PageNumber) {
   store_repacking(edit pages, before, pairs.split(before.left, spare.number, capacity))
 }
 
+spec fn is_stored(pages: Pool, page: Page) -> Bool {
+  page.junctions.size == 0 or pages.to_save(page.number) == page.junctions
+}
+
+// The page will be saved, and each of its roads into the pair names the page that the plan gives.
+spec fn is_mended(pages: Pool, plan: Plan, number: PageNumber) -> Bool {
+  pages.to_save(number) is some(list) and every junction in list {
+    every road in junction.roads {
+      if road.page == plan.left or road.page == plan.right { road.page == plan.home_of(road.to) }
+    }
+  }
+}
+
+spec fn was_entered(plan: Plan, id: JunctionId) -> Bool {
+  any directory.put(_, entered, page) returned _ { entered == id and page == plan.home_of(id) }
+}
+
 // Replaces a pair of pages, and mends all that pointed to the junctions that moved.
 pub fn store_repacking(edit pages: Pool, before: Pair, take repacking: Repacking) {
-  Repacking { plan, after } = take repacking
-  moved = before.left.junctions.filter(each => plan.home_of(each.id) != plan.left)
-    + before.right.junctions.filter(each => plan.home_of(each.id) != plan.right)
-  for junction in moved {
-    directory.put(edit pages, junction.id, plan.home_of(junction.id))
+  spec given = old repacking
+
+  // Both pages are stored.
+  claim if succeeds and given.after.left.number != given.after.right.number {
+    is_stored(pages, given.after.left) and is_stored(pages, given.after.right)
   }
 
-  var source_pages = Set<PageNumber>()
-  for junction in moved {
-    for source in junction.sources { source_pages.add(locate_stored(edit pages, source)) }
+  // The directory is told where each junction has moved to.
+  claim if succeeds {
+    every junction in moved_by(given.plan, before) { was_entered(given.plan, junction.id) }
   }
 
-  for number in source_pages {
-    if number != plan.left and number != plan.right {
-      store_page(edit pages, plan.mended_page(read_page(edit pages, number)))
+  // Wherever the directory says that one of such a junction's sources is, that page is mended.
+  claim if succeeds {
+    every junction in moved_by(given.plan, before) {
+      every source in junction.sources {
+        any locate_stored(_, id) returned page {
+          id == source and (given.after.has_page(page) or is_mended(pages, given.plan, page))
+        }
+      }
     }
+  }
+
+  Repacking { plan, after } = take repacking
+  moved = moved_by(plan, before)
+  enter_moves(edit pages, plan, moved)
+  others = source_pages(edit pages, moved).filter(number => not after.has_page(number))
+  for at, number in others {
+    invariant every done in others[..at] { is_mended(pages, plan, done) }
+
+    mend(edit pages, plan, number)
   }
 
   store_page(edit pages, after.left)
   store_page(edit pages, after.right)
 }
 
+fn moved_by(plan: Plan, before: Pair) -> List<Junction> {
+  claim every each in before.left.junctions {
+    result.has(each) or plan.home_of(each.id) == plan.left
+  }
+
+  claim every each in before.right.junctions {
+    result.has(each) or plan.home_of(each.id) == plan.right
+  }
+
+  before.left.junctions.filter(each => plan.home_of(each.id) != plan.left)
+    + before.right.junctions.filter(each => plan.home_of(each.id) != plan.right)
+}
+
+fn enter_moves(edit pages: Pool, plan: Plan, moved: [Junction]) {
+  claim if succeeds {
+    every junction in moved { was_entered(plan, junction.id) }
+  }
+
+  for at, junction in moved {
+    invariant every done in moved[..at] { was_entered(plan, done.id) }
+
+    directory.put(edit pages, junction.id, plan.home_of(junction.id))
+  }
+}
+
+spec fn has_page_of(found: [PageNumber], source: JunctionId) -> Bool {
+  any locate_stored(_, id) returned page { id == source and found.has(page) }
+}
+
+fn source_pages(edit pages: Pool, moved: [Junction]) -> List<PageNumber> {
+  claim if succeeds {
+    every junction in moved {
+      every source in junction.sources { has_page_of(result, source) }
+    }
+  }
+
+  var found = List<PageNumber>()
+  for junction in moved {
+    for source in junction.sources { found.push_unique(locate_stored(edit pages, source)) }
+  }
+
+  found
+}
+
+spec fn keeps_others(before: Pool, after: Pool, number: PageNumber) -> Bool {
+  every other: PageNumber {
+    if other != number and before.to_save(other) is some(list) { after.to_save(other) == list }
+  }
+}
+
+fn mend(edit pages: Pool, plan: Plan, number: PageNumber) {
+  claim if succeeds {
+    is_mended(pages, plan, number) and keeps_others(old pages, pages, number)
+  }
+
+  claim if succeeds {
+    any read_page(_, asked) returned page {
+      asked == number and pages.to_save(number) == plan.mended_page(page).junctions
+    }
+  }
+
+  mended = plan.mended_page(read_page(edit pages, number))
+  pages.put(number, :junctions(take mended.junctions))
+}
+
 fn store_page(edit pages: Pool, take page: Page) {
+  claim is_stored(pages, old page) and keeps_others(old pages, pages, old page.number)
+
   Page { number, junctions } = take page
   if junctions.is_empty() { pages.free(number) } else { pages.put(number, :junctions(junctions)) }
 }

@@ -117,6 +117,10 @@ fn repack(pair: Pair, take goes_right: Set<JunctionId>) -> Repacking {
   Repacking { plan, after }
 }
 
+pub fn Pair.has_page(self, number: PageNumber) -> Bool {
+  number == @left.number or number == @right.number
+}
+
 fn Pair.fits(self, capacity: Int) -> Bool {
   @left.bytes() <= capacity and @right.bytes() <= capacity
 }

@@ -15,6 +15,11 @@ pub type Pool {
   changed: Set<PageNumber> = Set(),
 }
 
+// The next commit saves these junctions on this page, unless they're changed again.
+pub spec fn Pool.to_save(self, number: PageNumber) -> List<Junction>? {
+  if @changed.has(number) and @cache.get(number) is some(:junctions(list)) { list } else { none }
+}
+
 pub fn create(folder: Path, page_size: PageSize) {
   header = Header { page_count: directory_root + 1, first_free: 0 }
   pages: List<Content> = [:header(header), :directory(Node { level: 0 })]
@@ -53,6 +58,11 @@ pub fn Pool.commit(take self) -> Commit { @commit_with(NoRewrite {}) }
 
 // Saves the pool's changes, and the rewrite on top of them.
 pub fn Pool.commit_with(take self, rewrite: any Rewrite) -> Commit {
+  // No changed page is left out.
+  claim before PageFile.commit(_, numbers, _) {
+    every number in old @changed { numbers.has(number) }
+  }
+
   rewritten = rewrite.numbers()
   own = @changed.keys().filter(number => not is_among(number, rewritten)).sorted()
   @file.commit(own + rewritten, batch => {
