@@ -50,11 +50,22 @@ data Reorganizing {
 
 Options is cli.Cli { store as "STORE", command as "COMMAND" }
 
+// No command changes a store but through its journal.
+claim never uses files except [
+  files.read,
+  page_file.create,
+  page_file.open,
+  page_file.PageFile.commit,
+]
+
 const refused: u8 = 1
 const bad_input: u8 = 2
 const store_failed: u8 = 3
 
 fn run(store: Path, command: Command) -> Text {
+  // A command's change is one commit, which is what makes it whole or absent.
+  claim page_file.PageFile.commit.calls.size <= 1
+
   match command {
     :create(creation) => {
       pool.create(store, creation.page_size)

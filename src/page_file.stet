@@ -43,6 +43,12 @@ pub type PageFile {
   _lock: io.Lock,
 }
 
+pub spec fn is_intact(image: [u8], number: PageNumber) -> Bool {
+  image.size >= 8
+    and image.load_le32(0) == crc.crc32c(0, image[4..])
+    and image.load_le32(4) == number
+}
+
 pub fn damage(number: PageNumber, what: Str) -> Damage { Damage { detail: "page {number} {what}" } }
 
 // Makes a store whose pages, from number 1 on, have these payloads.
@@ -112,6 +118,7 @@ pub fn PageFile.read(self, number: PageNumber) -> List<u8> {
 // Reads and checks a page, whose payload is then `payload_in(image)`.
 pub fn PageFile.read_image(self, number: PageNumber, edit image: [u8]) {
   require image.size == @page_size
+  claim if succeeds { is_intact(image, number) }
 
   if @journal is some(journal) and journal.offsets.get(number) is some(offset) {
     read_image(journal.file, offset, number, edit image)
@@ -179,6 +186,13 @@ fn PageFile.offset_in_journal(self, index: Int) -> Int { count_bytes + index * @
 
 // Divides the first `count` pages of a file.
 pub fn PageFile.batches(self, count: Size) -> List<Batch> {
+  // Each batch starts where the one before it ends, so no page is left out.
+  claim every at, batch in result {
+    batch.first == (result.get(at - 1)?.end else 0) and batch.first < batch.end
+  }
+
+  claim (result.last()?.end else 0) == count
+
   step = @pages_in_batch()
   List.filled_by(count.ceil_div(step), at => Batch {
     first: at * step,
@@ -242,9 +256,26 @@ fn PageFile.replay_journal(self) {
 // Pages that follow one another in the file, and start at position `at` of a list.
 data Run { at: Size, first: PageNumber, count: Size }
 
+// The runs follow one another through the list, and put each image on the page of its own number.
+spec fn are_runs_of(runs: [Run], numbers: [PageNumber]) -> Bool {
+  end_of(runs.last()) == numbers.size and every k, run in runs {
+    run.at == end_of(runs.get(k - 1))
+      and run.at + run.count <= numbers.size
+      and every at in run.at..run.at + run.count { numbers[at] == run.first + at - run.at }
+  }
+}
+
+spec fn end_of(last: Run?) -> Int {
+  if last is some(run) { run.at + run.count } else { 0 }
+}
+
 fn runs_in(numbers: [PageNumber]) -> List<Run> {
+  claim are_runs_of(result, numbers)
+
   var runs = List<Run>()
   for at, number in numbers {
+    invariant are_runs_of(runs, numbers[..at])
+
     if edit runs.last() is some(run) and Int(run.first) + run.count == number {
       run.count += 1
     } else {
@@ -266,7 +297,10 @@ fn images_of(numbers: [PageNumber], payloads: [List<u8>], page_size: PageSize) -
 
 fn put_image(edit out: List<u8>, number: PageNumber, payload: [u8], page_size: PageSize) {
   require payload.size <= page_size - frame_bytes
-  claim out.size == old out.size + page_size
+  claim out.size == old out.size + page_size and out[..old out.size] == old out
+
+  // The image passes a reader's check, and has the payload.
+  claim is_intact(out[old out.size..], number) and payload.is_prefix_of(out[old out.size + 8..])
 
   start = out.size
   out.put_le32(0)
@@ -288,6 +322,8 @@ fn read_image(file: io.File, offset: Int, number: PageNumber, edit image: [u8]) 
 }
 
 fn check_image(number: PageNumber, image: [u8]) {
+  claim succeeds == is_intact(image, number)
+
   found = number_in(image) else fail damage(number, "has a wrong checksum")
   if found != number { fail damage(number, "holds page {found} instead") }
 }
