@@ -24,13 +24,7 @@ pub fn nearest(edit pages: Pool, id: JunctionId) -> Entry? {
 
 pub fn put(edit pages: Pool, id: JunctionId, page: PageNumber) {
   (branches, leaf) = path_to(edit pages, id)
-  edit entries = pages.edit_node(leaf.page).entries
-  if edit entries.get(leaf.at) is some(entry) and entry.id == id {
-    entry.page = page
-    return
-  }
-
-  entries.insert(leaf.at, Entry { id, page })
+  set_in_leaf(edit pages.edit_node(leaf.page).entries, leaf.at, Entry { id, page })
   var grown = leaf.page
   for parent in reverse branches {
     sibling = split_if_overfull(edit pages, grown) else return
@@ -41,6 +35,30 @@ pub fn put(edit pages: Pool, id: JunctionId, page: PageNumber) {
   if split_if_overfull(edit pages, directory_root) is some(sibling) {
     add_level(edit pages, sibling)
   }
+}
+
+spec fn are_in_order(entries: [Entry]) -> Bool {
+  every later in 0..entries.size {
+    every earlier in 0..later { entries[earlier].id < entries[later].id }
+  }
+}
+
+spec fn is_place_for(entries: [Entry], at: Int, id: JunctionId) -> Bool {
+  every k, entry in entries { (k < at) == (entry.id < id) }
+}
+
+fn set_in_leaf(edit entries: List<Entry>, at: Size, entry: Entry) {
+  // No other id's entry is lost or added, and the leaf stays in order, so the id has just one.
+  claim entries.has(entry)
+  claim every other: Entry {
+    other.id == entry.id or entries.has(other) == (old entries).has(other)
+  }
+
+  claim if are_in_order(old entries) and is_place_for(old entries, at, entry.id) {
+    are_in_order(entries)
+  }
+
+  if entries.get(at)?.id == entry.id { entries[at] = entry } else { entries.insert(at, entry) }
 }
 
 // The id has to be in the directory.
@@ -73,6 +91,13 @@ fn path_to(edit pages: Pool, id: JunctionId) -> (List<Step>, Step) {
 }
 
 fn position_in(node: Node, id: JunctionId) -> Size {
+  claim if node.level == 0 and are_in_order(node.entries) { is_place_for(node.entries, result, id) }
+
+  // In a branch, it's the last child whose ids start at or below this one.
+  claim if node.level > 0 and node.entries.size > 0 and are_in_order(node.entries[1..]) {
+    every k in 1..node.entries.size { (k <= result) == (node.entries[k].id <= id) }
+  }
+
   if node.level == 0 or node.entries.is_empty() {
     node.entries.partition_point(entry => entry.id < id)
   } else {
