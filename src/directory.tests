@@ -102,7 +102,12 @@ test "a deep tree stays in order while long stretches of ids come and go" (seed:
     for id in u64(0)..2500 by 37 {
       above = entries.partition_point(entry => entry.id < id)
       expect find(edit pages, id) == model[Int(id)]
-      expect entries[max(above - 1, 0)..].first_items(2).has(try nearest(edit pages, id))
+      beside = entries[max(above - 1, 0)..min(above + 1, entries.size)]
+      if nearest(edit pages, id) is some(entry) {
+        expect beside.has(entry)
+      } else {
+        expect entries.is_empty()
+      }
     }
   }
 }
