@@ -200,6 +200,40 @@ fn with_busy_store(scene: fn()) {
   })
 }
 
+test "whichever page is damaged, a command reports it or else gives its usual answer"
+    with scenarios {
+  command = each(
+    "export",
+    "stats",
+    "show 5",
+    "route 0 23",
+    "route 3 4",
+    "sample journeys",
+    "reorganize",
+    "forget",
+    "import branch",
+    "remove-junction 5",
+  )
+  with_busy_store(() => {
+    sound = read_file_bytes("map/pages") else panic("the store has no pages")
+    usual = CommandResult { stdout: output_of(command) }
+    for page in 0..sound.size / 512 {
+      var damaged = copy sound
+      damaged[512 * page + 60] ^= 1
+      write_file("map/pages", damaged)
+      message = "the store is damaged: page {page} has a wrong checksum"
+      outcome = run_command("map {command}")
+      if outcome != usual {
+        expect outcome == CommandResult { exit_code: 3, stderr: "roads: {message}\n" }
+        expect read_file_bytes("map/pages") == damaged
+      }
+
+      // No command gives damaged bytes a new checksum.
+      expect_error("check", 3, message)
+    }
+  })
+}
+
 // `check` follows every road to its page, and `route` has to find its way along them.
 const state_reads: List<Text> = ["map check", "map export", "map stats", "map route 0 23"]
 

@@ -106,6 +106,14 @@ test "a town is reorganized into just the pages that the plain form makes" {
   expect_same_as_plain(edit fast, edit plain)
 }
 
+test "so is any town" (seed: u32) {
+  roads = town(10, :varied, seed)
+  var fast = store_of("fast", roads), plain = store_of("plain", roads)
+  journeys = some_ends(roads, 10, seed).map(((from, to)) => Journey { from, to, trips: 3 })
+  expect count_sample(edit fast, journeys) == count_sample(edit plain, journeys)
+  expect_same_as_plain(edit fast, edit plain)
+}
+
 test "so is any small map" (edits: List<Edit>) {
   var fast = store_of("fast", []), plain = store_of("plain", []), a = Model {}, b = Model {}
   for change in edits {

@@ -126,3 +126,22 @@ test "an end is cut off only if there's no route to it" {
 
   expect cut_off > 0
 }
+
+// Its searches come to enough pages to drop those behind them, and its long roads lead back there.
+test "routes across any town are the plain search's, on any number of cores" (
+  seed: u32,
+  lengths: Lengths,
+) {
+  set_time_limit(120s)
+  roads = town(24, lengths, seed)
+  var pages = store_of("store", roads)
+  for at, (from, to) in some_ends(roads, 12, seed) {
+    (start, end) = (stop_at(edit pages, from), stop_at(edit pages, to))
+    found = by_pages(edit pages, start, end, [1000, 1, 80][at % 3], 1 + at % 4) catch Tangled(_) {
+      expect lengths.shortest == 0
+      shortest(edit pages, from, to)
+    }
+
+    expect found == dijkstra.shortest(edit pages, from, to)
+  }
+}

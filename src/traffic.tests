@@ -50,6 +50,14 @@ test "a sample of any size counts the same as the plain search, one journey at a
   }
 }
 
+test "so does one in any town" (seed: u32, lengths: Lengths) {
+  roads = town(10, lengths, seed)
+  var fast = store_of("fast", roads), plain = store_of("plain", roads)
+  journeys = some_ends(roads, 20, seed).map(((from, to)) => Journey { from, to, trips: 1 })
+  expect count_sample(edit fast, journeys) == plain_sample(edit plain, journeys)
+  expect contents(fast) == contents(plain)
+}
+
 test "counts may reach their limit, and the first journey that fails is the one reported" {
   var pages = new_pool()
   for from in u64(1)..4 { network.set_road(edit pages, from, from + 1, 1) }
