@@ -259,6 +259,18 @@ test "whatever fails, a reorganization of several batches is whole or absent" wi
   })
 }
 
+test "whatever fails, the pages that a reorganization empties are freed with it" with scenarios {
+  set_time_limit(120s)
+  with_store(() => {
+    import_street()
+    for id in [0, 1, 2, 3, 16, 17, 18, 19] { _ = output_of("remove-junction {id}") }
+    check_all_or_nothing("map reorganize", reads: state_reads)
+
+    _ = output_of("reorganize")
+    expect output_of("stats").contains("pages of junctions: 1,") and output_of("check") == "ok\n"
+  })
+}
+
 test "whatever fails, an import that splits pages is whole or absent" with scenarios {
   set_time_limit(120s)
   with_busy_store(() => check_all_or_nothing("map import branch", reads: state_reads))
