@@ -159,7 +159,6 @@ fn with_trips(payload: [u8], additions: [Addition]) -> List<u8> {
   records = layout.records(payload) else panic("a route takes stored roads")
   var writer = layout.Writer(records.size, payload.size), junction = Junction { id: 0 }, done = 0
   for at, record in records {
-    invariant writer.count == records.size and writer.junctions.size == at
     invariant every before: List<Junction> {
       if format.holds_junctions(payload, before) {
         have_gained(before[..at], writer.junctions, additions)
@@ -180,9 +179,7 @@ inline fn add_trips(edit junction: Junction, additions: [Addition]) -> Int {
   claim has_gained(old junction, junction, additions)
 
   var done = 0
-  for at, addition in additions {
-    invariant has_gained(old junction, junction, additions[..at])
-
+  for addition in additions {
     if addition.from != junction.id { continue }
 
     for edit road in junction.roads {

@@ -73,9 +73,7 @@ fn Frontier.follow(edit self, from: JunctionId, distance: Int, roads: [Road]) {
   proved require @is_in_order()
   claim @is_in_order() and @follows_on(old self) and @has_tried(roads, distance)
 
-  for at, road in roads {
-    invariant @is_in_order() and @follows_on(old self) and @has_tried(roads[..at], distance)
-
+  for road in roads {
     @offer(road.to, Label { distance: distance + road.length, page: road.page, previous: from })
   }
 }

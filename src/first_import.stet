@@ -116,7 +116,6 @@ fn Import.junctions_payload(self, number: PageNumber) -> List<u8> {
   var junction = Junction { id: 0 }
   for at, member in members {
     invariant writer.count == members.size and @are_members(members[..at], writer.junctions)
-    invariant format.end_of(writer.junctions) == 4 + bytes_of(@roads, members[..at])
 
     @read_junction(member, edit junction)
     writer.add(junction)

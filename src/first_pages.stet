@@ -88,8 +88,6 @@ pub fn FirstPages.of(
   pages.places.push(Place { home: directory_root + 1, position: 0 })
   var dealer = Dealer {}, done = 0
   while done < listed.size {
-    invariant pages.all_fit(capacity)
-
     stretch = listed[done..].first_items((done / 8).clamp(256, longest_stretch))
     dealer.deal(stretch, edit pages, directory)
     outcomes =

@@ -90,32 +90,13 @@ pub spec fn holds(bytes: [u8], content: Content) -> Bool {
 
 // ## What's written stays, whatever is done to other bytes
 
-// The `size` bytes from `at` on have been copied to `to`.
-pub spec fn is_copied(before: [u8], at: Int, after: [u8], to: Int, size: Int) -> Bool {
-  0 <= at <= at + size <= before.size
-    and 0 <= to <= to + size <= after.size
-    and after[to..to + size] == before[at..at + size]
-}
-
 pub spec fn starts_alike(before: [u8], after: [u8], size: Int) -> Bool {
   0 <= size <= before.size and size <= after.size and after[..size] == before[..size]
-}
-
-pub proof fn junction_is_copied(before: [u8], at: Int, after: [u8], to: Int, junction: Junction) {
-  require has_junction(before, at, junction), is_copied(before, at, after, to, size_of(junction))
-  claim has_junction(after, to, junction)
 }
 
 pub proof fn junctions_stay(before: [u8], after: [u8], junctions: [Junction]) {
   require has_junctions(before, junctions), starts_alike(before, after, end_of(junctions))
   claim has_junctions(after, junctions)
-
-  prove every i, junction in junctions {
-    has_junction(after, end_of(junctions[..i]), junction)
-  } by {
-    prove end_of(junctions[..i]) + size_of(junction) <= end_of(junctions)
-    junction_is_copied(before, end_of(junctions[..i]), after, end_of(junctions[..i]), junction)
-  }
 }
 
 pub proof fn junction_is_added(before: [u8], after: [u8], junctions: [Junction], next: Junction) {

@@ -56,7 +56,6 @@ pub fn encode(content: Content) -> List<u8> {
       put_prefix(edit out, directory_kind, node.level, node.entries.size)
       for at, entry in node.entries {
         invariant out.size == 4 + 12 * at and format.has_entries(out, node.entries[..at])
-        invariant format.has_prefix(out, 3, node.entries.size) and out[1] == node.level
 
         out.put_le64(entry.id)
         out.put_le32(entry.page)

@@ -166,9 +166,7 @@ fn enter_moves(edit pages: Pool, plan: Plan, moved: [Junction]) {
     every junction in moved { was_entered(plan, junction.id) }
   }
 
-  for at, junction in moved {
-    invariant every done in moved[..at] { was_entered(plan, done.id) }
-
+  for junction in moved {
     directory.put(edit pages, junction.id, plan.home_of(junction.id))
   }
 }

@@ -274,8 +274,6 @@ fn runs_in(numbers: [PageNumber]) -> List<Run> {
 
   var runs = List<Run>()
   for at, number in numbers {
-    invariant are_runs_of(runs, numbers[..at])
-
     if edit runs.last() is some(run) and Int(run.first) + run.count == number {
       run.count += 1
     } else {

@@ -33,13 +33,10 @@ pub fn Placement.of(take members: List<List<u32>>, take homes: List<PageNumber>)
 
   var is_placed = List.filled(homes.size, false)
   for page, junctions in members {
-    invariant is_placed.size == homes.size and are_at_home(members[..page], homes)
     invariant every each, home in homes { not is_placed[each] or is_member(members, home, each) }
 
     for at, junction in junctions {
       invariant is_placed.size == homes.size and are_on(junctions[..at], page, homes)
-      invariant every each in junctions[..at] { is_placed[each] }
-      invariant every each, home in homes { not is_placed[each] or is_member(members, home, each) }
 
       if homes[junction] != page or replace(edit is_placed[junction], true) { return none }
     }

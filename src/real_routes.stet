@@ -47,7 +47,6 @@ pub fn check(pages: Pool, route: Route, from: JunctionId, to: JunctionId) -> Boo
 
   var roads = List<Road>()
   while roads.size + 1 < stops.size {
-    invariant roads.size < stops.size
     invariant every store: Store {
       if was_read_from(store) { are_joined(store, stops[..roads.size + 1], roads) }
     }
@@ -56,7 +55,6 @@ pub fn check(pages: Pool, route: Route, from: JunctionId, to: JunctionId) -> Boo
     payload = pages.read_payload(page)
     records = layout.records(payload) else fail damage(page, "should hold junctions")
     while roads.size + 1 < stops.size and stops[roads.size].page == page {
-      invariant roads.size < stops.size
       invariant every store: Store {
         if was_read_from(store) { are_joined(store, stops[..roads.size + 1], roads) }
       }

@@ -1,4 +1,4 @@
-// What a Grower's lists have to agree on, and why its steps keep that so.
+// What a Grower's lists have to agree on.
 part of first_pages
 
 spec fn bytes_at(locals: [Local], at: u32) -> Int {
@@ -45,18 +45,4 @@ spec fn have_same_members(a: [Local], b: [Local]) -> Bool {
 spec fn begin_with(locals: [Local], members: [Member]) -> Bool {
   members.size <= locals.size
     and every at, member in members { locals[at].member.junction == member.junction }
-}
-
-proof fn sizes_stay(before: [Local], after: [Local], parts: [Growing], except: Int) {
-  require every part, growing in parts {
-    part == except or every at in growing.locals { bytes_at(before, at) == bytes_at(after, at) }
-  }
-
-  claim every part, growing in parts {
-    if part != except {
-      bytes_in(before, growing.locals) == bytes_in(after, growing.locals)
-    }
-  } by {
-    sum_same(growing.locals, at => bytes_at(before, at), at => bytes_at(after, at))
-  }
 }

@@ -87,7 +87,6 @@ inline fn Grower.add(edit self, member: Member, part: u32) {
     and @parts[part].bytes == (old @parts)[part].bytes + member.size()
 
   @locals.push(Local { member, part, position: 0 })
-  proof sizes_stay(old @locals, @locals, @parts, -1)
   @put(u32(@locals.size - 1), part)
 }
 
@@ -107,7 +106,6 @@ inline fn Grower.put(edit self, at: u32, part: u32) {
   (local.part, local.position) = (part, u16(growing.locals.size))
   growing.locals.push(at)
   growing.bytes += size_of(local.member.arcs, local.member.sources)
-  proof sizes_stay(old @locals, @locals, old @parts, -1)
 }
 
 inline fn Grower.grow(edit self, at: u32, arcs: u16, sources: u16) {
@@ -120,14 +118,6 @@ inline fn Grower.grow(edit self, at: u32, arcs: u16, sources: u16) {
   @locals[at].member.sources += sources
   part = @locals[at].part
   @parts[part].bytes += road_bytes * Int(arcs) + source_bytes * Int(sources)
-
-  proof sizes_stay(old @locals, @locals, old @parts, part)
-  proof sum_differs_at(
-    @parts[part].locals,
-    @locals[at].position,
-    each => bytes_at(old @locals, each),
-    each => bytes_at(@locals, each),
-  )
 }
 
 inline fn Grower.fit(
@@ -165,8 +155,8 @@ fn Grower.split(
   full = replace(edit @parts[part], Growing.empty(@parts[part].birth, room))
   @parts.push(Growing.empty(time, room))
   for position, at in full.locals {
+    // Only the full page's junctions from `position` on are still without a page.
     invariant are_true(@locals, @parts) and have_same_members(@locals, old @locals)
-    invariant @parts.size == spare + 1
     invariant every other in 0..spare { other == part or @parts[other] == (old @parts)[other] }
     invariant every each, local in old @locals {
       is_listed(@locals, @parts, each) == (local.part != part or local.position < position)

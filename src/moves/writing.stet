@@ -83,7 +83,6 @@ fn Moves.junctions_payload(self, old_pages: [OldPage], number: PageNumber) -> Li
   for at, member in members {
     invariant writer.count == members.size and @are_members(members[..at], number, writer.junctions)
     invariant came_from(old_pages, members[..at], writer.junctions)
-    invariant format.end_of(writer.junctions) == 4 + members[..at].sum(each => @size_of(each))
 
     page = old_pages.first_where(each => each.has(member)) else panic("its page has been read")
     layout.read_junction(page.payload, page.records[member - page.first], edit junction)

@@ -110,15 +110,10 @@ inline fn Trader.deal_members(edit self, is_right: [Bool], edit sides: Sides) {
 
   @positions.clear()
   for at, junction in @members {
-    invariant are_placed(@members[..at], is_right, @positions, sides) and have_only_members(sides)
     invariant is_permutation(sides[0].members + sides[1].members, @members[..at])
-    invariant every sizes: List<u16> {
-      if have_sizes(@members, @group.bytes, sizes) { both_have_sizes(sides, sizes) }
-    }
 
     invariant total_of(sides[0].bytes) == bytes_on(@group.bytes[..at], is_right, false)
     invariant total_of(sides[1].bytes) == bytes_on(@group.bytes[..at], is_right, true)
-    invariant if are_distinct(@members) { are_apart(@members[..at], is_right, sides) }
 
     edit side = sides[Int(is_right[at])]
     @positions.push(u16(side.members.size))

@@ -55,12 +55,8 @@ pub fn Holding.of(map: Atlas, page: PageNumber) -> Holding {
   ties.reserve_exact(map.arc_starts[end] - map.arc_starts[first])
   for junction in first..end {
     invariant are_within(ties, exits, members.size) and all_leave(exits, members)
-    invariant every link: Link {
-      copies(members, ties, exits, link) == ties_from(map, first, junction, link)
-    }
 
     for done, arc in map.arcs_from(junction) {
-      invariant are_within(ties, exits, members.size) and all_leave(exits, members)
       invariant every link: Link {
         copies(members, ties, exits, link)
           == if link.from == junction {

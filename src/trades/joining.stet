@@ -32,6 +32,7 @@ simd fn Trader.join(edit self, left: Holding, right: Holding) {
     (tie.from < left.members.size) == (tie.to < left.members.size)
   }
 
+  // No tie is cut so far, so all of the two pages' crossings are among their exits.
   prove cut_before(@group.ties, left.members.size) == 0
 
   @exits.clear()
@@ -96,12 +97,6 @@ inline fn position_of(junction: u32, members: [u32]) -> u16? {
 
   var found: u32 = 0
   for at, member in members {
-    invariant if found == 0 {
-      not members[..at].has(junction)
-    } else {
-      members.get(found - 1) == junction
-    }
-
     found = max(found, if member == junction { u32.wrap(at) +% 1 } else { 0 })
   }
 
