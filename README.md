@@ -83,36 +83,77 @@ A reorganization is far slower with pages of 64 KB or with millions of trips on 
 route through a large patch of roads of length 0.
 
 ## What's proved, checked and tested
-**Proved,** about pages in memory:
-- A trade is accepted only if it lowers the weight of the roads between its two pages and both pages
-  fit, by the lists of roads and sizes that it's given. The search isn't trusted for this: the proof
-  rests on a recount that's made for every trade. Making those lists, and moving the junctions as
-  accepted, is only tested.
-- A split by an edit, or by an import into a store that has been used, keeps every junction with the
-  same roads, lengths and trips. A road that led to one of them still does once it's mended, and the
-  two pages' own roads are mended.
-- Mending another page after such a split changes nothing but its roads' page numbers, and keeps its
-  size and crossings.
-- For the pages that those commands write, the size that's used to decide whether junctions fit is
-  the size that's written.
+A large sample and a reorganization work on an *atlas*, which is the whole map read into memory. A
+check that fails has found a bug: the command stops with exit code 101, and saves nothing.
 
-The plain form of a trade is proved to save crossings, fit, keep the map and mend its roads, but
-`reorganize` doesn't run it.
+**Pages**
+- *Proved:* a page's bytes decode to what was written, whichever command wrote them, and the readers
+  that work in place find the same junctions and roads (src/format.stet). The size that decides
+  whether junctions fit is the size that's written. Where a large sample rewrites a page, it changes
+  nothing but the trips that it adds.
+- *Checked on every call:* a page that's written fits, and one that's read has the right checksum
+  and number.
+- *Only tested:* turning those junctions into an atlas, or into the lists that `route` searches.
 
-It's also proved that a commit saves its journal before it overwrites a page, and syncs the pages
-before it removes the journal.
+**Reorganizing**
+- *Proved, of each trade that `reorganize` makes:* it lowers the weight of the roads that leave its
+  two pages by the amount that it says, and both pages fit. No junction or connection is lost,
+  doubled or altered. The lists that the trades start from have the atlas's junctions and sizes, and
+  weigh what its roads do, given at most one road each way between two junctions.
+- *Proved, of what it saves:* every page of junctions is rewritten unless, by the atlas, it keeps
+  its junctions and none of their roads leads to one that moves. A rewritten page holds just the
+  junctions that it was given, with the roads, lengths, trips and sources of the old pages that
+  they're copied from. Each of its roads names a page that its junction is put on, and so does each
+  entry of a directory leaf that's mended. The final count of weighted crossings is the true one for
+  the atlas.
+- *Checked on every call,* by code that's proved to miss no such fault: each junction ends up on
+  just one page, and no page is freed that still has one. Each junction that's written has the size
+  and the crossings that the trades went by. The saving matches a recount of the whole map, and no
+  page changes unless it's above 0.
+- *Only tested:* handing the trades to the cores and collecting them, fetching the old pages, and
+  finding the directory's leaves that need mending.
 
-**Checked on every call:** both halves of a split fit, a page that's written fits, and a page that's
-read has the right checksum and number. Before a reorganization is saved, its saving matches a
-recount of the whole map, and each junction is on just one page.
+**Splits by an edit, or by an import into a store that has been used**
+- *Proved:* a split keeps every junction with the same roads, lengths and trips, and a road that led
+  to one still does once it's mended. Both halves are mended and stored, and the directory is told
+  of each move. Every page on which the directory finds a source of a moved junction is mended,
+  which changes only its roads' page numbers. Every page that's marked as changed goes to the commit.
+- *Checked on every call:* both halves fit.
+- *Only tested:* the edits themselves, which have to keep each junction's list of sources complete.
+  Generated edits are compared with a plain model.
 
-**Only tested:**
-- That a reorganization and a store's first import keep the map, and leave every road leading to its
-  junction. Their pages are compared byte for byte with the plain forms', as a sample's are.
-- Finding the pages whose roads need mending, the directory, and reading a page back. Generated
-  edits are compared with a plain model.
-- That routes are shortest, are the ones that the plain search picks, and are the same after a
-  reorganization.
-- That the search finds good divisions.
-- That a command is saved whole or not at all, with every road leading to its junction. Simulation
-  tries kills, power cuts, disk failures and two commands at once, and a script kills real runs.
+**A store's first import**
+- *Proved:* a split keeps every junction, on just one of its pages, and goes by their true sizes. No
+  page is left overfull. A written page holds just the junctions that it was given, with all of the
+  roads gathered for them, and each road names a page that its junction is put on.
+- *Checked on every call:* both halves of a split fit. In the end each junction is on just one page,
+  and has as many roads as the splits counted.
+- *Only tested:* reading the input, numbering its junctions and gathering their roads, and building
+  the directory.
+
+**The directory**
+- *Proved:* in a node that's in order, a search finds the right place. Setting an entry there keeps
+  a leaf in order, and keeps its other entries.
+- *Only tested:* the tree as a whole, with its splits and removals, against a plain map.
+
+**Routes**
+- *Proved:* the plain search finds a route if there's one, and no route is shorter than the length
+  that it gives. A large sample's search has tried every road from each junction that it followed.
+- *Checked on every call:* a route that's printed or counted takes real roads from its start to its
+  end, and its length is theirs. For a large sample, the landmarks' bounds hold for each single
+  road, and nothing that the search left waiting could beat its route. It's proved that after those
+  checks no bound is too high, and that its route is a shortest one in the atlas, or there's none.
+- *Only tested:* that the search a page at a time, which `route` and a small sample use, finds a
+  route if there's one, and a shortest one. It's compared with the plain search on generated maps.
+  Which of several equal routes is chosen, and adding up a sample's trips, are only tested too.
+
+**Saving**
+- *Proved:* a command makes at most one commit, and files are only changed by that, by `create` and
+  by recovery. A commit saves its journal before it overwrites a page, and syncs the pages before it
+  removes the journal. Dividing a journal into batches, and those into runs, leaves out no page.
+- *Only tested:* that a command is therefore saved whole or not at all. Simulation tries kills,
+  power cuts, disk failures and two commands at once, on commits of one batch and of several, and a
+  script kills real runs.
+
+It's only tested that the search finds good divisions, and that the fast forms make just the pages
+that the plain ones do.
