@@ -83,8 +83,9 @@ A reorganization is far slower with pages of 64 KB or with millions of trips on 
 route through a large patch of roads of length 0.
 
 ## What's proved, checked and tested
-A large sample and a reorganization work on an *atlas*, which is the whole map read into memory. A
-check that fails has found a bug: the command stops with exit code 101, and saves nothing.
+A large sample and a reorganization work on an *atlas*, which is the whole map read into memory.
+Apart from a checksum, a check that fails has found a bug. The command then stops with exit code 101,
+and saves nothing.
 
 **Pages**
 - *Proved:* a page's bytes decode to what was written, whichever command wrote them, and the readers
@@ -119,8 +120,8 @@ check that fails has found a bug: the command stops with exit code 101, and save
   of each move. Every page on which the directory finds a source of a moved junction is mended,
   which changes only its roads' page numbers. Every page that's marked as changed goes to the commit.
 - *Checked on every call:* both halves fit.
-- *Only tested:* the edits themselves, which have to keep each junction's list of sources complete.
-  Generated edits are compared with a plain model.
+- *Only tested:* the edits themselves, which have to ask for a split and keep each junction's list
+  of sources complete. Generated edits are compared with a plain model.
 
 **A store's first import**
 - *Proved:* a split keeps every junction, on just one of its pages, and goes by their true sizes. No
@@ -149,8 +150,9 @@ check that fails has found a bug: the command stops with exit code 101, and save
 
 **Saving**
 - *Proved:* a command makes at most one commit, and files are only changed by that, by `create` and
-  by recovery. A commit saves its journal before it overwrites a page, and syncs the pages before it
-  removes the journal. Dividing a journal into batches, and those into runs, leaves out no page.
+  by opening the store, which recovers it. A commit saves its journal before it overwrites a page,
+  and syncs the pages before it removes the journal. Dividing a journal into batches, and those into
+  runs, leaves out no page.
 - *Only tested:* that a command is therefore saved whole or not at all. Simulation tries kills,
   power cuts, disk failures and two commands at once, on commits of one batch and of several, and a
   script kills real runs.

@@ -33,6 +33,9 @@ pub fn Import.of_nothing() -> Import { Import {} }
 // `list` and `origins` are from the walk, and not empty. The result has to be saved along with the
 // pool.
 pub fn run(edit pages: Pool, take list: RoadList, origins: [u32]) -> Import {
+  // What the pages are made to fit is the page size, less a page's frame and prefix.
+  claim if succeeds { result.capacity + 12 == (old pages).page_size() }
+
   capacity = pages.capacity()
   var listed = take list.roads
   ids = take list.ids
@@ -65,6 +68,10 @@ fn junctions_of(members: [Member], roads: Roads) -> List<u32> {
 
 pub Import is Rewrite {
   fn numbers(self) -> List<PageNumber> {
+    claim every page: PageNumber {
+      result.has(page) == (directory_root <= page < @placement.members.size)
+    }
+
     List
       .filled_by(@placement.members.size, page => u32(page))
       .filter(page => page >= directory_root)
