@@ -8,8 +8,8 @@ with Fs, Disk, FileInfo, FileControl = FakeDisk.new()
 // A command that starts after `delay`, and keeps the store open for `length`.
 data Visit { access: Access, delay: Duration, length: Duration }
 
-// When it had the store open, counted from the start of the test.
-data Turn { first: Duration, end: Duration }
+// When it asked for the store, and when it had it open, counted from the start of the test.
+data Turn { access: Access, asked: Duration, first: Duration, end: Duration }
 
 fn turns_of(visits: [Visit]) -> List<Turn> {
   page_file.create("store", 512, [])
@@ -19,7 +19,7 @@ fn turns_of(visits: [Visit]) -> List<Turn> {
     _pages = page_file.open("store", visit.access)
     first = Clock.monotonic() - start
     _ = tasks.sleep(visit.length)
-    Turn { first, end: Clock.monotonic() - start }
+    Turn { access: visit.access, asked: visit.delay, first, end: Clock.monotonic() - start }
   })
 }
 
@@ -27,4 +27,31 @@ test "a change gets its turn though there's always a reader" {
   change = Visit { access: :writing, delay: 50ms, length: 1ms }
   readers = List.filled_by(50, at => Visit { access: :reading, delay: 100ms * at, length: 150ms })
   expect turns_of([change] + readers)[0].first < 200ms
+}
+
+// A command that's waiting tries its lock again within this time.
+const retry_time = 100ms
+
+test "a change has the store alone, and readers that come later wait for a change" (
+  drawn: List<(Access, u8, u8)>,
+) {
+  visits = drawn.map(((access, delay, length)) => {
+    Visit { access, delay: 20ms * Int(delay), length: 10ms * (1 + Int(length)) }
+  })
+
+  turns = turns_of(visits)
+  changes = turns.filter(turn => turn.access is :writing)
+  for change in changes {
+    expect turns.count(turn => turn.first < change.end and change.first < turn.end) == 1
+  }
+
+  for reader in turns.filter(turn => turn.access is :reading) {
+    follows_change = changes.any(change => reader.asked - retry_time <= change.end <= reader.first)
+    if changes.any(change => change.asked + retry_time < reader.asked < change.first) {
+      expect follows_change
+    }
+
+    // Nothing else holds a reader up.
+    expect follows_change or reader.first < reader.asked + retry_time
+  }
 }
