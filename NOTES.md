@@ -38,7 +38,8 @@
   end. The search that's run may read a few more, and damage to those doesn't stop the route.
 - A journey may be found to have no route without reading all that its start can reach, so damage
   there may go unreported until `check`. A large sample doesn't read the directory either.
-- A change waits for all other commands on its store, and commands that only read run side by side.
+- Commands that only read run side by side. A change waits for those that are running, and any that
+  come later wait for it. So a change behind a long `check` holds up routes too.
 - A change counts once its journal is saved. If the disk fails after that, the command warns and
   exits with 0, and the next change finishes the work. After exit code 3, a change may be wholly
   saved or wholly absent, so look before repeating a `sample` or a `forget --keep`.

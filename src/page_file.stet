@@ -71,12 +71,8 @@ pub fn create(folder: Path, page_size: PageSize, payloads: [List<u8>]) {
 pub fn open(folder: Path, access: Access) -> PageFile {
   if not io.exists("{folder}/pages") { fail FolderProblem.no_store }
 
-  lock = io.lock("{folder}/", shared: access is :reading)
-  file = match access {
-    :reading => io.open("{folder}/pages")
-    :writing => io.open_to_write("{folder}/pages", create: false)
-  }
-
+  lock = wait_for_turn(folder, access)
+  file = open_pages(folder, access)
   var pages = PageFile { folder, page_size: read_label(file), file, journal: none, _lock: lock }
   if io.exists("{folder}/journal") {
     match access {
@@ -93,6 +89,23 @@ pub fn open(folder: Path, access: Access) -> PageFile {
   }
 
   pages
+}
+
+fn open_pages(folder: Path, access: Access) -> io.File {
+  match access {
+    :reading => io.open("{folder}/pages")
+    :writing => io.open_to_write("{folder}/pages", create: false)
+  }
+}
+
+// The folder's lock keeps commands apart, but readers that overlap could hold it forever. So the
+// lock on `pages` serves as a gate, which a writer keeps shut while it waits for the folder.
+fn wait_for_turn(folder: Path, access: Access) -> io.Lock {
+  gate = open_pages(folder, access)
+  gate.lock(shared: access is :reading)
+  lock = io.lock("{folder}/", shared: access is :reading)
+  gate.unlock()
+  lock
 }
 
 fn read_label(file: io.File) -> PageSize {
