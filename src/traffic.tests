@@ -68,3 +68,13 @@ test "counts may reach their limit, and the first journey that fails is the one 
   expect sample(edit pages, [unknown, too_many]) fails Refusal.no_junction(9)
   expect sample(edit pages, [too_many, unknown]) fails Refusal.too_many_trips(2, 3)
 }
+
+// Taking journeys one at a time is far slower, and shows as changes in the pool.
+test "a large sample is counted all at once, though its trips add up to more than a road holds" {
+  var pages = new_pool()
+  for from in u64(1)..4 { network.set_road(edit pages, from, from + 1, 1) }
+  before = contents(pages)
+  busy = Journey { from: 1, to: 2, trips: 3_000_000_000 }
+  expect sample(edit pages, [busy, Journey { ..busy, from: 3, to: 4 }]).0.trips == 6_000_000_000
+  expect contents(pages) == before
+}
