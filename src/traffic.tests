@@ -1,5 +1,6 @@
+import random
 import system { FakeDisk }
-import ./model { Edit, Id, Model, contents, count_sample, new_pool }
+import ./model { Edit, Id, Model, apply_rewrite, contents, count_sample, new_pool }
 import ./survey
 import ./towns { Lengths, some_ends, store_of, town }
 
@@ -77,4 +78,35 @@ test "a large sample is counted all at once, though its trips add up to more tha
   busy = Journey { from: 1, to: 2, trips: 3_000_000_000 }
   expect sample(edit pages, [busy, Journey { ..busy, from: 3, to: 4 }]).0.trips == 6_000_000_000
   expect contents(pages) == before
+}
+
+test "with any trips, large samples are counted or refused at once, just as the plain form would" (
+  seed: u32,
+  lengths: Lengths,
+) {
+  roads = town(6, lengths, seed)
+  var fast = store_of("fast", roads), plain = store_of("plain", roads), rng = random.new(seed)
+  for _ in 0..4 {
+    most_trips = [10, 1 << 28, 1 << 30, 1 << 32][rng.below(4)]
+    var journeys = some_ends(roads, 12, rng.below(1000))
+      .map(((from, to)) => Journey { from, to, trips: u32(rng.below(most_trips)) })
+
+    // No town has a junction 1.
+    if edit journeys.get(rng.below(60)) is some(journey) { journey.to = 1 }
+
+    before = contents(fast)
+    expected = plain_sample(edit plain, journeys) catch Refusal(reason) {
+      _ = sample(edit fast, journeys) catch Refusal(found) {
+        expect found == reason and contents(fast) == before
+        return
+      }
+
+      panic("a bad sample was counted")
+    }
+
+    (tally, counts) = sample(edit fast, journeys)
+    expect tally == expected and contents(fast) == before
+    apply_rewrite(edit fast, counts)
+    expect contents(fast) == contents(plain)
+  }
 }
