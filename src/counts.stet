@@ -15,7 +15,7 @@ import ./routes { Tangled }
 
 pub data Tally { trips: Int = 0, crossings: Int = 0, trips_without_route: Int = 0 }
 
-pub data Addition { from: JunctionId, to: JunctionId, trips: u32 }
+pub data Addition { from: JunctionId, to: JunctionId, trips: Int }
 
 // The trips to add to the roads, by the number of the page that they start on.
 pub data Counts { tally: Tally = Tally {}, by_page: List<List<Addition>> = [] }
@@ -44,24 +44,48 @@ fn Agenda.close(edit self) -> (Counts, List<Journey>) {
   (replace(edit @counts, Counts {}), @tangled.take())
 }
 
-// Returns none if a count might overflow or a page is damaged. Which journey that stops, if any, is
-// found by taking them one at a time.
+// Returns none if a page is damaged. Which journey that stops, if any, is found by taking them one
+// at a time.
 pub fn of_journeys(edit pages: Pool, journeys: [Journey]) -> Counts? {
-  try_to_count(edit pages, journeys) catch Damage(_) { none }
+  count_or_refuse(edit pages, journeys) catch Damage(_) { return none }
 }
 
-fn try_to_count(edit pages: Pool, journeys: [Journey]) -> Counts? {
+// A refusal is that of the first journey that can't be counted.
+fn count_or_refuse(edit pages: Pool, journeys: [Journey]) -> Counts {
   map = Atlas.read(pages, :length)
-  if journeys.sum(journey => Int(journey.trips)) > u32.max_value() - map.most_trips { return none }
+  (tasks, unknown) = tasks_for(map, journeys)
+  least_room = Int(u32.max_value() - map.most_trips)
+  may_overflow = tasks.sum(task => Int(task.journey.trips)) > least_room
+  if unknown is some(id) and not may_overflow { fail Refusal.no_junction(id) }
 
+  landmarks = Landmarks.survey(map, map.stop((tasks.first() else return Counts {}).start).page)
+  counts = count_all(edit pages, map, landmarks, tasks)
+  rooms = counts.overfull_roads(pages, least_room)
+  if not rooms.is_empty() {
+    fail first_overflow(edit pages, map, landmarks, tasks, rooms)
+  }
+
+  if unknown is some(id) { fail Refusal.no_junction(id) }
+
+  counts
+}
+
+// Stops at the first junction that isn't on the map, and returns that too.
+fn tasks_for(map: Atlas, journeys: [Journey]) -> (List<Task>, JunctionId?) {
   numbers = map.numbers_of(journeys.flat_map(journey => [journey.from, journey.to].list()))
-  tasks = journeys.map(journey => Task {
-    journey,
-    start: numbers.get(journey.from) else fail Refusal.no_junction(journey.from),
-    end: numbers.get(journey.to) else fail Refusal.no_junction(journey.to),
-  })
+  var tasks = List<Task>()
+  for journey in journeys {
+    start = numbers.get(journey.from) else return (tasks, journey.from)
+    end = numbers.get(journey.to) else return (tasks, journey.to)
+    tasks.push(Task { journey, start, end })
+  }
 
-  landmarks = Landmarks.survey(map, map.stop((try tasks.first()).start).page)
+  (tasks, none)
+}
+
+fn count_all(edit pages: Pool, map: Atlas, landmarks: Landmarks, tasks: [Task]) -> Counts {
+  proved require landmarks.suit(map)
+
   core_count = min(cores.count(), tasks.size)
   var (counts, tangled) = with Desk = Agenda {
     tasks,
@@ -77,16 +101,17 @@ fn try_to_count(edit pages: Pool, journeys: [Journey]) -> Counts? {
     Desk.close()
   }
 
-  for journey in tangled {
-    route = dijkstra.shortest(edit pages, journey.from, journey.to) else panic("there was a route")
-    if not real_routes.check(pages, route, journey.from, journey.to) {
-      panic("a route takes stored roads")
-    }
+  for journey in tangled { counts.add(untangle(edit pages, journey), journey.trips) }
+  counts
+}
 
-    counts.add(route.stops, journey.trips)
+fn untangle(edit pages: Pool, journey: Journey) -> List<Stop> {
+  route = dijkstra.shortest(edit pages, journey.from, journey.to) else panic("there was a route")
+  if not real_routes.check(pages, route, journey.from, journey.to) {
+    panic("a route takes stored roads")
   }
 
-  counts
+  route.stops
 }
 
 fn find(edit finder: Finder, map: Atlas, landmarks: Landmarks, task: Task) -> Finding {
@@ -108,6 +133,57 @@ fn Counts.add(edit self, stops: [Stop], trips: u32) {
       additions.push(Addition { from, to, trips })
     }
   }
+}
+
+// How many more trips some roads can take, by their ends.
+type Rooms = Map<(JunctionId, JunctionId), Int>
+
+// The roads that have no room for their additions. Every road can take `least_room` trips.
+fn Counts.overfull_roads(self, pages: Pool, least_room: Int) -> Rooms {
+  var rooms = Rooms()
+  for number, additions in @by_page {
+    large = additions.filter(each => each.trips > least_room)
+    if large.is_empty() { continue }
+
+    :junctions(list) = pages.peek(u32(number)) else panic("a route takes stored roads")
+    for Addition { from, to, trips } in large {
+      road = list.first_where(each => each.id == from)?.roads.first_where(each => each.to == to)
+        else panic("a route takes stored roads")
+      room = Int(u32.max_value() - road.trips)
+      if trips > room { rooms[(from, to)] = room }
+    }
+  }
+
+  rooms
+}
+
+// The cores counted the journeys in no order, so this goes through them again.
+fn first_overflow(
+  edit pages: Pool,
+  map: Atlas,
+  landmarks: Landmarks,
+  tasks: [Task],
+  take rooms: Rooms,
+) -> Refusal {
+  proved require landmarks.suit(map)
+
+  var finder = Finder(map)
+  for task in tasks {
+    stops = match take find(edit finder, map, landmarks, task) {
+      :route(found) => found
+      :no_route => continue
+      :tangled => untangle(edit pages, task.journey)
+    }
+
+    for at in 1..stops.size {
+      (from, to) = (stops[at - 1].id, stops[at].id)
+      edit room = rooms.get((from, to)) else continue
+      room -= task.journey.trips
+      if room < 0 { return :too_many_trips(from, to) }
+    }
+  }
+
+  panic("a road was overfull")
 }
 
 pub Counts is Rewrite {
@@ -184,7 +260,7 @@ inline fn add_trips(edit junction: Junction, additions: [Addition]) -> Int {
 
     for edit road in junction.roads {
       if road.to == addition.to {
-        road.trips += addition.trips
+        road.trips = u32(road.trips + addition.trips)
         done += 1
       }
     }
