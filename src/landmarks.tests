@@ -1,4 +1,5 @@
 import system { FakeDisk }
+import ./listings { ListedRoad }
 import ./towns { store_of, town }
 
 with Fs, Disk, FileInfo, FileControl = FakeDisk.new()
@@ -42,4 +43,29 @@ test "a search that stops before its end is nearest is noticed" {
 
   finder.search(map, landmarks, 0, 1)
   expect finder.check_done(landmarks, 1)
+}
+
+// A two-way street through `count` junctions, whose ids start at `first`.
+fn street(first: u64, count: Size) -> List<ListedRoad> {
+  var roads = List<ListedRoad>()
+  for from in first..first + u64(count - 1) {
+    roads.push(ListedRoad { from, to: from + 1, length: 5 })
+    roads.push(ListedRoad { from: from + 1, to: from, length: 5 })
+  }
+
+  roads
+}
+
+// How many junctions a search comes to.
+fn effort(map: Atlas, landmarks: Landmarks, from: u64, to: u64) -> Int {
+  var finder = Finder(map)
+  numbers = map.numbers_of([from, to])
+  _ = finder.route(map, landmarks, numbers[from], numbers[to])
+  finder.steps.size - 1
+}
+
+test "a search on the mainland is steered, though the first journey is on an island" {
+  map = Atlas.read(store_of("store", street(0, 100) + street(1000, 400)), :length)
+  landmarks = Landmarks.survey(map, map.stop(map.numbers_of([50])[50]).page)
+  expect effort(map, landmarks, 1200, 1300) < 110
 }
