@@ -69,3 +69,17 @@ test "a search on the mainland is steered, though the first journey is on an isl
   landmarks = Landmarks.survey(map, map.stop(map.numbers_of([50])[50]).page)
   expect effort(map, landmarks, 1200, 1300) < 110
 }
+
+test "searches are steered on every island, and none is needed between two" (sizes: [u8; 3]) {
+  var roads = List<ListedRoad>()
+  for at, size in sizes { roads.append(street(1000 * u64(at), 150 + Int(size))) }
+  map = Atlas.read(store_of("store", roads), :length)
+  landmarks = Landmarks.survey(map, 3)
+  for start in u64(0)..3 {
+    for end in u64(0)..3 {
+      // A route has 31 junctions, and there's one more beyond each of its ends.
+      expect effort(map, landmarks, 1000 * start + 60, 1000 * end + 90)
+        == if start == end { 33 } else { 0 }
+    }
+  }
+}
