@@ -58,7 +58,7 @@ fn count_or_refuse(edit pages: Pool, journeys: [Journey]) -> Counts {
   may_overflow = tasks.sum(task => Int(task.journey.trips)) > least_room
   if unknown is some(id) and not may_overflow { fail Refusal.no_junction(id) }
 
-  landmarks = Landmarks.survey(map, map.stop((tasks.first() else return Counts {}).start).page)
+  landmarks = Landmarks.survey(map)
   counts = count_all(edit pages, map, landmarks, tasks)
   rooms = counts.overfull_roads(pages, least_room)
   if not rooms.is_empty() {

@@ -4,7 +4,7 @@ part landmarks/bounds, landmarks/shortest
 
 import parallel
 import ./atlas { Arc, Atlas }
-import ./junctions { PageNumber }
+import ./islands
 import ./routes
 import ./searches { Way }
 import ./trails { is_trail, length_of, stop_on }
@@ -23,19 +23,20 @@ const very_far = out_of_reach - 1
 // either way, a route is at least as long as its end's number exceeds its start's.
 type Row = [u32; 2 * landmark_count]
 
-pub type Landmarks { rows: List<Row> }
+// Each island has landmarks of its own, so only rows on the same island can be compared.
+pub type Landmarks { rows: List<Row>, island_of: List<u32> }
 
-// The landmarks are put around the part of the map that has the page `inside`.
-pub fn Landmarks.survey(map: Atlas, inside: PageNumber) -> Landmarks {
+pub fn Landmarks.survey(map: Atlas) -> Landmarks {
   claim result.suit(map)
 
-  (backward, chosen) =
-    parallel.both_complete(() => map.reversed(), () => outlying_junctions(map, inside))
-  inward = parallel.map(chosen, landmark => distances_from(backward, landmark))
+  (backward, island_of) = parallel.both_complete(() => map.reversed(), () => islands.of(map))
+  chosen = islands.outlying_junctions(map, island_of, landmark_count)
+  inward = parallel.map(chosen, starts => distances_from(backward, starts))
   _ = take backward
-  var landmarks = Landmarks { rows: List.filled(map.ids.size, [u32(0); 2 * landmark_count]) }
+  rows = List.filled(map.ids.size, [u32(0); 2 * landmark_count])
+  var landmarks = Landmarks { rows, island_of }
   landmarks.fill(inward, landmark_count, flipped: u32.max_value())
-  landmarks.fill(parallel.map(chosen, landmark => distances_from(map, landmark)), 0, flipped: 0)
+  landmarks.fill(parallel.map(chosen, starts => distances_from(map, starts)), 0, flipped: 0)
   if not landmarks.check(map) { panic("a landmark's distances are wrong") }
 
   landmarks
@@ -50,44 +51,14 @@ fn Landmarks.fill(edit self, take columns: List<List<u32>>, first_column: Size, 
   )
 }
 
-// Junctions that are as many pages as can be from each other, and so around the map's edge.
-fn outlying_junctions(map: Atlas, inside: PageNumber) -> List<u32> {
-  var found = List<u32>(), hops = List.filled(map.page_count(), out_of_reach), page = inside
-  for round in 0..landmark_count {
-    if round == 1 { hops.fill(out_of_reach) }  // The page inside isn't a landmark.
-    var queue: List<PageNumber> = [page], at = 0
-    hops[page] = 0
-    while at < queue.size {
-      from = queue[at]
-      at += 1
-      for next in map.neighbors[from] {
-        if hops[next] > hops[from] + 1 {
-          hops[next] = hops[from] + 1
-          queue.push(next)
-        }
-      }
-    }
-
-    farthest = hops.find_max_by(count => if count == out_of_reach { -1 } else { Int(count) })
-    page = u32(farthest else panic("a store has pages"))
-
-    // A junction with a road off its page isn't likely to be on an island.
-    (first, end) = (map.page_starts[page], map.page_starts[page + 1])
-    var chosen = first
-    for junction in first..end {
-      if map.arcs_from(junction).any(arc => not (first <= arc.to < end)) { chosen = junction }
-    }
-
-    found.push_unique(chosen)
+// Each junction's distance from the nearest of the starts.
+simd fn distances_from(map: Atlas, starts: [u32]) -> List<u32> {
+  var distances = List.filled(map.arc_starts.size - 1, out_of_reach), queue = Wheel()
+  for start in starts {
+    distances[start] = 0
+    queue.push(0, start)
   }
 
-  found
-}
-
-simd fn distances_from(map: Atlas, start: u32) -> List<u32> {
-  var distances = List.filled(map.arc_starts.size - 1, out_of_reach), queue = Wheel()
-  distances[start] = 0
-  queue.push(0, start)
   while queue.pop() is some(from) {
     if distances[from] < queue.key { continue }
 
@@ -157,7 +128,7 @@ pub fn Finder.route(
     bounds_are_true(landmarks, map, trail, start, end)
   }
 
-  if not is_allowed(landmarks.rows[start], landmarks.rows[end], any_length) { return none }
+  if not landmarks.is_possible(start, end, any_length) { return none }
 
   @restart(start)
   @search(map, landmarks, start, end)

@@ -19,13 +19,18 @@ test "a distance that would make a bound too high, or rule out a route, is notic
 
   var rows = List.filled(2, [u32(5); 8])
   (rows[0][column], rows[1][column]) = (from, to)
-  expect Landmarks { rows }.check(map) == is_right
+  expect Landmarks { rows, island_of: [0, 0] }.check(map) == is_right
+}
+
+test "so is a road between what should be two islands" {
+  map = Atlas { arc_starts: [0, 1, 1], arcs: [Arc { to: 1, amount: 10 }] }
+  expect not Landmarks { rows: List.filled(2, [u32(5); 8]), island_of: [0, 1] }.check(map)
 }
 
 // Bounds of 0 would pass every claim, and only make a sample slow.
 test "most roads of a town are exactly as long as their bounds" {
   map = Atlas.read(store_of("store", town(12, :varied, 1)), :length)
-  rows = Landmarks.survey(map, 3).rows
+  rows = Landmarks.survey(map).rows
   var exact = 0
   for from, row in rows {
     exact += map.arcs_from(u32(from)).count(arc => still_to_go(row, rows[arc.to]) == arc.amount)
@@ -36,7 +41,7 @@ test "most roads of a town are exactly as long as their bounds" {
 
 test "a search that stops before its end is nearest is noticed" {
   map = Atlas { ids: [7, 8], arc_starts: [0, 1, 1], arcs: [Arc { to: 1, amount: 10 }] }
-  landmarks = Landmarks { rows: List.filled(2, [u32(5); 8]) }
+  landmarks = Landmarks { rows: List.filled(2, [u32(5); 8]), island_of: [0, 0] }
   var finder = Finder(map)
   finder.restart(0)
   expect not finder.check_done(landmarks, 1)
@@ -64,17 +69,16 @@ fn effort(map: Atlas, landmarks: Landmarks, from: u64, to: u64) -> Int {
   finder.steps.size - 1
 }
 
-test "a search on the mainland is steered, though the first journey is on an island" {
+test "a search on the mainland is steered, though an island comes first" {
   map = Atlas.read(store_of("store", street(0, 100) + street(1000, 400)), :length)
-  landmarks = Landmarks.survey(map, map.stop(map.numbers_of([50])[50]).page)
-  expect effort(map, landmarks, 1200, 1300) < 110
+  expect effort(map, Landmarks.survey(map), 1200, 1300) < 110
 }
 
 test "searches are steered on every island, and none is needed between two" (sizes: [u8; 3]) {
   var roads = List<ListedRoad>()
   for at, size in sizes { roads.append(street(1000 * u64(at), 150 + Int(size))) }
   map = Atlas.read(store_of("store", roads), :length)
-  landmarks = Landmarks.survey(map, 3)
+  landmarks = Landmarks.survey(map)
   for start in u64(0)..3 {
     for end in u64(0)..3 {
       // A route has 31 junctions, and there's one more beyond each of its ends.
@@ -82,4 +86,12 @@ test "searches are steered on every island, and none is needed between two" (siz
         == if start == end { 33 } else { 0 }
     }
   }
+}
+
+test "a search is steered though the map's first part is only joined to it one way" {
+  (from, to) = each((u64(1000), u64(99)), (u64(99), u64(1000)))
+  roads = street(0, 100) + street(1000, 400) + [ListedRoad { from, to, length: 5 }]
+  map = Atlas.read(store_of("store", roads), :length)
+  landmarks = Landmarks.survey(map)
+  expect effort(map, landmarks, 1200, 1230) == 33 and effort(map, landmarks, 1230, 1200) == 33
 }

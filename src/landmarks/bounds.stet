@@ -33,7 +33,16 @@ inline fn is_allowed(from: Row, to: Row, length: u32) -> Bool {
 }
 
 spec fn Landmarks.allow(self, from: Int, to: Int, length: Int) -> Bool {
-  @cover(from) and @cover(to) and allows(@rows[from], @rows[to], length)
+  @cover(from)
+    and @cover(to)
+    and @island_of.get(from) == @island_of.get(to)
+    and allows(@rows[from], @rows[to], length)
+}
+
+inline fn Landmarks.is_possible(self, from: Int, to: Int, length: u32) -> Bool {
+  claim result == @allow(from, to, length) and @cover(from)
+
+  is_allowed(@rows[from], @rows[to], length) and @island_of[from] == @island_of[to]
 }
 
 spec fn Landmarks.allow_roads_from(self, map: Atlas, from: Int) -> Bool {
@@ -63,7 +72,7 @@ simd fn Landmarks.check_part(self, map: Atlas, first: Int, end: Int) -> Bool {
 
   for from in first..end {
     for arc in map.arcs_from(u32(from)) {
-      if not is_allowed(@rows[from], @rows[arc.to], arc.amount) { return false }
+      if not @is_possible(from, arc.to, arc.amount) { return false }
     }
   }
 
