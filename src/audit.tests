@@ -1,5 +1,5 @@
 import system { FakeDisk }
-import ./junctions { Junction }
+import ./junctions { Junction, Road }
 import ./network
 import ./model { Edit, Model, new_pool }
 
@@ -14,6 +14,7 @@ test "edits leave a store that passes" (edits: List<Edit>) {
 table Flaw    | detail: Str {
   stale_road  | "page 3 has a road to junction 2, which isn't on page 9"
   lost_source | "the two ends of a road disagree about it"
+  second_road | "there are two roads from 1 to 2"
   second_copy | "page 4 has a second junction 2"
   empty_page  | "page 4 is empty, but not free"
   stale_entry | "the directory doesn't say that junction 2 is on page 3"
@@ -29,6 +30,9 @@ test "each kind of flaw is found" {
   match flaw {
     :stale_road => network.edit_junction(edit pages, 3, 1).roads[0].page = 9
     :lost_source => network.edit_junction(edit pages, 3, 2).sources.clear()
+    :second_road => {
+      network.edit_junction(edit pages, 3, 1).roads.push(Road { to: 2, page: 3, length: 4 })
+    }
     :second_copy => _ = pages.allocate(:junctions([Junction { id: 2 }]))
     :empty_page => _ = pages.allocate(:junctions([]))
     :stale_entry => directory.put(edit pages, 2, 9)
