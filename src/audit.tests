@@ -53,3 +53,26 @@ test "each kind of flaw is found" {
 
   expect found == flaw.detail
 }
+
+test "any road that's lost at one end, or doubled at one or both, is found" (
+  edits: List<Edit>,
+  choice: u8,
+) {
+  var pages = new_pool(), expected = Model {}
+  for change in edits + [:road(1, 2, 3)] { expected.apply(edit pages, change) }
+  (from, to) = expected.lengths.key_at(Int(choice) % expected.lengths.size)
+  (road_count, source_count) = (each(0..3), each(0..3))
+
+  edit roads = network.edit_junction(edit pages, network.locate(edit pages, from), from).roads
+  road = roads.remove(try roads.find_where(each => each.to == to))
+  roads.grow_by(road_count, road)
+  edit sources = network.edit_junction(edit pages, network.locate(edit pages, to), to).sources
+  sources.retain(source => source != from)
+  sources.grow_by(source_count, from)
+
+  if road_count == source_count <= 1 {
+    check(edit pages)
+  } else {
+    expect check(edit pages) fails Damage { .. }
+  }
+}
