@@ -43,7 +43,13 @@ fn check_roads(pages: Pool, homes: Homes) {
   })
 
   by_start.sort()
-  by_start.dedup()
+  for at in 1..by_start.size {
+    (from, to) = by_start[at]
+    if by_start[at - 1] == (from, to) {
+      fail Damage { detail: "there are two roads from {from} to {to}" }
+    }
+  }
+
   by_end.sort()
   if by_start != by_end {
     fail Damage { detail: "the two ends of a road disagree about it" }
