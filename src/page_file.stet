@@ -169,7 +169,7 @@ pub fn PageFile.commit<E: Copy>(
   payloads_of: concurrent fn([PageNumber]) -> List<List<u8>> fails E,
 ) -> Commit {
   // No page is overwritten until the journal has been saved.
-  claim before PageFile.replay_journal(_) { file_changes.save_by_writer returned _ }
+  claim before PageFile.replay_journal(_) { file_changes.save_by_writer(durable: true) returned _ }
   claim never uses files except [
     files.read,
     file_changes.save_by_writer,

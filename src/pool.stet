@@ -63,6 +63,13 @@ pub fn Pool.commit_with(take self, rewrite: any Rewrite) -> Commit {
     every number in old @changed { numbers.has(number) }
   }
 
+  // Nor is any page of the rewrite.
+  claim before PageFile.commit(_, numbers, _) {
+    if rewrite.numbers() returns wanted {
+      every number in wanted { numbers.has(number) }
+    }
+  }
+
   rewritten = rewrite.numbers()
   own = @changed.keys().filter(number => not is_among(number, rewritten)).sorted()
   @file.commit(own + rewritten, batch => {
