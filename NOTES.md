@@ -8,6 +8,12 @@
   only when `reorganize` is run, so that an edit stays quick and the saving can be shown.
 - **Can two roads join the same junctions?** There is at most one in each direction. Adding it
   again sets its length.
+- **Should files from different moments be told apart?** Today a page or a journal with a right
+  checksum is trusted. So a backup that's copied over a folder with a leftover journal gets that
+  journal's pages too, and `check` may not notice. Restore to an empty folder. Noticing it would need
+  a count of commits in the files, which is a new format.
+- **Should a large sample stop at any damaged page?** Today it goes on if its journeys don't need
+  that page, about 20 times slower and without a warning. It could exit with 3 at once instead.
 
 ## Rules that must always hold
 1. A reorganization is accepted only if it lowers the weighted count of page crossings, and the
@@ -28,7 +34,7 @@
   trips, so a backup is a copy of the whole folder, taken while no command is changing it.
 - Setting a road's length keeps its trips. No edit sends earlier samples along another route.
 - If an import lists a road twice, the later line sets its length.
-- In an input file, blank lines are skipped and `#` starts a comment.
+- In an input file, lines end with LF or CR LF, blank ones are skipped and `#` starts a comment.
 - One bad line, unknown junction or overflowing count refuses a whole import or sample. A sample
   with no route isn't an error, and its trips are reported apart.
 - `remove-road --both-ways` is refused unless both roads exist.
@@ -37,7 +43,7 @@
 - `pages searched` counts the pages that Dijkstra's algorithm would look at before it reaches the
   end. The search that's run may read a few more, and damage to those doesn't stop the route.
 - A journey may be found to have no route without reading all that its start can reach, so damage
-  there may go unreported until `check`. A large sample doesn't read the directory either.
+  there may go unreported until `check`.
 - Commands that only read run side by side. A change waits for those that are running, and any that
   come later wait for it. So a change behind a long `check` holds up routes too.
 - A change counts once its journal is saved. If the disk fails after that, the command warns and

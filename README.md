@@ -62,7 +62,7 @@ output and the same pages on any number of cores. These are the modules in src/:
 |-|-|-|
 | Find a division | cuts | lanes, in vectors |
 | Find a route | dijkstra | routes, searches and crews, a page at a time |
-| Count a large sample | traffic, one journey at a time | counts and landmarks, by A* |
+| Count a large sample | traffic, one journey at a time | counts, landmarks and islands, by A* |
 | Reorganize | pairs, plain_reorganization.tests | reorganization, trades and moves |
 | Import into a new store | network, plain_loading.tests | road_lists, walks and first_import |
 
@@ -79,8 +79,9 @@ output and the same pages on any number of cores. These are the modules in src/:
 | An edit | 1.3 ms | under 20 MB |
 
 Some inputs miss the fast forms. An import into a store that has been used is about ten times slower.
-A reorganization is far slower with pages of 64 KB or with millions of trips on a road, and so is a
-route through a large patch of roads of length 0.
+A reorganization is about 40 times slower with pages of 64 KB, and slower too where roads have
+millions of trips. A route through a large patch of roads of length 0 can take half a second, and so
+can each such journey in a sample.
 
 ## What's proved, checked and tested
 A large sample and a reorganization work on an *atlas*, which is the whole map read into memory.
@@ -118,7 +119,7 @@ and saves nothing.
 - *Proved:* a split keeps every junction with the same roads, lengths and trips, and a road that led
   to one still does once it's mended. Both halves are mended and stored, and the directory is told
   of each move. Every page on which the directory finds a source of a moved junction is mended,
-  which changes only its roads' page numbers. Every page that's marked as changed goes to the commit.
+  which changes only its roads' page numbers.
 - *Checked on every call:* both halves fit.
 - *Only tested:* the edits themselves, which have to ask for a split and keep each junction's list
   of sources complete. Generated edits are compared with a plain model.
@@ -151,11 +152,13 @@ and saves nothing.
 **Saving**
 - *Proved:* a command makes at most one commit, and files are only changed by that, by `create` and
   by opening the store, which recovers it. A commit saves its journal before it overwrites a page,
-  and syncs the pages before it removes the journal. Dividing a journal into batches, and those into
-  runs, leaves out no page.
-- *Only tested:* that a command is therefore saved whole or not at all. Simulation tries kills,
-  power cuts, disk failures and two commands at once, on commits of one batch and of several, and a
-  script kills real runs.
+  and syncs the pages before it removes the journal. Every page that's marked to be changed or
+  rewritten goes to the commit. Dividing a saved journal into batches, and those into runs, leaves
+  out no page.
+- *Only tested:* that the journal gets the right bytes for each of those pages, and that a command is
+  saved whole or not at all. Simulation tries kills, power cuts, disk failures and two commands at
+  once, on commits of one batch and of several, and a script kills real runs. Generated crowds of
+  commands test that a change has the store alone, and that readers can't keep it waiting forever.
 
 It's only tested that the search finds good divisions, and that the fast forms make just the pages
 that the plain ones do.
