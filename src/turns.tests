@@ -1,9 +1,11 @@
 // Tries the order in which commands get to use a store, with a task for each command.
+import clock { FakeRandom }
 import system { FakeDisk }
 import tasks
 import ./page_file { Access }
 
-with Fs, Disk, FileInfo, FileControl = FakeDisk.new()
+// Each try of a lock draws a random delay, and a crowd draws more than a test can generate.
+with Fs, Disk, FileInfo, FileControl = FakeDisk.new(), Random = FakeRandom.new()
 
 // A command that starts after `delay`, and keeps the store open for `length`.
 data Visit { access: Access, delay: Duration, length: Duration }
@@ -32,9 +34,10 @@ test "a change gets its turn though there's always a reader" {
 // A command that's waiting tries its lock again within this time.
 const retry_time = 100ms
 
-test "a change has the store alone, and readers that come later wait for a change" (
-  drawn: List<(Access, u8, u8)>,
-) {
+// The tries of a larger one take too long to simulate.
+type Crowd = List<(Access, u8, u8)> where it.size <= 16
+
+test "a change has the store alone, and readers that come later wait for a change" (drawn: Crowd) {
   visits = drawn.map(((access, delay, length)) => {
     Visit { access, delay: 20ms * Int(delay), length: 10ms * (1 + Int(length)) }
   })
