@@ -1,7 +1,7 @@
 // These tests run the real main on a simulated machine.
 import server/scenarios {
-  CommandResult, check_all_or_nothing, check_concurrent, read_file_bytes, run_command,
-  start_command, write_file,
+  CommandResult, check_all_or_nothing, check_concurrent, main_host, read_file_bytes, remove_file,
+  run_command, start_command, write_file,
 }
 
 // Runs a test's commands on a machine with an empty store, `map`, whose pages are small.
@@ -21,10 +21,10 @@ fn output_of(command: Str, input: Str = "") -> Text {
 
 // The command has to fail in this way, and leave the store as it was.
 fn expect_error(command: Str, exit_code: Int, message: Str, input: Str = "") {
-  before = read_file_bytes("map/pages")
+  before = (read_file_bytes("map/pages"), read_file_bytes("map/journal"))
   expect run_command("map {command}", input)
     == CommandResult { exit_code, stderr: "roads: {message}\n" }
-  expect read_file_bytes("map/pages") == before and read_file_bytes("map/journal") is none
+  expect (read_file_bytes("map/pages"), read_file_bytes("map/journal")) == before
 }
 
 test "roads are added, changed and removed" with scenarios {
@@ -175,6 +175,80 @@ test "a missing or damaged store is reported" with scenarios {
     for command in ["show 1", "add-road 1 3 5", "check"] {
       expect_error(command, 3, "the store is damaged: page 3 has a wrong checksum")
     }
+  })
+}
+
+// README's grid of 30 by 30 junctions.
+fn with_grid(scene: fn()) {
+  var lines = ""
+  for j in 0..900 {
+    if j % 30 < 29 { lines.add("{j} {j + 1} 100\n{j + 1} {j} 100\n") }
+    if j < 870 { lines.add("{j} {j + 30} 100\n{j + 30} {j} 100\n") }
+  }
+
+  scenarios.run(main, autostart: false, () => {
+    expect output_of("create") == "" and output_of("import", lines) == "imported 3,480 roads\n"
+    scene()
+  })
+}
+
+fn saved(file: Str) -> List<u8> {
+  read_file_bytes("map/{file}") else panic("the file is missing")
+}
+
+// Leaves the files as a kill would just after the command has saved its journal.
+fn stop_at_journal(command: Str) {
+  before = saved("pages")
+  var changes_made = 0
+  while read_file_bytes("map/journal") is none {
+    expect saved("pages") == before
+    main_host().edit_disk((edit disk) => { disk.failing_changes = [changes_made] })
+    _ = run_command("map {command}")
+    changes_made += 1
+  }
+
+  expect saved("pages") == before
+}
+
+test "a backup that's copied beside a later journal is refused until that's removed"
+    with scenarios {
+  junctions_move = each(true, false)
+  with_grid(() => {
+    (backup, roads) = (saved("pages"), output_of("export"))
+    if junctions_move {
+      _ = output_of("sample", List.filled_by(30, row => "{30 * row} {30 * row + 29} 10\n").join(""))
+      expect output_of("reorganize").ends_with("saved: 2772\n")
+    } else {
+      _ = output_of("add-road 898 899 50")
+    }
+
+    stop_at_journal("add-road 0 1 7")
+    write_file("map/pages", backup)
+    message = "the journal doesn't belong to these pages, "
+      + "and removing it (map/journal) keeps the pages as they are"
+    for command in [
+      "export",
+      "stats",
+      "route 0 29",
+      "check",
+      "add-road 898 899 100",
+      "reorganize",
+    ] {
+      expect_error(command, 3, message)
+    }
+
+    remove_file("map/journal")
+    expect output_of("check") == "ok\n" and output_of("export") == roads
+    expect roads.count("\n") == 3480 and output_of("route 0 29").starts_with("length: 2900\n")
+  })
+}
+
+test "a folder that's copied with its own journal recovers in its new place" with scenarios {
+  with_grid(() => {
+    stop_at_journal("add-road 0 1 7")
+    for file in ["pages", "journal"] { write_file("moved/{file}", saved(file)) }
+    expect run_command("moved route 0 1").stdout.starts_with("length: 7\n")
+    expect run_command("moved check") == CommandResult { stdout: "ok\n" }
   })
 }
 
