@@ -8,10 +8,6 @@
   only when `reorganize` is run, so that an edit stays quick and the saving can be shown.
 - **Can two roads join the same junctions?** There is at most one in each direction. Adding it
   again sets its length.
-- **Should files from different moments be told apart?** Today a page or a journal with a right
-  checksum is trusted. So a backup that's copied over a folder with a leftover journal gets that
-  journal's pages too, and `check` may not notice. Restore to an empty folder. Noticing it would need
-  a count of commits in the files, which is a new format.
 - **Should a large sample stop at any damaged page?** Today it goes on if its journeys don't need
   that page, about 20 times slower and without a warning. It could exit with 3 at once instead.
 
@@ -25,13 +21,14 @@
 5. A command's change is saved whole or not at all, and one that was confirmed is never lost.
 6. A route that is printed is a real one, and none is shorter.
 7. A damaged page is reported, and never used for an answer.
+8. A leftover journal never mixes two maps, and a store that was only killed, at any moment, still
+   recovers by itself.
 
 ## Other rules
 - A junction and its roads must fit on one page, and a road past that is refused. A junction takes
   12 bytes, a road out 20 and a road in 8, so a page of 4096 bytes allows 145 two-way roads.
 - A road may have length 0, or lead back to its own junction.
-- Removing a junction's last road leaves the junction. `export` doesn't list such a junction, or any
-  trips, so a backup is a copy of the whole folder, taken while no command is changing it.
+- Removing a junction's last road leaves the junction, though `export` doesn't list it.
 - Setting a road's length keeps its trips. No edit sends earlier samples along another route.
 - If an import lists a road twice, the later line sets its length.
 - In an input file, lines end with LF or CR LF, blank ones are skipped and `#` starts a comment.
@@ -49,4 +46,6 @@
 - A change counts once its journal is saved. If the disk fails after that, the command warns and
   exits with 0, and the next change finishes the work. After exit code 3, a change may be wholly
   saved or wholly absent, so look before repeating a `sample` or a `forget --keep`.
+- A journal goes by a store's history, and not by its folder. Pages from before a change that was
+  later undone are from another moment. Two stores that had just the same changes count as one.
 - Emptied pages are reused, but the file never shrinks.

@@ -48,12 +48,38 @@ Ids are whole numbers below 2^64, and lengths and trips below 2^32. A road betwe
 as 1 weighted crossing, plus 1 for each sampled trip. The exit code is 1 for a refusal, such as no
 route, 2 for bad input, and 3 for damage or a failed disk. NOTES.md has the finer rules.
 
+## Backing up and restoring
+A backup is a copy of the whole folder, with its `journal` if there is one, taken while no command
+is changing the store. `export` isn't enough, since it leaves out the trips.
+
+    cp -r map backup
+
+To restore it, stop any commands on the store, and replace the whole folder:
+
+    rm -r map && cp -r backup map
+
+Copying a backup *over* the folder can leave a killed command's journal there. A journal is only
+used with the pages that it was saved for. Beside pages from another moment or another store, every
+command that opens the store exits with 3, says that the journal doesn't belong to these pages, and
+changes nothing. Remove `map/journal` then, and the backup works as it did. Remove a journal at no
+other time, since the pages may have only a part of its change. A backup of the very moment before
+the killed change has that change finished on it.
+
+Stores from earlier versions (format 1) still open and recover. Their next change makes them format
+2, which those versions can't open. There are two limits:
+- A journal that an earlier version left isn't told apart. It's used with any pages of format 1, so
+  remove it yourself when you restore.
+- A single stale page inside the file isn't told apart either, if its checksum is right. `check`
+  only notices one that disagrees with the other pages.
+
 ## How it works
 A junction is stored with its outgoing roads, and each road names the page of its far end, so a
 search follows roads without asking the directory (a B+ tree). Divisions are proposed by a
 Fiduccia-Mattheyses search and judged by a recount. It's a heuristic, so the packing is good but not
 the best possible. Each command saves its changed pages in a journal before it overwrites any
-(src/page_file.stet), and the next command recovers by itself.
+(src/page_file.stet), and the next command recovers by itself. The first page has a stamp, a 64-bit
+checksum of the store's history, which ties a journal to its pages. It's rewritten in place, so a
+power cut has to leave that 512-byte sector old or new, and not garbled.
 
 The heavy jobs each have a plain form, which defines the answer, and a fast one that gives the same
 output and the same pages on any number of cores. These are the modules in src/:
@@ -159,6 +185,7 @@ and saves nothing.
   saved whole or not at all. Simulation tries kills, power cuts, disk failures and two commands at
   once, on commits of one batch and of several, and a script kills real runs. Generated crowds of
   commands test that a change has the store alone, and that readers can't keep it waiting forever.
+  Generated histories test that a journal is used with its own pages, and refused beside any others.
 
 It's only tested that the search finds good divisions, and that the fast forms make just the pages
 that the plain ones do.

@@ -19,10 +19,13 @@ fn payload_of(number: PageNumber, page_count: u8) -> List<u8> {
   payload
 }
 
+// The label is left out, since its stamp also tells how far a journal has been copied.
 fn print_pages() {
   pages = page_file.open("store", :reading)
   for batch in pages.batches(pages.read(1)[0]) {
-    pages.each_payload(batch, (_, payload) => Console.print("{crc.crc32c(0, payload)}"))
+    pages.each_payload(batch, (number, payload) => if number > 0 {
+      Console.print("{crc.crc32c(0, payload)}")
+    })
   }
 }
 

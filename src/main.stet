@@ -154,6 +154,11 @@ fn main() -> u8 {
       Refusal(refusal) => report(refused, explain(refusal))
       FolderProblem(:store_exists) => report(refused, "{name} already holds a store")
       FolderProblem(:no_store) => report(bad_input, "{name} holds no store")
+      FolderProblem(:foreign_journal) => report(
+        store_failed,
+        "the journal doesn't belong to these pages, "
+          + "and removing it ({name}/journal) keeps the pages as they are",
+      )
       InputError(:bad_line(number, expected)) =>
         report(bad_input, "line {number}: expected {expected}")
       InputError(:unreadable(reason)) => report(bad_input, reason)

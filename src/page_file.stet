@@ -1,9 +1,12 @@
 // A file of numbered pages with checksums, which only changes through a journal.
 //
-// A store is a folder. Its file `pages` starts with a label page that never changes. A commit first
-// saves the new images of its pages as the file `journal`, which appears whole or not at all, and
-// from then on the change counts. It then copies them into `pages`, and removes the journal. After
-// a crash, a reader looks in the journal first, and the next writer finishes the copy.
+// A store is a folder. Its file `pages` starts with a label page. A commit first saves the new
+// images of its pages as the file `journal`, which appears whole or not at all, and from then on
+// the change counts. It then copies them into `pages`, and removes the journal. After a crash, a
+// reader looks in the journal first, and the next writer finishes the copy.
+//
+// The label has a stamp, which stands for the store's whole history. A journal names the stamps
+// that its own pages can have, and is refused beside any others.
 import cores
 import crc
 import file_changes
@@ -15,16 +18,34 @@ pub type PageSize = Int
   where 512 <= it <= 65_536 and (it & (it - 1)) == 0, "must be a power of two from 512 to 65536"
 
 pub type Access = reading | writing
-pub type FolderProblem = no_store | store_exists
+pub type FolderProblem = no_store | store_exists | foreign_journal
 
 // The files aren't as this program would have left them.
 pub data Damage { detail: Text }
 
 // A page's image starts with a checksum of the rest, and then its own number.
 const frame_bytes = 8
-const label = "roads packed by connection, format 1\n"
+const sector_bytes = 512
 
-// A journal is a count of pages, and then their images.
+// The label's text is followed by the page size, and in format 2 by a stamp. A store is in format 1
+// until it gets its first stamp, by a commit.
+const unstamped_label = "roads packed by connection, format 1\n"
+const stamped_label = "roads packed by connection, format 2\n"
+
+data Label { page_size: PageSize, stamp: Stamp? }
+
+// A CRC-64 of the file as it was before its first stamp, and then of each image committed since.
+type Stamp = u64
+
+// The stamps of the pages before and after a commit.
+data Step { before: Stamp, after: Stamp }
+
+// Pages that have only a part of the change mustn't pass for either of those.
+fn Step.during(self) -> Stamp { ~@after }
+
+// A journal is a head, a count of pages, and then their images. The head is an image of one sector,
+// which has this text and the step. Journals of format 1 have no head.
+const journal_label = "roads journal, format 2\n"
 const count_bytes = 4
 
 // Many pages are read or written in batches of this size, which a core's cache can hold.
@@ -33,7 +54,12 @@ const batch_bytes = 256 * 1024
 pub data Batch { first: Int, end: Int }
 
 // `numbers` are the pages in the order of their images.
-type Journal { file: io.File, numbers: List<PageNumber>, offsets: Map<PageNumber, Int> = Map() }
+type Journal {
+  file: io.File,
+  step: Step?,
+  numbers: List<PageNumber> = [],
+  offsets: Map<PageNumber, Int> = Map(),
+}
 
 pub type PageFile {
   folder: Path,
@@ -62,7 +88,7 @@ pub fn create(folder: Path, page_size: PageSize, payloads: [List<u8>]) {
   }
 
   var bytes = List<u8>()
-  put_image(edit bytes, 0, concat([label, u32(page_size).le_bytes()]), page_size)
+  put_image(edit bytes, 0, concat([unstamped_label, u32(page_size).le_bytes()]), page_size)
   for index, payload in payloads { put_image(edit bytes, u32(index + 1), payload, page_size) }
   io.save("{folder}/pages", bytes)
 }
@@ -73,13 +99,14 @@ pub fn open(folder: Path, access: Access) -> PageFile {
 
   lock = wait_for_turn(folder, access)
   file = open_pages(folder, access)
-  var pages = PageFile { folder, page_size: read_label(file), file, journal: none, _lock: lock }
+  page_size = read_label(file).page_size
+  var pages = PageFile { folder, page_size, file, journal: none, _lock: lock }
   if io.exists("{folder}/journal") {
     match access {
       :reading => {
         var journal = pages.open_journal()
         for index, number in journal.numbers {
-          journal.offsets[number] = pages.offset_in_journal(index)
+          journal.offsets[number] = pages.offset_in(journal, index)
         }
 
         pages.journal = journal
@@ -108,13 +135,33 @@ fn wait_for_turn(folder: Path, access: Access) -> io.Lock {
   lock
 }
 
-fn read_label(file: io.File) -> PageSize {
-  start = file.read_exact(frame_bytes, label.size + 4) else fail damage(0, "is cut short")
-  size_bytes = start.strip_prefix(label) else fail damage(0, "isn't the label of a road store")
-  page_size = PageSize.of(size_bytes.load_le32(0)) else fail damage(0, "gives no page size")
+fn read_label(file: io.File) -> Label {
+  start = file.read_exact(frame_bytes, stamped_label.size + 12) else fail damage(0, "is cut short")
+  stamped = start.strip_prefix(stamped_label)
+  numbers = stamped
+    else start.strip_prefix(unstamped_label)
+    else fail damage(0, "isn't the label of a road store")
+  page_size = PageSize.of(numbers.load_le32(0)) else fail damage(0, "gives no page size")
   var image = List.filled(page_size, u8(0))
   read_image(file, 0, 0, edit image)
-  page_size
+  Label { page_size, stamp: stamped?.load_le64(4) }
+}
+
+// Pages that have no stamp yet are known by all of their bytes.
+fn PageFile.stamp(self) -> Stamp {
+  if read_label(@file).stamp is some(stamp) { return stamp }
+
+  var stamp: Stamp = 0
+  @file.read_with(chunk => { stamp = crc.crc64(stamp, chunk) })
+  stamp
+}
+
+// Only the label's first sector ever changes, so a power cut leaves the old stamp or the new.
+fn PageFile.write_stamp(self, stamp: Stamp) {
+  var image = List<u8>()
+  payload = concat([stamped_label, u32(@page_size).le_bytes(), stamp.le_bytes()])
+  put_image(edit image, 0, payload, @page_size)
+  @file.write_at(0, image[..sector_bytes])
 }
 
 // The most bytes that a page's payload may have.
@@ -174,28 +221,59 @@ pub fn PageFile.commit<E: Copy>(
     files.read,
     file_changes.save_by_writer,
     file_changes.Writer.add,
+    file_changes.Writer.rewrite,
     PageFile.replay_journal,
   ]
 
   if numbers.is_empty() { return :finished }
 
   page_size = @page_size
+  before = @stamp()
   file_changes.save_by_writer("{@folder}/journal", (edit journal) => {
+    journal.add([0; sector_bytes])  // Room for the head.
     journal.add(u32(numbers.size).le_bytes())
-    journal = cores.fold(
+    (writer, after) = cores.fold(
       numbers.chunks(@pages_in_batch()).list(),
       :in_order,
-      journal.take(),
+      (journal.take(), before),
       batch => images_of(batch, payloads_of(batch), page_size),
-      (edit writer, take images) => writer.add(images),
+      (edit so_far, take images) => {
+        so_far.0.add(images)
+        so_far.1 = crc.crc64(so_far.1, images)
+      },
     )
+
+    journal = writer
+    journal.rewrite(0, head_of(Step { before, after }))
   })
 
   @replay_journal() catch io.Error(e) { return :left_in_journal("{e}") }
   :finished
 }
 
-fn PageFile.offset_in_journal(self, index: Int) -> Int { count_bytes + index * @page_size }
+fn head_of(step: Step) -> List<u8> {
+  var head = List<u8>()
+  payload = concat([journal_label, step.before.le_bytes(), step.after.le_bytes()])
+  put_image(edit head, 0, payload, sector_bytes)
+  head
+}
+
+// Returns none if the journal has no head.
+fn read_step(journal: io.File) -> Step? {
+  head = try journal.read_exact(0, sector_bytes)
+  stamps = try payload_in(head).strip_prefix(journal_label)
+  if number_in(head) != 0 { fail Damage { detail: "the journal has a wrong checksum" } }
+
+  Step { before: stamps.load_le64(0), after: stamps.load_le64(8) }
+}
+
+fn Journal.head_bytes(self) -> Size {
+  if @step is none { 0 } else { sector_bytes }
+}
+
+fn PageFile.offset_in(self, journal: Journal, index: Int) -> Int {
+  journal.head_bytes() + count_bytes + index * @page_size
+}
 
 // Divides the first `count` pages of a file.
 pub fn PageFile.batches(self, count: Size) -> List<Batch> {
@@ -213,55 +291,74 @@ pub fn PageFile.batches(self, count: Size) -> List<Batch> {
   })
 }
 
-fn PageFile.journal_images(self, journal: io.File, batch: Batch) -> List<u8> {
+fn PageFile.journal_images(self, journal: Journal, batch: Batch) -> List<u8> {
   Batch { first, end } = batch
-  journal.read_exact(@offset_in_journal(first), (end - first) * @page_size)
+  journal.file.read_exact(@offset_in(journal, first), (end - first) * @page_size)
     else fail Damage { detail: "the journal shrank" }
 }
 
-// Checks the whole journal, so that a damaged one isn't used in part.
+// Checks that the journal is for these pages, and all of it, so that a damaged one isn't used in
+// part.
 fn PageFile.open_journal(self) -> Journal {
   file = io.open("{@folder}/journal")
-  size = file.size()
-  count = file.read_exact(0, count_bytes)?.le32(0)
-  if count is not some(pages) or size != @offset_in_journal(pages) {
+  journal = Journal { step: read_step(file), file }
+  if journal.step is some(step) and not [step.before, step.during(), step.after].has(@stamp()) {
+    fail FolderProblem.foreign_journal
+  }
+
+  size = journal.file.size()
+  count = journal.file.read_exact(journal.head_bytes(), count_bytes)?.le32(0)
+  if count is not some(pages) or size != @offset_in(journal, pages) {
     fail Damage { detail: "the journal has the wrong size" }
   }
 
-  numbers = cores.map(@batches((size - count_bytes) / @page_size), batch => {
-    @journal_images(file, batch).chunks(@page_size).map(image => {
+  // The program that saved journals of format 1 can't open pages that have a stamp.
+  if journal.step is none and read_label(@file).stamp is not none {
+    fail FolderProblem.foreign_journal
+  }
+
+  numbers = cores.map(@batches((size - @offset_in(journal, 0)) / @page_size), batch => {
+    @journal_images(journal, batch).chunks(@page_size).map(image => {
       number_in(image) else fail Damage { detail: "the journal has a wrong checksum" }
     })
   })
 
-  Journal { file, numbers: numbers.flatten() }
+  Journal { ..journal, numbers: numbers.flatten() }
 }
 
 // Copies the journal into the pages. It does no harm to repeat this, or to stop partway.
 fn PageFile.replay_journal(self) {
   // The journal is durable before any page is overwritten, and stays until the pages are durable.
-  claim before io.File.write_at(_, _, _) { io.sync_parent returned _ and not io.File.sync called }
-  claim before io.remove(_, _) { io.File.sync returned _ }
+  claim before io.File.write_at(_, _, _) { io.sync_parent returned _ and not io.remove called }
+  claim before io.remove(_, _) {
+    io.File.sync returned _
+      and after io.File.write_at(_, _, _) returned _ { io.File.sync returned _ }
+  }
 
   journal = @open_journal()
 
   // Whoever saved the journal may have been killed before its name reached the disk.
   io.sync_parent("{@folder}/journal")
 
+  if journal.step is some(step) {
+    // Pages with no stamp couldn't be known again if a power cut kept a page and lost the stamp.
+    has_old_stamp = read_label(@file).stamp == step.before
+    @write_stamp(step.during())
+    if not has_old_stamp { @file.sync() }
+  }
+
   // Writes to one file don't overlap, so the other cores only read ahead.
   _ = cores.fold(
     @batches(journal.numbers.size),
     :in_order,
     (),
-    batch => (
-      runs_in(journal.numbers[batch.first..batch.end]),
-      @journal_images(journal.file, batch),
-    ),
+    batch => (runs_in(journal.numbers[batch.first..batch.end]), @journal_images(journal, batch)),
     (edit _, take piece) => for Run { at, first, count } in piece.0 {
       @file.write_at(Int(first) * @page_size, piece.1[at * @page_size..(at + count) * @page_size])
     },
   )
 
+  if journal.step is some(step) { @write_stamp(step.after) }
   @file.sync()
   io.remove("{@folder}/journal")
 }

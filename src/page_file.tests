@@ -16,7 +16,7 @@ fn first_bytes(access: Access, count: u32) -> List<u8> {
 
 // The disk has room for the journal, but not for the new page as well.
 fn commit_without_copying() {
-  Fs.free_bytes = 1100
+  Fs.free_bytes = 1600
   expect commit_change() is :left_in_journal(_)
   Fs.free_bytes = 1_000_000
 }
@@ -45,7 +45,12 @@ test "a store is made only once, and isn't made by opening it" {
 
 test "a power cut leaves the old pages or the new, for readers and writers alike" {
   create_two_pages()
-  Disk.power_loss_after = each(0..14)
+  has_stamp = each(false, true)
+  if has_stamp {
+    expect open("store", :writing).commit([1], _ => [[10]]) is :finished
+  }
+
+  Disk.power_loss_after = each(0..18)
   was_confirmed = {
     _ = commit_change()
     true
@@ -89,10 +94,10 @@ test "no part of a damaged journal is used" {
   commit_without_copying()
   before = copy Fs.files["store/pages"]
   if each(true, false) {
-    size = each(0, 4, 516, 1000)
+    size = each(0, 4, 512, 516, 1000, 1028, 1500)
     Fs.files["store/journal"].truncate(size)
   } else {
-    at = each(0, 4, 8, 1027)
+    at = each(0..3 * 512 + 4)
     Fs.files["store/journal"][at] ^= 1
   }
 
@@ -103,7 +108,12 @@ test "no part of a damaged journal is used" {
 test "damage in a journal's last batch keeps its first from being used" {
   create("store", 65_536, [[10]])
   numbers = List.filled_by(9, at => u32(at + 1))
-  var journal = concat([u32(9).le_bytes(), images_of(numbers, List.filled(9, [1]), 65_536)])
+  step = Step { before: open("store", :reading).stamp(), after: 1 }
+  var journal = concat([
+    each(head_of(step), []),
+    u32(9).le_bytes(),
+    images_of(numbers, List.filled(9, [1]), 65_536),
+  ])
   journal[journal.size - 1] ^= 1
   Fs.files["store/journal"] = journal
   before = copy Fs.files["store/pages"]
@@ -124,4 +134,42 @@ test "a page that's changed or cut short is noticed when it's read in a batch to
     (number, _) => visited.push(number),
   ) fails Damage { .. }
   expect visited == [1]
+}
+
+// Files of format 1 are spelled out here, since stores on disk depend on these bytes.
+fn old_image(number: u32, payload: [u8]) -> List<u8> {
+  var rest = concat([number.le_bytes(), payload])
+  rest.grow_to(508, 0)
+  concat([crc.crc32c(0, rest).le_bytes(), rest])
+}
+
+fn write_old_pages(second: u8) {
+  start = old_image(0, concat(["roads packed by connection, format 1\n", u32(512).le_bytes()]))
+  Fs.files["store/pages"] = concat([start, old_image(1, [10]), old_image(2, [second])])
+}
+
+fn write_old_journal() {
+  Fs.files["store/journal"] = concat([u32(2).le_bytes(), old_image(2, [7]), old_image(3, [8])])
+}
+
+test "a store of format 1 recovers from its own journal, and takes changes" {
+  write_old_pages(second: each(20, 7))
+  write_old_journal()
+  for access in Access.all { expect first_bytes(access, 3) == [10, 7, 8] }
+
+  expect commit_change() is :finished and first_bytes(:reading, 3) == [10, 2, 3]
+}
+
+test "a new journal tells two stores of format 1 apart" {
+  write_old_pages(second: 20)
+  commit_without_copying()
+  write_old_pages(second: 21)
+  expect open("store", each(Access.all)) fails FolderProblem.foreign_journal
+}
+
+test "a journal of format 1 is refused beside pages that have a stamp" {
+  create_two_pages()
+  expect commit_change() is :finished
+  write_old_journal()
+  expect open("store", each(Access.all)) fails FolderProblem.foreign_journal
 }

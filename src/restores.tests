@@ -1,7 +1,7 @@
 // Puts each journal that some stores save beside their pages from every moment.
 import system { FakeDisk }
 import ./junctions { PageNumber }
-import ./page_file { Access, PageSize }
+import ./page_file { Access, FolderProblem, PageSize }
 
 with Fs, Disk, FileInfo, FileControl = FakeDisk.new()
 
@@ -89,7 +89,10 @@ test "a journal finishes its change on its own pages, and is refused beside any 
 
         expect Fs.files["store/pages"] == after.file and not Fs.files.has("store/journal")
       } else {
-        for access in Access.all { expect page_file.open("store", access) fails _ }
+        for access in Access.all {
+          expect page_file.open("store", access) fails FolderProblem.foreign_journal
+        }
+
         expect Fs.files["store/pages"] == file and Fs.files["store/journal"] == journal
       }
     }
