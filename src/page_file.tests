@@ -75,6 +75,18 @@ test "a reader sees a change in the journal, and a writer finishes it" {
   expect first_bytes(:writing, 3) == [10, 2, 3] and not Fs.files.has("store/journal")
 }
 
+test "new pages whose sync failed outlast a power cut, once the next writer has finished them" {
+  create_two_pages()
+  numbers = List.filled_by(20, at => u32(at + 1))
+  Fs.syncs_before_failure = each(2..6)
+  _ = open("store", :writing).commit(numbers, batch => batch.map(number => [u8(number)]))
+  Fs.syncs_before_failure = none
+
+  _ = open("store", :writing)
+  Disk.restart(0)
+  expect first_bytes(:reading, 20) == numbers.map(number => u8(number))
+}
+
 test "a changed byte in any page is noticed" {
   create_two_pages()
   at = each(0..3 * 512)
