@@ -87,6 +87,38 @@ test "new pages whose sync failed outlast a power cut, once the next writer has 
   expect first_bytes(:reading, 20) == numbers.map(number => u8(number))
 }
 
+// How many pages each writer adds, and how many of its writes and syncs work before one fails.
+type Writers = List<(u8, u8)> where it.size <= 6
+
+test "whatever fails in commits and recoveries, what readers saw outlasts a power cut" (
+  writers: Writers,
+  seed: u8,
+) {
+  // Every page starts with the count of pages.
+  create("store", 512, [[1]])
+  var count: u8 = 1
+  for (added, changes_made) in writers {
+    wanted = count + added % 20
+    Fs.failing_changes = [Int(changes_made % 24)]
+    was_confirmed = {
+      numbers = List.filled_by(wanted, at => u32(at + 1))
+      _ = open("store", :writing).commit(numbers, batch => batch.map(_ => [wanted]))
+      true
+    } catch io.Error(_) {
+      false
+    }
+
+    Fs.failing_changes = []
+    seen = first_bytes(:reading, 1)[0]
+    expect seen == wanted or (seen == count and not was_confirmed)
+    count = seen
+  }
+
+  _ = open("store", :writing)
+  Disk.restart(seed)
+  expect first_bytes(:reading, count) == List.filled(count, count)
+}
+
 test "a changed byte in any page is noticed" {
   create_two_pages()
   at = each(0..3 * 512)
