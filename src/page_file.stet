@@ -37,8 +37,8 @@ data Label { page_size: PageSize, stamp: Stamp? }
 // A CRC-64 of the file as it was before its first stamp, and then of each image committed since.
 type Stamp = u64
 
-// The stamps of the pages before and after a commit.
-data Step { before: Stamp, after: Stamp }
+// The stamps of the pages before and after a commit, and the size of their file before it.
+data Step { before: Stamp, after: Stamp, old_size: u64 }
 
 // Pages that have only a part of the change mustn't pass for either of those.
 fn Step.during(self) -> Stamp { ~@after }
@@ -244,7 +244,7 @@ pub fn PageFile.commit<E: Copy>(
     )
 
     journal = writer
-    journal.rewrite(0, head_of(Step { before, after }))
+    journal.rewrite(0, head_of(Step { before, after, old_size: u64(@file.size()) }))
   })
 
   @replay_journal() catch io.Error(e) { return :left_in_journal("{e}") }
@@ -253,7 +253,8 @@ pub fn PageFile.commit<E: Copy>(
 
 fn head_of(step: Step) -> List<u8> {
   var head = List<u8>()
-  payload = concat([journal_label, step.before.le_bytes(), step.after.le_bytes()])
+  payload =
+    concat([journal_label, step.before.le_bytes(), step.after.le_bytes(), step.old_size.le_bytes()])
   put_image(edit head, 0, payload, sector_bytes)
   head
 }
@@ -261,10 +262,14 @@ fn head_of(step: Step) -> List<u8> {
 // Returns none if the journal has no head.
 fn read_step(journal: io.File) -> Step? {
   head = try journal.read_exact(0, sector_bytes)
-  stamps = try payload_in(head).strip_prefix(journal_label)
+  numbers = try payload_in(head).strip_prefix(journal_label)
   if number_in(head) != 0 { fail Damage { detail: "the journal has a wrong checksum" } }
 
-  Step { before: stamps.load_le64(0), after: stamps.load_le64(8) }
+  Step {
+    before: numbers.load_le64(0),
+    after: numbers.load_le64(8),
+    old_size: numbers.load_le64(16),
+  }
 }
 
 fn Journal.head_bytes(self) -> Size {
@@ -330,6 +335,7 @@ fn PageFile.open_journal(self) -> Journal {
 fn PageFile.replay_journal(self) {
   // The journal is durable before any page is overwritten, and stays until the pages are durable.
   claim before io.File.write_at(_, _, _) { io.sync_parent returned _ and not io.remove called }
+  claim before io.File.resize(_, _) { io.sync_parent returned _ and not io.remove called }
   claim before io.remove(_, _) {
     io.File.sync returned _
       and after io.File.write_at(_, _, _) returned _ { io.File.sync returned _ }
@@ -345,6 +351,9 @@ fn PageFile.replay_journal(self) {
     has_old_stamp = read_label(@file).stamp == step.before
     @write_stamp(step.during())
     if not has_old_stamp { @file.sync() }
+
+    // If an earlier try failed to sync the pages that it added, writing over them won't save them.
+    if @file.size() > step.old_size { @file.resize(Int(step.old_size)) }
   }
 
   // Writes to one file don't overlap, so the other cores only read ahead.

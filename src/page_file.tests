@@ -152,7 +152,7 @@ test "no part of a damaged journal is used" {
 test "damage in a journal's last batch keeps its first from being used" {
   create("store", 65_536, [[10]])
   numbers = List.filled_by(9, at => u32(at + 1))
-  step = Step { before: open("store", :reading).stamp(), after: 1 }
+  step = Step { before: open("store", :reading).stamp(), after: 1, old_size: 2 * 65_536 }
   var journal = concat([
     each(head_of(step), []),
     u32(9).le_bytes(),
