@@ -68,6 +68,22 @@ test "roads are imported from a file or standard input, and exported in order" w
   })
 }
 
+test "a line may end with CR alone" with scenarios {
+  with_store(() => {
+    write_file("roads.txt", "# roads\r1 2 5 # High Street\r2 3 7\r\n3 4 1\n1 3 20\r")
+    expect output_of("import roads.txt") == "imported 4 roads\n"
+    expect_error("import", 2, "line 3: expected FROM TO LENGTH", input: "5 6 1\r\n\r6 7\r8\n")
+    expect output_of("export") == "1 2 5\n1 3 20\n2 3 7\n3 4 1\n"
+    expect_error("sample", 2, "line 2: expected FROM TO, or FROM TO TRIPS", input: "1 2\r3\r")
+
+    write_file("day.txt", "# Monday\r1 4 10\r4 1 2 # against the one-way roads\r2 3")
+    expect output_of("sample day.txt") == "trips: 11\npage crossings: 0\ntrips with no route: 2\n"
+    expect output_of("route 1 4")
+      == "length: 13\njunctions: 1 2 3 4\npage crossings: 0\npages searched: 1\n"
+    expect output_of("import", "# roads\r1 2 5\r2 3 7\r") == "imported 2 roads\n"
+  })
+}
+
 // A one-way street from 0 to 19, which takes two pages.
 fn import_street() {
   _ = output_of("import", List.filled_by(19, from => "{from} {from + 1} 1\n").join(""))
