@@ -73,3 +73,67 @@ test "and so are the edges of the format" {
     expect_plain_reading(text, each(1, 200))
   }
 }
+
+// What `import` and `sample` make of a text: its lines' numbers, or else the first bad line's.
+type Reading = lines(List<(u64, u64, u32)>) | refused(line_number: Int)
+
+fn expect_reading(text: [u8], expected: Reading, batch_bytes: Size = piece_bytes) {
+  io.save("roads", text)
+  as_roads = {
+    list = read("roads", batch_bytes)
+    Reading.lines(list.roads.map(road => (list.ids[road.from], list.ids[road.to], road.length)))
+  } catch InputError(:bad_line(number, _)) {
+    :refused(number)
+  }
+
+  as_journeys = {
+    Reading.lines(listings.read_journeys("roads").map(each => (each.from, each.to, each.trips)))
+  } catch InputError(:bad_line(number, _)) {
+    :refused(number)
+  }
+
+  expect as_roads == expected and as_journeys == expected
+}
+
+table Ending | text: Str {
+  lf         | "\n"
+  cr_lf      | "\r\n"
+  cr         | "\r"
+}
+
+type Line = blank | comment | numbers(u64, u8, u8, has_comment: Bool)
+
+test "lines give their own numbers, whichever endings they have" (
+  lines: List<(Line, Ending)>,
+  last_is_bad: Bool,
+  last_ending: Ending?,
+  batch_bytes: u8,
+) {
+  var text = "", numbers = List<(u64, u64, u32)>()
+  for (line, ending) in lines {
+    match line {
+      // An LF straight after a CR would be part of that ending.
+      :blank => if text.ends_with("\r") and ending is :lf { text.add(" ") }
+      :comment => text.add("# 1 2 3")
+      :numbers(from, to, amount, has_comment) => {
+        text.add("{from} {to} {amount}{if has_comment { " # 4" } else { "" }}")
+        numbers.push((from, to, amount))
+      }
+    }
+
+    text.add(ending.text)
+  }
+
+  text.add(if last_is_bad { "7" } else { "7 8 9" })
+  text.add(last_ending?.text else "")
+  numbers.push((7, 8, 9))
+  expected: Reading = if last_is_bad { :refused(lines.size + 1) } else { :lines(numbers) }
+  expect_reading(text, expected, 1 + Int(batch_bytes))
+}
+
+test "an ending counts once, wherever it falls in a large file" {
+  // Between them, these put each byte of the pattern at the end of every piece that's read.
+  (pattern, count) = each(("\r\n", 1), ("\r", 1), ("\r\r\n\n", 3))
+  text = " ".repeat(each(0..pattern.size)) + pattern.repeat(300_000) + "7"
+  expect_reading(text, :refused(300_000 * count + 1))
+}
