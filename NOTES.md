@@ -23,6 +23,7 @@
 7. A damaged page is reported, and never used for an answer.
 8. A leftover journal never mixes two maps, and a store that was only killed, at any moment, still
    recovers by itself.
+9. The same lines give the same result, whichever endings they have.
 
 ## Other rules
 - A junction and its roads must fit on one page, and a road past that is refused. A junction takes
@@ -31,7 +32,8 @@
 - Removing a junction's last road leaves the junction, though `export` doesn't list it.
 - Setting a road's length keeps its trips. No edit sends earlier samples along another route.
 - If an import lists a road twice, the later line sets its length.
-- In an input file, lines end with LF or CR LF, blank ones are skipped and `#` starts a comment.
+- In the input of `import` and `sample`, a line ends at LF, CR LF or CR alone, in any mix. Blank
+  lines are skipped, and `#` starts a comment that any ending closes. Line numbers count them all.
 - One bad line, unknown junction or overflowing count refuses a whole import or sample. A sample
   with no route isn't an error, and its trips are reported apart.
 - `remove-road --both-ways` is refused unless both roads exist.

@@ -1,5 +1,5 @@
 // The text files that commands read: one item on each line, as numbers with spaces between them.
-// Blank lines are skipped, and # starts a comment.
+// A line ends at LF, CR LF or CR alone. Blank lines are skipped, and # starts a comment.
 import io
 import ./junctions { JunctionId }
 
@@ -30,12 +30,14 @@ pub fn parse_road(numbers: [u64]) -> ListedRoad? {
 // Reads standard input if there's no file.
 pub fn read_items<T: Owned>(file: Path?, expected: Str, parse: fn([u64]) -> T?) -> List<T> {
   var items = List<T>(), line_number = 0
-  io.reader_or_stdin(file).each_line(line => {
-    line_number += 1
-    numbers = numbers_in(line) else fail InputError.bad_line(line_number, expected)
-    if numbers.is_empty() { return }
-    items.push(parse(numbers) else fail InputError.bad_line(line_number, expected))
-  }) catch io.Error(e) {
+  io.reader_or_stdin(file).each_line(
+    up_to_lf => for line in up_to_lf.split('\r') {
+      line_number += 1
+      numbers = numbers_in(line) else fail InputError.bad_line(line_number, expected)
+      if numbers.is_empty() { continue }
+      items.push(parse(numbers) else fail InputError.bad_line(line_number, expected))
+    }
+  ) catch io.Error(e) {
     fail InputError.unreadable("{e}")
   }
 

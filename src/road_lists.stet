@@ -19,14 +19,17 @@ type Numbering { list: RoadList = RoadList {}, slots: List<u32> = [0, 0], line_c
 // Some lines of the input. If one is bad, it's the last that's counted.
 data Piece { roads: List<ListedRoad> = [], line_count: Int = 0, is_bad: Bool = false }
 
-type Input { reader: io.Reader, lines: streams.LineReader }
+// The input, with an LF at the end of every line that has an ending.
+type Source { reader: io.Reader, follows_cr: Bool = false }
+
+type Input { source: Source, lines: streams.LineReader }
 
 // Reads standard input if there's no file.
 pub fn read(file: Path?, batch_bytes: Size = piece_bytes) -> RoadList {
   numbering = {
     lines = streams.LineReader.new_batching(system.no_limit, batch_bytes)
     cores.fold_stream(
-      Input { reader: io.reader_or_stdin(file), lines },
+      Input { source: Source { reader: io.reader_or_stdin(file) }, lines },
       Input.next,
       :in_order,
       Numbering {},
@@ -46,9 +49,27 @@ pub fn RoadList.of(roads: [ListedRoad]) -> RoadList {
   take numbering.list
 }
 
+// A CR that ends a chunk is taken to be alone, and so an LF that starts the next one is dropped.
+fn Source.next(edit self) -> List<u8>? {
+  var chunk = try @reader.next()
+  if @follows_cr and chunk.starts_with("\n") { chunk.remove_range(0, 1) }
+  @follows_cr = chunk.ends_with("\r")
+  if chunk.has('\r') { replace_lone_crs(edit chunk) }
+  chunk
+}
+
+fn replace_lone_crs(edit text: [u8]) {
+  for at in 0..text.size - 1 {
+    is_alone = (text[at] == '\r') & (text[at + 1] != '\n')
+    text[at] = if is_alone { '\n' } else { text[at] }
+  }
+
+  if text.ends_with("\r") { text[text.size - 1] = '\n' }
+}
+
 fn Input.next(edit self) -> List<u8>? {
   is_first = @lines.at == 0
-  has_more = @lines.next(() => @reader.next()) catch streams.LineTooLong(_) {
+  has_more = @lines.next(() => @source.next()) catch streams.LineTooLong(_) {
     panic("lines have no limit")
   }
 
