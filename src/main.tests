@@ -268,6 +268,25 @@ test "a folder that's copied with its own journal recovers in its new place" wit
   })
 }
 
+test "a large sample stops at a damaged page that its journeys don't need" with scenarios {
+  with_grid(() => {
+    page = output_of("show 899").lines()[0].trim_prefix("junction 899 on page ").to_int()
+      else panic("show names the page")
+    sound = saved("pages")
+    var damaged = copy sound
+    damaged[4096 * page + 60] ^= 1
+    write_file("map/pages", damaged)
+    message = "the store is damaged: page {page} has a wrong checksum"
+    expect_error("sample", 3, message, input: "0 1\n".repeat(100))
+    expect_error("check", 3, message)
+
+    write_file("map/pages", sound)
+    expect output_of("show 0")
+      .lines()
+      .any(line => line.starts_with("to 1 ") and line.ends_with("trips 0"))
+  })
+}
+
 test "a reader that goes away ends the tool with 141" with scenarios {
   with_store(() => {
     process = start_command("--help")
