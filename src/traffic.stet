@@ -1,4 +1,5 @@
 // Counts the trips of sample routes on each road, which is what makes some crossings cost more.
+import ./atlas { Atlas }
 import ./counts { Counts, Tally }
 import ./dijkstra { Route }
 import ./junctions { PageNumber }
@@ -15,6 +16,9 @@ const typical_pages_read = 40
 // Sends each journey's trips along its shortest route. Some of them may be left in the `Counts`,
 // which have to be saved along with the pool.
 pub fn sample(edit pages: Pool, journeys: [Journey]) -> (Tally, Counts) {
+  // If reading the whole map fails, as it does at a damaged page, the sample can't go on.
+  claim if succeeds { Atlas.read never failed }
+
   // Reading the whole map only pays if the searches would read more than that.
   var tally = Tally {}, done = 0, pages_read = journeys.size * typical_pages_read
   while done < journeys.size and pages_read < pages.header.page_count {

@@ -1,6 +1,9 @@
+import crc
 import random
 import system { FakeDisk }
+import ./audit
 import ./model { Edit, Id, Model, apply_rewrite, contents, count_sample, new_pool }
+import ./page_file { Damage }
 import ./survey
 import ./towns { Lengths, some_ends, store_of, town }
 
@@ -109,4 +112,45 @@ test "with any trips, large samples are counted or refused at once, just as the 
     apply_rewrite(edit fast, counts)
     expect contents(fast) == contents(plain)
   }
+}
+
+// A page of an unknown kind has the right checksum.
+type Flaw = changed_byte(at: u16) | zeroed | misplaced | cut_short | unknown_kind
+
+fn spoil(edit file: List<u8>, page: Int, flaw: Flaw) {
+  (start, end) = (512 * page, 512 * (page + 1))
+  if end > file.size { return }
+
+  match flaw {
+    :changed_byte(at) => file[start + Int(at) % 512] +%= 1
+    :zeroed => file[start..end].fill(0)
+    :misplaced => file[start..end].copy_from(copy file[..512])
+    :cut_short => file.truncate(end - 1)
+    :unknown_kind => {
+      file[start + 8] = 9
+      file.store_le32(start, crc.crc32c(0, file[start + 4..end]))
+    }
+  }
+}
+
+test "a sample that reads the whole map reports any damaged page just as check does" (
+  seed: u32,
+  first: (u8, Flaw),
+  others: List<(u8, Flaw)>,
+) {
+  roads = town(8, :varied, seed)
+  page_count = Int(store_of("store", roads).header.page_count)
+  for (choice, flaw) in [first] + others.first_items(2) {
+    // A store doesn't open without its first two pages.
+    spoil(edit Fs.files["store/pages"], 2 + Int(choice) % (page_count - 2), flaw)
+  }
+
+  var pages = pool.open("store", :writing)
+  journeys = List.filled(page_count, Journey { from: roads[0].from, to: roads[0].to, trips: 1 })
+  audit.check(edit pages) catch Damage(expected) {
+    expect sample(edit pages, journeys) fails Damage { detail: expected.detail }
+    return
+  }
+
+  panic("check missed the damage")
 }
