@@ -8,8 +8,6 @@
   only when `reorganize` is run, so that an edit stays quick and the saving can be shown.
 - **Can two roads join the same junctions?** There is at most one in each direction. Adding it
   again sets its length.
-- **Should a large sample stop at any damaged page?** Today it goes on if its journeys don't need
-  that page, about 20 times slower and without a warning. It could exit with 3 at once instead.
 
 ## Rules that must always hold
 1. A reorganization is accepted only if it lowers the weighted count of page crossings, and the
@@ -24,6 +22,7 @@
 8. A leftover journal never mixes two maps, and a store that was only killed, at any moment, still
    recovers by itself.
 9. The same lines give the same result, whichever endings they have.
+10. A sample that stops for damage changes nothing.
 
 ## Other rules
 - A junction and its roads must fit on one page, and a road past that is refused. A junction takes
@@ -41,8 +40,10 @@
 - Among routes of equal length, the choice doesn't depend on the pages.
 - `pages searched` counts the pages that Dijkstra's algorithm would look at before it reaches the
   end. The search that's run may read a few more, and damage to those doesn't stop the route.
-- A journey may be found to have no route without reading all that its start can reach, so damage
-  there may go unreported until `check`.
+- A sample that reads the whole map stops at the first damaged page, whether or not its journeys
+  need it. It exits with 3, and names the page as `check` does. `reorganize` stops there too.
+- A `route`, or a sample too small to read the whole map, may leave damage that it doesn't need for
+  `check` to find. That includes pages that the start of a journey with no route can reach.
 - Commands that only read run side by side. A change waits for those that are running, and any that
   come later wait for it. So a change behind a long `check` holds up routes too.
 - A change counts once its journal is saved. If the disk fails after that, the command warns and

@@ -118,10 +118,11 @@ and saves nothing.
 - *Proved:* a page's bytes decode to what was written, whichever command wrote them, and the readers
   that work in place find the same junctions and roads (src/format.stet). The size that decides
   whether junctions fit is the size that's written. Where a large sample rewrites a page, it changes
-  nothing but the trips that it adds.
+  nothing but the trips that it adds. A sample fails if its reading of the atlas does.
 - *Checked on every call:* a page that's written fits, and one that's read has the right checksum
   and number.
-- *Only tested:* turning those junctions into an atlas, or into the lists that `route` searches.
+- *Only tested:* turning those junctions into an atlas, or into the lists that `route` searches,
+  and that reading an atlas stops at any damaged page, and names it as `check` does.
 
 **Reorganizing**
 - *Proved, of each trade that `reorganize` makes:* it lowers the weight of the roads that leave its

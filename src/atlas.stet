@@ -88,6 +88,10 @@ simd fn read_part(pages: Pool, batch: Batch, measure: Measure) -> Part {
           part.most_trips = max(part.most_trips, road.trips)
         },
       )
+    } else if number > 0 {
+      // An atlas has no use for this page, but mustn't pass over damage. Page 0 is the file's
+      // label.
+      _ = pool.decode(number, payload)
     }
 
     part.page_starts.push(u32(first))

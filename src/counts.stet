@@ -8,7 +8,7 @@ import ./landmarks { Finder, Landmarks }
 import ./layout
 import ./listings { Journey }
 import ./network { Refusal }
-import ./page_file { Damage }
+import ./page_file
 import ./pool { Pool, Rewrite }
 import ./real_routes
 import ./routes { Tangled }
@@ -44,14 +44,8 @@ fn Agenda.close(edit self) -> (Counts, List<Journey>) {
   (replace(edit @counts, Counts {}), @tangled.take())
 }
 
-// Returns none if a page is damaged. Which journey that stops, if any, is found by taking them one
-// at a time.
-pub fn of_journeys(edit pages: Pool, journeys: [Journey]) -> Counts? {
-  count_or_refuse(edit pages, journeys) catch Damage(_) { return none }
-}
-
-// A refusal is that of the first journey that can't be counted.
-fn count_or_refuse(edit pages: Pool, journeys: [Journey]) -> Counts {
+// Any damaged page stops it. A refusal is that of the first journey that can't be counted.
+pub fn of_journeys(edit pages: Pool, journeys: [Journey]) -> Counts {
   map = Atlas.read(pages, :length)
   (tasks, unknown) = tasks_for(map, journeys)
   least_room = Int(u32.max_value() - map.most_trips)

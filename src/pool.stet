@@ -34,7 +34,7 @@ pub fn open(folder: Path, access: Access) -> Pool {
 
 fn fetch(file: PageFile, number: PageNumber) -> Content { decode(number, file.read(number)) }
 
-fn decode(number: PageNumber, payload: [u8]) -> Content {
+pub fn decode(number: PageNumber, payload: [u8]) -> Content {
   layout.decode(payload) else fail damage(number, "can't be decoded")
 }
 

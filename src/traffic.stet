@@ -26,15 +26,13 @@ pub fn sample(edit pages: Pool, journeys: [Journey]) -> (Tally, Counts) {
     done += 1
   }
 
-  if done < journeys.size and counts.of_journeys(edit pages, journeys[done..]) is some(found) {
-    tally.trips += found.tally.trips
-    tally.crossings += found.tally.crossings
-    tally.trips_without_route += found.tally.trips_without_route
-    return (tally, found)
-  }
+  if done == journeys.size { return (tally, Counts {}) }
 
-  for journey in journeys[done..] { _ = sample_one(edit pages, edit tally, journey) }
-  (tally, Counts {})
+  found = counts.of_journeys(edit pages, journeys[done..])
+  tally.trips += found.tally.trips
+  tally.crossings += found.tally.crossings
+  tally.trips_without_route += found.tally.trips_without_route
+  (tally, found)
 }
 
 // Returns about how many pages it searched.
