@@ -1,13 +1,7 @@
 # Notes
 
 ## Open questions about the spec
-- **What does a crossing weigh?** A road between two pages weighs 1, plus 1 for each sample route
-  that took it. So roads that nobody sampled still count, and a reorganization helps before there
-  are any samples. The price is that a trade may add a sampled crossing if it joins up more roads.
-- **When are pages repartitioned?** A full page is split at once. Neighboring pages trade junctions
-  only when `reorganize` is run, so that an edit stays quick and the saving can be shown.
-- **Can two roads join the same junctions?** There is at most one in each direction. Adding it
-  again sets its length.
+None.
 
 ## Rules that must always hold
 1. A reorganization is accepted only if it lowers the weighted count of page crossings, and the
@@ -25,6 +19,11 @@
 10. A sample that stops for damage changes nothing.
 
 ## Other rules
+- A road between two pages weighs 1, plus 1 for each sampled trip. So roads that nobody sampled
+  still count, and a trade may add a sampled crossing if it joins up more roads.
+- A full page is split at once, but pages trade junctions only on `reorganize`.
+- There is at most one road in each direction between two junctions. Adding it again sets its length.
+- The slow cases that README.md lists are accepted.
 - A junction and its roads must fit on one page, and a road past that is refused. A junction takes
   12 bytes, a road out 20 and a road in 8, so a page of 4096 bytes allows 145 two-way roads.
 - A road may have length 0, or lead back to its own junction.
