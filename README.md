@@ -107,7 +107,8 @@ output and the same pages on any number of cores. These are the modules in src/:
 Some inputs miss the fast forms. An import into a store that has been used is about ten times slower.
 A reorganization is about 40 times slower with pages of 64 KB, and slower too where roads have
 millions of trips. A route through a large patch of roads of length 0 can take half a second, and so
-can each such journey in a sample.
+can each such journey in a sample. The first change to a store of format 1 reads all of it, which
+takes about 70 ms on this map.
 
 ## What's proved, checked and tested
 A large sample and a reorganization work on an *atlas*, which is the whole map read into memory.
