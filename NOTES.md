@@ -17,6 +17,11 @@ None.
    recovers by itself.
 9. The same lines give the same result, whichever endings they have.
 10. A sample that stops for damage changes nothing.
+11. A release is saved whole or not at all, even after a kill, and no other command sees a part of
+    it. One that's refused changes nothing.
+12. Dividing or joining never changes the shortest length, or whether there's a route, between
+    junctions that exist both before and after.
+13. A `divide` followed by a `join` of its new junction gives back the same roads, lengths and trips.
 
 ## Other rules
 - A road between two pages weighs 1, plus 1 for each sampled trip. So roads that nobody sampled
@@ -26,15 +31,29 @@ None.
 - The slow cases that README.md lists are accepted.
 - A junction and its roads must fit on one page, and a road past that is refused. A junction takes
   12 bytes, a road out 20 and a road in 8, so a page of 4096 bytes allows 145 two-way roads.
+  A release is judged only by its finished map. Its refusal names the lowest such id, and no line.
 - A road may have length 0, or lead back to its own junction.
 - Removing a junction's last road leaves the junction, though `export` doesn't list it.
 - Setting a road's length keeps its trips. No edit sends earlier samples along another route.
 - If an import lists a road twice, the later line sets its length.
-- In the input of `import` and `sample`, a line ends at LF, CR LF or CR alone, in any mix. Blank
-  lines are skipped, and `#` starts a comment that any ending closes. Line numbers count them all.
+- In the input of `import`, `sample` and `apply`, a line ends at LF, CR LF or CR alone, in any mix.
+  Blank lines are skipped, and `#` starts a comment that any ending closes. Line numbers count them
+  all.
 - One bad line, unknown junction or overflowing count refuses a whole import or sample. A sample
   with no route isn't an error, and its trips are reported apart.
 - `remove-road --both-ways` is refused unless both roads exist.
+- A release's lines take effect in order. The first malformed line exits with 2, ahead of any
+  refusal, and otherwise the first refused line exits with 1. A DISTANCE of 2^32 or more is malformed.
+- A road that a release removes and adds again starts with 0 trips. The report only compares the map
+  before with the map after, by ids and lengths, so that road counts only if its length differs.
+- `divide` also divides a road back, in proportion, with the part from NEW to FROM rounded down (0 if
+  the forward length is 0). Each part has all of its road's trips. It's refused if the road is
+  missing, FROM is TO, NEW exists or DISTANCE is above the length, and gives the first such reason.
+- `join` takes a junction whose only roads are from A and to B, or those and both roads back, where
+  all three differ. Each new road has the sum of two lengths and the smaller of their trips. It's
+  refused if such a road is there already, or would be too long.
+- A release puts each new junction beside a neighbor that it has in the finished map, or beside the
+  nearest id if no roads link it to the rest. One that's removed and made again is placed as new.
 - `forget --keep` rounds each count down.
 - Among routes of equal length, the choice doesn't depend on the pages.
 - `pages searched` counts the pages that Dijkstra's algorithm would look at before it reaches the
