@@ -27,21 +27,28 @@ pub fn parse_road(numbers: [u64]) -> ListedRoad? {
   ListedRoad { from, to, length: try u32.of(length) }
 }
 
-// Reads standard input if there's no file.
 pub fn read_items<T: Owned>(file: Path?, expected: Str, parse: fn([u64]) -> T?) -> List<T> {
-  var items = List<T>(), line_number = 0
+  var items = List<T>()
+  each_line(file, (line_number, line) => {
+    numbers = numbers_in(line) else fail InputError.bad_line(line_number, expected)
+    if numbers.is_empty() { return }
+    items.push(parse(numbers) else fail InputError.bad_line(line_number, expected))
+  })
+
+  items
+}
+
+// Passes on each line with its number. Reads standard input if there's no file.
+pub fn each_line(file: Path?, visit: fn(Int, [u8]) fails InputError) {
+  var line_number = 0
   io.reader_or_stdin(file).each_line(
     up_to_lf => for line in up_to_lf.split('\r') {
       line_number += 1
-      numbers = numbers_in(line) else fail InputError.bad_line(line_number, expected)
-      if numbers.is_empty() { continue }
-      items.push(parse(numbers) else fail InputError.bad_line(line_number, expected))
+      visit(line_number, line)
     }
   ) catch io.Error(e) {
     fail InputError.unreadable("{e}")
   }
-
-  items
 }
 
 pub fn numbers_in(line: [u8]) -> List<u64>? {
