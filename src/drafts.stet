@@ -1,0 +1,77 @@
+// A part of the map as a release's lines leave it. It has no pages, so a junction may have any
+// number of roads.
+import ./junctions { Junction, JunctionId, junction_bytes, road_bytes, source_bytes }
+import ./network { Refusal }
+import ./page_file { Damage }
+import ./release_lines { Change }
+
+// A road, apart from its ends.
+pub data Stretch { length: u32, trips: u32 = 0 }
+
+// A junction's roads out, by where they lead, and the junctions with a road to it.
+pub data Links { roads: Map<JunctionId, Stretch> = Map(), sources: Set<JunctionId> = Set() }
+
+pub data Draft { junctions: Map<JunctionId, Links> = Map() }
+
+pub fn Links.of(junction: Junction) -> Links {
+  Links {
+    roads: Map.of(
+      junction.roads,
+      road => (road.to, Stretch { length: road.length, trips: road.trips }),
+    ),
+    sources: Set.of(junction.sources),
+  }
+}
+
+pub fn Links.bytes(self) -> Int {
+  junction_bytes + road_bytes * @roads.size + source_bytes * @sources.size
+}
+
+pub fn Draft.road(self, from: JunctionId, to: JunctionId) -> Stretch? {
+  (try @junctions.get(from)).roads.get(to)
+}
+
+// The draft needs each of the map's junctions that the change names, and the neighbors of one that
+// it removes.
+pub fn Draft.apply(edit self, change: Change) {
+  match change {
+    :add_road(from, to, length) => @set_length(from, to, length)
+    :remove_road(from, to) => @remove_road(from, to)
+    :remove_junction(id) => @remove_junction(id)
+  }
+}
+
+fn Draft.set_length(edit self, from: JunctionId, to: JunctionId, length: u32) {
+  @link(from, to, Stretch { length, trips: @road(from, to)?.trips else 0 })
+}
+
+fn Draft.remove_road(edit self, from: JunctionId, to: JunctionId) {
+  if not @junctions.has(from) { fail Refusal.no_junction(from) }
+  if @road(from, to) is none { fail Refusal.no_road(from, to) }
+  _ = @unlink(from, to)
+}
+
+fn Draft.remove_junction(edit self, id: JunctionId) {
+  if not @junctions.has(id) { fail Refusal.no_junction(id) }
+  for to in @junctions[id].roads.keys() { _ = @unlink(id, to) }
+  for from in @junctions[id].sources.keys() { _ = @unlink(from, id) }
+  @junctions.swap_remove(id)
+}
+
+// Adds or replaces a road, and adds any end of it that's new.
+fn Draft.link(edit self, from: JunctionId, to: JunctionId, stretch: Stretch) {
+  @junctions.get_or_insert(from, Links {}).roads[to] = stretch
+  @junctions.get_or_insert(to, Links {}).sources.add(from)
+}
+
+// Removes a road that one of its ends is known to have.
+fn Draft.unlink(edit self, from: JunctionId, to: JunctionId) -> Stretch {
+  edit end = @junctions.get(to) else fail broken_road(from, to)
+  end.sources.swap_remove(from)
+  edit start = @junctions.get(from) else fail broken_road(from, to)
+  start.roads.swap_remove(to) else fail broken_road(from, to)
+}
+
+fn broken_road(from: JunctionId, to: JunctionId) -> Damage {
+  Damage { detail: "the two ends of the road from {from} to {to} disagree about it" }
+}

@@ -1,0 +1,57 @@
+// A release's lines on a plain list of roads, from the ticket's words, and generated lines to try.
+import random
+import ./network { Refusal }
+import ./release_lines { Change }
+
+pub data PlainRoad { from: u64, to: u64, length: Int, trips: Int = 0 }
+pub data PlainMap { ids: Set<u64> = Set(), roads: List<PlainRoad> = [] }
+
+pub fn PlainMap.road(self, from: u64, to: u64) -> PlainRoad? {
+  @roads.first_where(road => road.from == from and road.to == to)
+}
+
+// Two maps are the same if this makes them equal.
+pub fn PlainMap.sorted(self) -> PlainMap {
+  PlainMap { ids: @ids, roads: @roads.sorted_by(road => (road.from, road.to)) }
+}
+
+fn PlainMap.drop_road(edit self, from: u64, to: u64) {
+  @roads.retain(road => road.from != from or road.to != to)
+}
+
+// A refused change leaves the map as it was.
+pub fn PlainMap.apply(edit self, change: Change) -> Refusal? {
+  match change {
+    :add_road(from, to, length) => {
+      trips = @road(from, to)?.trips else 0
+      @drop_road(from, to)
+      @roads.push(PlainRoad { from, to, length, trips })
+      @ids.extend([from, to])
+    }
+    :remove_road(from, to) => {
+      if not @ids.has(from) { return :no_junction(from) }
+      if @road(from, to) is none { return :no_road(from, to) }
+      @drop_road(from, to)
+    }
+    :remove_junction(id) => {
+      if not @ids.swap_remove(id) { return :no_junction(id) }
+      @roads.retain(road => road.from != id and road.to != id)
+    }
+  }
+
+  none
+}
+
+// Most of these name a road that's there, so few are refused. Ids are below `id_count`.
+pub fn PlainMap.any_change(self, edit rng: random.Rng, id_count: Size) -> Change {
+  (id, other) = (u64(rng.below(id_count)), u64(rng.below(id_count)))
+  length = [0, 1, u32(rng.below(200)), u32(rng.below(200)), u32.max_value()][rng.below(5)]
+  road = @roads.get(rng.below(@roads.size + 2)) else PlainRoad { from: id, to: other, length }
+  match rng.below(8) {
+    0..=2 => :add_road(id, other, length)
+    3 => :add_road(road.from, road.to, length)
+    4..=5 => :add_road(road.to, road.from, length)
+    6 => :remove_road(road.from, road.to)
+    else => :remove_junction(id)
+  }
+}
