@@ -8,6 +8,8 @@ import ./loading
 import ./moves { Moves }
 import ./network { Refusal }
 import ./pool { Pool }
+import ./release_lines { Line }
+import ./releases
 import ./reorganization { Outcome }
 import ./road_lists { RoadList }
 import ./routes
@@ -40,6 +42,18 @@ pub fn remove_junction(edit pages: Pool, id: JunctionId) -> Text {
 pub fn import_roads(edit pages: Pool, take list: RoadList) -> (Text, Import) {
   report = "imported {list.roads.size.with_noun("road", "roads")}\n"
   (report, loading.add_all(edit pages, list))
+}
+
+pub fn apply(edit pages: Pool, lines: [Line]) -> Text {
+  difference = releases.apply(edit pages, lines)
+  """
+    junctions added: {difference.junctions_added}
+    junctions removed: {difference.junctions_removed}
+    roads added: {difference.roads_added}
+    roads removed: {difference.roads_removed}
+    lengths changed: {difference.lengths_changed}
+
+    """
 }
 
 // The roads are sorted, so that the text depends on the map alone, and not on its pages.

@@ -1,6 +1,7 @@
 // A part of the map as a release's lines leave it. It has no pages, so a junction may have any
 // number of roads.
 import ./junctions { Junction, JunctionId, junction_bytes, road_bytes, source_bytes }
+import ./listings { ListedRoad }
 import ./network { Refusal }
 import ./page_file { Damage }
 import ./release_lines { Change }
@@ -29,6 +30,31 @@ pub fn Links.bytes(self) -> Int {
 
 pub fn Draft.road(self, from: JunctionId, to: JunctionId) -> Stretch? {
   (try @junctions.get(from)).roads.get(to)
+}
+
+pub fn Draft.neighbors_of(self, id: JunctionId) -> List<JunctionId> {
+  links = @junctions.get(id) else return []
+  links.roads.keys() + links.sources.keys()
+}
+
+pub fn Draft.roads_where(
+  self,
+  is_wanted: fn(JunctionId, JunctionId, Stretch) -> Bool,
+) -> List<ListedRoad> {
+  var found = List<ListedRoad>()
+  for from, links in @junctions {
+    for to, stretch in links.roads {
+      if is_wanted(from, to, stretch) {
+        found.push(ListedRoad { from, to, length: stretch.length })
+      }
+    }
+  }
+
+  found
+}
+
+pub fn Draft.roads_missing_from(self, other: Draft) -> List<ListedRoad> {
+  @roads_where((from, to, _) => other.road(from, to) is none)
 }
 
 // The draft needs each of the map's junctions that the change names, and the neighbors of one that

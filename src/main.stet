@@ -10,6 +10,8 @@ import ./listings { InputError }
 import ./network { Refusal }
 import ./page_file { Commit, Damage, FolderProblem, PageSize }
 import ./pool { Pool, Rewrite }
+import ./release_lines
+import ./releases { RefusedLine }
 import ./road_lists { RoadList }
 import ./traffic { Percent }
 
@@ -24,6 +26,7 @@ type Command =
   | remove_junction(junction: JunctionId)  // remove a junction and its roads
   | import(file: cli.File?)  // add roads from lines of FROM TO LENGTH
   | export  // print every road in that form
+  | apply(file: cli.File?, Applying)  // apply the lines of a map release, as one change
   | show(junction: JunctionId)  // print a junction's page and roads
   | route(from: JunctionId, to: JunctionId)  // find a shortest route
   | sample(file: cli.File?)  // count the routes for lines of FROM TO [TRIPS]
@@ -38,6 +41,10 @@ data Creation {
 
 data Directions {
   both_ways: Bool,  // do the same for the road back
+}
+
+data Applying {
+  dry_run: Bool,  // only print what it would change
 }
 
 data Forgetting {
@@ -61,6 +68,8 @@ claim never uses files except [
 const refused: u8 = 1
 const bad_input: u8 = 2
 const store_failed: u8 = 3
+
+const dry_run_note = "dry run: nothing changed\n"
 
 fn run(store: Path, command: Command) -> Text {
   // A command's change is one commit, which is what makes it whole or absent.
@@ -86,6 +95,14 @@ fn run(store: Path, command: Command) -> Text {
       )
     }
     :export => inspect(store, (edit pages) => commands.export_roads(pages))
+    :apply(file, how) => {
+      lines = release_lines.read(file?.path())
+      if how.dry_run {
+        inspect(store, (edit pages) => commands.apply(edit pages, lines)) + dry_run_note
+      } else {
+        change(store, (edit pages) => commands.apply(edit pages, lines))
+      }
+    }
     :show(id) => inspect(store, (edit pages) => commands.show(edit pages, id))
     :route(from, to) => inspect(store, (edit pages) => commands.route(edit pages, from, to))
     :sample(file) => {
@@ -95,8 +112,7 @@ fn run(store: Path, command: Command) -> Text {
     :forget(forgetting) =>
       change(store, (edit pages) => commands.forget(edit pages, forgetting.keep))
     :reorganize(how) if how.dry_run => {
-      inspect(store, (edit pages) => commands.reorganize(edit pages).0)
-        + "dry run: nothing changed\n"
+      inspect(store, (edit pages) => commands.reorganize(edit pages).0) + dry_run_note
     }
     :reorganize(_) => rewrite(store, (edit pages) => commands.reorganize(edit pages))
     :stats => inspect(store, (edit pages) => commands.stats(pages))
@@ -152,6 +168,7 @@ fn main() -> u8 {
   output = run(options.store.path(), options.command) catch e {
     return match e {
       Refusal(refusal) => report(refused, explain(refusal))
+      RefusedLine(line) => report(refused, "line {line.number}: {explain(line.reason)}")
       FolderProblem(:store_exists) => report(refused, "{name} already holds a store")
       FolderProblem(:no_store) => report(bad_input, "{name} holds no store")
       FolderProblem(:foreign_journal) => report(

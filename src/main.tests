@@ -194,6 +194,75 @@ test "a missing or damaged store is reported" with scenarios {
   })
 }
 
+// Junctions added and removed, roads added and removed, and lengths changed.
+fn release_report(counts: [Int; 5]) -> Text {
+  "junctions added: {counts[0]}\njunctions removed: {counts[1]}\n"
+    + "roads added: {counts[2]}\nroads removed: {counts[3]}\nlengths changed: {counts[4]}\n"
+}
+
+// A dry run has to give the same report first, and save nothing.
+fn expect_release(lines: Str, counts: [Int; 5]) {
+  before = saved("pages")
+  expect output_of("apply --dry-run", lines)
+    == release_report(counts) + "dry run: nothing changed\n"
+  expect saved("pages") == before and read_file_bytes("map/journal") is none
+  expect output_of("apply", lines) == release_report(counts) and output_of("check") == "ok\n"
+}
+
+fn expect_release_error(lines: Str, exit_code: Int, message: Str) {
+  for command in ["apply --dry-run", "apply"] { expect_error(command, exit_code, message, lines) }
+}
+
+test "a release reports how the map differs, and not what its lines did" with scenarios {
+  with_store(() => {
+    expect_release("", [0, 0, 0, 0, 0])
+    expect_release("add-road 1 2 5\nadd-road 2 2 1\nadd-road 3 4 1\nremove-road 3 4", [
+      4, 0, 2, 0, 0,
+    ])
+    expect output_of("show 4") == "junction 4 on page 3\n"
+    expect_release("remove-junction 2\nadd-road 1 2 6\nremove-junction 3", [0, 1, 0, 1, 1])
+    expect output_of("export") == "1 2 6\n"
+
+    before = saved("pages")
+    expect_release("add-road 1 9 1\nadd-road 1 2 7\nremove-junction 9\nadd-road 1 2 6", [
+      0, 0, 0, 0, 0,
+    ])
+    expect saved("pages") == before
+
+    street = List.filled_by(1000, at => "add-road {at + 10} {at + 11} 1\n")
+    expect_release(street.join(""), [1001, 0, 1000, 0, 0])
+  })
+}
+
+test "a release stops at its first malformed line, or else its first refused one" with scenarios {
+  with_store(() => {
+    lines = "add-road 1 2 5\n\nremove-road 2 1\nremove-junction 3\n"
+    expect_release_error(lines, 1, "line 3: there is no road from 2 to 1")
+    expect_release_error(lines + "remove-road 1\nx", 2, "line 5: expected remove-road FROM TO")
+    expect_release_error("remove-road 1 2", 1, "line 1: there is no junction 1")
+    expect_error("apply missing", 2, "\"missing\": no such file or folder")
+  })
+}
+
+test "only a release's finished map has to fit its pages" with scenarios {
+  with_store(() => {
+    for hub in [50, 0] {
+      spokes = List.filled_by(17, at => "{hub} {at + 1} 1\n{at + 1} {hub} 1\n")
+      _ = output_of("import", spokes.join(""))
+    }
+
+    too_many = "junction 0 would have more roads than fit on a page"
+    expect_release_error("add-road 0 18 5", 1, too_many)
+    expect_release_error("add-road 50 18 5\nadd-road 0 18 5", 1, too_many)
+    expect_release_error(
+      "add-road 0 18 5\nremove-junction 19",
+      1,
+      "line 2: there is no junction 19",
+    )
+    expect_release("add-road 0 18 5\nremove-junction 1", [1, 1, 1, 4, 0])
+  })
+}
+
 // README's grid of 30 by 30 junctions.
 fn with_grid(scene: fn()) {
   var lines = ""

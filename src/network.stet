@@ -45,25 +45,33 @@ pub fn edit_junction(edit pages: Pool, page: PageNumber, id: JunctionId) -> edit
   list[at]
 }
 
-// Adds a road and any end of it that's new. If the road is there already, only its length changes.
-pub fn set_road(edit pages: Pool, from: JunctionId, to: JunctionId, length: u32) {
+// Adds a road and any end of it that's new. If the road is there already, only its length changes,
+// and its trips if they're given.
+pub fn set_road(
+  edit pages: Pool,
+  from: JunctionId,
+  to: JunctionId,
+  length: u32,
+  trips: u32? = none,
+) {
   add_if_new(edit pages, from, beside: to)
   add_if_new(edit pages, to, beside: from)
   edit start = edit_junction(edit pages, locate(edit pages, from), from)
   if edit start.roads.first_where(road => road.to == to) is some(road) {
     road.length = length
+    road.trips = trips else road.trips
     return
   }
 
   // The far end grows first, since that may move it, and the road has to name its final page.
   grow(edit pages, to, (edit junction) => junction.sources.push(from))
-  page = locate(edit pages, to)
-  grow(edit pages, from, (edit junction) => junction.roads.push(Road { to, page, length }))
+  added = Road { to, page: locate(edit pages, to), length, trips: trips else 0 }
+  grow(edit pages, from, (edit junction) => junction.roads.push(added))
 }
 
 // A junction whose neighbor is new too goes beside the nearest id, rather than on a page of its
 // own.
-fn add_if_new(edit pages: Pool, id: JunctionId, beside: JunctionId) {
+pub fn add_if_new(edit pages: Pool, id: JunctionId, beside: JunctionId) {
   if directory.find(edit pages, id) is not none { return }
 
   page = directory.find(edit pages, beside)

@@ -2,6 +2,7 @@
 import random
 import ./network { Refusal }
 import ./release_lines { Change }
+import ./releases { Difference }
 
 pub data PlainRoad { from: u64, to: u64, length: Int, trips: Int = 0 }
 pub data PlainMap { ids: Set<u64> = Set(), roads: List<PlainRoad> = [] }
@@ -40,6 +41,24 @@ pub fn PlainMap.apply(edit self, change: Change) -> Refusal? {
   }
 
   none
+}
+
+// The lowest id whose roads don't fit on a page of 512 bytes.
+pub fn PlainMap.first_overfull(self) -> u64? {
+  @ids.keys().sorted().first_where(id => {
+    12 + 20 * @roads.count(road => road.from == id) + 8 * @roads.count(road => road.to == id) > 500
+  })
+}
+
+pub fn PlainMap.difference_from(self, before: PlainMap) -> Difference {
+  kept = @roads.filter(road => before.road(road.from, road.to) is not none)
+  Difference {
+    junctions_added: @ids.difference(before.ids).size,
+    junctions_removed: before.ids.difference(@ids).size,
+    roads_added: @roads.size - kept.size,
+    roads_removed: before.roads.size - kept.size,
+    lengths_changed: kept.count(road => before.road(road.from, road.to)?.length != road.length),
+  }
 }
 
 // Most of these name a road that's there, so few are refused. Ids are below `id_count`.
