@@ -64,6 +64,7 @@ pub fn Draft.apply(edit self, change: Change) {
     :add_road(from, to, length) => @set_length(from, to, length)
     :remove_road(from, to) => @remove_road(from, to)
     :remove_junction(id) => @remove_junction(id)
+    :divide(from, to, middle, distance) => @divide(from, to, middle, distance)
   }
 }
 
@@ -82,6 +83,37 @@ fn Draft.remove_junction(edit self, id: JunctionId) {
   for to in @junctions[id].roads.keys() { _ = @unlink(id, to) }
   for from in @junctions[id].sources.keys() { _ = @unlink(from, id) }
   @junctions.swap_remove(id)
+}
+
+fn Draft.divide(edit self, from: JunctionId, to: JunctionId, middle: JunctionId, distance: u32) {
+  forward = @road(from, to) else fail Refusal.no_road(from, to)
+  if from == to { fail Refusal.road_is_loop(from) }
+  if @junctions.has(middle) { fail Refusal.junction_exists(middle) }
+  if distance > forward.length { fail Refusal.road_too_short(from, to, forward.length) }
+
+  @divide_one_way(from, to, middle, distance)
+  if @road(to, from) is some(back) {
+    @divide_one_way(to, from, middle, back.length - share_of(back.length, distance, forward.length))
+  }
+}
+
+// The product may be too large for an Int.
+fn share_of(length: u32, part: u32, whole: u32) -> u32 {
+  require part <= whole
+
+  if whole == 0 { 0 } else { u32(u64(length) * u64(part) / u64(whole)) }
+}
+
+fn Draft.divide_one_way(
+  edit self,
+  from: JunctionId,
+  to: JunctionId,
+  middle: JunctionId,
+  distance: u32,
+) {
+  whole = @unlink(from, to)
+  @link(from, middle, Stretch { ..whole, length: distance })
+  @link(middle, to, Stretch { ..whole, length: whole.length - distance })
 }
 
 // Adds or replaces a road, and adds any end of it that's new.

@@ -52,3 +52,22 @@ test "a road that has lost an end is damage" {
   draft.junctions.swap_remove(each(1, 3))
   expect draft.apply(:remove_junction(2)) fails Damage { .. }
 }
+
+test "a road back is divided in proportion, and each part has all of its road's trips" {
+  most = u32.max_value()
+  (forward, back, distance, near): (u32, u32, u32, u32) = each(
+    (100, 105, 30, 31),
+    (100, 105, 0, 0),
+    (100, 105, 100, 105),
+    (0, 9, 0, 0),
+    (most, most - 1, most - 1, most - 2),
+  )
+  var draft = draft_of([(1, 2, forward, 10), (2, 1, back, 3)])
+  draft.apply(:divide(1, 2, 9, distance))
+  expect draft.plain().roads == [
+    PlainRoad { from: 1, to: 9, length: distance, trips: 10 },
+    PlainRoad { from: 2, to: 9, length: back - near, trips: 3 },
+    PlainRoad { from: 9, to: 1, length: near, trips: 3 },
+    PlainRoad { from: 9, to: 2, length: forward - distance, trips: 10 },
+  ]
+}

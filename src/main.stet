@@ -155,6 +155,9 @@ fn explain(refusal: Refusal) -> Text {
     :no_route(from, to) => "there is no route from {from} to {to}"
     :too_many_roads(id) => "junction {id} would have more roads than fit on a page"
     :too_many_trips(from, to) => "the road from {from} to {to} can't count so many trips"
+    :road_is_loop(id) => "the road from {id} to itself can't be divided"
+    :junction_exists(id) => "there is already a junction {id}"
+    :road_too_short(from, to, length) => "the road from {from} to {to} only has length {length}"
   }
 }
 

@@ -244,6 +244,27 @@ test "a release stops at its first malformed line, or else its first refused one
   })
 }
 
+test "a divide needs a long enough road between two junctions, and a new id" with scenarios {
+  with_store(() => {
+    _ = output_of("import", "1 2 10\n3 3 10\n")
+    expect_release_error("divide 2 1 9 5", 1, "line 1: there is no road from 2 to 1")
+    expect_release_error("divide 3 3 9 5", 1, "line 1: the road from 3 to itself can't be divided")
+    expect_release_error("divide 1 2 3 5", 1, "line 1: there is already a junction 3")
+    expect_release_error("divide 1 2 9 11", 1, "line 1: the road from 1 to 2 only has length 10")
+    expect_release("remove-junction 3\ndivide 1 2 3 10", [0, 0, 2, 2, 0])
+    expect output_of("export") == "1 3 10\n3 2 0\n"
+  })
+}
+
+test "a street of the grid keeps its length and trips when it's divided" with scenarios {
+  with_grid(() => {
+    _ = output_of("sample", "0 29 10")
+    expect_release("divide 14 15 900 40", [1, 0, 4, 2, 0])
+    expect output_of("route 0 29").starts_with("length: 2900\n")
+    expect output_of("show 900").contains("length 60, trips 10\n")
+  })
+}
+
 test "only a release's finished map has to fit its pages" with scenarios {
   with_store(() => {
     for hub in [50, 0] {

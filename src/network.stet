@@ -14,6 +14,9 @@ pub type Refusal =
   | no_route(from: JunctionId, to: JunctionId)
   | too_many_roads(id: JunctionId)
   | too_many_trips(from: JunctionId, to: JunctionId)
+  | road_is_loop(id: JunctionId)
+  | junction_exists(id: JunctionId)
+  | road_too_short(from: JunctionId, to: JunctionId, length: u32)
 
 pub fn locate(edit pages: Pool, id: JunctionId) -> PageNumber {
   directory.find(edit pages, id) else fail Refusal.no_junction(id)

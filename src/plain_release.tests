@@ -38,6 +38,29 @@ pub fn PlainMap.apply(edit self, change: Change) -> Refusal? {
       if not @ids.swap_remove(id) { return :no_junction(id) }
       @roads.retain(road => road.from != id and road.to != id)
     }
+    :divide(from, to, middle, distance) => {
+      forward = @road(from, to) else return :no_road(from, to)
+      if from == to { return :road_is_loop(from) }
+      if @ids.has(middle) { return :junction_exists(middle) }
+      if distance > forward.length { return :road_too_short(from, to, u32(forward.length)) }
+
+      @ids.add(middle)
+      @roads.push(PlainRoad { ..forward, to: middle, length: distance })
+      @roads.push(PlainRoad { ..forward, from: middle, length: forward.length - distance })
+      if @road(to, from) is some(back) {
+        near = if forward.length == 0 {
+          0
+        } else {
+          Int(i128(back.length) * distance / forward.length)
+        }
+
+        @roads.push(PlainRoad { ..back, from: middle, length: near })
+        @roads.push(PlainRoad { ..back, to: middle, length: back.length - near })
+      }
+
+      @drop_road(from, to)
+      @drop_road(to, from)
+    }
   }
 
   none
@@ -66,11 +89,12 @@ pub fn PlainMap.any_change(self, edit rng: random.Rng, id_count: Size) -> Change
   (id, other) = (u64(rng.below(id_count)), u64(rng.below(id_count)))
   length = [0, 1, u32(rng.below(200)), u32(rng.below(200)), u32.max_value()][rng.below(5)]
   road = @roads.get(rng.below(@roads.size + 2)) else PlainRoad { from: id, to: other, length }
-  match rng.below(8) {
+  match rng.below(11) {
     0..=2 => :add_road(id, other, length)
     3 => :add_road(road.from, road.to, length)
     4..=5 => :add_road(road.to, road.from, length)
     6 => :remove_road(road.from, road.to)
+    7..=9 => :divide(road.from, road.to, id, u32.of(rng.below(road.length + 2)) else length)
     else => :remove_junction(id)
   }
 }

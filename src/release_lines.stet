@@ -6,6 +6,7 @@ pub type Change =
   | add_road(from: JunctionId, to: JunctionId, length: u32)
   | remove_road(from: JunctionId, to: JunctionId)
   | remove_junction(id: JunctionId)
+  | divide(from: JunctionId, to: JunctionId, middle: JunctionId, distance: u32)
 
 pub data Line { number: Int, change: Change }
 
@@ -28,6 +29,7 @@ fn parse(word: [u8], rest: [u8]) -> Change? {
     ("add-road", [from, to, length]) => :add_road(from, to, try u32.of(length))
     ("remove-road", [from, to]) => :remove_road(from, to)
     ("remove-junction", [id]) => :remove_junction(id)
+    ("divide", [from, to, middle, distance]) => :divide(from, to, middle, try u32.of(distance))
     else => none
   }
 }
@@ -36,5 +38,6 @@ table form_of(word: [u8]) -> Str {
   "add-road"        => "add-road FROM TO LENGTH"
   "remove-road"     => "remove-road FROM TO"
   "remove-junction" => "remove-junction ID"
-  else              => "add-road, remove-road or remove-junction"
+  "divide"          => "divide FROM TO NEW DISTANCE"
+  else              => "add-road, remove-road, remove-junction or divide"
 }

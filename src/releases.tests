@@ -3,6 +3,7 @@ import system { FakeDisk }
 import ./audit
 import ./model { new_pool }
 import ./plain_release { PlainMap, PlainRoad }
+import ./survey
 
 with Fs, Disk, FileInfo, FileControl = FakeDisk.new()
 
@@ -105,4 +106,21 @@ test "a junction that's made again goes beside its new neighbor" {
   expect network.locate(edit pages, 20) != network.locate(edit pages, 0)
   _ = apply(edit pages, numbered([:remove_junction(20), :add_road(20, 0, 1)]))
   expect network.locate(edit pages, 20) == network.locate(edit pages, 0)
+}
+
+test "a lone divide that splits no page leaves the crossings as they were" {
+  expect street_and_hub().commit() is :finished
+  var stored = pool.open("store", :reading), crossings_divided = 0
+  before = survey.of_store(stored).crossings
+  for PlainRoad { from, to, .. } in map_in(edit stored).roads {
+    var pages = pool.open("store", :reading)
+    _ = apply(edit pages, numbered([:divide(from, to, 100, 5)]))
+    after = survey.of_store(pages).crossings
+    if after.pages > before.pages { continue }
+
+    expect after == before
+    crossings_divided += Int(network.locate(edit pages, from) != network.locate(edit pages, to))
+  }
+
+  expect crossings_divided > 0
 }
