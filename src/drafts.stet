@@ -65,6 +65,7 @@ pub fn Draft.apply(edit self, change: Change) {
     :remove_road(from, to) => @remove_road(from, to)
     :remove_junction(id) => @remove_junction(id)
     :divide(from, to, middle, distance) => @divide(from, to, middle, distance)
+    :join(id) => @join(id)
   }
 }
 
@@ -114,6 +115,41 @@ fn Draft.divide_one_way(
   whole = @unlink(from, to)
   @link(from, middle, Stretch { ..whole, length: distance })
   @link(middle, to, Stretch { ..whole, length: whole.length - distance })
+}
+
+fn Draft.join(edit self, id: JunctionId) {
+  links = @junctions.get(id) else fail Refusal.no_junction(id)
+  (from, to) = links.street_ends(id) else fail Refusal.not_along_street(id)
+  forward = @joined_road(from, id, to)
+  if links.roads.has(from) { @bypass(to, id, from, @joined_road(to, id, from)) }
+  @bypass(from, id, to, forward)
+  @junctions.swap_remove(id)
+}
+
+// Returns the junctions before and after this one, if it only lies along a street.
+fn Links.street_ends(self, id: JunctionId) -> (JunctionId, JunctionId)? {
+  if @roads.has(id) or @sources.has(id) { return none }
+
+  match (@sources.keys()[..], @roads.keys()[..]) {
+    ([from], [to]) if from != to => (from, to)
+    ([a, b], [_, _]) if @roads.has(a) and @roads.has(b) => (min(a, b), max(a, b))
+    else => none
+  }
+}
+
+fn Draft.joined_road(self, from: JunctionId, middle: JunctionId, to: JunctionId) -> Stretch {
+  first = @road(from, middle) else fail broken_road(from, middle)
+  second = @road(middle, to) else fail broken_road(middle, to)
+  if @road(from, to) is not none { fail Refusal.road_exists(from, to) }
+
+  length = first.length.checked_add(second.length) else fail Refusal.road_too_long(from, to)
+  Stretch { length, trips: min(first.trips, second.trips) }
+}
+
+fn Draft.bypass(edit self, from: JunctionId, middle: JunctionId, to: JunctionId, whole: Stretch) {
+  _ = @unlink(from, middle)
+  _ = @unlink(middle, to)
+  @link(from, to, whole)
 }
 
 // Adds or replaces a road, and adds any end of it that's new.

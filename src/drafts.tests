@@ -1,4 +1,5 @@
 import random
+import ./model { Model }
 import ./plain_release { PlainMap, PlainRoad }
 
 // Also expects both ends of each road to have it.
@@ -70,4 +71,53 @@ test "a road back is divided in proportion, and each part has all of its road's 
     PlainRoad { from: 9, to: 1, length: near, trips: 3 },
     PlainRoad { from: 9, to: 2, length: forward - distance, trips: 10 },
   ]
+}
+
+test "a join agrees with the plain list, whichever roads the junction has" {
+  ends: [(Id, Id); 9] = [(0, 0), (0, 1), (1, 0), (0, 2), (2, 0), (0, 3), (3, 0), (1, 2), (2, 1)]
+  var joined = 0
+  for choice in 0..1 << ends.size {
+    var draft = Draft {}
+    for at, (from, to) in ends {
+      if (choice >> at) & 1 == 1 {
+        draft.link(from, to, Stretch { length: 1 << at, trips: u32(at) })
+      }
+    }
+
+    var expected = draft.plain()
+    refusal = draft.refusal_of(:join(0))
+    expect refusal == expected.apply(:join(0)) and draft.plain() == expected.sorted()
+    joined += Int(refusal is none)
+  }
+
+  expect joined == 29
+}
+
+// The shortest length between each two junctions that have a route, apart from `skipped`.
+fn Draft.distances(self, skipped: u64) -> Map<(u64, u64), Int> {
+  map = @plain()
+  lengths = Map.of(map.roads, road => ((road.from, road.to), u32(road.length)))
+  var found = Map<(u64, u64), Int>()
+  for from in map.ids {
+    for to, distance in (Model { ids: map.ids, lengths }).distances(from) {
+      if from != skipped and to != skipped { found[(from, to)] = distance }
+    }
+  }
+
+  found
+}
+
+test "no divide changes a shortest length, and a join undoes it" (
+  roads: List<(Id, Id, u32, u32)>,
+  at: u8,
+  distance: u32,
+) {
+  before = draft_of(roads + [(0, 1, distance, 5)])
+  streets = before.plain().roads.filter(road => road.from != road.to)
+  road = streets[Int(at) % streets.size]
+  var draft = copy before
+  draft.apply(:divide(road.from, road.to, 9, u32(Int(distance) % (road.length + 1))))
+  expect draft.distances(9) == before.distances(9)
+  draft.apply(:join(9))
+  expect draft == before
 }

@@ -158,6 +158,9 @@ fn explain(refusal: Refusal) -> Text {
     :road_is_loop(id) => "the road from {id} to itself can't be divided"
     :junction_exists(id) => "there is already a junction {id}"
     :road_too_short(from, to, length) => "the road from {from} to {to} only has length {length}"
+    :not_along_street(id) => "junction {id} doesn't just lie along a street"
+    :road_exists(from, to) => "there is already a road from {from} to {to}"
+    :road_too_long(from, to) => "the road from {from} to {to} would be too long"
   }
 }
 

@@ -265,6 +265,51 @@ test "a street of the grid keeps its length and trips when it's divided" with sc
   })
 }
 
+test "a join needs a junction along a street, and room for its road" with scenarios {
+  with_store(() => {
+    words = "add-road, remove-road, remove-junction, divide or join"
+    expect_release_error("join 7\nclose 1 2\n", 2, "line 2: expected {words}")
+    expect_release_error("join 7\n", 1, "line 1: there is no junction 7")
+
+    _ = output_of("import", "1 2 4294967290\n2 3 5\n1 3 1\n")
+    expect_release_error("join 1", 1, "line 1: junction 1 doesn't just lie along a street")
+    expect_release_error("join 2", 1, "line 1: there is already a road from 1 to 3")
+    expect_release("remove-road 1 3\nadd-road 3 1 1", [0, 0, 1, 1, 0])
+    too_long = "line 2: the road from 1 to 3 would be too long"
+    expect_release_error("add-road 2 3 6\njoin 2", 1, too_long)
+    expect_release("join 2", [0, 1, 1, 2, 0])
+    expect output_of("export") == "1 3 4294967295\n3 1 1\n"
+  })
+}
+
+test "releases open, close, divide and join roads" with scenarios {
+  scenarios.run(main, autostart: false, () => {
+    expect output_of("create") == ""
+    roads = ["1 2 100", "2 1 105", "2 3 50", "3 4 20", "4 5 7", "7 8 1", "7 8 40"]
+    expect_release(roads.map(road => "add-road {road}\n").join(""), [7, 0, 6, 0, 0])
+    expect output_of("sample", "1 4 10\n2 1 3\n2 3 5\n")
+      == "trips: 18\npage crossings: 0\ntrips with no route: 0\n"
+
+    dead_end = "remove-road 4 5\r\n# 4 is now a dead end\rdivide 1 2 9 30\njoin 4\n"
+    expect_release_error(dead_end, 1, "line 4: junction 4 doesn't just lie along a street")
+    trial = "divide 2 1 9 105\njoin 9\nremove-road 1 2\nadd-road 1 2 90\nremove-road 7 8\n"
+    expect output_of("apply --dry-run", trial)
+      == release_report([0, 0, 0, 1, 1]) + "dry run: nothing changed\n"
+
+    write_file(
+      "release.txt",
+      "divide 1 2 9 30 # a new estate\nadd-road 9 6 8\n\njoin 3\nremove-junction 5\nadd-road 7 8 45\n",
+    )
+    expect output_of("apply release.txt") == release_report([2, 2, 6, 5, 1])
+    expect output_of("show 1")
+      == "junction 1 on page 3\nto 9 on page 3, length 30, trips 10\nfrom 9\n"
+    expect output_of("export") == "1 9 30\n2 4 70\n2 9 74\n7 8 45\n9 1 31\n9 2 70\n9 6 8\n"
+    expect output_of("show 2").contains("to 4 on page 3, length 70, trips 10\n")
+    expect output_of("show 2").contains("to 9 on page 3, length 74, trips 3\n")
+    expect output_of("show 9").contains("to 1 on page 3, length 31, trips 3\n")
+  })
+}
+
 test "only a release's finished map has to fit its pages" with scenarios {
   with_store(() => {
     for hub in [50, 0] {

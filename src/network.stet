@@ -17,6 +17,9 @@ pub type Refusal =
   | road_is_loop(id: JunctionId)
   | junction_exists(id: JunctionId)
   | road_too_short(from: JunctionId, to: JunctionId, length: u32)
+  | not_along_street(id: JunctionId)
+  | road_exists(from: JunctionId, to: JunctionId)
+  | road_too_long(from: JunctionId, to: JunctionId)
 
 pub fn locate(edit pages: Pool, id: JunctionId) -> PageNumber {
   directory.find(edit pages, id) else fail Refusal.no_junction(id)

@@ -61,8 +61,47 @@ pub fn PlainMap.apply(edit self, change: Change) -> Refusal? {
       @drop_road(from, to)
       @drop_road(to, from)
     }
+    :join(id) => return @join(id)
   }
 
+  none
+}
+
+fn PlainMap.join(edit self, id: u64) -> Refusal? {
+  if not @ids.has(id) { return :no_junction(id) }
+
+  // Each way through the junction that doesn't turn back.
+  own = @sorted().roads.filter(road => road.from == id or road.to == id)
+  var ways = List<(PlainRoad, PlainRoad)>()
+  for first in own {
+    for second in own {
+      if first.to == id and second.from == id and Set.of([first.from, id, second.to]).size == 3 {
+        ways.push((first, second))
+      }
+    }
+  }
+
+  way = ways.first() else return :not_along_street(id)
+  (a, b) = (way.0.from, way.1.to)
+  ends = Set.of(own.map(road => (road.from, road.to)))
+  if ends != Set.of([(a, id), (id, b)]) and ends != Set.of([(a, id), (id, b), (b, id), (id, a)]) {
+    return :not_along_street(id)
+  }
+
+  made = ways.map(((first, second)) => PlainRoad {
+    from: first.from,
+    to: second.to,
+    length: first.length + second.length,
+    trips: min(first.trips, second.trips),
+  })
+
+  for road in made {
+    if @road(road.from, road.to) is not none { return :road_exists(road.from, road.to) }
+    if road.length >= 1 << 32 { return :road_too_long(road.from, road.to) }
+  }
+
+  @roads = @roads.filter(road => not own.has(road)) + made
+  @ids.swap_remove(id)
   none
 }
 
@@ -89,12 +128,13 @@ pub fn PlainMap.any_change(self, edit rng: random.Rng, id_count: Size) -> Change
   (id, other) = (u64(rng.below(id_count)), u64(rng.below(id_count)))
   length = [0, 1, u32(rng.below(200)), u32(rng.below(200)), u32.max_value()][rng.below(5)]
   road = @roads.get(rng.below(@roads.size + 2)) else PlainRoad { from: id, to: other, length }
-  match rng.below(11) {
+  match rng.below(14) {
     0..=2 => :add_road(id, other, length)
     3 => :add_road(road.from, road.to, length)
     4..=5 => :add_road(road.to, road.from, length)
     6 => :remove_road(road.from, road.to)
     7..=9 => :divide(road.from, road.to, id, u32.of(rng.below(road.length + 2)) else length)
+    10..=12 => :join(road.to)
     else => :remove_junction(id)
   }
 }

@@ -7,6 +7,7 @@ pub type Change =
   | remove_road(from: JunctionId, to: JunctionId)
   | remove_junction(id: JunctionId)
   | divide(from: JunctionId, to: JunctionId, middle: JunctionId, distance: u32)
+  | join(id: JunctionId)
 
 pub data Line { number: Int, change: Change }
 
@@ -30,6 +31,7 @@ fn parse(word: [u8], rest: [u8]) -> Change? {
     ("remove-road", [from, to]) => :remove_road(from, to)
     ("remove-junction", [id]) => :remove_junction(id)
     ("divide", [from, to, middle, distance]) => :divide(from, to, middle, try u32.of(distance))
+    ("join", [id]) => :join(id)
     else => none
   }
 }
@@ -39,5 +41,6 @@ table form_of(word: [u8]) -> Str {
   "remove-road"     => "remove-road FROM TO"
   "remove-junction" => "remove-junction ID"
   "divide"          => "divide FROM TO NEW DISTANCE"
-  else              => "add-road, remove-road, remove-junction or divide"
+  "join"            => "join ID"
+  else              => "add-road, remove-road, remove-junction, divide or join"
 }

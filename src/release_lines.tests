@@ -44,6 +44,7 @@ test "the first malformed line is named" {
     "remove-junction 18446744073709551616",
     "divide 1 2 3",
     "divide 1 2 3 4294967296",
+    "join 1 2",
   )
   expect lines_of("remove-road 1 2\n\n{line}\nbad") fails InputError.bad_line(3, _)
 }

@@ -50,7 +50,7 @@ fn Release.prepare_for(edit self, edit pages: Pool, change: Change) {
   match change {
     :add_road(from, to, _) | :remove_road(from, to) => @fetch(edit pages, [from, to])
     :divide(from, to, middle, _) => @fetch(edit pages, [from, to, middle])
-    :remove_junction(id) => {
+    :remove_junction(id) | :join(id) => {
       @fetch(edit pages, [id])
       @fetch(edit pages, @after.neighbors_of(id))
       @removed.add(id)
