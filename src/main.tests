@@ -3,6 +3,7 @@ import server/scenarios {
   CommandResult, check_all_or_nothing, check_concurrent, main_host, read_file_bytes, remove_file,
   run_command, start_command, write_file,
 }
+import ./layout
 
 // Runs a test's commands on a machine with an empty store, `map`, whose pages are small.
 fn with_store(scene: fn()) {
@@ -422,6 +423,24 @@ test "a large sample stops at a damaged page that its journeys don't need" with 
   })
 }
 
+test "a small release reads only the pages around it" with scenarios {
+  with_grid(() => {
+    near = [0, 1, 2, 3, 30, 31, 32].map(id => output_of("show {id}").lines()[0].text())
+    var damaged = saved("pages"), count = 0
+    for page in 3..damaged.size / 4096 {
+      content = layout.decode(page_file.payload_in(damaged.chunk(page, 4096)))
+      if content is some(:junctions(_)) and not near.any(line => line.ends_with(" page {page}")) {
+        damaged[4096 * page + 60] ^= 1
+        count += 1
+      }
+    }
+
+    write_file("map/pages", damaged)
+    expect count > 40
+    expect output_of("apply", "join 0\ndivide 1 2 900 40") == release_report([1, 1, 6, 6, 0])
+  })
+}
+
 test "a reader that goes away ends the tool with 141" with scenarios {
   with_store(() => {
     process = start_command("--help")
@@ -440,6 +459,11 @@ fn with_busy_store(scene: fn()) {
     expect not output_of("reorganize --dry-run").contains("saved: 0\n")
     write_file("branch", "5 30 1\n30 31 1\n31 32 1\n32 33 1\n33 34 1\n34 35 1\n35 36 1\n36 20 1\n")
     write_file("journeys", "0 23\n")
+    divides = List.filled_by(6, at => "divide {if at == 0 { 4 } else { 39 + at }} 5 {40 + at} 0\n")
+    write_file(
+      "release",
+      divides.join("") + "join 11\nremove-road 21 20\nadd-road 0 2 1\nremove-junction 1\n",
+    )
     scene()
   })
 }
@@ -456,6 +480,8 @@ test "whichever page is damaged, a command reports it or else gives its usual an
     "reorganize",
     "forget",
     "import branch",
+    "apply release",
+    "apply release --dry-run",
     "remove-junction 5",
   )
   with_busy_store(() => {
@@ -520,6 +546,18 @@ test "whatever fails, an import that splits pages is whole or absent" with scena
   with_busy_store(() => check_all_or_nothing("map import branch", reads: state_reads))
 }
 
+test "whatever fails, a release that splits pages is whole or absent" with scenarios {
+  set_time_limit(120s)
+  with_busy_store(() => {
+    before = saved("pages")
+    _ = output_of("apply release")
+    expect saved("pages").size > before.size
+
+    write_file("map/pages", before)
+    check_all_or_nothing("map apply release", reads: state_reads)
+  })
+}
+
 test "whatever fails, a store's first import is whole or absent" with scenarios {
   set_time_limit(120s)
   with_store(() => {
@@ -556,6 +594,13 @@ test "two commands at once act as if one ran after the other" with scenarios {
   set_time_limit(120s)
   (first, second) = (each(Concurrent.all), each(Concurrent.all))
   with_busy_store(() => check_concurrent(first.arguments, second.arguments, reads: state_reads))
+}
+
+test "no command sees a part of a release" with scenarios {
+  set_time_limit(120s)
+  other =
+    each("map export", "map sample journeys", "map apply release", "map apply release --dry-run")
+  with_busy_store(() => check_concurrent("map apply release", other, reads: state_reads))
 }
 
 test "only one of two commands at once creates the store" with scenarios {
