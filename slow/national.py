@@ -1,5 +1,6 @@
 #!/usr/bin/env python3
-# Times a national map: an import, a sample, a reorganization, 500 routes and 200 edits.
+# Times a national map: an import, a sample, a reorganization, 500 routes, 200 edits and a release of
+# 100,000 lines.
 #
 #     slow/national.py FOLDER PROGRAM... [--side 1000]
 #
@@ -13,6 +14,9 @@ import shutil
 import subprocess
 import sys
 import time
+
+sys.path.append(os.path.join(os.path.dirname(os.path.abspath(__file__)), "..", "test"))
+from plain_map import Map
 
 
 def make_inputs(side):
@@ -59,7 +63,13 @@ def make_inputs(side):
 
     journeys = [journey() for _ in range(2000)]
     routes = [("route", *journey()) for _ in range(500)]
-    for name, rows in (("roads", roads), ("journeys", journeys), ("routes", routes), ("edits", edits)):
+    edited = Map(roads)
+    for edit in edits:
+        edited.apply(*edit)
+    release = edited.mixed_release(100_000)
+
+    inputs = {"roads": roads, "journeys": journeys, "routes": routes, "edits": edits, "release": release}
+    for name, rows in inputs.items():
         with open(name, "w") as file:
             file.writelines(" ".join(map(str, row)) + "\n" for row in rows)
 
@@ -94,7 +104,7 @@ if not programs:
     sys.exit()
 
 # A child's peak memory starts at its parent's, so another process makes the inputs.
-if not os.path.exists(options.folder + "/edits"):
+if not os.path.exists(options.folder + "/release"):
     subprocess.run([sys.executable, __file__, options.folder, "--side", str(options.side)], check=True)
 os.chdir(options.folder)
 
@@ -104,6 +114,7 @@ stages = {
     "reorganize": [["reorganize"]],
     "routes": [line.split() for line in open("routes")],
     "edits": [line.split() for line in open("edits")],
+    "release": [["apply", "release"]],
 }
 
 expected = {}
