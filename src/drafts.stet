@@ -1,5 +1,7 @@
 // A part of the map as a release's lines leave it. It has no pages, so a junction may have any
 // number of roads.
+part drafts/streets
+
 import ./junctions { Junction, JunctionId, junction_bytes, road_bytes, source_bytes }
 import ./listings { ListedRoad }
 import ./network { Refusal }
@@ -87,6 +89,12 @@ fn Draft.remove_junction(edit self, id: JunctionId) {
 }
 
 fn Draft.divide(edit self, from: JunctionId, to: JunctionId, middle: JunctionId, distance: u32) {
+  claim if succeeds and (old self).knows_roads_to(middle) {
+    is_bypassed(old self, self, middle) and @knows_roads_to(middle)
+  }
+
+  claim if succeeds { has_one_more(old self, self, middle) }
+
   forward = @road(from, to) else fail Refusal.no_road(from, to)
   if from == to { fail Refusal.road_is_loop(from) }
   if @junctions.has(middle) { fail Refusal.junction_exists(middle) }
@@ -96,11 +104,30 @@ fn Draft.divide(edit self, from: JunctionId, to: JunctionId, middle: JunctionId,
   if @road(to, from) is some(back) {
     @divide_one_way(to, from, middle, back.length - share_of(back.length, distance, forward.length))
   }
+
+  prove @road(middle, middle) == (old self).road(middle, middle)
+  prove every a: JunctionId { (old self).road(middle, a) is none }
+  prove if (old self).knows_roads_to(middle) {
+    every a: JunctionId { (old self).road(a, middle) is none }
+  }
+
+  prove if (old self).knows_roads_to(middle) {
+    is_bypassed_between(old self, self, from, middle, to)
+  }
+
+  prove if (old self).knows_roads_to(middle) {
+    is_bypassed_between(old self, self, to, middle, from)
+  }
 }
 
 // The product may be too large for an Int.
 fn share_of(length: u32, part: u32, whole: u32) -> u32 {
   require part <= whole
+  claim if whole == 0 {
+    result == 0
+  } else {
+    result * whole <= length * part < (result + 1) * whole
+  }
 
   if whole == 0 { 0 } else { u32(u64(length) * u64(part) / u64(whole)) }
 }
@@ -112,12 +139,28 @@ fn Draft.divide_one_way(
   middle: JunctionId,
   distance: u32,
 ) {
+  require from != to, from != middle, middle != to
+  claim if succeeds { keeps_other_ways(old self, self, from, middle, to) }
+  claim if succeeds {
+    (old self).road(from, to) is some(road)
+      and @road(from, to) is none
+      and @road(from, middle) == Stretch { length: distance, trips: road.trips }
+      and @road(middle, to) is some(rest)
+      and rest.length == road.length - distance
+      and rest.trips == road.trips
+  }
+
+  claim if succeeds and not (old @junctions).has(middle) { has_one_more(old self, self, middle) }
+
   whole = @unlink(from, to)
   @link(from, middle, Stretch { ..whole, length: distance })
   @link(middle, to, Stretch { ..whole, length: whole.length - distance })
 }
 
 fn Draft.join(edit self, id: JunctionId) {
+  claim if succeeds and (old self).knows_roads_to(id) { is_bypassed(self, old self, id) }
+  claim if succeeds { has_one_more(self, old self, id) }
+
   links = @junctions.get(id) else fail Refusal.no_junction(id)
   (from, to) = links.street_ends(id) else fail Refusal.not_along_street(id)
   forward = @joined_road(from, id, to)
@@ -128,6 +171,8 @@ fn Draft.join(edit self, id: JunctionId) {
 
 // Returns the junctions before and after this one, if it only lies along a street.
 fn Links.street_ends(self, id: JunctionId) -> (JunctionId, JunctionId)? {
+  claim if result is some((from, to)) { @lies_between(from, id, to) }
+
   if @roads.has(id) or @sources.has(id) { return none }
 
   match (@sources.keys()[..], @roads.keys()[..]) {
@@ -147,6 +192,14 @@ fn Draft.joined_road(self, from: JunctionId, middle: JunctionId, to: JunctionId)
 }
 
 fn Draft.bypass(edit self, from: JunctionId, middle: JunctionId, to: JunctionId, whole: Stretch) {
+  require from != to, from != middle, middle != to
+  claim if succeeds { keeps_other_ways(old self, self, from, middle, to) }
+  claim if succeeds {
+    @road(from, to) == whole and @road(from, middle) is none and @road(middle, to) is none
+  }
+
+  claim if succeeds { has_same_junctions(old self, self) }
+
   _ = @unlink(from, middle)
   _ = @unlink(middle, to)
   @link(from, to, whole)
@@ -154,12 +207,31 @@ fn Draft.bypass(edit self, from: JunctionId, middle: JunctionId, to: JunctionId,
 
 // Adds or replaces a road, and adds any end of it that's new.
 fn Draft.link(edit self, from: JunctionId, to: JunctionId, stretch: Stretch) {
+  claim @road(from, to) == stretch and keeps_other_roads(old self, self, from, to)
+  claim every id: JunctionId {
+    @junctions.has(id) == (id == from or id == to or (old @junctions).has(id))
+  }
+
+  claim every id: JunctionId {
+    if (old self).knows_roads_to(id) { @knows_roads_to(id) }
+  }
+
   @junctions.get_or_insert(from, Links {}).roads[to] = stretch
   @junctions.get_or_insert(to, Links {}).sources.add(from)
 }
 
 // Removes a road that one of its ends is known to have.
 fn Draft.unlink(edit self, from: JunctionId, to: JunctionId) -> Stretch {
+  claim if succeeds {
+    (old self).road(from, to) == result and @road(from, to) is none
+  }
+
+  claim if succeeds { @junctions.has(from) and @junctions.has(to) }
+  claim keeps_other_roads(old self, self, from, to) and has_same_junctions(old self, self)
+  claim every id: JunctionId {
+    if succeeds and (old self).knows_roads_to(id) { @knows_roads_to(id) }
+  }
+
   edit end = @junctions.get(to) else fail broken_road(from, to)
   end.sources.swap_remove(from)
   edit start = @junctions.get(from) else fail broken_road(from, to)
