@@ -105,7 +105,6 @@ fn Draft.divide(edit self, from: JunctionId, to: JunctionId, middle: JunctionId,
     @divide_one_way(to, from, middle, back.length - share_of(back.length, distance, forward.length))
   }
 
-  prove @road(middle, middle) == (old self).road(middle, middle)
   prove every a: JunctionId { (old self).road(middle, a) is none }
   prove if (old self).knows_roads_to(middle) {
     every a: JunctionId { (old self).road(a, middle) is none }

@@ -123,11 +123,6 @@ pub proof fn parts_keep_routes(
 
   next = stops.first() else return
   parts_keep_routes(whole, parts, middle, next, stops[1..], to)
-  prove is_bypassed_between(whole, parts, from, middle, next)
-  rest = with_middle(parts, middle, next, stops[1..])
-  first_road_adds(parts, from, next, rest, to)
-  first_road_adds(parts, middle, next, rest, to)
-  first_road_adds(parts, from, middle, [next] + rest, to)
 }
 
 pub proof fn whole_keeps_routes(
@@ -150,21 +145,6 @@ pub proof fn whole_keeps_routes(
   if next == middle { return }
 
   whole_keeps_routes(whole, parts, middle, next, stops[count..], to)
-  prove is_bypassed_between(whole, parts, from, middle, next)
-  first_road_adds(whole, from, next, without_middle(middle, next, stops[count..]), to)
-}
-
-proof fn first_road_adds(
-  draft: Draft,
-  from: JunctionId,
-  next: JunctionId,
-  rest: [JunctionId],
-  to: JunctionId,
-) {
-  claim if draft.road(from, next) is some(road)
-      and draft.length_along(next, rest, to) is some(length) {
-    draft.length_along(from, [next] + rest, to) == road.length + length
-  }
 }
 
 // Nothing calls this. It's here for its claim.
