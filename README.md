@@ -36,6 +36,7 @@ Each is `roads STORE COMMAND`, where STORE is a folder. A FILE that's left out i
 | `remove-road FROM TO [--both-ways]` | Removes a road |
 | `remove-junction ID` | Removes a junction and all of its roads |
 | `import [FILE]`, `export` | Adds or prints roads, as lines of `FROM TO LENGTH` |
+| `apply [FILE] [--dry-run]` | Applies a map release as one change, and prints how the map differs |
 | `show ID` | Prints a junction's page and roads |
 | `route FROM TO` | Prints a shortest route, its page crossings and the pages searched |
 | `sample [FILE]` | For each line of `FROM TO [TRIPS]`, counts trips along the shortest route |
@@ -47,6 +48,38 @@ Each is `roads STORE COMMAND`, where STORE is a folder. A FILE that's left out i
 Ids are whole numbers below 2^64, and lengths and trips below 2^32. A road between two pages counts
 as 1 weighted crossing, plus 1 for each sampled trip. The exit code is 1 for a refusal, such as no
 route, 2 for bad input, and 3 for damage or a failed disk. NOTES.md has the finer rules.
+
+## Applying a map release
+A release's lines take effect in order, and are saved all together or not at all. Comments, blank
+lines and endings are as for `import`.
+
+| Line | What it does |
+|-|-|
+| `add-road FROM TO LENGTH`, `remove-road FROM TO`, `remove-junction ID` | The same as those commands, with no options |
+| `divide FROM TO NEW DISTANCE` | Puts the junction NEW that far along the road, and divides any road back in proportion. Each part keeps all the trips |
+| `join ID` | Removes a junction that only lies along a street. Each way, its two roads become one, with the sum of their lengths and the smaller of their trips |
+
+On the grid above, this opens a side street, makes a street one-way and rounds off a corner:
+
+    ./roads map apply <<END
+    divide 14 15 900 40
+    add-road 900 901 25
+    add-road 901 900 25
+    remove-road 44 45
+    join 899
+    END
+
+`route 0 29` still has length 2900, and its street keeps its trips. The report compares the map
+before with the map after, so lines that cancel out count for nothing:
+
+    junctions added: 2
+    junctions removed: 1
+    roads added: 8
+    roads removed: 7
+    lengths changed: 0
+
+The first malformed line exits with 2, and otherwise the first refused line exits with 1. Only the
+finished map has to fit its pages. `--dry-run` gives the same report or error, and saves nothing.
 
 ## Backing up and restoring
 A backup is a copy of the whole folder, with its `journal` if there is one, taken while no command
@@ -81,6 +114,9 @@ the best possible. Each command saves its changed pages in a journal before it o
 checksum of the store's history, which ties a journal to its pages. It's rewritten in place, so a
 power cut has to leave that 512-byte sector old or new, and not garbled.
 
+A release's lines change a *draft*, which has just the junctions that they touch, and no pages
+(src/drafts.stet). The pages then get only the difference (src/releases.stet).
+
 The heavy jobs each have a plain form, which defines the answer, and a fast one that gives the same
 output and the same pages on any number of cores. These are the modules in src/:
 
@@ -103,12 +139,14 @@ output and the same pages on any number of cores. These are the modules in src/:
 | `reorganize`, which removes 58% of the sample's crossings | 0.75 s | 100 MB |
 | A short `route`, and a long one | 1.5 ms, 30 ms | under 20 MB |
 | An edit | 1.3 ms | under 20 MB |
+| `apply` of 100,000 lines all over the map, a fifth of each kind | 2.2 s | 350 MB |
 
 Some inputs miss the fast forms. An import into a store that has been used is about ten times slower.
 A reorganization is about 40 times slower with pages of 64 KB, and slower too where roads have
 millions of trips. A route through a large patch of roads of length 0 can take half a second, and so
 can each such journey in a sample. The first change to a store of format 1 reads all of it, which
-takes about 70 ms on this map.
+takes about 70 ms on this map. A release has no fast form for a new store, so loading this whole map
+by `apply` takes 13 s and 660 MB.
 
 ## What's proved, checked and tested
 A large sample and a reorganization work on an *atlas*, which is the whole map read into memory.
@@ -143,7 +181,18 @@ and saves nothing.
 - *Only tested:* handing the trades to the cores and collecting them, fetching the old pages, and
   finding the directory's leaves that need mending.
 
-**Splits by an edit, or by an import into a store that has been used**
+**Releases**
+- *Proved, of a `divide` or a `join` that's accepted on a draft:* it adds or removes just its own
+  junction. Between any two others, it changes neither the shortest length nor whether there's a
+  route. If a `divide` and then a `join` of its junction are accepted, they give back the same
+  junctions, roads, lengths and trips. This assumes that the junction lists every road that leads to
+  it, and that none leads to a new one, as in any store that passes `check`.
+- *Only tested,* against a plain list of roads: which lines are refused, where a road is divided, the
+  other three kinds of line, reading the draft from the pages and storing it in them, and the report.
+  Reading the lines and placing new junctions are only tested too. A release is one commit, so all
+  that's said under Saving holds for it.
+
+**Splits by an edit, a release, or an import into a store that has been used**
 - *Proved:* a split keeps every junction with the same roads, lengths and trips, and a road that led
   to one still does once it's mended. Both halves are mended and stored, and the directory is told
   of each move. Every page on which the directory finds a source of a moved junction is mended,
