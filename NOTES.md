@@ -22,6 +22,9 @@ None.
 12. Dividing or joining never changes the shortest length, or whether there's a route, between
     junctions that exist both before and after.
 13. A `divide` followed by a `join` of its new junction gives back the same roads, lengths and trips.
+14. After a `shrink`, the store has no emptied page, so a second one gives back nothing.
+15. Two junctions share a page after a `shrink` exactly if they did before it, so `stats` prints just
+    what it did.
 
 ## Other rules
 - A road between two pages weighs 1, plus 1 for each sampled trip. So roads that nobody sampled
@@ -69,4 +72,9 @@ None.
   saved or wholly absent, so look before repeating a `sample` or a `forget --keep`.
 - A journal goes by a store's history, and not by its folder. Pages from before a change that was
   later undone are from another moment. Two stores that had just the same changes count as one.
-- Emptied pages are reused, but the file never shrinks.
+- Emptied pages are reused, and only `shrink` makes the file smaller. It moves the last pages in use
+  into the gaps, and the rest keep their numbers.
+- `shrink` reads every page, even an emptied one, and even if there's nothing to give back. At the
+  first damaged page it exits with 3, and changes nothing.
+- `shrink` measures the file once any leftover journal is finished. If that's a killed shrink's own,
+  finishing it cuts the file, so the same size is printed twice.
