@@ -37,8 +37,8 @@ data Label { page_size: PageSize, stamp: Stamp? }
 // A CRC-64 of the file as it was before its first stamp, and then of each image committed since.
 type Stamp = u64
 
-// The stamps of the pages before and after a commit, and the size of their file before it.
-data Step { before: Stamp, after: Stamp, old_size: u64 }
+// The stamps of the pages before and after a commit, and how many bytes of the old file it keeps.
+data Step { before: Stamp, after: Stamp, kept_size: u64 }
 
 // Pages that have only a part of the change mustn't pass for either of those.
 fn Step.during(self) -> Stamp { ~@after }
@@ -164,6 +164,9 @@ fn PageFile.write_stamp(self, stamp: Stamp) {
   @file.write_at(0, image[..sector_bytes])
 }
 
+// In bytes, and without any change that's still in the journal.
+pub fn PageFile.size(self) -> Int { @file.size() }
+
 // The most bytes that a page's payload may have.
 pub fn PageFile.payload_bytes(self) -> Size { @page_size - frame_bytes }
 
@@ -209,12 +212,17 @@ pub type Commit = finished | left_in_journal(reason: Text)
 fn PageFile.pages_in_batch(self) -> Size { batch_bytes / @page_size }
 
 // Replaces or adds the pages with these numbers, all or none. `payloads_of` is given the numbers in
-// batches, on several cores, and passes on each one's payload. It may read the old pages.
+// batches, on several cores, and passes on each one's payload. It may read the old pages. With
+// `cut_to`, the same change drops the old pages from that number on.
 pub fn PageFile.commit<E: Copy>(
   self,
   numbers: [PageNumber],
   payloads_of: concurrent fn([PageNumber]) -> List<List<u8>> fails E,
+  cut_to: PageNumber? = none,
 ) -> Commit {
+  // Only a page's image changes the stamp.
+  require cut_to is none or not numbers.is_empty()
+
   // No page is overwritten until the journal has been saved.
   claim before PageFile.replay_journal(_) { file_changes.save_by_writer(durable: true) returned _ }
   claim never uses files except [
@@ -229,6 +237,7 @@ pub fn PageFile.commit<E: Copy>(
 
   page_size = @page_size
   before = @stamp()
+  kept_size = if cut_to is some(count) { Int(count) * page_size } else { @size() }
   file_changes.save_by_writer("{@folder}/journal", (edit journal) => {
     journal.add([0; sector_bytes])  // Room for the head.
     journal.add(u32(numbers.size).le_bytes())
@@ -244,7 +253,7 @@ pub fn PageFile.commit<E: Copy>(
     )
 
     journal = writer
-    journal.rewrite(0, head_of(Step { before, after, old_size: u64(@file.size()) }))
+    journal.rewrite(0, head_of(Step { before, after, kept_size: u64(kept_size) }))
   })
 
   @replay_journal() catch io.Error(e) { return :left_in_journal("{e}") }
@@ -253,8 +262,12 @@ pub fn PageFile.commit<E: Copy>(
 
 fn head_of(step: Step) -> List<u8> {
   var head = List<u8>()
-  payload =
-    concat([journal_label, step.before.le_bytes(), step.after.le_bytes(), step.old_size.le_bytes()])
+  payload = concat([
+    journal_label,
+    step.before.le_bytes(),
+    step.after.le_bytes(),
+    step.kept_size.le_bytes(),
+  ])
   put_image(edit head, 0, payload, sector_bytes)
   head
 }
@@ -268,7 +281,7 @@ fn read_step(journal: io.File) -> Step? {
   Step {
     before: numbers.load_le64(0),
     after: numbers.load_le64(8),
-    old_size: numbers.load_le64(16),
+    kept_size: numbers.load_le64(16),
   }
 }
 
@@ -352,8 +365,9 @@ fn PageFile.replay_journal(self) {
     @write_stamp(step.during())
     if not has_old_stamp { @file.sync() }
 
-    // If an earlier try failed to sync the pages that it added, writing over them won't save them.
-    if @file.size() > step.old_size { @file.resize(Int(step.old_size)) }
+    // This drops the pages that the commit cuts off. It also drops any that an earlier try added,
+    // since writing over them won't save them if their sync failed.
+    if @file.size() > step.kept_size { @file.resize(Int(step.kept_size)) }
   }
 
   // Writes to one file don't overlap, so the other cores only read ahead.

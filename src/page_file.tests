@@ -119,6 +119,52 @@ test "whatever fails in commits and recoveries, what readers saw outlasts a powe
   expect first_bytes(:reading, count) == List.filled(count, count)
 }
 
+// Of twenty pages, this changes page 2, and drops those after it.
+fn commit_cut() -> Commit { open("store", :writing).commit([2], _ => [[2]], cut_to: 3) }
+
+test "a commit can cut the file, and the next one can add to it" {
+  create("store", 512, List.filled(20, [10]))
+  expect commit_cut() is :finished
+  expect first_bytes(:reading, 2) == [10, 2] and Fs.files["store/pages"].size == 3 * 512
+  expect commit_change() is :finished
+  expect first_bytes(:reading, 3) == [10, 2, 3] and Fs.files["store/pages"].size == 4 * 512
+}
+
+test "whatever fails, the file is cut with the rest of the commit or not at all" {
+  create("store", 512, List.filled(20, [10]))
+  has_stamp = each(false, true)
+  if has_stamp {
+    expect open("store", :writing).commit([1], _ => [[10]]) is :finished
+  }
+
+  (loses_power, changes_made) = (each(true, false), each(0..18))
+  if loses_power {
+    Disk.power_loss_after = changes_made
+  } else {
+    Fs.failing_changes = [changes_made]
+  }
+
+  was_confirmed = {
+    _ = commit_cut()
+    true
+  } catch io.Error(_) {
+    false
+  }
+
+  Fs.failing_changes = []
+  seed = each(0..10)
+  if loses_power { Disk.restart(seed) }
+  is_cut = first_bytes(:reading, 2) == [10, 2]
+  expect is_cut or not was_confirmed
+
+  // What the next writer recovers has to outlast a power cut too.
+  _ = open("store", :writing)
+  Disk.restart(seed)
+  expected: List<u8> = if is_cut { [10, 2] } else { List.filled(20, 10) }
+  expect first_bytes(:reading, u32(expected.size)) == expected
+  expect Fs.files["store/pages"].size == (expected.size + 1) * 512
+}
+
 test "a changed byte in any page is noticed" {
   create_two_pages()
   at = each(0..3 * 512)
@@ -152,7 +198,7 @@ test "no part of a damaged journal is used" {
 test "damage in a journal's last batch keeps its first from being used" {
   create("store", 65_536, [[10]])
   numbers = List.filled_by(9, at => u32(at + 1))
-  step = Step { before: open("store", :reading).stamp(), after: 1, old_size: 2 * 65_536 }
+  step = Step { before: open("store", :reading).stamp(), after: 1, kept_size: 2 * 65_536 }
   var journal = concat([
     each(head_of(step), []),
     u32(9).le_bytes(),

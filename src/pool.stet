@@ -59,12 +59,12 @@ pub fn Pool.commit(take self) -> Commit { @commit_with(NoRewrite {}) }
 // Saves the pool's changes, and the rewrite on top of them.
 pub fn Pool.commit_with(take self, rewrite: any Rewrite) -> Commit {
   // No changed page is left out.
-  claim before PageFile.commit(_, numbers, _) {
+  claim before PageFile.commit(_, numbers, _, _) {
     every number in old @changed { numbers.has(number) }
   }
 
   // Nor is any page of the rewrite.
-  claim before PageFile.commit(_, numbers, _) {
+  claim before PageFile.commit(_, numbers, _, _) {
     if rewrite.numbers() returns wanted {
       every number in wanted { numbers.has(number) }
     }
