@@ -11,7 +11,7 @@ pub fn check(edit pages: Pool) {
   homes = find_homes(pages)
   check_roads(pages, homes)
   check_directory(edit pages, homes)
-  check_free_pages(pages)
+  _ = free_pages(pages)
 }
 
 fn find_homes(pages: Pool) -> Homes {
@@ -73,14 +73,17 @@ fn check_directory(edit pages: Pool, homes: Homes) {
   if entries != homes.size + nodes - 1 { fail Damage { detail: "the directory has stray entries" } }
 }
 
-fn check_free_pages(pages: Pool) {
+// Fails unless the list of free pages has just those that are free.
+pub fn free_pages(pages: Pool) -> Set<PageNumber> {
   var unlisted = Map<PageNumber, PageNumber>()
   pages.each_page((number, content) => if content is :free(next) { unlisted[number] = next })
 
+  free = Set.of(unlisted.keys())
   var number = pages.header.first_free
   while number != 0 {
     number = unlisted.swap_remove(number) else fail damage(number, "is wrongly listed as free")
   }
 
   if not unlisted.is_empty() { fail damage(unlisted.key_at(0), "is free, but not listed") }
+  free
 }

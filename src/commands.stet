@@ -13,6 +13,7 @@ import ./releases
 import ./reorganization { Outcome }
 import ./road_lists { RoadList }
 import ./routes
+import ./shrinking { Shrinking }
 import ./survey
 import ./traffic { Percent }
 
@@ -123,6 +124,11 @@ pub fn reorganize(edit pages: Pool) -> (Text, Moves) {
 
     """
   (report, moves)
+}
+
+pub fn shrink(edit pages: Pool) -> (Text, Shrinking) {
+  shrunk = shrinking.run(edit pages)
+  ("bytes: {pages.file_bytes()} -> {shrunk.file_bytes}\n", shrunk)
 }
 
 pub fn stats(pages: Pool) -> Text {

@@ -32,6 +32,7 @@ type Command =
   | sample(file: cli.File?)  // count the routes for lines of FROM TO [TRIPS]
   | forget(Forgetting)  // drop or scale down the counts of sample routes
   | reorganize(Reorganizing)  // trade junctions between pages to save crossings
+  | shrink  // give back the space of emptied pages
   | stats  // print sizes and page crossings
   | check  // read the whole store, and report any damage
 
@@ -115,6 +116,7 @@ fn run(store: Path, command: Command) -> Text {
       inspect(store, (edit pages) => commands.reorganize(edit pages).0) + dry_run_note
     }
     :reorganize(_) => rewrite(store, (edit pages) => commands.reorganize(edit pages))
+    :shrink => rewrite(store, (edit pages) => commands.shrink(edit pages))
     :stats => inspect(store, (edit pages) => commands.stats(pages))
     :check => inspect(store, (edit pages) => commands.check(edit pages))
   }

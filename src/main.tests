@@ -330,6 +330,57 @@ test "only a release's finished map has to fit its pages" with scenarios {
   })
 }
 
+// The file has to go between these sizes, with the map as it was, and no more to give back.
+fn expect_shrink(before: Int, after: Int) {
+  reads = ["stats", "export", "check"]
+  answers = reads.map(command => output_of(command))
+  expect saved("pages").size == before and output_of("shrink") == "bytes: {before} -> {after}\n"
+  shrunk = saved("pages")
+  expect shrunk.size == after and reads.map(command => output_of(command)) == answers
+  expect output_of("shrink") == "bytes: {after} -> {after}\n"
+  expect saved("pages") == shrunk and read_file_bytes("map/journal") is none
+}
+
+test "a shrink gives back an emptied page, and otherwise changes nothing" with scenarios {
+  with_store(() => {
+    new = saved("pages")
+    expect_shrink(1536, 1536)
+    expect saved("pages") == new
+
+    roads = List.filled_by(13, at => "{at + 1} {at + 2} {10 * (at + 1)}\n")
+    expect output_of("import", roads.join("")) == "imported 13 roads\n"
+    expect output_of("sample", "12 14 4\n")
+      == "trips: 4\npage crossings: 0\ntrips with no route: 0\n"
+    expect_release(List.filled_by(11, at => "remove-junction {at + 1}\n").join(""), [
+      0, 11, 0, 11, 0,
+    ])
+    expect_shrink(2560, 2048)
+    expect output_of("show 13")
+      == "junction 13 on page 3\nto 14 on page 3, length 130, trips 4\nfrom 12\n"
+  })
+}
+
+test "a store with no junctions shrinks to the size of a new one, and grows again" with scenarios {
+  with_store(() => {
+    _ = output_of("import", List.filled_by(99, from => "{from} {from + 1} 1\n").join(""))
+    size = saved("pages").size
+    _ = output_of("apply", List.filled_by(100, id => "remove-junction {id}\n").join(""))
+    expect_shrink(size, 1536)
+
+    import_street()
+    expect saved("pages").size == 2560 and output_of("check") == "ok\n"
+  })
+}
+
+test "shrink is in the help, and takes no arguments" with scenarios {
+  with_store(() => {
+    expect run_command("--help").stdout.contains("give back the space of emptied pages")
+    for extra in ["--dry-run", "1"] { expect run_command("map shrink {extra}").exit_code == 2 }
+    expect run_command("other shrink")
+      == CommandResult { exit_code: 2, stderr: "roads: other holds no store\n" }
+  })
+}
+
 // README's grid of 30 by 30 junctions.
 fn with_grid(scene: fn()) {
   var lines = ""

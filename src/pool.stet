@@ -13,6 +13,7 @@ pub type Pool {
   pub readonly header: Header,
   cache: Map<PageNumber, Content> = Map(),
   changed: Set<PageNumber> = Set(),
+  is_cut: Bool = false,
 }
 
 // The next commit saves these junctions on this page, unless they're changed again.
@@ -72,6 +73,7 @@ pub fn Pool.commit_with(take self, rewrite: any Rewrite) -> Commit {
 
   rewritten = rewrite.numbers()
   own = @changed.keys().filter(number => not is_among(number, rewritten)).sorted()
+  cut_to: PageNumber? = if @is_cut { @header.page_count } else { none }
   @file.commit(own + rewritten, batch => {
     split = batch.partition_point(number => is_among(number, own))
     var payloads = batch[..split].map(number => {
@@ -80,7 +82,7 @@ pub fn Pool.commit_with(take self, rewrite: any Rewrite) -> Commit {
 
     payloads.append(rewrite.payloads(self, batch[split..]))
     payloads
-  })
+  }, cut_to)
 }
 
 fn is_among(number: PageNumber, sorted: [PageNumber]) -> Bool {
@@ -88,6 +90,9 @@ fn is_among(number: PageNumber, sorted: [PageNumber]) -> Bool {
 }
 
 pub fn Pool.page_size(self) -> PageSize { @file.page_size }
+
+// The size of the file of pages, without the pool's changes.
+pub fn Pool.file_bytes(self) -> Int { @file.size() }
 
 // The bytes that a page has for its junctions or entries.
 pub fn Pool.capacity(self) -> Size { @file.payload_bytes() - layout.prefix_bytes }
@@ -204,6 +209,15 @@ pub fn Pool.grow_to(edit self, page_count: PageNumber) {
 
   @header.page_count = page_count
   @changed.add(header_page)
+}
+
+// Drops the pages from this number on. The caller has to fill every free page that's left.
+pub fn Pool.cut_to(edit self, page_count: PageNumber) {
+  require page_count <= @header.page_count
+
+  @header = Header { page_count, first_free: 0 }
+  @changed.add(header_page)
+  @is_cut = true
 }
 
 pub fn Pool.free(edit self, number: PageNumber) {
