@@ -534,6 +534,7 @@ test "whichever page is damaged, a command reports it or else gives its usual an
     "apply release",
     "apply release --dry-run",
     "remove-junction 5",
+    "shrink",
   )
   with_busy_store(() => {
     sound = read_file_bytes("map/pages") else panic("the store has no pages")
@@ -652,6 +653,70 @@ test "no command sees a part of a release" with scenarios {
   other =
     each("map export", "map sample journeys", "map apply release", "map apply release --dry-run")
   with_busy_store(() => check_concurrent("map apply release", other, reads: state_reads))
+}
+
+// A street over several pages, with emptied ones among them, so that a shrink moves junction 16.
+fn with_gaps(scene: fn()) {
+  with_store(() => {
+    _ = output_of("import", List.filled_by(19, at => "{at + 100} {at + 101} 1\n").join(""))
+    _ = output_of("import", List.filled_by(23, at => "{at} {at + 1} 1\n{at + 1} {at} 1\n").join(""))
+    _ = output_of("apply", List.filled_by(20, at => "remove-junction {at + 100}\n").join(""))
+    write_file("branch", List.filled_by(20, at => "{at + 23} {at + 24} 1\n").join(""))
+    write_file("journeys", "0 23\n")
+
+    (before, shown) = (saved("pages"), output_of("show 16"))
+    _ = output_of("shrink")
+    expect output_of("show 16") != shown
+    write_file("map/pages", before)
+    scene()
+  })
+}
+
+test "a shrink stops at any damaged page, even an emptied one" with scenarios {
+  with_gaps(() => {
+    sound = saved("pages")
+    for page in 0..sound.size / 512 {
+      var damaged = copy sound
+      damaged[512 * page + 60] ^= 1
+      write_file("map/pages", damaged)
+      expect_error("shrink", 3, "the store is damaged: page {page} has a wrong checksum")
+
+      write_file("map/pages", sound[..512 * page])
+      expect_error("shrink", 3, "the store is damaged: page {page} is cut short")
+    }
+  })
+}
+
+test "whatever fails, a shrink is whole or absent, in a store of either format" with scenarios {
+  set_time_limit(120s)
+  has_stamp = each(true, false)
+  with_gaps(() => {
+    if not has_stamp {
+      expect run_command("new create --page-size 512").exit_code == 0
+      new = read_file_bytes("new/pages") else panic("it was created")
+      write_file("map/pages", new[..512] + saved("pages")[512..])
+    }
+
+    check_all_or_nothing("map shrink", reads: state_reads + ["map show 16"])
+  })
+}
+
+test "the next change cuts the file for a shrink that was killed" with scenarios {
+  with_gaps(() => {
+    before = saved("pages")
+    _ = output_of("shrink")
+    shrunk = saved("pages")
+    write_file("map/pages", before)
+    stop_at_journal("shrink")
+    expect output_of("shrink") == "bytes: {shrunk.size} -> {shrunk.size}\n"
+    expect saved("pages") == shrunk
+  })
+}
+
+test "no command sees a part of a shrink" with scenarios {
+  set_time_limit(120s)
+  other = each("map route 0 23", "map sample journeys", "map import branch", "map shrink")
+  with_gaps(() => check_concurrent("map shrink", other, reads: state_reads))
 }
 
 test "only one of two commands at once creates the store" with scenarios {
