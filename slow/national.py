@@ -1,6 +1,6 @@
 #!/usr/bin/env python3
 # Times a national map: an import, a sample, a reorganization, 500 routes, 200 edits and a release of
-# 100,000 lines.
+# 100,000 lines. Last, it shrinks the store as the reorganization left it.
 #
 #     slow/national.py FOLDER PROGRAM... [--side 1000]
 #
@@ -115,6 +115,7 @@ stages = {
     "routes": [line.split() for line in open("routes")],
     "edits": [line.split() for line in open("edits")],
     "release": [["apply", "release"]],
+    "shrink": [["shrink"]],
 }
 
 expected = {}
@@ -122,7 +123,11 @@ for program in programs:
     shutil.rmtree("map", ignore_errors=True)
     total = 0
     for name, commands in stages.items():
+        if name == "shrink":
+            os.replace("reorganized", "map/pages")
         seconds, peak, digest = run_stage(program, commands)
+        if name == "reorganize":
+            shutil.copyfile("map/pages", "reorganized")
         total += seconds
         print(f"{name:<12}{seconds:8.2f} s{peak:6.0f} MB  {digest}", flush=True)
         assert expected.setdefault(name, digest) == digest, "the programs disagree"

@@ -1,5 +1,7 @@
 #!/usr/bin/env python3
-# Kills real reorganizations while they save, and checks that the store is the old one or the new.
+# Kills real reorganizations and shrinks while they save, and checks that the store is the old one or
+# the new.
+import filecmp
 import os
 import shutil
 import subprocess
@@ -15,6 +17,9 @@ shutil.copytree("old", "new")
 run("new", "reorganize")
 old_stats, new_stats = run("old", "stats"), run("new", "stats")
 assert old_stats != new_stats
+shutil.copytree("new", "shrunk")
+run("shrunk", "shrink")
+assert os.path.getsize("shrunk/pages") < os.path.getsize("new/pages")
 
 
 def has_begun_saving():
@@ -25,18 +30,22 @@ def has_journal():
     return os.path.exists("map/journal")
 
 
+def kill(store, command, moment, delay):
+    """Leaves the killed command's copy of the store in `map`."""
+    shutil.rmtree("map", ignore_errors=True)
+    shutil.copytree(store, "map")
+    process = subprocess.Popen([PROGRAM, "map", command], stdout=subprocess.DEVNULL)
+    while process.poll() is None and not moment():
+        pass
+    time.sleep(delay)
+    process.kill()
+    process.wait()
+
+
 journals_left = 0
 for moment in (has_begun_saving, has_journal):
     for delay in (0, 0.001, 0.002, 0.004, 0.008):
-        shutil.rmtree("map", ignore_errors=True)
-        shutil.copytree("old", "map")
-        process = subprocess.Popen([PROGRAM, "map", "reorganize"], stdout=subprocess.DEVNULL)
-        while process.poll() is None and not moment():
-            pass
-        time.sleep(delay)
-        process.kill()
-        process.wait()
-
+        kill("old", "reorganize", moment, delay)
         journals_left += has_journal()
         allowed = [new_stats] if moment is has_journal else [old_stats, new_stats]
         assert run("map", "check") == "ok\n"
@@ -45,5 +54,13 @@ for moment in (has_begun_saving, has_journal):
         run("map", "reorganize")
         assert run("map", "stats") == new_stats and run("map", "check") == "ok\n"
         assert not has_journal()
+
+        kill("new", "shrink", moment, delay)
+        journals_left += has_journal()
+        assert run("map", "check") == "ok\n"
+        assert run("map", "stats") == new_stats and run("map", "export") == exported
+
+        run("map", "shrink")
+        assert filecmp.cmp("map/pages", "shrunk/pages", shallow=False) and not has_journal()
 
 print(journals_left, "kills left a journal")

@@ -1,6 +1,7 @@
 #!/usr/bin/env python3
 # Runs each command on a map of 22,500 junctions, at the smallest, usual and largest page sizes.
 # An argument sets the map's side in place of 150.
+import os
 import random
 import sys
 
@@ -26,6 +27,12 @@ for page_size in ("512", "4096", "65536"):
     before, after = map(int, report["sample crossings"].split(" -> "))
     assert before == sampled and after < 0.8 * before
     assert int(fields(run(store, "sample", input=journeys))["page crossings"]) == after
+
+    stats, size = run(store, "stats"), os.path.getsize(store + "/pages")
+    pages_before, pages_after = map(int, report["pages of junctions"].split(" -> "))
+    shrunk = size - (pages_before - pages_after) * int(page_size)
+    assert shrunk < size and run(store, "shrink") == f"bytes: {size} -> {shrunk}\n"
+    assert os.path.getsize(store + "/pages") == shrunk and run(store, "stats") == stats
 
     assert run(store, "export") == exported
     for end in ends:
