@@ -76,6 +76,9 @@ fn run(store: Path, command: Command) -> Text {
   // A command's change is one commit, which is what makes it whole or absent.
   claim page_file.PageFile.commit.calls.size <= 1
 
+  // No other command asks for a smaller file.
+  claim if command is not :shrink { Pool.cut_to never called }
+
   match command {
     :create(creation) => {
       pool.create(store, creation.page_size)

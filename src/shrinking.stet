@@ -1,7 +1,8 @@
 // Gives back the free pages of a store. The other pages move whole, so nothing is repacked.
 import ./audit
+import ./format
 import ./junctions { PageNumber }
-import ./layout
+import ./layout { Content }
 import ./pool { Pool, Rewrite }
 import ./renumbering { Renumbering }
 
@@ -37,5 +38,14 @@ pub Shrinking is Rewrite {
 }
 
 fn Shrinking.payload(self, pages: Pool, number: PageNumber) -> List<u8> {
+  // The bytes hold the old page that gets this number, with only its page numbers changed.
+  claim if succeeds {
+    any Pool.peek(_, origin) returned before {
+      @renumbering.origins.get(number) == origin and any written: Content {
+        format.holds(result, written) and @renumbering.keeps(before, written)
+      }
+    }
+  }
+
   layout.encode(@renumbering.mended(pages.peek(@renumbering.origins[number])))
 }
