@@ -42,12 +42,24 @@ Each is `roads STORE COMMAND`, where STORE is a folder. A FILE that's left out i
 | `sample [FILE]` | For each line of `FROM TO [TRIPS]`, counts trips along the shortest route |
 | `forget [--keep PERCENT]` | Drops those counts, or scales them down, when travel patterns change |
 | `reorganize [--dry-run]` | Trades junctions between pages, and prints the crossings saved |
+| `shrink` | Gives back the space of emptied pages, and prints the file's size before and after |
 | `stats` | Prints sizes and crossings |
 | `check` | Reads the whole store, and reports any damage |
 
 Ids are whole numbers below 2^64, and lengths and trips below 2^32. A road between two pages counts
 as 1 weighted crossing, plus 1 for each sampled trip. The exit code is 1 for a refusal, such as no
 route, 2 for bad input, and 3 for damage or a failed disk. NOTES.md has the finer rules.
+
+## Giving back space
+A reorganization or a removal can empty pages. Later changes reuse them, but only `shrink` makes the
+file smaller. On the grid above, where the reorganization emptied 18 pages, `./roads map shrink`
+prints:
+
+    bytes: 229376 -> 155648
+
+Pages move whole, so `stats` prints just what it did, though the page numbers in `show` may change.
+Like any change, it first needs room on the disk for its journal. That has each page that moves or
+leads to one that does, which is 52 MB for the map under Speed.
 
 ## Applying a map release
 A release's lines take effect in order, and are saved all together or not at all. Comments, blank
@@ -117,6 +129,9 @@ power cut has to leave that 512-byte sector old or new, and not garbled.
 A release's lines change a *draft*, which has just the junctions that they touch, and no pages
 (src/drafts.stet). The pages then get only the difference (src/releases.stet).
 
+A shrink moves the last pages into the gaps, mends the roads and directory entries that lead to them,
+and cuts the file, all in one commit (src/shrinking.stet).
+
 The heavy jobs each have a plain form, which defines the answer, and a fast one that gives the same
 output and the same pages on any number of cores. These are the modules in src/:
 
@@ -137,6 +152,7 @@ output and the same pages on any number of cores. These are the modules in src/:
 | `import` | 0.7 s | 130 MB |
 | `sample` of 2,000 journeys, a tenth of them long | 0.45 s | 135 MB |
 | `reorganize`, which removes 58% of the sample's crossings | 0.75 s | 100 MB |
+| `shrink` after that, from 181 MB to 129 MB | 0.35 s | about 20 MB |
 | A short `route`, and a long one | 1.5 ms, 30 ms | under 20 MB |
 | An edit | 1.3 ms | under 20 MB |
 | `apply` of 100,000 lines all over the map, a fifth of each kind | 2.2 s | 350 MB |
@@ -180,6 +196,15 @@ and saves nothing.
   page changes unless it's above 0.
 - *Only tested:* handing the trades to the cores and collecting them, fetching the old pages, and
   finding the directory's leaves that need mending.
+
+**Shrinking**
+- *Proved:* of the pages, just those that were found to be free are dropped, and the rest get numbers
+  of their own, with no gaps. A page that's written has just the junctions, roads, lengths, trips and
+  sources, or the directory entries, of the old page that it stands for. Each of its roads and entries
+  names the new number of the page that it named before, so its weighted crossings stay the same. No
+  other command asks for pages to be dropped.
+- *Only tested,* on generated stores: finding the free pages and the pages that need writing, and
+  cutting the file. A shrink is one commit, so all that's said under Saving holds for it.
 
 **Releases**
 - *Proved, of a `divide` or a `join` that's accepted on a draft:* it adds or removes just its own
