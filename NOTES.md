@@ -73,7 +73,8 @@ None.
 - A journal goes by a store's history, and not by its folder. Pages from before a change that was
   later undone are from another moment. Two stores that had just the same changes count as one.
 - Emptied pages are reused, and only `shrink` makes the file smaller. It moves the last pages in use
-  into the gaps, and the rest keep their numbers.
+  into the gaps, and the rest keep their numbers. The trades that `reorganize` finds depend on those
+  numbers, so a later one may differ from what it would have been.
 - `shrink` reads every page, even an emptied one, and even if there's nothing to give back. At the
   first damaged page it exits with 3, and changes nothing.
 - `shrink` measures the file once any leftover journal is finished. If that's a killed shrink's own,
