@@ -165,9 +165,11 @@ takes about 70 ms on this map. A release has no fast form for a new store, so lo
 by `apply` takes 13 s and 660 MB.
 
 ## What's proved, checked and tested
-A large sample and a reorganization work on an *atlas*, which is the whole map read into memory.
-Apart from a checksum, a check that fails has found a bug. The command then stops with exit code 101,
-and saves nothing.
+A reorganization works on an *atlas*, which is the whole map read into memory. So does a *large*
+sample, which is one whose searches would otherwise read more pages than the store has.
+
+Apart from a checksum, anything that's *checked on every call* can only fail through a bug. The
+command then stops with exit code 101, and saves nothing.
 
 **Pages**
 - *Proved:* a page's bytes decode to what was written, whichever command wrote them, and the readers
@@ -180,10 +182,11 @@ and saves nothing.
   and that reading an atlas stops at any damaged page, and names it as `check` does.
 
 **Reorganizing**
-- *Proved, of each trade that `reorganize` makes:* it lowers the weight of the roads that leave its
-  two pages by the amount that it says, and both pages fit. No junction or connection is lost,
-  doubled or altered. The lists that the trades start from have the atlas's junctions and sizes, and
-  weigh what its roads do, given at most one road each way between two junctions.
+- *Checked for each proposed trade:* it saves crossings, and both pages fit. If not, it's passed over.
+- *Proved, of each trade that's made:* both pages do fit, and the weight of the roads that leave them
+  falls by the amount that it says. No junction or connection is lost, doubled or altered. The trades
+  start from the atlas's true junctions, sizes and weights, given at most one road each way between
+  two junctions.
 - *Proved, of what it saves:* every page of junctions is rewritten unless, by the atlas, it keeps
   its junctions and none of their roads leads to one that moves. A rewritten page holds just the
   junctions that it was given, with the roads, lengths, trips and sources of the old pages that
@@ -198,20 +201,21 @@ and saves nothing.
   finding the directory's leaves that need mending.
 
 **Shrinking**
-- *Proved:* of the pages, just those that were found to be free are dropped, and the rest get numbers
-  of their own, with no gaps. A page that's written has just the junctions, roads, lengths, trips and
-  sources, or the directory entries, of the old page that it stands for. Each of its roads and entries
-  names the new number of the page that it named before, so its weighted crossings stay the same. No
-  other command asks for pages to be dropped.
-- *Only tested,* on generated stores: finding the free pages and the pages that need writing, and
-  cutting the file. A shrink is one commit, so all that's said under Saving holds for it.
+- *Proved:* the new numbering leaves out just the pages that were found to be emptied, and gives each
+  of the rest its own number, with no gaps. A page that's moved or mended changes only in its page
+  numbers, which follow the moves, so its weighted crossings stay the same. No other command asks for
+  a smaller file.
+- *Only tested,* on generated stores: finding the emptied pages and those that need moving or mending,
+  and cutting the file at the right place. So it's only tested that no emptied page is left, and that
+  `stats` prints what it did. A shrink is one commit, so all that's said under Saving holds for it.
 
 **Releases**
 - *Proved, of a `divide` or a `join` that's accepted on a draft:* it adds or removes just its own
   junction. Between any two others, it changes neither the shortest length nor whether there's a
   route. If a `divide` and then a `join` of its junction are accepted, they give back the same
   junctions, roads, lengths and trips. This assumes that the junction lists every road that leads to
-  it, and that none leads to a new one, as in any store that passes `check`.
+  it, and that none leads to a new one. That's true of any store that passes `check`, but it's only
+  tested that a release's earlier lines keep it true.
 - *Only tested,* against a plain list of roads: which lines are refused, where a road is divided, the
   other three kinds of line, reading the draft from the pages and storing it in them, and the report.
   Reading the lines and placing new junctions are only tested too. A release is one commit, so all
@@ -227,9 +231,9 @@ and saves nothing.
   of sources complete. Generated edits are compared with a plain model.
 
 **A store's first import**
-- *Proved:* a split keeps every junction, on just one of its pages, and goes by their true sizes. No
-  page is left overfull. A written page holds just the junctions that it was given, with all of the
-  roads gathered for them, and each road names a page that its junction is put on.
+- *Proved:* a split keeps every junction, on just one of its pages, and goes by their true sizes.
+  Every page that overflows is split. A written page holds just the junctions that it was given, with
+  all of the roads gathered for them, and each road names a page that its junction is put on.
 - *Checked on every call:* both halves of a split fit. In the end each junction is on just one page,
   and has as many roads as the splits counted.
 - *Only tested:* reading the input, numbering its junctions and gathering their roads, and building
@@ -242,24 +246,24 @@ and saves nothing.
 
 **Routes**
 - *Proved:* the plain search finds a route if there's one, and no route is shorter than the length
-  that it gives. A large sample's search has tried every road from each junction that it followed.
-- *Checked on every call:* a route that's printed or counted takes real roads from its start to its
-  end, and its length is theirs. For a large sample, the landmarks' bounds hold for each single
-  road, and nothing that the search left waiting could beat its route. It's proved that after those
-  checks no bound is too high, and that its route is a shortest one in the atlas, or there's none.
-- *Only tested:* that the search a page at a time, which `route` and a small sample use, finds a
-  route if there's one, and a shortest one. It's compared with the plain search on generated maps.
-  Which of several equal routes is chosen, and adding up a sample's trips, are only tested too.
+  that it gives. Commands only fall back on it, for some ties among roads of length 0, or at damage.
+- *Checked on every call,* by code that's proved to miss no such fault: a route that's printed or
+  counted takes real roads from its start to its end, and its length is theirs. A search of the atlas
+  gives a shortest route in it, and says that there's none only if that's so.
+- *Only tested:* that the usual search of `route` finds a route if there's one, and a shortest one.
+  It's compared with the plain search on generated maps. A small sample uses that search too, and a
+  large one may for its first journeys. Which of several equal routes is chosen, and adding up a
+  sample's trips, are also only tested.
 
 **Saving**
 - *Proved:* a command makes at most one commit, and files are only changed by that, by `create` and
   by opening the store, which recovers it. A commit saves its journal before it overwrites a page,
   and syncs the pages before it removes the journal. Every page that's marked to be changed or
-  rewritten goes to the commit. Dividing a saved journal into batches, and those into runs, leaves
-  out no page.
-- *Only tested:* that the journal gets the right bytes for each of those pages, and that a command is
-  saved whole or not at all. Simulation tries kills, power cuts, disk failures and two commands at
-  once, on commits of one batch and of several, and a script kills real runs. Generated crowds of
+  rewritten goes to the commit. Dividing a saved journal into pieces for copying leaves out no page.
+- *Only tested:* that the journal gets the right bytes for each of those pages, that a command is
+  saved whole or not at all, and that a confirmed change is never lost. So it's only tested that every
+  road leads to its junction's page after a kill. Simulation tries kills, power cuts, disk failures and
+  two commands at once, on small and large commits, and a script kills real runs. Generated crowds of
   commands test that a change has the store alone, and that readers can't keep it waiting forever.
   Generated histories test that a journal is used with its own pages, and refused beside any others.
 
