@@ -25,6 +25,9 @@ None.
 14. After a `shrink`, the store has no emptied page, so a second one gives back nothing.
 15. Two junctions share a page after a `shrink` exactly if they did before it, so `stats` prints just
     what it did.
+16. A restore done as README.md says gives the roads and trips of the last backup that succeeded. A
+    backup that fails keeps the earlier one, and a restore that fails keeps the store. A link and its
+    folder stay the same store.
 
 ## Other rules
 - A road between two pages weighs 1, plus 1 for each sampled trip. So roads that nobody sampled

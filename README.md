@@ -94,16 +94,27 @@ The first malformed line exits with 2, and otherwise the first refused line exit
 finished map has to fit its pages. `--dry-run` gives the same report or error, and saves nothing.
 
 ## Backing up and restoring
-A backup is a copy of the whole folder, with its `journal` if there is one, taken while no command
-is changing the store. `export` isn't enough, since it leaves out the trips.
+Back up while no command is changing the store. `export` isn't enough, since it leaves out the trips.
+These commands can be repeated, and `map` may be the store's folder or a link to it:
 
-    cp -r map backup
+    mkdir -p backups/last && rm -rf backups/new && cp -RL map backups/new &&
+      ./roads backups/new apply < /dev/null > /dev/null && ./roads backups/new check &&
+      sync backups/new/pages && mv backups/new/pages backups/last/pages && sync
 
-To restore it, stop any commands on the store, and replace the whole folder:
+To restore that backup, stop any commands on the store, which may be damaged or gone, and run:
 
-    rm -r map && cp -r backup map
+    ./roads backups/last check && mkdir -p "$(readlink -f map)" &&
+      cp backups/last/pages map/pages.new && sync map/pages.new &&
+      { ./roads map apply < /dev/null > /dev/null 2>&1 || true; } &&
+      mv map/pages.new map/pages && rm -f map/journal && sync
 
-Copying a backup *over* the folder can leave a killed command's journal there. A journal is only
+An empty `apply` finishes any leftover journal, so that `pages` is the whole store, and one `mv` can
+replace it. So a backup that fails keeps the earlier one, and a restore that fails keeps the store.
+Either then exits with a code other than 0, and may leave `backups/new` or `map/pages.new`, which you
+can remove. A store that doesn't pass `check` gets no backup. To restore a folder that you copied in
+some other way, first back that up, with its name in place of `map`.
+
+Just copying a backup *over* the folder can leave a killed command's journal there. A journal is only
 used with the pages that it was saved for. Beside pages from another moment or another store, every
 command that opens the store exits with 3, says that the journal doesn't belong to these pages, and
 changes nothing. Remove `map/journal` then, and the backup works as it did. Remove a journal at no
