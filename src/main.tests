@@ -455,6 +455,51 @@ test "a folder that's copied with its own journal recovers in its new place" wit
   })
 }
 
+test "half a release is refused without its journal, and recovers with it" with scenarios {
+  with_grid(() => {
+    (before, release) = (saved("pages"), "add-road 0 1 5\nadd-road 898 899 5\n")
+    _ = output_of("apply", release)
+    after = saved("pages")
+    last_changed = List
+        .filled_by(before.size / 4096, page => page)
+        .find_last_where(page => before.chunk(page, 4096) != after.chunk(page, 4096))
+      else panic("the release changed some pages")
+
+    // The disk refuses the second of its two pages, which leaves the files as a kill there would.
+    write_file("map/pages", before)
+    main_host().edit_disk((edit disk) => { disk.max_file_size = 4096 * last_changed })
+    _ = run_command("map apply", release)
+    main_host().edit_disk((edit disk) => { disk.max_file_size = before.size })
+    journal = saved("journal")
+    remove_file("map/journal")
+    for command in [
+      "route 0 1",
+      "route 898 899",
+      "check",
+      "show 0",
+      "export",
+      "stats",
+      "add-road 0 1 7",
+      "remove-road 0 1",
+      "remove-junction 0",
+      "import",
+      "apply",
+      "apply --dry-run",
+      "sample",
+      "forget",
+      "reorganize",
+      "reorganize --dry-run",
+      "shrink",
+    ] {
+      expect_error(command, 3, "a change is unfinished, and its journal is missing (map/journal)")
+    }
+
+    write_file("map/journal", journal)
+    for ends in ["0 1", "898 899"] { expect output_of("route {ends}").starts_with("length: 5\n") }
+    expect output_of("apply") == release_report([0; 5]) and saved("pages") == after
+  })
+}
+
 test "a large sample stops at a damaged page that its journeys don't need" with scenarios {
   with_grid(() => {
     page = output_of("show 899").lines()[0].trim_prefix("junction 899 on page ").to_int()
