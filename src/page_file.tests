@@ -263,3 +263,74 @@ test "a journal of format 1 is refused beside pages that have a stamp" {
   write_old_journal()
   expect open("store", each(Access.all)) fails FolderProblem.foreign_journal
 }
+
+// Changes to a store of five pages.
+type Change = rewrite | grow | cut
+type Origin = first_commit | later_commit | journal_of_format_1
+
+fn Change.numbers(self) -> List<PageNumber> {
+  if self is :grow { [1, 3, 6, 7] } else { [1, 3] }
+}
+
+fn Change.prepare(self, folder: Path, origin: Origin) {
+  create(folder, 512, List.filled(5, [10]))
+  match origin {
+    :first_commit => {}
+    :later_commit => expect open(folder, :writing).commit([1], _ => [[10]]) is :finished
+    :journal_of_format_1 => {
+      images = @numbers().map(number => old_image(number, [20]))
+      io.save("{folder}/journal", concat([u32(images.size).le_bytes(), images.flatten()]))
+    }
+  }
+}
+
+fn Change.make(self, folder: Path, origin: Origin) {
+  pages = open(folder, :writing)
+  if origin is :journal_of_format_1 { return }
+
+  cut_to: PageNumber? = if self is :cut { 4 } else { none }
+  _ = pages.commit(@numbers(), batch => batch.map(_ => [20]), cut_to)
+}
+
+// A copy of the store's pages has to be refused, unless all but its label is one of these files.
+fn expect_whole_or_refused(whole: [List<u8>]) {
+  left = io.read("store/pages")
+  Fs.files["copy/pages"] = left
+  for access in Access.all {
+    {
+      _ = open("copy", access)
+      expect whole.any(file => file[512..] == left[512..])
+    } catch FolderProblem(_) {
+      expect io.exists("store/journal")
+    }
+
+    expect Fs.files["copy/pages"] == left
+  }
+}
+
+test "wherever a change and its recovery stop, the pages alone are whole or else refused" {
+  (change, origin) = (each(Change.all), each(Origin.all))
+  change.prepare("whole", origin)
+  before = io.read("whole/pages")
+  change.make("whole", origin)
+  after = io.read("whole/pages")
+
+  change.prepare("store", origin)
+  (first_stop, second_stop) = (each(0..18), each(0..12))
+  Fs.failing_changes = [first_stop]
+  change.make("store", origin) catch io.Error(_) {}
+  expect_whole_or_refused([before, after])
+
+  Fs.failing_changes = [second_stop]
+  _ = open("store", :writing) catch io.Error(_) {}
+  expect_whole_or_refused([before, after])
+
+  // With their journal they recover, even after a power cut.
+  Fs.failing_changes = []
+  Disk.restart(first_stop * second_stop)
+  has_journal = io.exists("store/journal")
+  for access in Access.all { _ = open("store", access) }
+  recovered = io.read("store/pages")
+  expect recovered == after or (recovered == before and not has_journal)
+  expect_whole_or_refused([recovered])
+}
