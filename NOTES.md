@@ -28,6 +28,8 @@ None.
 16. A restore done as README.md says gives the roads and trips of the last backup that succeeded. A
     backup that fails keeps the earlier one, and a restore that fails keeps the store. A link and its
     folder stay the same store.
+17. Pages that a kill left with part of a change never give an answer without their journal, within
+    the limits that README.md gives. With it, they recover by themselves, also after a power cut.
 
 ## Other rules
 - A road between two pages weighs 1, plus 1 for each sampled trip. So roads that nobody sampled
@@ -75,6 +77,8 @@ None.
   saved or wholly absent, so look before repeating a `sample` or a `forget --keep`.
 - A journal goes by a store's history, and not by its folder. Pages from before a change that was
   later undone are from another moment. Two stores that had just the same changes count as one.
+- Pages with an unfinished change, beside some other journal, get the message that it doesn't belong
+  to them. Once it's removed, they get the message that their own is missing.
 - Emptied pages are reused, and only `shrink` makes the file smaller. It moves the last pages in use
   into the gaps, and the rest keep their numbers. The trades that `reorganize` finds depend on those
   numbers, so a later one may differ from what it would have been.

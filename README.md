@@ -121,6 +121,15 @@ changes nothing. Remove `map/journal` then, and the backup works as it did. Remo
 other time, since the pages may have only a part of its change. A backup of the very moment before
 the killed change has that change finished on it.
 
+If a kill left the pages with part of a change, and their journal is then lost, as in a copy of `pages`
+alone, every command that opens the store exits with 3, says that a change is unfinished and its
+journal is missing, and changes nothing. Put that journal back, and the store recovers. Otherwise
+restore a backup. Pages that the kill left wholly old or wholly new may be refused too. A missing
+journal may go unnoticed:
+- after a power cut,
+- after an earlier version was killed, or
+- in a copy that was made while a change was running.
+
 Stores from earlier versions (format 1) still open and recover. Their next change makes them format
 2, which those versions can't open. There are two limits:
 - A journal that an earlier version left isn't told apart. It's used with any pages of format 1, so
@@ -134,8 +143,9 @@ search follows roads without asking the directory (a B+ tree). Divisions are pro
 Fiduccia-Mattheyses search and judged by a recount. It's a heuristic, so the packing is good but not
 the best possible. Each command saves its changed pages in a journal before it overwrites any
 (src/page_file.stet), and the next command recovers by itself. The first page has a stamp, a 64-bit
-checksum of the store's history, which ties a journal to its pages. It's rewritten in place, so a
-power cut has to leave that 512-byte sector old or new, and not garbled.
+checksum of the store's history, which ties a journal to its pages, and a mark that's set while a
+journal is copied in. It's rewritten in place, so a power cut has to leave that 512-byte sector old or
+new, and not garbled.
 
 A release's lines change a *draft*, which has just the junctions that they touch, and no pages
 (src/drafts.stet). The pages then get only the difference (src/releases.stet).
@@ -271,12 +281,16 @@ command then stops with exit code 101, and saves nothing.
   by opening the store, which recovers it. A commit saves its journal before it overwrites a page,
   and syncs the pages before it removes the journal. Every page that's marked to be changed or
   rewritten goes to the commit. Dividing a saved journal into pieces for copying leaves out no page.
+  That copying only overwrites or cuts pages between the calls that set and clear the label's mark.
 - *Only tested:* that the journal gets the right bytes for each of those pages, that a command is
   saved whole or not at all, and that a confirmed change is never lost. So it's only tested that every
   road leads to its junction's page after a kill. Simulation tries kills, power cuts, disk failures and
   two commands at once, on small and large commits, and a script kills real runs. Generated crowds of
   commands test that a change has the store alone, and that readers can't keep it waiting forever.
   Generated histories test that a journal is used with its own pages, and refused beside any others.
+  That half-changed pages are refused without their journal is tested by stopping commits and recoveries
+  at each write. A script runs the commands under "Backing up and restoring", through generated histories
+  with links, leftover journals, damage and failures, but no power cuts.
 
 It's only tested that the search finds good divisions, and that the fast forms make just the pages
 that the plain ones do.

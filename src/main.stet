@@ -187,6 +187,8 @@ fn main() -> u8 {
         "the journal doesn't belong to these pages, "
           + "and removing it ({name}/journal) keeps the pages as they are",
       )
+      FolderProblem(:missing_journal) =>
+        report(store_failed, "a change is unfinished, and its journal is missing ({name}/journal)")
       InputError(:bad_line(number, expected)) =>
         report(bad_input, "line {number}: expected {expected}")
       InputError(:unreadable(reason)) => report(bad_input, reason)

@@ -6,7 +6,8 @@
 // reader looks in the journal first, and the next writer finishes the copy.
 //
 // The label has a stamp, which stands for the store's whole history. A journal names the stamps
-// that its own pages can have, and is refused beside any others.
+// that its own pages can have, and is refused beside any others. The label also says if a copy is
+// unfinished, and then the pages are refused without a journal.
 import cores
 import crc
 import file_changes
@@ -18,7 +19,7 @@ pub type PageSize = Int
   where 512 <= it <= 65_536 and (it & (it - 1)) == 0, "must be a power of two from 512 to 65536"
 
 pub type Access = reading | writing
-pub type FolderProblem = no_store | store_exists | foreign_journal
+pub type FolderProblem = no_store | store_exists | foreign_journal | missing_journal
 
 // The files aren't as this program would have left them.
 pub data Damage { detail: Text }
@@ -27,12 +28,12 @@ pub data Damage { detail: Text }
 const frame_bytes = 8
 const sector_bytes = 512
 
-// The label's text is followed by the page size, and in format 2 by a stamp. A store is in format 1
-// until it gets its first stamp, by a commit.
+// The label's text is followed by the page size, a stamp, and a byte that's 1 while a change is
+// unfinished. A store is in format 1, with zeros in place of a stamp, until its first commit.
 const unstamped_label = "roads packed by connection, format 1\n"
 const stamped_label = "roads packed by connection, format 2\n"
 
-data Label { page_size: PageSize, stamp: Stamp? }
+data Label { page_size: PageSize, stamp: Stamp?, is_unfinished: Bool }
 
 // A CRC-64 of the file as it was before its first stamp, and then of each image committed since.
 type Stamp = u64
@@ -99,7 +100,7 @@ pub fn open(folder: Path, access: Access) -> PageFile {
 
   lock = wait_for_turn(folder, access)
   file = open_pages(folder, access)
-  page_size = read_label(file).page_size
+  Label { page_size, is_unfinished, .. } = read_label(file)
   var pages = PageFile { folder, page_size, file, journal: none, _lock: lock }
   if io.exists("{folder}/journal") {
     match access {
@@ -113,6 +114,8 @@ pub fn open(folder: Path, access: Access) -> PageFile {
       }
       :writing => pages.replay_journal()
     }
+  } else if is_unfinished {
+    fail FolderProblem.missing_journal
   }
 
   pages
@@ -136,7 +139,7 @@ fn wait_for_turn(folder: Path, access: Access) -> io.Lock {
 }
 
 fn read_label(file: io.File) -> Label {
-  start = file.read_exact(frame_bytes, stamped_label.size + 12) else fail damage(0, "is cut short")
+  start = file.read_exact(frame_bytes, stamped_label.size + 13) else fail damage(0, "is cut short")
   stamped = start.strip_prefix(stamped_label)
   numbers = stamped
     else start.strip_prefix(unstamped_label)
@@ -144,7 +147,7 @@ fn read_label(file: io.File) -> Label {
   page_size = PageSize.of(numbers.load_le32(0)) else fail damage(0, "gives no page size")
   var image = List.filled(page_size, u8(0))
   read_image(file, 0, 0, edit image)
-  Label { page_size, stamp: stamped?.load_le64(4) }
+  Label { page_size, stamp: stamped?.load_le64(4), is_unfinished: numbers[12] != 0 }
 }
 
 // Pages that have no stamp yet are known by all of their bytes.
@@ -156,10 +159,12 @@ fn PageFile.stamp(self) -> Stamp {
   stamp
 }
 
-// Only the label's first sector ever changes, so a power cut leaves the old stamp or the new.
-fn PageFile.write_stamp(self, stamp: Stamp) {
+// Only the label's first sector ever changes, so a power cut leaves the old label or the new.
+fn PageFile.write_label(self, stamp: Stamp?, is_unfinished: Bool) {
   var image = List<u8>()
-  payload = concat([stamped_label, u32(@page_size).le_bytes(), stamp.le_bytes()])
+  text = if stamp is none { unstamped_label } else { stamped_label }
+  payload =
+    concat([text, u32(@page_size).le_bytes(), (stamp else 0).le_bytes(), [u8(is_unfinished)]])
   put_image(edit image, 0, payload, @page_size)
   @file.write_at(0, image[..sector_bytes])
 }
@@ -344,6 +349,11 @@ fn PageFile.open_journal(self) -> Journal {
   Journal { ..journal, numbers: numbers.flatten() }
 }
 
+spec fn is_marked_unfinished() -> Bool {
+  PageFile.write_label(is_unfinished: true) returned _
+    and PageFile.write_label(is_unfinished: false) never called
+}
+
 // Copies the journal into the pages. It does no harm to repeat this, or to stop partway.
 fn PageFile.replay_journal(self) {
   // The journal is durable before any page is overwritten, and stays until the pages are durable.
@@ -354,16 +364,20 @@ fn PageFile.replay_journal(self) {
       and after io.File.write_at(_, _, _) returned _ { io.File.sync returned _ }
   }
 
+  // The other pages only change while the label says that a change is unfinished.
+  claim before io.File.write_at(_, offset, _) { offset == 0 or is_marked_unfinished() }
+  claim before io.File.resize(_, _) { is_marked_unfinished() }
+
   journal = @open_journal()
 
   // Whoever saved the journal may have been killed before its name reached the disk.
   io.sync_parent("{@folder}/journal")
 
+  old_stamp = read_label(@file).stamp
+  @write_label(journal.step?.during(), is_unfinished: true)
   if journal.step is some(step) {
     // Pages with no stamp couldn't be known again if a power cut kept a page and lost the stamp.
-    has_old_stamp = read_label(@file).stamp == step.before
-    @write_stamp(step.during())
-    if not has_old_stamp { @file.sync() }
+    if old_stamp != step.before { @file.sync() }
 
     // This drops the pages that the commit cuts off. It also drops any that an earlier try added,
     // since writing over them won't save them if their sync failed.
@@ -381,7 +395,7 @@ fn PageFile.replay_journal(self) {
     },
   )
 
-  if journal.step is some(step) { @write_stamp(step.after) }
+  @write_label(journal.step?.after, is_unfinished: false)
   @file.sync()
   io.remove("{@folder}/journal")
 }

@@ -250,6 +250,17 @@ test "a store of format 1 recovers from its own journal, and takes changes" {
   expect commit_change() is :finished and first_bytes(:reading, 3) == [10, 2, 3]
 }
 
+test "a store of format 2 recovers from a kill that didn't mark it as unfinished" {
+  (before, after) = (u64(5), u64(6))
+  stamp = each(before, ~after, after)
+  label = concat(["roads packed by connection, format 2\n", u32(512).le_bytes(), stamp.le_bytes()])
+  head =
+    concat(["roads journal, format 2\n", before.le_bytes(), after.le_bytes(), u64(1536).le_bytes()])
+  Fs.files["store/pages"] = concat([old_image(0, label), old_image(1, [10]), old_image(2, [20])])
+  Fs.files["store/journal"] = concat([old_image(0, head), u32(1).le_bytes(), old_image(2, [7])])
+  for access in Access.all { expect first_bytes(access, 2) == [10, 7] }
+}
+
 test "a new journal tells two stores of format 1 apart" {
   write_old_pages(second: 20)
   commit_without_copying()
@@ -300,7 +311,7 @@ fn expect_whole_or_refused(whole: [List<u8>]) {
     {
       _ = open("copy", access)
       expect whole.any(file => file[512..] == left[512..])
-    } catch FolderProblem(_) {
+    } catch FolderProblem(:missing_journal) {
       expect io.exists("store/journal")
     }
 
