@@ -95,3 +95,16 @@ test "a search is steered though the map's first part is only joined to it one w
   landmarks = Landmarks.survey(map)
   expect effort(map, landmarks, 1200, 1230) == 33 and effort(map, landmarks, 1230, 1200) == 33
 }
+
+// One-way roads from each junction to the next.
+fn lane(ids: [u64]) -> List<ListedRoad> {
+  List.filled_by(ids.size - 1, at => ListedRoad { from: ids[at], to: ids[at + 1], length: 5 })
+}
+
+test "a search between two one-way approaches stops where it joins the rest of the map" {
+  roads = street(0, 400) + lane([1000, 1001, 1002, 100]) + lane([2000, 2001, 2002, 300])
+  map = Atlas.read(store_of("store", roads), :length)
+  landmarks = Landmarks.survey(map)
+  expect effort(map, landmarks, 1000, 2000) == 4
+  expect effort(map, landmarks, 2001, 1001) == 3
+}
