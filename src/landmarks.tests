@@ -1,6 +1,8 @@
+import graph
+import random
 import system { FakeDisk }
 import ./listings { ListedRoad }
-import ./towns { store_of, town }
+import ./towns { Lengths, store_of, town }
 
 with Fs, Disk, FileInfo, FileControl = FakeDisk.new()
 
@@ -107,4 +109,30 @@ test "a search between two one-way approaches stops where it joins the rest of t
   landmarks = Landmarks.survey(map)
   expect effort(map, landmarks, 1000, 2000) == 4
   expect effort(map, landmarks, 2001, 1001) == 3
+}
+
+test "wherever its ends lie, a journey with no route searches little of a town" (
+  seed: u32,
+  lengths: Lengths,
+) {
+  // The outskirts are 30 junctions with one-way roads to and from each other and the town.
+  var roads = town(16, lengths, seed), rng = random.new(seed)
+  outskirts = List.filled_by(30, at => u64(at + 1))
+  ends = outskirts + List.filled_by(15, _ => roads[rng.below(roads.size)].from)
+  for _ in 0..45 {
+    (from, to) = (ends[rng.below(ends.size)], ends[rng.below(ends.size)])
+    roads.push(ListedRoad { from, to, length: lengths.shortest })
+  }
+
+  map = Atlas.read(store_of("store", roads), :length)
+  landmarks = Landmarks.survey(map)
+  numbers = map.numbers_of(ends).values()
+  var finder = Finder(map)
+  for start in numbers {
+    reached = graph.reachable([start], from => map.arcs_from(from).map(arc => arc.to))
+    for end in numbers.filter(each => not reached.has(each)) {
+      expect finder.route(map, landmarks, start, end) is none
+      expect finder.steps.size < map.ids.size / 4
+    }
+  }
 }
