@@ -195,6 +195,9 @@ simd fn Finder.search(edit self, map: Atlas, landmarks: Landmarks, start: u32, e
       next =
         @offer(Step { distance: step.distance + arc.amount, junction: arc.to, from }) else continue
 
+      // Otherwise a journey with no route could search all that its start leads to.
+      if not is_allowed(landmarks.rows[arc.to], targets, any_length) { continue }
+
       // The junctions with nearby numbers are on the same page, and are likely to come soon.
       for offset in [-4, -2, 2, 4] { landmarks.rows.prefetch(Int(arc.to) + offset) }
       map.arcs.prefetch(map.arc_starts[arc.to])

@@ -46,7 +46,9 @@ const distance_limit = searches.unreached / 2
 
 spec fn Finder.is_done_with(self, landmarks: Landmarks, end: u32, step: Step) -> Bool {
   step.distance < distance_limit
-    and (step.is_followed or step.distance + landmarks.bound(step.junction, end) >= @distance(end))
+    and (step.is_followed
+      or not landmarks.allow(step.junction, end, any_length)
+      or step.distance + landmarks.bound(step.junction, end) >= @distance(end))
 }
 
 spec fn Finder.is_done(self, landmarks: Landmarks, end: u32) -> Bool {
@@ -65,6 +67,7 @@ simd fn Finder.check_done(self, landmarks: Landmarks, end: u32) -> Bool {
     step = @steps[at]
     if step.distance >= distance_limit { return false }
     if step.is_followed or @step_to[step.junction] != at { continue }
+    if not is_allowed(landmarks.rows[step.junction], targets, any_length) { continue }
     if step.distance + still_to_go(landmarks.rows[step.junction], targets) < length { return false }
   }
 
@@ -72,7 +75,8 @@ simd fn Finder.check_done(self, landmarks: Landmarks, end: u32) -> Bool {
 }
 
 // Along any trail, each junction has been reached as soon as the trail reaches it, until one is
-// still waiting. The rest of the trail is at least as long as that one's bound.
+// still waiting. That one can't have been ruled out, and the rest of the trail is at least as long
+// as its bound.
 proof fn no_trail_is_shorter(
   finder: Finder,
   map: Atlas,
