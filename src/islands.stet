@@ -6,6 +6,9 @@ import ./junctions { PageNumber }
 
 const unvisited = Int.max_value()
 
+// How many junctions to look at, each way, for a way out of a dead end.
+const most_nearby = 5000
+
 // The island of each junction.
 pub fn of(map: Atlas) -> List<u32> {
   var sets = graph.UnionFind.new()
@@ -33,6 +36,32 @@ pub fn outlying_junctions(map: Atlas, islands: [u32], count: Size) -> List<List<
     }
 
     explorer.forget(pages)
+  }
+
+  found
+}
+
+// A junction in a one-way dead end says nothing about where the rest of its island leads. So this
+// goes back along the roads, and returns the junction that adds most to what's been reached. That's
+// the junction itself if it's in no dead end. `backward` is the map reversed.
+pub fn before_dead_end(map: Atlas, backward: Atlas, junction: u32) -> u32 {
+  var behind = Set<u32>(), ahead = Set<u32>()
+  candidates = newly_reached(backward, junction, edit behind)
+  gains = candidates.map(each => newly_reached(map, each, edit ahead).size)
+  candidates[gains.find_max_by(gain => gain) else panic("the junction is a candidate")]
+}
+
+// Adds the start and what it leads to, nearest first, until enough are seen. Returns those it
+// added.
+fn newly_reached(map: Atlas, start: u32, edit seen: Set<u32>) -> List<u32> {
+  var found = List<u32>(), at = 0
+  if seen.add(start) { found.push(start) }
+  while at < found.size and seen.size < most_nearby {
+    for arc in map.arcs_from(found[at]) {
+      if seen.add(arc.to) { found.push(arc.to) }
+    }
+
+    at += 1
   }
 
   found

@@ -32,11 +32,15 @@ pub fn Landmarks.survey(map: Atlas) -> Landmarks {
   (backward, island_of) = parallel.both_complete(() => map.reversed(), () => islands.of(map))
   chosen = islands.outlying_junctions(map, island_of, landmark_count)
   inward = parallel.map(chosen, starts => distances_from(backward, starts))
+  origins = parallel.map(chosen, starts => {
+    starts.map(start => islands.before_dead_end(map, backward, start))
+  })
+
   _ = take backward
   rows = List.filled(map.ids.size, [u32(0); 2 * landmark_count])
   var landmarks = Landmarks { rows, island_of }
   landmarks.fill(inward, landmark_count, flipped: u32.max_value())
-  landmarks.fill(parallel.map(chosen, starts => distances_from(map, starts)), 0, flipped: 0)
+  landmarks.fill(parallel.map(origins, starts => distances_from(map, starts)), 0, flipped: 0)
   if not landmarks.check(map) { panic("a landmark's distances are wrong") }
 
   landmarks

@@ -136,3 +136,15 @@ test "wherever its ends lie, a journey with no route searches little of a town" 
     }
   }
 }
+
+test "nor is the whole map searched if its outlying pages are all in one-way dead ends" {
+  length = each(30, 100, 300)
+  var roads = street(0, 100) + lane([1000, 1001, 1002, 40]) + lane([2000, 2001, 2002, 60])
+  for from in [u64(0), 20, 40, 60, 80, 99] {
+    roads.append(lane([from] + List.filled_by(length, at => 1000 * (from + 3) + u64(at))))
+  }
+
+  map = Atlas.read(store_of("store", roads), :length)
+  landmarks = Landmarks.survey(map)
+  expect effort(map, landmarks, 2001, 1001) == 3 and effort(map, landmarks, 50, 1001) == 0
+}
