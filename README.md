@@ -172,6 +172,7 @@ output and the same pages on any number of cores. These are the modules in src/:
 |-|-|-|
 | `import` | 0.7 s | 130 MB |
 | `sample` of 2,000 journeys, a tenth of them long | 0.45 s | 135 MB |
+| `sample` of 6,626 journeys between junctions with no road in | 0.2 s | 100 MB |
 | `reorganize`, which removes 58% of the sample's crossings | 0.75 s | 100 MB |
 | `shrink` after that, from 181 MB to 129 MB | 0.35 s | about 20 MB |
 | A short `route`, and a long one | 1.5 ms, 30 ms | under 20 MB |
@@ -183,7 +184,8 @@ A reorganization is about 40 times slower with pages of 64 KB, and slower too wh
 millions of trips. A route through a large patch of roads of length 0 can take half a second, and so
 can each such journey in a sample. The first change to a store of format 1 reads all of it, which
 takes about 70 ms on this map. A release has no fast form for a new store, so loading this whole map
-by `apply` takes 13 s and 660 MB.
+by `apply` takes 13 s and 660 MB. If a map has one-way dead ends of many thousands of junctions on
+every side, each sampled journey with no route may search all of it.
 
 ## What's proved, checked and tested
 A reorganization works on an *atlas*, which is the whole map read into memory. So does a *large*

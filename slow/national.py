@@ -1,5 +1,5 @@
 #!/usr/bin/env python3
-# Times a national map: an import, a sample, a reorganization, 500 routes, 200 edits and a release of
+# Times a national map: an import, two samples, a reorganization, 500 routes, 200 edits and a release of
 # 100,000 lines. Last, it shrinks the store as the reorganization left it.
 #
 #     slow/national.py FOLDER PROGRAM... [--side 1000]
@@ -68,7 +68,13 @@ def make_inputs(side):
         edited.apply(*edit)
     release = edited.mixed_release(100_000)
 
-    inputs = {"roads": roads, "journeys": journeys, "routes": routes, "edits": edits, "release": release}
+    entries = sorted(starts - ends)
+    through = [pair for a, b in zip(entries, entries[1:]) for pair in ((a, b), (b, a))]
+
+    inputs = {
+        "roads": roads, "journeys": journeys, "routes": routes, "edits": edits, "release": release,
+        "through": through,
+    }
     for name, rows in inputs.items():
         with open(name, "w") as file:
             file.writelines(" ".join(map(str, row)) + "\n" for row in rows)
@@ -104,13 +110,14 @@ if not programs:
     sys.exit()
 
 # A child's peak memory starts at its parent's, so another process makes the inputs.
-if not os.path.exists(options.folder + "/release"):
+if not os.path.exists(options.folder + "/through"):
     subprocess.run([sys.executable, __file__, options.folder, "--side", str(options.side)], check=True)
 os.chdir(options.folder)
 
 stages = {
     "import": [["create"], ["import", "roads"]],
     "sample": [["sample", "journeys"]],
+    "through": [["sample", "through"]],
     "reorganize": [["reorganize"]],
     "routes": [line.split() for line in open("routes")],
     "edits": [line.split() for line in open("edits")],
