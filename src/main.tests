@@ -195,6 +195,29 @@ test "a missing or damaged store is reported" with scenarios {
   })
 }
 
+test "a store's name may end in /." with scenarios {
+  scenarios.run(main, autostart: false, () => {
+    expect run_command("new/. create") == CommandResult {}
+    expect run_command("new/. import", "1 2 10\n2 5 10\n3 4 20\n4 5 20\n5 6 30\n6 5 30\n")
+      == CommandResult { stdout: "imported 6 roads\n" }
+    expect run_command("new/. sample", "1 3 2\n3 1 3\n2 4 5\n2 1 13\n1 2 7\n3 6 11\n")
+      == CommandResult { stdout: "trips: 18\npage crossings: 0\ntrips with no route: 23\n" }
+    expect run_command("new/. create")
+      == CommandResult { exit_code: 1, stderr: "roads: new/. already holds a store\n" }
+    expect run_command("new show 4") == CommandResult {
+      stdout: "junction 4 on page 3\nto 5 on page 3, length 20, trips 11\nfrom 3\n",
+    }
+
+    expect run_command("new/./. route 1 6") == CommandResult {
+      stdout: "length: 50\njunctions: 1 2 5 6\npage crossings: 0\npages searched: 1\n",
+    }
+
+    expect run_command("new//. check") == CommandResult { stdout: "ok\n" }
+    expect run_command("absent/. check")
+      == CommandResult { exit_code: 2, stderr: "roads: absent/. holds no store\n" }
+  })
+}
+
 // Junctions added and removed, roads added and removed, and lengths changed.
 fn release_report(counts: [Int; 5]) -> Text {
   "junctions added: {counts[0]}\njunctions removed: {counts[1]}\n"
