@@ -218,6 +218,19 @@ test "a store's name may end in /." with scenarios {
   })
 }
 
+test "every spelling of a folder's name is the same store" with scenarios {
+  endings = ["", "/", "/.", "/../map"]
+  name = "{each("", "./", "/here/")}map{endings[each(0..4)]}{endings[each(0..4)]}"
+  scenarios.run(main, autostart: false, () => {
+    write_file("map/other", "")  // `..` needs a folder to come out of.
+    expect run_command("{name} create") == CommandResult {}
+    stop_at_journal("add-road 1 2 10")
+    expect run_command("{name} export") == CommandResult { stdout: "1 2 10\n" }
+    expect run_command("{name} add-road 2 3 5") == CommandResult {}
+    expect output_of("export") == "1 2 10\n2 3 5\n" and read_file_bytes("map/journal") is none
+  })
+}
+
 // Junctions added and removed, roads added and removed, and lengths changed.
 fn release_report(counts: [Int; 5]) -> Text {
   "junctions added: {counts[0]}\njunctions removed: {counts[1]}\n"
