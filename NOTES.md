@@ -40,6 +40,7 @@ None.
 - A junction and its roads must fit on one page, and a road past that is refused. A junction takes
   12 bytes, a road out 20 and a road in 8, so a page of 4096 bytes allows 145 two-way roads.
   A release is judged only by its finished map. Its refusal names the lowest such id, and no line.
+- A STORE that ends in `/` or `/.` is the folder itself.
 - A road may have length 0, or lead back to its own junction.
 - Removing a junction's last road leaves the junction, though `export` doesn't list it.
 - Setting a road's length keeps its trips. No edit sends earlier samples along another route.

@@ -173,10 +173,19 @@ fn report(exit_code: u8, message: Str) -> u8 {
   io.report(exit_code, "roads: {system.unquoted_line(message)}")
 }
 
+// In a Path, /./ marks where names from data begin, so a final /. would turn into that when more is
+// added. A setting's own /./ is just a slash.
+fn folder_path(folder: cli.File) -> Path {
+  if not folder.text().ends_with("/.") { return folder.path() }
+
+  with_slash: system.Setting = "{folder.setting()}/"
+  "{with_slash}"
+}
+
 fn main() -> u8 {
   options = cli.read<Options>("roads") catch e { return cli.report(e) }
   name = options.store.text()
-  output = run(options.store.path(), options.command) catch e {
+  output = run(folder_path(options.store), options.command) catch e {
     return match e {
       Refusal(refusal) => report(refused, explain(refusal))
       RefusedLine(line) => report(refused, "line {line.number}: {explain(line.reason)}")
