@@ -111,8 +111,9 @@ To restore that backup, stop any commands on the store, which may be damaged or 
 An empty `apply` finishes any leftover journal, so that `pages` is the whole store, and one `mv` can
 replace it. So a backup that fails keeps the earlier one, and a restore that fails keeps the store.
 Either then exits with a code other than 0, and may leave `backups/new` or `map/pages.new`, which you
-can remove. A store that doesn't pass `check` gets no backup. To restore a folder that you copied in
-some other way, first back that up, with its name in place of `map`.
+can remove. If either is killed, run it again. A store that doesn't pass `check` gets no backup. To
+restore a folder that you copied in some other way, first back that up, with its name in place of
+`map`, which replaces the last backup.
 
 Just copying a backup *over* the folder can leave a killed command's journal there. A journal is only
 used with the pages that it was saved for. Beside pages from another moment or another store, every
@@ -184,7 +185,7 @@ A reorganization is about 40 times slower with pages of 64 KB, and slower too wh
 millions of trips. A route through a large patch of roads of length 0 can take half a second, and so
 can each such journey in a sample. The first change to a store of format 1 reads all of it, which
 takes about 70 ms on this map. A release has no fast form for a new store, so loading this whole map
-by `apply` takes 13 s and 660 MB. If a map has one-way dead ends of many thousands of junctions on
+by `apply` takes 13 s and 660 MB. If a map has one-way dead ends of thousands of junctions on
 every side, each sampled journey with no route may search all of it.
 
 ## What's proved, checked and tested
