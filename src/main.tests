@@ -396,6 +396,29 @@ test "a shrink gives back an emptied page, and otherwise changes nothing" with s
   })
 }
 
+test "a page that a shrink moves has the trips that forget kept" with scenarios {
+  with_store(() => {
+    roads = List.filled_by(13, at => "{at + 1} {at + 2} {10 * (at + 1)}\n")
+    expect output_of("import", roads.join("")) == "imported 13 roads\n"
+    expect output_of("sample", "1 3 7\n") == "trips: 7\npage crossings: 0\ntrips with no route: 0\n"
+    expect output_of("forget --keep 50") == ""
+    removals = List.filled_by(11, at => "remove-junction {at + 4}\n")
+    expect_release(removals.join(""), [0, 11, 0, 11, 0])
+    expect_shrink(2560, 2048)
+    expect output_of("show 2")
+      == "junction 2 on page 3\nto 3 on page 3, length 20, trips 3\nfrom 1\n"
+    expect output_of("stats") == """
+      junctions: 3
+      roads: 2
+      pages of junctions: 1, of 512 bytes, 18% full
+      roads between pages: 0
+      sample crossings: 0
+      weighted crossings: 0
+
+      """
+  })
+}
+
 test "a store with no junctions shrinks to the size of a new one, and grows again" with scenarios {
   with_store(() => {
     _ = output_of("import", List.filled_by(99, from => "{from} {from + 1} 1\n").join(""))
