@@ -4,7 +4,8 @@ import cores
 import parallel
 import ./junctions { JunctionId, PageNumber, Stop, junction_bytes, road_bytes }
 import ./layout
-import ./page_file { Batch, damage }
+import ./page_file { Batch }
+import ./page_images { damage }
 import ./pool { Pool }
 import ./scans { Scanner }
 

@@ -1,7 +1,7 @@
 // Reads a whole store, and fails with the first thing that's wrong with it.
 import ./directory
 import ./junctions { JunctionId, PageNumber }
-import ./page_file { Damage, damage }
+import ./page_images { Damage, damage }
 import ./pool { Pool }
 
 type Homes = Map<JunctionId, PageNumber>

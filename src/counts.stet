@@ -8,7 +8,7 @@ import ./landmarks { Finder, Landmarks }
 import ./layout
 import ./listings { Journey }
 import ./network { Refusal }
-import ./page_file
+import ./page_images
 import ./pool { Pool, Rewrite }
 import ./real_routes
 import ./routes { Tangled }
@@ -194,7 +194,7 @@ pub Counts is Rewrite {
     var image = List.filled(pages.page_size(), u8(0))
     numbers.map(number => {
       pages.read_image(number, edit image)
-      with_trips(page_file.payload_in(image), @by_page[number])
+      with_trips(page_images.payload_in(image), @by_page[number])
     })
   }
 }

@@ -4,7 +4,7 @@
 // first entry's id says. Nodes aren't merged, but one that empties is freed.
 import ./junctions { JunctionId, PageNumber }
 import ./layout { Entry, Node }
-import ./page_file { damage }
+import ./page_images { damage }
 import ./pool { Pool, directory_root }
 
 // A node on the way from the root to an id. In a leaf, `at` is where that id is or would go.

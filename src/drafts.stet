@@ -5,7 +5,7 @@ part drafts/streets
 import ./junctions { Junction, JunctionId, junction_bytes, road_bytes, source_bytes }
 import ./listings { ListedRoad }
 import ./network { Refusal }
-import ./page_file { Damage }
+import ./page_images { Damage }
 import ./release_lines { Change }
 
 // A road, apart from its ends.

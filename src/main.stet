@@ -8,7 +8,8 @@ import ./commands
 import ./junctions { JunctionId }
 import ./listings { InputError }
 import ./network { Refusal }
-import ./page_file { Commit, Damage, FolderProblem, PageSize }
+import ./page_file { Commit, FolderProblem }
+import ./page_images { Damage, PageSize }
 import ./pool { Pool, Rewrite }
 import ./release_lines
 import ./releases { RefusedLine }

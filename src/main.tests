@@ -583,7 +583,7 @@ test "a small release reads only the pages around it" with scenarios {
     near = [0, 1, 2, 3, 30, 31, 32].map(id => output_of("show {id}").lines()[0].text())
     var damaged = saved("pages"), count = 0
     for page in 3..damaged.size / 4096 {
-      content = layout.decode(page_file.payload_in(damaged.chunk(page, 4096)))
+      content = layout.decode(page_images.payload_in(damaged.chunk(page, 4096)))
       if content is some(:junctions(_)) and not near.any(line => line.ends_with(" page {page}")) {
         damaged[4096 * page + 60] ^= 1
         count += 1

@@ -8,7 +8,7 @@ import ./atlas { Arc, Atlas }
 import ./format
 import ./junctions { Junction, PageNumber, Road, Stop, crossings_from }
 import ./layout { Content, Node, Record }
-import ./page_file
+import ./page_images
 import ./pairs { on_map }
 import ./placements { Placement }
 import ./pool { Pool, Rewrite }
@@ -109,7 +109,7 @@ fn Moves.payload(self, pages: Pool, number: PageNumber) -> List<u8> {
 
 fn Moves.leaf_payload(self, pages: Pool, number: PageNumber) -> List<u8> {
   :directory(node) =
-    pages.peek(number) else fail page_file.damage(number, "should be part of the directory")
+    pages.peek(number) else fail page_images.damage(number, "should be part of the directory")
   layout.encode(:directory(Node { level: 0, entries: @mended_entries(node.entries) }))
 }
 

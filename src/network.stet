@@ -3,7 +3,7 @@
 import io
 import ./directory
 import ./junctions { Junction, JunctionId, Page, PageNumber, Road }
-import ./page_file { Damage, damage }
+import ./page_images { Damage, damage }
 import ./pairs { Pair, Plan, Repacking }
 import ./pool { Pool }
 

@@ -13,20 +13,10 @@ import crc
 import file_changes
 import io
 import ./junctions { PageNumber }
-
-// Pages are whole disk sectors, so a torn write of one can't harm its neighbor.
-pub type PageSize = Int
-  where 512 <= it <= 65_536 and (it & (it - 1)) == 0, "must be a power of two from 512 to 65536"
+import ./page_images { Damage, PageSize, damage, frame_bytes, payload_in, put_image, sector_bytes }
 
 pub type Access = reading | writing
 pub type FolderProblem = no_store | store_exists | foreign_journal | missing_journal
-
-// The files aren't as this program would have left them.
-pub data Damage { detail: Text }
-
-// A page's image starts with a checksum of the rest, and then its own number.
-const frame_bytes = 8
-const sector_bytes = 512
 
 // The label's text is followed by the page size, a stamp, and a byte that's 1 while a change is
 // unfinished. A store is in format 1, with zeros in place of a stamp, until its first commit.
@@ -69,14 +59,6 @@ pub type PageFile {
   journal: Journal?,
   _lock: io.Lock,
 }
-
-pub spec fn is_intact(image: [u8], number: PageNumber) -> Bool {
-  image.size >= 8
-    and image.load_le32(0) == crc.crc32c(0, image[4..])
-    and image.load_le32(4) == number
-}
-
-pub fn damage(number: PageNumber, what: Str) -> Damage { Damage { detail: "page {number} {what}" } }
 
 // Makes a store whose pages, from number 1 on, have these payloads.
 pub fn create(folder: Path, page_size: PageSize, payloads: [List<u8>]) {
@@ -146,7 +128,7 @@ fn read_label(file: io.File) -> Label {
     else fail damage(0, "isn't the label of a road store")
   page_size = PageSize.of(numbers.load_le32(0)) else fail damage(0, "gives no page size")
   var image = List.filled(page_size, u8(0))
-  read_image(file, 0, 0, edit image)
+  page_images.read_image(file, 0, 0, edit image)
   Label { page_size, stamp: stamped?.load_le64(4), is_unfinished: numbers[12] != 0 }
 }
 
@@ -186,12 +168,12 @@ pub fn PageFile.read(self, number: PageNumber) -> List<u8> {
 // Reads and checks a page, whose payload is then `payload_in(image)`.
 pub fn PageFile.read_image(self, number: PageNumber, edit image: [u8]) {
   require image.size == @page_size
-  claim if succeeds { is_intact(image, number) }
+  claim if succeeds { page_images.is_intact(image, number) }
 
   if @journal is some(journal) and journal.offsets.get(number) is some(offset) {
-    read_image(journal.file, offset, number, edit image)
+    page_images.read_image(journal.file, offset, number, edit image)
   } else {
-    read_image(@file, Int(number) * @page_size, number, edit image)
+    page_images.read_image(@file, Int(number) * @page_size, number, edit image)
   }
 }
 
@@ -201,15 +183,13 @@ pub fn PageFile.each_payload<E>(self, batch: Batch, visit: fn(PageNumber, [u8]) 
   if @journal is none and @file.read_exact(batch.first * @page_size, size) is some(images) {
     for index in 0..batch.end - batch.first {
       (number, image) = (u32(batch.first + index), images.chunk(index, @page_size))
-      check_image(number, image)
+      page_images.check_image(number, image)
       visit(number, payload_in(image))
     }
   } else {
     for number in batch.first..batch.end { visit(u32(number), @read(u32(number))) }
   }
 }
-
-pub fn payload_in(image: [u8]) -> edit [u8] { image[frame_bytes..] }
 
 // The change is safe either way. If it's left in the journal, the next writer finishes it.
 pub type Commit = finished | left_in_journal(reason: Text)
@@ -250,7 +230,7 @@ pub fn PageFile.commit<E: Copy>(
       numbers.chunks(@pages_in_batch()).list(),
       :in_order,
       (journal.take(), before),
-      batch => images_of(batch, payloads_of(batch), page_size),
+      batch => page_images.images_of(batch, payloads_of(batch), page_size),
       (edit so_far, take images) => {
         so_far.0.add(images)
         so_far.1 = crc.crc64(so_far.1, images)
@@ -281,7 +261,7 @@ fn head_of(step: Step) -> List<u8> {
 fn read_step(journal: io.File) -> Step? {
   head = try journal.read_exact(0, sector_bytes)
   numbers = try payload_in(head).strip_prefix(journal_label)
-  if number_in(head) != 0 { fail Damage { detail: "the journal has a wrong checksum" } }
+  if page_images.number_in(head) != 0 { fail Damage { detail: "the journal has a wrong checksum" } }
 
   Step {
     before: numbers.load_le64(0),
@@ -342,7 +322,7 @@ fn PageFile.open_journal(self) -> Journal {
 
   numbers = cores.map(@batches((size - @offset_in(journal, 0)) / @page_size), batch => {
     @journal_images(journal, batch).chunks(@page_size).map(image => {
-      number_in(image) else fail Damage { detail: "the journal has a wrong checksum" }
+      page_images.number_in(image) else fail Damage { detail: "the journal has a wrong checksum" }
     })
   })
 
@@ -429,46 +409,4 @@ fn runs_in(numbers: [PageNumber]) -> List<Run> {
   }
 
   runs
-}
-
-fn images_of(numbers: [PageNumber], payloads: [List<u8>], page_size: PageSize) -> List<u8> {
-  require payloads.size == numbers.size
-
-  var images = List<u8>()
-  images.reserve_exact(numbers.size * page_size)
-  for at, number in numbers { put_image(edit images, number, payloads[at], page_size) }
-  images
-}
-
-fn put_image(edit out: List<u8>, number: PageNumber, payload: [u8], page_size: PageSize) {
-  require payload.size <= page_size - frame_bytes
-  claim out.size == old out.size + page_size and out[..old out.size] == old out
-
-  // The image passes a reader's check, and has the payload.
-  claim is_intact(out[old out.size..], number) and payload.is_prefix_of(out[old out.size + 8..])
-
-  start = out.size
-  out.put_le32(0)
-  out.put_le32(number)
-  out.extend(payload)
-  out.grow_to(start + page_size, 0)
-  out.store_le32(start, crc.crc32c(0, out[start + 4..]))
-}
-
-// Returns the number that the image was written for, or none if its checksum is wrong.
-fn number_in(image: [u8]) -> PageNumber? {
-  number = try image.le32(4)
-  if image.le32(0) == crc.crc32c(0, image[4..]) { number } else { none }
-}
-
-fn read_image(file: io.File, offset: Int, number: PageNumber, edit image: [u8]) {
-  if file.read_at(offset, edit image) < image.size { fail damage(number, "is cut short") }
-  check_image(number, image)
-}
-
-fn check_image(number: PageNumber, image: [u8]) {
-  claim succeeds == is_intact(image, number)
-
-  found = number_in(image) else fail damage(number, "has a wrong checksum")
-  if found != number { fail damage(number, "holds page {found} instead") }
 }

@@ -202,7 +202,7 @@ test "damage in a journal's last batch keeps its first from being used" {
   var journal = concat([
     each(head_of(step), []),
     u32(9).le_bytes(),
-    images_of(numbers, List.filled(9, [1]), 65_536),
+    page_images.images_of(numbers, List.filled(9, [1]), 65_536),
   ])
   journal[journal.size - 1] ^= 1
   Fs.files["store/journal"] = journal

@@ -3,7 +3,8 @@
 import io
 import ./junctions { Junction, PageNumber }
 import ./layout { Content, Header, Node }
-import ./page_file { Access, Batch, Commit, Damage, PageFile, PageSize, damage }
+import ./page_file { Access, Batch, Commit, PageFile }
+import ./page_images { Damage, PageSize, damage }
 
 const header_page: PageNumber = 1
 pub const directory_root: PageNumber = 2
@@ -102,7 +103,7 @@ pub fn Pool.read_image(self, number: PageNumber, edit image: [u8]) {
   if @changed.has(number) and @cache.get(number) is some(content) {
     payload = layout.encode(content)
     image.fill(0)
-    page_file.payload_in(edit image)[..payload.size].copy_from(payload)
+    page_images.payload_in(edit image)[..payload.size].copy_from(payload)
   } else {
     @file.read_image(number, edit image)
   }
@@ -127,7 +128,7 @@ pub fn Pool.each_payload<E>(self, batch: Batch, visit: fn(PageNumber, [u8]) fail
   var image = List.filled(@page_size(), u8(0))
   for number in u32(batch.first)..u32(batch.end) {
     @read_image(number, edit image)
-    visit(number, page_file.payload_in(image))
+    visit(number, page_images.payload_in(image))
   }
 }
 

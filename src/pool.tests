@@ -41,7 +41,7 @@ test "a changed page reads as the bytes that will be saved, padding and all" {
   expect pool.commit() is :finished
 
   open("store", :reading).read_image(number, edit after)
-  expect page_file.payload_in(before) == page_file.payload_in(after)
+  expect page_images.payload_in(before) == page_images.payload_in(after)
 }
 
 // Writes a junction 1 on each of its pages.

@@ -4,7 +4,7 @@ import ./dijkstra { Route }
 import ./format
 import ./junctions { Junction, JunctionId, PageNumber, Road, Stop }
 import ./layout { Record }
-import ./page_file { damage }
+import ./page_images { damage }
 import ./pool { Pool }
 
 // The junctions on each page.

@@ -1,7 +1,7 @@
 // Gives the pages in use numbers with no gaps, and mends the page numbers that they hold.
 import ./junctions { Junction, PageNumber, Road, crossings_from }
 import ./layout { Content, Entry, Node }
-import ./page_file { damage }
+import ./page_images { damage }
 import ./pairs { on_map }
 
 // `origins` has each page's old number, by its new one. `homes` has the new by the old, and none

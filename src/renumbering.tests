@@ -34,6 +34,6 @@ test "roads, leaves and branches follow a page that moves" {
 
 test "a link to a page that isn't in use is noticed" {
   for content in pages_that_name(each(3, 5, 7)) {
-    expect sample().mended(content) fails page_file.Damage { .. }
+    expect sample().mended(content) fails page_images.Damage { .. }
   }
 }

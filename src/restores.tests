@@ -1,7 +1,8 @@
 // Puts each journal that some stores save beside their pages from every moment.
 import system { FakeDisk }
 import ./junctions { PageNumber }
-import ./page_file { Access, FolderProblem, PageSize }
+import ./page_file { Access, FolderProblem }
+import ./page_images { PageSize }
 
 with Fs, Disk, FileInfo, FileControl = FakeDisk.new()
 

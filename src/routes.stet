@@ -7,7 +7,7 @@ import ./crews
 import ./dijkstra { Route }
 import ./junctions { JunctionId, PageNumber, Stop }
 import ./network
-import ./page_file { Damage }
+import ./page_images { Damage }
 import ./pool { Pool }
 import ./real_routes { Store, is_real }
 import ./searches { Search, Way, share_of, unreached }

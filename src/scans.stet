@@ -1,7 +1,7 @@
 // Reads a page of junctions in place, and finds which of its roads stay on it.
 import ./junctions { JunctionId, PageNumber, Road, junction_bytes, road_bytes }
 import ./layout { Record }
-import ./page_file { damage }
+import ./page_images { damage }
 
 // Where a road is in a page's bytes, and the position of the junction that it starts from.
 data RoadPlace { offset: u16, from: u16 }

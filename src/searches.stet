@@ -5,7 +5,7 @@
 // over all of its junctions. Some aren't final yet, so a page may get several turns. Once every
 // waiting arrival is beyond some distance, those up to it are final.
 import ./junctions { JunctionId, PageNumber, Stop }
-import ./page_file { damage }
+import ./page_images { damage }
 import ./sheets { Sheet }
 
 pub const unreached = 1 << 62

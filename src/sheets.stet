@@ -2,7 +2,7 @@
 // known by its position.
 import ./junctions { JunctionId, PageNumber, road_bytes }
 import ./layout
-import ./page_file
+import ./page_images
 import ./pool { Pool }
 import ./scans { Scanner }
 
@@ -28,7 +28,7 @@ pub fn SheetReader.new(page_size: Size) -> SheetReader {
 
 pub fn SheetReader.read(edit self, pages: Pool, number: PageNumber) -> Frozen<Sheet> {
   pages.read_image(number, edit @image)
-  payload = page_file.payload_in(@image)
+  payload = page_images.payload_in(@image)
   count = layout.junction_count(payload) else 0
   var ids = List<JunctionId>()
   var starts = List.filled(Int(count) + 1, u16(0))

@@ -6,7 +6,7 @@ import ./network
 import ./reorganization
 import ./survey
 import ./towns { store_of, town }
-import ./page_file
+import ./page_images
 
 with Fs, Disk, FileInfo, FileControl = FakeDisk.new()
 
@@ -101,5 +101,5 @@ test "a list of free pages that has a page in use, a loop or a gap is damage" {
     else => {}
   }
 
-  expect run(edit pages) fails page_file.Damage { .. }
+  expect run(edit pages) fails page_images.Damage { .. }
 }

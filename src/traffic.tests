@@ -3,7 +3,7 @@ import random
 import system { FakeDisk }
 import ./audit
 import ./model { Edit, Id, Model, apply_rewrite, contents, count_sample, new_pool }
-import ./page_file { Damage }
+import ./page_images { Damage }
 import ./survey
 import ./towns { Lengths, some_ends, store_of, town }
 

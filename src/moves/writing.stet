@@ -29,7 +29,7 @@ fn Moves.old_pages_for(self, pages: Pool, number: PageNumber) -> List<OldPage> {
 
     page = @map.stop(member).page
     payload = pages.read_payload(page)
-    records = layout.records(payload) else fail page_file.damage(page, "can't be decoded")
+    records = layout.records(payload) else fail page_images.damage(page, "can't be decoded")
     if records.size != @map.page_starts[page + 1] - @map.page_starts[page] { atlas_is_wrong() }
 
     found.push(OldPage { first: @map.page_starts[page], payload, records })
