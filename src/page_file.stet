@@ -13,20 +13,11 @@ import crc
 import file_changes
 import io
 import ./junctions { PageNumber }
+import ./labels { Label, Stamp }
 import ./page_images { Damage, PageSize, damage, frame_bytes, payload_in, put_image, sector_bytes }
 
 pub type Access = reading | writing
 pub type FolderProblem = no_store | store_exists | foreign_journal | missing_journal
-
-// The label's text is followed by the page size, a stamp, and a byte that's 1 while a change is
-// unfinished. A store is in format 1, with zeros in place of a stamp, until its first commit.
-const unstamped_label = "roads packed by connection, format 1\n"
-const stamped_label = "roads packed by connection, format 2\n"
-
-data Label { page_size: PageSize, stamp: Stamp?, is_unfinished: Bool }
-
-// A CRC-64 of the file as it was before its first stamp, and then of each image committed since.
-type Stamp = u64
 
 // The stamps of the pages before and after a commit, and how many bytes of the old file it keeps.
 data Step { before: Stamp, after: Stamp, kept_size: u64 }
@@ -70,8 +61,7 @@ pub fn create(folder: Path, page_size: PageSize, payloads: [List<u8>]) {
     fail FolderProblem.store_exists
   }
 
-  var bytes = List<u8>()
-  put_image(edit bytes, 0, concat([unstamped_label, u32(page_size).le_bytes()]), page_size)
+  var bytes = Label { page_size }.image()
   for index, payload in payloads { put_image(edit bytes, u32(index + 1), payload, page_size) }
   io.save("{folder}/pages", bytes)
 }
@@ -82,7 +72,7 @@ pub fn open(folder: Path, access: Access) -> PageFile {
 
   lock = wait_for_turn(folder, access)
   file = open_pages(folder, access)
-  Label { page_size, is_unfinished, .. } = read_label(file)
+  Label { page_size, is_unfinished, .. } = Label.read(file)
   var pages = PageFile { folder, page_size, file, journal: none, _lock: lock }
   if io.exists("{folder}/journal") {
     match access {
@@ -120,21 +110,9 @@ fn wait_for_turn(folder: Path, access: Access) -> io.Lock {
   lock
 }
 
-fn read_label(file: io.File) -> Label {
-  start = file.read_exact(frame_bytes, stamped_label.size + 13) else fail damage(0, "is cut short")
-  stamped = start.strip_prefix(stamped_label)
-  numbers = stamped
-    else start.strip_prefix(unstamped_label)
-    else fail damage(0, "isn't the label of a road store")
-  page_size = PageSize.of(numbers.load_le32(0)) else fail damage(0, "gives no page size")
-  var image = List.filled(page_size, u8(0))
-  page_images.read_image(file, 0, 0, edit image)
-  Label { page_size, stamp: stamped?.load_le64(4), is_unfinished: numbers[12] != 0 }
-}
-
 // Pages that have no stamp yet are known by all of their bytes.
 fn PageFile.stamp(self) -> Stamp {
-  if read_label(@file).stamp is some(stamp) { return stamp }
+  if Label.read(@file).stamp is some(stamp) { return stamp }
 
   var stamp: Stamp = 0
   @file.read_with(chunk => { stamp = crc.crc64(stamp, chunk) })
@@ -143,11 +121,7 @@ fn PageFile.stamp(self) -> Stamp {
 
 // Only the label's first sector ever changes, so a power cut leaves the old label or the new.
 fn PageFile.write_label(self, stamp: Stamp?, is_unfinished: Bool) {
-  var image = List<u8>()
-  text = if stamp is none { unstamped_label } else { stamped_label }
-  payload =
-    concat([text, u32(@page_size).le_bytes(), (stamp else 0).le_bytes(), [u8(is_unfinished)]])
-  put_image(edit image, 0, payload, @page_size)
+  image = Label { page_size: @page_size, stamp, is_unfinished }.image()
   @file.write_at(0, image[..sector_bytes])
 }
 
@@ -246,15 +220,13 @@ pub fn PageFile.commit<E: Copy>(
 }
 
 fn head_of(step: Step) -> List<u8> {
-  var head = List<u8>()
   payload = concat([
     journal_label,
     step.before.le_bytes(),
     step.after.le_bytes(),
     step.kept_size.le_bytes(),
   ])
-  put_image(edit head, 0, payload, sector_bytes)
-  head
+  page_images.image_of(0, payload, sector_bytes)
 }
 
 // Returns none if the journal has no head.
@@ -316,7 +288,7 @@ fn PageFile.open_journal(self) -> Journal {
   }
 
   // The program that saved journals of format 1 can't open pages that have a stamp.
-  if journal.step is none and read_label(@file).stamp is not none {
+  if journal.step is none and Label.read(@file).stamp is not none {
     fail FolderProblem.foreign_journal
   }
 
@@ -353,7 +325,7 @@ fn PageFile.replay_journal(self) {
   // Whoever saved the journal may have been killed before its name reached the disk.
   io.sync_parent("{@folder}/journal")
 
-  old_stamp = read_label(@file).stamp
+  old_stamp = Label.read(@file).stamp
   @write_label(journal.step?.during(), is_unfinished: true)
   if journal.step is some(step) {
     // Pages with no stamp couldn't be known again if a power cut kept a page and lost the stamp.

@@ -24,6 +24,12 @@ pub spec fn is_intact(image: [u8], number: PageNumber) -> Bool {
 
 pub fn payload_in(image: [u8]) -> edit [u8] { image[frame_bytes..] }
 
+pub fn image_of(number: PageNumber, payload: [u8], page_size: PageSize) -> List<u8> {
+  var image = List<u8>()
+  put_image(edit image, number, payload, page_size)
+  image
+}
+
 pub fn images_of(numbers: [PageNumber], payloads: [List<u8>], page_size: PageSize) -> List<u8> {
   require payloads.size == numbers.size
 
