@@ -4,8 +4,7 @@ import cores
 import parallel
 import ./junctions { JunctionId, PageNumber, Stop, junction_bytes, road_bytes }
 import ./layout
-import ./page_file { Batch }
-import ./page_images { damage }
+import ./page_images { Batch, damage }
 import ./pool { Pool }
 import ./scans { Scanner }
 

@@ -5,6 +5,7 @@ import io
 import server/scenarios { check_all_or_nothing, check_concurrent, run_command }
 import ./junctions { PageNumber }
 import ./page_file
+import ./page_images
 
 const page_size = 65_536
 const old_page_count = 10
@@ -22,7 +23,7 @@ fn payload_of(number: PageNumber, page_count: u8) -> List<u8> {
 // The label is left out, since its stamp also tells how far a journal has been copied.
 fn print_pages() {
   pages = page_file.open("store", :reading)
-  for batch in pages.batches(pages.read(1)[0]) {
+  for batch in page_images.batches(pages.read(1)[0], page_size) {
     pages.each_payload(batch, (number, payload) => if number > 0 {
       Console.print("{crc.crc32c(0, payload)}")
     })
@@ -35,7 +36,7 @@ fn run(command: Str) {
     page_file.create("store", page_size, payloads)
   } else if command == "commit" {
     pages = page_file.open("store", :writing)
-    expect pages.batches(changed.size).size == 3
+    expect page_images.batches(changed.size, pages.page_size).size == 3
     _ = pages.commit(changed, batch => batch.map(number => payload_of(number, 12)))
   } else {
     print_pages()

@@ -12,42 +12,21 @@ import cores
 import crc
 import file_changes
 import io
+import ./journals { Format, Head, Journal }
 import ./junctions { PageNumber }
 import ./labels { Label, Stamp }
-import ./page_images { Damage, PageSize, damage, frame_bytes, payload_in, put_image, sector_bytes }
+import ./page_images { Batch, PageSize, frame_bytes, payload_in, put_image, sector_bytes }
 
 pub type Access = reading | writing
 pub type FolderProblem = no_store | store_exists | foreign_journal | missing_journal
 
-// The stamps of the pages before and after a commit, and how many bytes of the old file it keeps.
-data Step { before: Stamp, after: Stamp, kept_size: u64 }
-
-// Pages that have only a part of the change mustn't pass for either of those.
-fn Step.during(self) -> Stamp { ~@after }
-
-// A journal is a head, a count of pages, and then their images. The head is an image of one sector,
-// which has this text and the step. Journals of format 1 have no head.
-const journal_label = "roads journal, format 2\n"
-const count_bytes = 4
-
-// Many pages are read or written in batches of this size, which a core's cache can hold.
-const batch_bytes = 256 * 1024
-
-pub data Batch { first: Int, end: Int }
-
-// `numbers` are the pages in the order of their images.
-type Journal {
-  file: io.File,
-  step: Step?,
-  numbers: List<PageNumber> = [],
-  offsets: Map<PageNumber, Int> = Map(),
-}
-
+// A reader keeps any journal that was left, and the position there of each of its pages.
 pub type PageFile {
   folder: Path,
   pub readonly page_size: PageSize,
   file: io.File,
-  journal: Journal?,
+  journal: Journal? = none,
+  in_journal: Map<PageNumber, Int> = Map(),
   _lock: io.Lock,
 }
 
@@ -73,15 +52,12 @@ pub fn open(folder: Path, access: Access) -> PageFile {
   lock = wait_for_turn(folder, access)
   file = open_pages(folder, access)
   Label { page_size, is_unfinished, .. } = Label.read(file)
-  var pages = PageFile { folder, page_size, file, journal: none, _lock: lock }
+  var pages = PageFile { folder, page_size, file, _lock: lock }
   if io.exists("{folder}/journal") {
     match access {
       :reading => {
-        var journal = pages.open_journal()
-        for index, number in journal.numbers {
-          journal.offsets[number] = pages.offset_in(journal, index)
-        }
-
+        journal = pages.open_journal()
+        for index, number in journal.numbers { pages.in_journal[number] = index }
         pages.journal = journal
       }
       :writing => pages.replay_journal()
@@ -144,8 +120,8 @@ pub fn PageFile.read_image(self, number: PageNumber, edit image: [u8]) {
   require image.size == @page_size
   claim if succeeds { page_images.is_intact(image, number) }
 
-  if @journal is some(journal) and journal.offsets.get(number) is some(offset) {
-    page_images.read_image(journal.file, offset, number, edit image)
+  if @journal is some(journal) and @in_journal.get(number) is some(index) {
+    journal.read_image(index, number, edit image)
   } else {
     page_images.read_image(@file, Int(number) * @page_size, number, edit image)
   }
@@ -167,8 +143,6 @@ pub fn PageFile.each_payload<E>(self, batch: Batch, visit: fn(PageNumber, [u8]) 
 
 // The change is safe either way. If it's left in the journal, the next writer finishes it.
 pub type Commit = finished | left_in_journal(reason: Text)
-
-fn PageFile.pages_in_batch(self) -> Size { batch_bytes / @page_size }
 
 // Replaces or adds the pages with these numbers, all or none. `payloads_of` is given the numbers in
 // batches, on several cores, and passes on each one's payload. It may read the old pages. With
@@ -198,10 +172,9 @@ pub fn PageFile.commit<E: Copy>(
   before = @stamp()
   kept_size = if cut_to is some(count) { Int(count) * page_size } else { @size() }
   file_changes.save_by_writer("{@folder}/journal", (edit journal) => {
-    journal.add([0; sector_bytes])  // Room for the head.
-    journal.add(u32(numbers.size).le_bytes())
+    journal.add(journals.opening_bytes(numbers.size))
     (writer, after) = cores.fold(
-      numbers.chunks(@pages_in_batch()).list(),
+      numbers.chunks(page_images.pages_in_batch(page_size)).list(),
       :in_order,
       (journal.take(), before),
       batch => page_images.images_of(batch, payloads_of(batch), page_size),
@@ -212,93 +185,26 @@ pub fn PageFile.commit<E: Copy>(
     )
 
     journal = writer
-    journal.rewrite(0, head_of(Step { before, after, kept_size: u64(kept_size) }))
+    journal.rewrite(0, Head { before, after, kept_size: u64(kept_size) }.image())
   })
 
   @replay_journal() catch io.Error(e) { return :left_in_journal("{e}") }
   :finished
 }
 
-fn head_of(step: Step) -> List<u8> {
-  payload = concat([
-    journal_label,
-    step.before.le_bytes(),
-    step.after.le_bytes(),
-    step.kept_size.le_bytes(),
-  ])
-  page_images.image_of(0, payload, sector_bytes)
-}
-
-// Returns none if the journal has no head.
-fn read_step(journal: io.File) -> Step? {
-  head = try journal.read_exact(0, sector_bytes)
-  numbers = try payload_in(head).strip_prefix(journal_label)
-  if page_images.number_in(head) != 0 { fail Damage { detail: "the journal has a wrong checksum" } }
-
-  Step {
-    before: numbers.load_le64(0),
-    after: numbers.load_le64(8),
-    kept_size: numbers.load_le64(16),
-  }
-}
-
-fn Journal.head_bytes(self) -> Size {
-  if @step is none { 0 } else { sector_bytes }
-}
-
-fn PageFile.offset_in(self, journal: Journal, index: Int) -> Int {
-  journal.head_bytes() + count_bytes + index * @page_size
-}
-
-// Divides the first `count` pages of a file.
-pub fn PageFile.batches(self, count: Size) -> List<Batch> {
-  // Each batch starts where the one before it ends, so no page is left out.
-  claim every at, batch in result {
-    batch.first == (result.get(at - 1)?.end else 0) and batch.first < batch.end
-  }
-
-  claim (result.last()?.end else 0) == count
-
-  step = @pages_in_batch()
-  List.filled_by(count.ceil_div(step), at => Batch {
-    first: at * step,
-    end: min((at + 1) * step, count),
-  })
-}
-
-fn PageFile.journal_images(self, journal: Journal, batch: Batch) -> List<u8> {
-  Batch { first, end } = batch
-  journal.file.read_exact(@offset_in(journal, first), (end - first) * @page_size)
-    else fail Damage { detail: "the journal shrank" }
-}
-
-// Checks that the journal is for these pages, and all of it, so that a damaged one isn't used in
-// part.
+// Fails unless the journal is for these pages, and is whole.
 fn PageFile.open_journal(self) -> Journal {
   file = io.open("{@folder}/journal")
-  journal = Journal { step: read_step(file), file }
-  if journal.step is some(step) and not [step.before, step.during(), step.after].has(@stamp()) {
-    fail FolderProblem.foreign_journal
+  format = Format.read(file, @page_size)
+  belongs = match format {
+    // The versions that saved these can't open pages that have a stamp.
+    :format_1 => Label.read(@file).stamp is none
+    :format_2(head) => [head.before, head.during(), head.after].has(@stamp())
   }
 
-  size = journal.file.size()
-  count = journal.file.read_exact(journal.head_bytes(), count_bytes)?.le32(0)
-  if count is not some(pages) or size != @offset_in(journal, pages) {
-    fail Damage { detail: "the journal has the wrong size" }
-  }
+  if not belongs { fail FolderProblem.foreign_journal }
 
-  // The program that saved journals of format 1 can't open pages that have a stamp.
-  if journal.step is none and Label.read(@file).stamp is not none {
-    fail FolderProblem.foreign_journal
-  }
-
-  numbers = cores.map(@batches((size - @offset_in(journal, 0)) / @page_size), batch => {
-    @journal_images(journal, batch).chunks(@page_size).map(image => {
-      page_images.number_in(image) else fail Damage { detail: "the journal has a wrong checksum" }
-    })
-  })
-
-  Journal { ..journal, numbers: numbers.flatten() }
+  Journal.read(file, format, @page_size)
 }
 
 spec fn is_marked_unfinished() -> Bool {
@@ -325,31 +231,48 @@ fn PageFile.replay_journal(self) {
   // Whoever saved the journal may have been killed before its name reached the disk.
   io.sync_parent("{@folder}/journal")
 
-  old_stamp = Label.read(@file).stamp
-  @write_label(journal.step?.during(), is_unfinished: true)
-  if journal.step is some(step) {
-    // Pages with no stamp couldn't be known again if a power cut kept a page and lost the stamp.
-    if old_stamp != step.before { @file.sync() }
-
-    // This drops the pages that the commit cuts off. It also drops any that an earlier try added,
-    // since writing over them won't save them if their sync failed.
-    if @file.size() > step.kept_size { @file.resize(Int(step.kept_size)) }
+  match journal.format {
+    :format_1 => @copy_format_1(journal)
+    :format_2(head) => @copy_format_2(journal, head)
   }
 
-  // Writes to one file don't overlap, so the other cores only read ahead.
+  @file.sync()
+  io.remove("{@folder}/journal")
+}
+
+// The pages stay in format 1, with no stamp.
+fn PageFile.copy_format_1(self, journal: Journal) {
+  @write_label(none, is_unfinished: true)
+  @copy_images(journal)
+  @write_label(none, is_unfinished: false)
+}
+
+fn PageFile.copy_format_2(self, journal: Journal, head: Head) {
+  old_stamp = Label.read(@file).stamp
+  @write_label(head.during(), is_unfinished: true)
+
+  // Pages with no stamp couldn't be known again if a power cut kept a page and lost the stamp.
+  if old_stamp != head.before { @file.sync() }
+
+  // This drops the pages that the commit cuts off. It also drops any that an earlier try added,
+  // since writing over them won't save them if their sync failed.
+  if @file.size() > head.kept_size { @file.resize(Int(head.kept_size)) }
+
+  @copy_images(journal)
+  @write_label(head.after, is_unfinished: false)
+}
+
+// Writes to one file don't overlap, so the other cores only read ahead.
+fn PageFile.copy_images(self, journal: Journal) {
   _ = cores.fold(
-    @batches(journal.numbers.size),
+    page_images.batches(journal.numbers.size, @page_size),
     :in_order,
     (),
-    batch => (runs_in(journal.numbers[batch.first..batch.end]), @journal_images(journal, batch)),
+    batch => (runs_in(journal.numbers[batch.first..batch.end]), journal.images(batch)),
     (edit _, take piece) => for Run { at, first, count } in piece.0 {
       @file.write_at(Int(first) * @page_size, piece.1[at * @page_size..(at + count) * @page_size])
     },
   )
-
-  @write_label(journal.step?.after, is_unfinished: false)
-  @file.sync()
-  io.remove("{@folder}/journal")
 }
 
 // Pages that follow one another in the file, and start at position `at` of a list.

@@ -1,4 +1,5 @@
 import system { FakeDisk }
+import ./page_images { Damage }
 
 with Fs, Disk, FileInfo, FileControl = FakeDisk.new()
 
@@ -198,9 +199,9 @@ test "no part of a damaged journal is used" {
 test "damage in a journal's last batch keeps its first from being used" {
   create("store", 65_536, [[10]])
   numbers = List.filled_by(9, at => u32(at + 1))
-  step = Step { before: open("store", :reading).stamp(), after: 1, kept_size: 2 * 65_536 }
+  head = Head { before: open("store", :reading).stamp(), after: 1, kept_size: 2 * 65_536 }
   var journal = concat([
-    each(head_of(step), []),
+    each(head.image(), []),
     u32(9).le_bytes(),
     page_images.images_of(numbers, List.filled(9, [1]), 65_536),
   ])

@@ -71,3 +71,26 @@ pub fn check_image(number: PageNumber, image: [u8]) {
   found = number_in(image) else fail damage(number, "has a wrong checksum")
   if found != number { fail damage(number, "holds page {found} instead") }
 }
+
+// Many pages are read or written in batches of this size, which a core's cache can hold.
+const batch_bytes = 256 * 1024
+
+pub data Batch { first: Int, end: Int }
+
+pub fn pages_in_batch(page_size: PageSize) -> Size { batch_bytes / page_size }
+
+// Divides the first `count` pages of a file.
+pub fn batches(count: Size, page_size: PageSize) -> List<Batch> {
+  // Each batch starts where the one before it ends, so no page is left out.
+  claim every at, batch in result {
+    batch.first == (result.get(at - 1)?.end else 0) and batch.first < batch.end
+  }
+
+  claim (result.last()?.end else 0) == count
+
+  size = pages_in_batch(page_size)
+  List.filled_by(count.ceil_div(size), at => Batch {
+    first: at * size,
+    end: min((at + 1) * size, count),
+  })
+}

@@ -3,8 +3,8 @@
 import io
 import ./junctions { Junction, PageNumber }
 import ./layout { Content, Header, Node }
-import ./page_file { Access, Batch, Commit, PageFile }
-import ./page_images { Damage, PageSize, damage }
+import ./page_file { Access, Commit, PageFile }
+import ./page_images { Batch, Damage, PageSize, damage }
 
 const header_page: PageNumber = 1
 pub const directory_root: PageNumber = 2
@@ -119,7 +119,7 @@ pub fn Pool.read_payload(self, number: PageNumber) -> List<u8> {
 }
 
 // All of the pages, in batches for `each_payload`.
-pub fn Pool.batches(self) -> List<Batch> { @file.batches(@header.page_count) }
+pub fn Pool.batches(self) -> List<Batch> { page_images.batches(@header.page_count, @page_size()) }
 
 // Like `read_image`, for the pages in a batch.
 pub fn Pool.each_payload<E>(self, batch: Batch, visit: fn(PageNumber, [u8]) fails E) {
