@@ -1,32 +1,19 @@
 // These tests run the real main on a simulated machine.
 import server/scenarios {
-  CommandResult, check_all_or_nothing, check_concurrent, main_host, read_file_bytes, remove_file,
-  run_command, start_command, write_file,
+  CommandResult, check_all_or_nothing, check_concurrent, main_host, remove_file, run_command,
+  start_command, write_file,
 }
 import ./layout
-
-// Runs a test's commands on a machine with an empty store, `map`, whose pages are small.
-fn with_store(scene: fn()) {
-  scenarios.run(main, autostart: false, () => {
-    expect output_of("create --page-size 512") == ""
-    scene()
-  })
+import ./scenes/actions {
+  damage_page, expect_error, expect_release, has_journal, output_of, pages_after, release_report,
+  saved, stop_at_journal, undoing, wrong_checksum,
+}
+import ./scenes/stores {
+  import_street, state_reads, street, with_busy_store, with_grid, with_store,
 }
 
-// The command has to succeed.
-fn output_of(command: Str, input: Str = "") -> Text {
-  outcome = run_command("map {command}", input)
-  expect outcome.exit_code == 0 and outcome.stderr == ""
-  outcome.stdout
-}
-
-// The command has to fail in this way, and leave the store as it was.
-fn expect_error(command: Str, exit_code: Int, message: Str, input: Str = "") {
-  before = (read_file_bytes("map/pages"), read_file_bytes("map/journal"))
-  expect run_command("map {command}", input)
-    == CommandResult { exit_code, stderr: "roads: {message}\n" }
-  expect (read_file_bytes("map/pages"), read_file_bytes("map/journal")) == before
-}
+// Runs a scene on a machine that has the program, and no store yet.
+pub fn with_machine(scene: fn()) { scenarios.run(main, autostart: false, scene) }
 
 test "roads are added, changed and removed" with scenarios {
   with_store(() => {
@@ -85,11 +72,6 @@ test "a line may end with CR alone" with scenarios {
   })
 }
 
-// A one-way street from 0 to 19, which takes two pages.
-fn import_street() {
-  _ = output_of("import", List.filled_by(19, from => "{from} {from + 1} 1\n").join(""))
-}
-
 test "sample routes add to the weight of crossings, until they're forgotten" with scenarios {
   with_store(() => {
     expect output_of("stats").contains("pages of junctions: 0, of 512 bytes, 0% full\n")
@@ -127,16 +109,16 @@ test "a reorganization moves a page boundary off a busy road" with scenarios {
 
       """
 
-    before = read_file_bytes("map/pages")
+    before = saved("pages")
     expect output_of("reorganize --dry-run") == report + "dry run: nothing changed\n"
-    expect read_file_bytes("map/pages") == before
+    expect saved("pages") == before
 
     expect output_of("reorganize") == report and output_of("check") == "ok\n"
     expect output_of("route 5 11").contains("page crossings: 0\n")
 
-    settled = read_file_bytes("map/pages")
+    settled = saved("pages")
     expect output_of("reorganize").ends_with("saved: 0\n")
-    expect read_file_bytes("map/pages") == settled
+    expect saved("pages") == settled
   })
 }
 
@@ -186,17 +168,15 @@ test "a missing or damaged store is reported" with scenarios {
 
     _ = output_of("add-road 1 2 10")
     expect output_of("check") == "ok\n"
-    var bytes = read_file_bytes("map/pages") else panic("the store has no pages")
-    bytes[3 * 512 + 40] ^= 1
-    write_file("map/pages", bytes)
+    damage_page(3, at: 40)
     for command in ["show 1", "add-road 1 3 5", "check"] {
-      expect_error(command, 3, "the store is damaged: page 3 has a wrong checksum")
+      expect_error(command, 3, wrong_checksum(3))
     }
   })
 }
 
 test "a store's name may end in /." with scenarios {
-  scenarios.run(main, autostart: false, () => {
+  with_machine(() => {
     expect run_command("new/. create") == CommandResult {}
     expect run_command("new/. import", "1 2 10\n2 5 10\n3 4 20\n4 5 20\n5 6 30\n6 5 30\n")
       == CommandResult { stdout: "imported 6 roads\n" }
@@ -221,29 +201,14 @@ test "a store's name may end in /." with scenarios {
 test "every spelling of a folder's name is the same store" with scenarios {
   endings = ["", "/", "/.", "/../map"]
   name = "{each("", "./", "/here/")}map{endings[each(0..4)]}{endings[each(0..4)]}"
-  scenarios.run(main, autostart: false, () => {
+  with_machine(() => {
     write_file("map/other", "")  // `..` needs a folder to come out of.
     expect run_command("{name} create") == CommandResult {}
     stop_at_journal("add-road 1 2 10")
     expect run_command("{name} export") == CommandResult { stdout: "1 2 10\n" }
     expect run_command("{name} add-road 2 3 5") == CommandResult {}
-    expect output_of("export") == "1 2 10\n2 3 5\n" and read_file_bytes("map/journal") is none
+    expect output_of("export") == "1 2 10\n2 3 5\n" and not has_journal()
   })
-}
-
-// Junctions added and removed, roads added and removed, and lengths changed.
-fn release_report(counts: [Int; 5]) -> Text {
-  "junctions added: {counts[0]}\njunctions removed: {counts[1]}\n"
-    + "roads added: {counts[2]}\nroads removed: {counts[3]}\nlengths changed: {counts[4]}\n"
-}
-
-// A dry run has to give the same report first, and save nothing.
-fn expect_release(lines: Str, counts: [Int; 5]) {
-  before = saved("pages")
-  expect output_of("apply --dry-run", lines)
-    == release_report(counts) + "dry run: nothing changed\n"
-  expect saved("pages") == before and read_file_bytes("map/journal") is none
-  expect output_of("apply", lines) == release_report(counts) and output_of("check") == "ok\n"
 }
 
 fn expect_release_error(lines: Str, exit_code: Int, message: Str) {
@@ -266,8 +231,8 @@ test "a release reports how the map differs, and not what its lines did" with sc
     ])
     expect saved("pages") == before
 
-    street = List.filled_by(1000, at => "add-road {at + 10} {at + 11} 1\n")
-    expect_release(street.join(""), [1001, 0, 1000, 0, 0])
+    additions = List.filled_by(1000, at => "add-road {at + 10} {at + 11} 1\n")
+    expect_release(additions.join(""), [1001, 0, 1000, 0, 0])
   })
 }
 
@@ -320,7 +285,7 @@ test "a join needs a junction along a street, and room for its road" with scenar
 }
 
 test "releases open, close, divide and join roads" with scenarios {
-  scenarios.run(main, autostart: false, () => {
+  with_machine(() => {
     expect output_of("create") == ""
     roads = ["1 2 100", "2 1 105", "2 3 50", "3 4 20", "4 5 7", "7 8 1", "7 8 40"]
     expect_release(roads.map(road => "add-road {road}\n").join(""), [7, 0, 6, 0, 0])
@@ -374,7 +339,7 @@ fn expect_shrink(before: Int, after: Int) {
   shrunk = saved("pages")
   expect shrunk.size == after and reads.map(command => output_of(command)) == answers
   expect output_of("shrink") == "bytes: {after} -> {after}\n"
-  expect saved("pages") == shrunk and read_file_bytes("map/journal") is none
+  expect saved("pages") == shrunk and not has_journal()
 }
 
 test "a shrink gives back an emptied page, and otherwise changes nothing" with scenarios {
@@ -421,7 +386,7 @@ test "a page that a shrink moves has the trips that forget kept" with scenarios 
 
 test "a store with no junctions shrinks to the size of a new one, and grows again" with scenarios {
   with_store(() => {
-    _ = output_of("import", List.filled_by(99, from => "{from} {from + 1} 1\n").join(""))
+    _ = output_of("import", street(0, 99))
     size = saved("pages").size
     _ = output_of("apply", List.filled_by(100, id => "remove-junction {id}\n").join(""))
     expect_shrink(size, 1536)
@@ -438,38 +403,6 @@ test "shrink is in the help, and takes no arguments" with scenarios {
     expect run_command("other shrink")
       == CommandResult { exit_code: 2, stderr: "roads: other holds no store\n" }
   })
-}
-
-// README's grid of 30 by 30 junctions.
-fn with_grid(scene: fn()) {
-  var lines = ""
-  for j in 0..900 {
-    if j % 30 < 29 { lines.add("{j} {j + 1} 100\n{j + 1} {j} 100\n") }
-    if j < 870 { lines.add("{j} {j + 30} 100\n{j + 30} {j} 100\n") }
-  }
-
-  scenarios.run(main, autostart: false, () => {
-    expect output_of("create") == "" and output_of("import", lines) == "imported 3,480 roads\n"
-    scene()
-  })
-}
-
-fn saved(file: Str) -> List<u8> {
-  read_file_bytes("map/{file}") else panic("the file is missing")
-}
-
-// Leaves the files as a kill would just after the command has saved its journal.
-fn stop_at_journal(command: Str) {
-  before = saved("pages")
-  var changes_made = 0
-  while read_file_bytes("map/journal") is none {
-    expect saved("pages") == before
-    main_host().edit_disk((edit disk) => { disk.failing_changes = [changes_made] })
-    _ = run_command("map {command}")
-    changes_made += 1
-  }
-
-  expect saved("pages") == before
 }
 
 test "a backup that's copied beside a later journal is refused until that's removed"
@@ -517,15 +450,13 @@ test "a folder that's copied with its own journal recovers in its new place" wit
 test "half a release is refused without its journal, and recovers with it" with scenarios {
   with_grid(() => {
     (before, release) = (saved("pages"), "add-road 0 1 5\nadd-road 898 899 5\n")
-    _ = output_of("apply", release)
-    after = saved("pages")
+    after = pages_after("apply", release)
     last_changed = List
         .filled_by(before.size / 4096, page => page)
         .find_last_where(page => before.chunk(page, 4096) != after.chunk(page, 4096))
       else panic("the release changed some pages")
 
     // The disk refuses the second of its two pages, which leaves the files as a kill there would.
-    write_file("map/pages", before)
     main_host().edit_disk((edit disk) => { disk.max_file_size = 4096 * last_changed })
     _ = run_command("map apply", release)
     main_host().edit_disk((edit disk) => { disk.max_file_size = before.size })
@@ -563,15 +494,12 @@ test "a large sample stops at a damaged page that its journeys don't need" with 
   with_grid(() => {
     page = output_of("show 899").lines()[0].trim_prefix("junction 899 on page ").to_int()
       else panic("show names the page")
-    sound = saved("pages")
-    var damaged = copy sound
-    damaged[4096 * page + 60] ^= 1
-    write_file("map/pages", damaged)
-    message = "the store is damaged: page {page} has a wrong checksum"
-    expect_error("sample", 3, message, input: "0 1\n".repeat(100))
-    expect_error("check", 3, message)
+    undoing(() => {
+      damage_page(page, page_size: 4096)
+      expect_error("sample", 3, wrong_checksum(page), input: "0 1\n".repeat(100))
+      expect_error("check", 3, wrong_checksum(page))
+    })
 
-    write_file("map/pages", sound)
     expect output_of("show 0")
       .lines()
       .any(line => line.starts_with("to 1 ") and line.ends_with("trips 0"))
@@ -581,16 +509,16 @@ test "a large sample stops at a damaged page that its journeys don't need" with 
 test "a small release reads only the pages around it" with scenarios {
   with_grid(() => {
     near = [0, 1, 2, 3, 30, 31, 32].map(id => output_of("show {id}").lines()[0].text())
-    var damaged = saved("pages"), count = 0
-    for page in 3..damaged.size / 4096 {
-      content = layout.decode(page_images.payload_in(damaged.chunk(page, 4096)))
+    sound = saved("pages")
+    var count = 0
+    for page in 3..sound.size / 4096 {
+      content = layout.decode(page_images.payload_in(sound.chunk(page, 4096)))
       if content is some(:junctions(_)) and not near.any(line => line.ends_with(" page {page}")) {
-        damaged[4096 * page + 60] ^= 1
+        damage_page(page, page_size: 4096)
         count += 1
       }
     }
 
-    write_file("map/pages", damaged)
     expect count > 40
     expect output_of("apply", "join 0\ndivide 1 2 900 40") == release_report([1, 1, 6, 6, 0])
   })
@@ -601,25 +529,6 @@ test "a reader that goes away ends the tool with 141" with scenarios {
     process = start_command("--help")
     process.close_output()
     expect process.wait_for_exit(1m) == 141
-  })
-}
-
-// A street over four pages with a busy stretch, so that a reorganization has junctions to move, and
-// roads on other pages to mend.
-fn with_busy_store(scene: fn()) {
-  with_store(() => {
-    lines = List.filled_by(23, at => "{at} {at + 1} 1\n{at + 1} {at} 1\n")
-    _ = output_of("import", lines.join(""))
-    _ = output_of("sample", "3 6 20\n8 12 9\n")
-    expect not output_of("reorganize --dry-run").contains("saved: 0\n")
-    write_file("branch", "5 30 1\n30 31 1\n31 32 1\n32 33 1\n33 34 1\n34 35 1\n35 36 1\n36 20 1\n")
-    write_file("journeys", "0 23\n")
-    divides = List.filled_by(6, at => "divide {if at == 0 { 4 } else { 39 + at }} 5 {40 + at} 0\n")
-    write_file(
-      "release",
-      divides.join("") + "join 11\nremove-road 21 20\nadd-road 0 2 1\nremove-junction 1\n",
-    )
-    scene()
   })
 }
 
@@ -641,17 +550,16 @@ test "whichever page is damaged, a command reports it or else gives its usual an
     "shrink",
   )
   with_busy_store(() => {
-    sound = read_file_bytes("map/pages") else panic("the store has no pages")
+    sound = saved("pages")
     usual = CommandResult { stdout: output_of(command) }
     for page in 0..sound.size / 512 {
-      var damaged = copy sound
-      damaged[512 * page + 60] ^= 1
-      write_file("map/pages", damaged)
-      message = "the store is damaged: page {page} has a wrong checksum"
+      write_file("map/pages", sound)
+      damage_page(page)
+      (damaged, message) = (saved("pages"), wrong_checksum(page))
       outcome = run_command("map {command}")
       if outcome != usual {
         expect outcome == CommandResult { exit_code: 3, stderr: "roads: {message}\n" }
-        expect read_file_bytes("map/pages") == damaged
+        expect saved("pages") == damaged
       }
 
       // No command gives damaged bytes a new checksum.
@@ -660,9 +568,6 @@ test "whichever page is damaged, a command reports it or else gives its usual an
   })
 }
 
-// `check` follows every road to its page, and `route` has to find its way along them.
-const state_reads: List<Text> = ["map check", "map export", "map stats", "map route 0 23"]
-
 test "whatever fails, a reorganization is whole or absent" with scenarios {
   set_time_limit(120s)
   with_busy_store(() => check_all_or_nothing("map reorganize", reads: state_reads))
@@ -670,17 +575,13 @@ test "whatever fails, a reorganization is whole or absent" with scenarios {
 
 test "whatever fails, a reorganization of several batches is whole or absent" with scenarios {
   set_time_limit(300s)
-  scenarios.run(main, autostart: false, () => {
+  with_machine(() => {
     // A batch is four of these pages. Junctions with many roads fill them at the least cost.
     _ = output_of("create --page-size 65536")
     lines = List.filled_by(7000, at => "{at / 50} {(at / 50 + 1 + at % 50) % 140} 1\n")
     _ = output_of("import", lines.join(""))
-    before = read_file_bytes("map/pages") else panic("the store has no pages")
-    _ = output_of("reorganize")
-    after = read_file_bytes("map/pages") else panic("the store has no pages")
+    (before, after) = (saved("pages"), pages_after("reorganize"))
     expect before.chunks(65_536).filter(page => not after.chunks(65_536).has(page)).size > 4
-
-    write_file("map/pages", before)
     check_all_or_nothing("map reorganize", reads: ["map stats", "map show 0", "map show 70"])
   })
 }
@@ -705,11 +606,7 @@ test "whatever fails, an import that splits pages is whole or absent" with scena
 test "whatever fails, a release that splits pages is whole or absent" with scenarios {
   set_time_limit(120s)
   with_busy_store(() => {
-    before = saved("pages")
-    _ = output_of("apply release")
-    expect saved("pages").size > before.size
-
-    write_file("map/pages", before)
+    expect pages_after("apply release").size > saved("pages").size
     check_all_or_nothing("map apply release", reads: state_reads)
   })
 }
@@ -717,7 +614,7 @@ test "whatever fails, a release that splits pages is whole or absent" with scena
 test "whatever fails, a store's first import is whole or absent" with scenarios {
   set_time_limit(120s)
   with_store(() => {
-    write_file("street", List.filled_by(23, at => "{at} {at + 1} 1\n").join(""))
+    write_file("street", street(0, 23))
     check_all_or_nothing("map import street", reads: state_reads)
   })
 }
@@ -734,9 +631,7 @@ test "whatever fails, a junction is removed with all of its roads or none" with 
 
 test "whatever fails, a new store is whole or absent" with scenarios {
   set_time_limit(120s)
-  scenarios.run(main, autostart: false, () => check_all_or_nothing("map create", reads: [
-    "map stats",
-  ]))
+  with_machine(() => check_all_or_nothing("map create", reads: ["map stats"]))
 }
 
 table Concurrent | arguments: Str {
@@ -762,16 +657,18 @@ test "no command sees a part of a release" with scenarios {
 // A street over several pages, with emptied ones among them, so that a shrink moves junction 16.
 fn with_gaps(scene: fn()) {
   with_store(() => {
-    _ = output_of("import", List.filled_by(19, at => "{at + 100} {at + 101} 1\n").join(""))
-    _ = output_of("import", List.filled_by(23, at => "{at} {at + 1} 1\n{at + 1} {at} 1\n").join(""))
+    _ = output_of("import", street(100, 119))
+    _ = output_of("import", street(0, 23, both_ways: true))
     _ = output_of("apply", List.filled_by(20, at => "remove-junction {at + 100}\n").join(""))
-    write_file("branch", List.filled_by(20, at => "{at + 23} {at + 24} 1\n").join(""))
+    write_file("branch", street(23, 43))
     write_file("journeys", "0 23\n")
 
-    (before, shown) = (saved("pages"), output_of("show 16"))
-    _ = output_of("shrink")
-    expect output_of("show 16") != shown
-    write_file("map/pages", before)
+    shown = output_of("show 16")
+    undoing(() => {
+      _ = output_of("shrink")
+      expect output_of("show 16") != shown
+    })
+
     scene()
   })
 }
@@ -780,10 +677,9 @@ test "a shrink stops at any damaged page, even an emptied one" with scenarios {
   with_gaps(() => {
     sound = saved("pages")
     for page in 0..sound.size / 512 {
-      var damaged = copy sound
-      damaged[512 * page + 60] ^= 1
-      write_file("map/pages", damaged)
-      expect_error("shrink", 3, "the store is damaged: page {page} has a wrong checksum")
+      write_file("map/pages", sound)
+      damage_page(page)
+      expect_error("shrink", 3, wrong_checksum(page))
 
       write_file("map/pages", sound[..512 * page])
       expect_error("shrink", 3, "the store is damaged: page {page} is cut short")
@@ -797,8 +693,7 @@ test "whatever fails, a shrink is whole or absent, in a store of either format" 
   with_gaps(() => {
     if not has_stamp {
       expect run_command("new create --page-size 512").exit_code == 0
-      new = read_file_bytes("new/pages") else panic("it was created")
-      write_file("map/pages", new[..512] + saved("pages")[512..])
+      write_file("map/pages", saved("pages", store: "new")[..512] + saved("pages")[512..])
     }
 
     check_all_or_nothing("map shrink", reads: state_reads + ["map show 16"])
@@ -807,10 +702,7 @@ test "whatever fails, a shrink is whole or absent, in a store of either format" 
 
 test "the next change cuts the file for a shrink that was killed" with scenarios {
   with_gaps(() => {
-    before = saved("pages")
-    _ = output_of("shrink")
-    shrunk = saved("pages")
-    write_file("map/pages", before)
+    shrunk = pages_after("shrink")
     stop_at_journal("shrink")
     expect output_of("shrink") == "bytes: {shrunk.size} -> {shrunk.size}\n"
     expect saved("pages") == shrunk
@@ -824,7 +716,7 @@ test "no command sees a part of a shrink" with scenarios {
 }
 
 test "only one of two commands at once creates the store" with scenarios {
-  scenarios.run(main, autostart: false, () => {
+  with_machine(() => {
     check_concurrent("map create", "map create --page-size 512", reads: ["map stats"])
   })
 }
