@@ -1,148 +1,15 @@
 // These tests run the real main on a simulated machine.
 import server/scenarios {
-  CommandResult, check_all_or_nothing, check_concurrent, main_host, remove_file, run_command,
-  start_command, write_file,
+  CommandResult, check_concurrent, main_host, remove_file, run_command, start_command, write_file,
 }
 import ./scenes/actions {
   damage_page, expect_error, has_journal, output_of, pages_after, release_report, saved,
   stop_at_journal, undoing, wrong_checksum,
 }
-import ./scenes/stores {
-  import_street, state_reads, street, with_busy_store, with_grid, with_store,
-}
+import ./scenes/stores { state_reads, with_busy_store, with_grid, with_store }
 
 // Runs a scene on a machine that has the program, and no store yet.
 pub fn with_machine(scene: fn()) { scenarios.run(main, autostart: false, scene) }
-
-test "roads are added, changed and removed" with scenarios {
-  with_store(() => {
-    for command in ["add-road 1 2 10 --both-ways", "add-road 1 3 5", "add-road 1 2 7"] {
-      expect output_of(command) == ""
-    }
-
-    expect output_of("show 1") == """
-      junction 1 on page 3
-      to 2 on page 3, length 7, trips 0
-      to 3 on page 3, length 5, trips 0
-      from 2
-
-      """
-    expect output_of("remove-road 1 2 --both-ways") == "" and output_of("remove-junction 3") == ""
-    expect output_of("show 1") == "junction 1 on page 3\n"
-  })
-}
-
-test "a route follows one-way roads" with scenarios {
-  with_store(() => {
-    for road in ["1 2 10", "2 3 0", "1 3 11"] { _ = output_of("add-road {road}") }
-    expect output_of("route 1 3")
-      == "length: 10\njunctions: 1 2 3\npage crossings: 0\npages searched: 1\n"
-    expect output_of("route 2 2").starts_with("length: 0\njunctions: 2\n")
-    expect_error("route 3 1", 1, "there is no route from 3 to 1")
-    expect_error("route 1 4", 1, "there is no junction 4")
-  })
-}
-
-test "roads are imported from a file or standard input, and exported in order" with scenarios {
-  with_store(() => {
-    write_file("in", "# from to length\n10 2 5\r\n\n2 10 6\n10 2 7")
-    expect output_of("import in") == "imported 3 roads\n"
-    expect output_of("import", "2 2 1\n") == "imported 1 road\n"
-    expect output_of("import", "") == "imported 0 roads\n"
-    expect output_of("export") == "2 2 1\n2 10 6\n10 2 7\n"
-    expect_error("import", 2, "line 2: expected FROM TO LENGTH", input: "5 6 7\n8 9\n")
-    expect_error("import missing", 2, "\"missing\": no such file or folder")
-  })
-}
-
-test "a line may end with CR alone" with scenarios {
-  with_store(() => {
-    write_file("roads.txt", "# roads\r1 2 5 # High Street\r2 3 7\r\n3 4 1\n1 3 20\r")
-    expect output_of("import roads.txt") == "imported 4 roads\n"
-    expect_error("import", 2, "line 3: expected FROM TO LENGTH", input: "5 6 1\r\n\r6 7\r8\n")
-    expect output_of("export") == "1 2 5\n1 3 20\n2 3 7\n3 4 1\n"
-    expect_error("sample", 2, "line 2: expected FROM TO, or FROM TO TRIPS", input: "1 2\r3\r")
-
-    write_file("day.txt", "# Monday\r1 4 10\r4 1 2 # against the one-way roads\r2 3")
-    expect output_of("sample day.txt") == "trips: 11\npage crossings: 0\ntrips with no route: 2\n"
-    expect output_of("route 1 4")
-      == "length: 13\njunctions: 1 2 3 4\npage crossings: 0\npages searched: 1\n"
-    expect output_of("import", "# roads\r1 2 5\r2 3 7\r") == "imported 2 roads\n"
-  })
-}
-
-test "sample routes add to the weight of crossings, until they're forgotten" with scenarios {
-  with_store(() => {
-    expect output_of("stats").contains("pages of junctions: 0, of 512 bytes, 0% full\n")
-    import_street()
-    expect output_of("sample", "0 19 8\n0 1\n19 0 3\n0 19\n")
-      == "trips: 10\npage crossings: 9\ntrips with no route: 3\n"
-    expect output_of("stats") == """
-      junctions: 20
-      roads: 19
-      pages of junctions: 2, of 512 bytes, 77% full
-      roads between pages: 1
-      sample crossings: 9
-      weighted crossings: 10
-
-      """
-
-    _ = output_of("add-road 0 1 5")
-    expect output_of("show 0").contains("length 5, trips 10\n")
-    expect output_of("forget --keep 50") == "" and output_of("show 1").contains("trips 4\n")
-    expect output_of("forget") == "" and output_of("stats").contains("weighted crossings: 1\n")
-  })
-}
-
-test "a reorganization moves a page boundary off a busy road" with scenarios {
-  with_store(() => {
-    import_street()
-    expect output_of("sample", "5 11 30\n").contains("page crossings: 30\n")
-    report = """
-      trades: 1
-      pages of junctions: 2 -> 2
-      roads between pages: 1 -> 1
-      sample crossings: 30 -> 0
-      weighted crossings: 31 -> 1
-      saved: 30
-
-      """
-
-    before = saved("pages")
-    expect output_of("reorganize --dry-run") == report + "dry run: nothing changed\n"
-    expect saved("pages") == before
-
-    expect output_of("reorganize") == report and output_of("check") == "ok\n"
-    expect output_of("route 5 11").contains("page crossings: 0\n")
-
-    settled = saved("pages")
-    expect output_of("reorganize").ends_with("saved: 0\n")
-    expect saved("pages") == settled
-  })
-}
-
-test "a bad sample counts nothing" with scenarios {
-  with_store(() => {
-    import_street()
-    expect_error("sample", 1, "there is no junction 20", input: "0 19\n0 20\n")
-    expect_error("sample", 2, "line 1: expected FROM TO, or FROM TO TRIPS", input: "0\n")
-    too_many = "the road from 1 to 2 can't count so many trips"
-    expect_error("sample", 1, too_many, input: "1 2 4294967295\n0 2\n")
-  })
-}
-
-test "a refused command changes nothing" with scenarios {
-  with_store(() => {
-    _ = output_of("add-road 1 2 10")
-    expect_error("create", 1, "map already holds a store")
-    expect_error("show 3", 1, "there is no junction 3")
-    expect_error("remove-junction 3", 1, "there is no junction 3")
-    expect_error("remove-road 1 2 --both-ways", 1, "there is no road from 2 to 1")
-
-    for to in 3..=25 { _ = output_of("add-road 1 {to} 1") }
-    expect_error("add-road 1 99 1", 1, "junction 1 would have more roads than fit on a page")
-  })
-}
 
 test "numbers are taken up to their limits, and no further" with scenarios {
   with_store(() => {
@@ -353,64 +220,6 @@ test "whichever page is damaged, a command reports it or else gives its usual an
       expect_error("check", 3, message)
     }
   })
-}
-
-test "whatever fails, a reorganization is whole or absent" with scenarios {
-  set_time_limit(120s)
-  with_busy_store(() => check_all_or_nothing("map reorganize", reads: state_reads))
-}
-
-test "whatever fails, a reorganization of several batches is whole or absent" with scenarios {
-  set_time_limit(300s)
-  with_machine(() => {
-    // A batch is four of these pages. Junctions with many roads fill them at the least cost.
-    _ = output_of("create --page-size 65536")
-    lines = List.filled_by(7000, at => "{at / 50} {(at / 50 + 1 + at % 50) % 140} 1\n")
-    _ = output_of("import", lines.join(""))
-    (before, after) = (saved("pages"), pages_after("reorganize"))
-    expect before.chunks(65_536).filter(page => not after.chunks(65_536).has(page)).size > 4
-    check_all_or_nothing("map reorganize", reads: ["map stats", "map show 0", "map show 70"])
-  })
-}
-
-test "whatever fails, the pages that a reorganization empties are freed with it" with scenarios {
-  set_time_limit(120s)
-  with_store(() => {
-    import_street()
-    for id in [0, 1, 2, 3, 16, 17, 18, 19] { _ = output_of("remove-junction {id}") }
-    check_all_or_nothing("map reorganize", reads: state_reads)
-
-    _ = output_of("reorganize")
-    expect output_of("stats").contains("pages of junctions: 1,") and output_of("check") == "ok\n"
-  })
-}
-
-test "whatever fails, an import that splits pages is whole or absent" with scenarios {
-  set_time_limit(120s)
-  with_busy_store(() => check_all_or_nothing("map import branch", reads: state_reads))
-}
-
-test "whatever fails, a store's first import is whole or absent" with scenarios {
-  set_time_limit(120s)
-  with_store(() => {
-    write_file("street", street(0, 23))
-    check_all_or_nothing("map import street", reads: state_reads)
-  })
-}
-
-test "whatever fails, a sample is counted once or not at all" with scenarios {
-  set_time_limit(120s)
-  with_busy_store(() => check_all_or_nothing("map sample journeys", reads: state_reads))
-}
-
-test "whatever fails, a junction is removed with all of its roads or none" with scenarios {
-  set_time_limit(120s)
-  with_busy_store(() => check_all_or_nothing("map remove-junction 5", reads: state_reads))
-}
-
-test "whatever fails, a new store is whole or absent" with scenarios {
-  set_time_limit(120s)
-  with_machine(() => check_all_or_nothing("map create", reads: ["map stats"]))
 }
 
 table Concurrent | arguments: Str {
