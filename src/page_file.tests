@@ -10,7 +10,8 @@ fn commit_change() -> Commit {
   open("store", :writing).commit([2, 3], batch => batch.map(number => [u8(number)]))
 }
 
-fn first_bytes(access: Access, count: u32) -> List<u8> {
+// The first byte of each payload in "store", from page 1 on.
+pub fn first_bytes(access: Access, count: Size) -> List<u8> {
   pages = open("store", access)
   List.filled_by(count, index => pages.read(u32(index + 1))[0])
 }
@@ -162,7 +163,7 @@ test "whatever fails, the file is cut with the rest of the commit or not at all"
   _ = open("store", :writing)
   Disk.restart(seed)
   expected: List<u8> = if is_cut { [10, 2] } else { List.filled(20, 10) }
-  expect first_bytes(:reading, u32(expected.size)) == expected
+  expect first_bytes(:reading, expected.size) == expected
   expect Fs.files["store/pages"].size == (expected.size + 1) * 512
 }
 

@@ -1,11 +1,7 @@
 import system { FakeDisk }
+import ./model { new_pool }
 
 with Fs, Disk, FileInfo, FileControl = FakeDisk.new()
-
-fn new_pool() -> Pool {
-  create("store", 512)
-  open("store", :writing)
-}
 
 test "changes last only if they're committed" {
   var pool = new_pool()

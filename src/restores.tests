@@ -1,7 +1,7 @@
 // Puts each journal that some stores save beside their pages from every moment.
 import system { FakeDisk }
 import ./junctions { PageNumber }
-import ./page_file { Access, FolderProblem }
+import ./page_file { Access, FolderProblem, first_bytes }
 import ./page_images { PageSize }
 
 with Fs, Disk, FileInfo, FileControl = FakeDisk.new()
@@ -62,11 +62,6 @@ fn save(before: Store, change: Change) -> Saving {
   Saving { journal, moments, after: Store { file: Fs.files["store/pages"], values } }
 }
 
-fn read_values(access: Access, count: Size) -> List<u8> {
-  pages = page_file.open("store", access)
-  List.filled_by(count, at => pages.read(u32(at + 1))[0])
-}
-
 test "a journal finishes its change on its own pages, and is refused beside any others" (
   steps: Steps,
 ) {
@@ -85,7 +80,7 @@ test "a journal finishes its change on its own pages, and is refused beside any 
       lay_out(file, journal)
       if moments.has(file) {
         for access in Access.all {
-          expect read_values(access, after.values.size) == after.values
+          expect first_bytes(access, after.values.size) == after.values
         }
 
         expect Fs.files["store/pages"] == after.file and not Fs.files.has("store/journal")
