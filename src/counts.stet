@@ -12,13 +12,12 @@ import ./page_images
 import ./pool { Pool, Rewrite }
 import ./real_routes
 import ./routes { Tangled }
-
-pub data Tally { trips: Int = 0, crossings: Int = 0, trips_without_route: Int = 0 }
+import ./tallies { Tally }
 
 pub data Addition { from: JunctionId, to: JunctionId, trips: Int }
 
 // The trips to add to the roads, by the number of the page that they start on.
-pub data Counts { tally: Tally = Tally {}, by_page: List<List<Addition>> = [] }
+pub data Counts { by_page: List<List<Addition>> = [] }
 
 // A journey, and the numbers of its ends in the atlas.
 data Task { journey: Journey, start: u32, end: u32 }
@@ -26,26 +25,30 @@ data Task { journey: Journey, start: u32, end: u32 }
 type Finding = route(List<Stop>) | no_route | tangled
 
 // The cores take the tasks in turn. Journeys that are tangled are left for the plain search.
-locked port Desk = Agenda { next, finish, close }
+locked port Desk = Agenda { next, finish, take_tangled, close }
 
-type Agenda { tasks: List<Task>, counts: Counts, tangled: List<Journey> = [] }
+type Agenda { tasks: List<Task>, tally: Tally, counts: Counts, tangled: List<Journey> = [] }
 
 fn Agenda.next(edit self) -> Task? { @tasks.pop() }
 
 fn Agenda.finish(edit self, journey: Journey, finding: Finding) {
   match finding {
-    :route(stops) => @counts.add(stops, journey.trips)
-    :no_route => @counts.tally.trips_without_route += journey.trips
+    :route(stops) => {
+      @tally.add_route(stops, journey.trips)
+      @counts.add(stops, journey.trips)
+    }
+    :no_route => @tally.add_without_route(journey.trips)
     :tangled => @tangled.push(journey)
   }
 }
 
-fn Agenda.close(edit self) -> (Counts, List<Journey>) {
-  (replace(edit @counts, Counts {}), @tangled.take())
-}
+fn Agenda.take_tangled(edit self) -> List<Journey> { @tangled.take() }
 
-// Any damaged page stops it. A refusal is that of the first journey that can't be counted.
-pub fn of_journeys(edit pages: Pool, journeys: [Journey]) -> Counts {
+fn Agenda.close(edit self) -> (Tally, Counts) { (@tally, replace(edit @counts, Counts {})) }
+
+// The tally goes on from `so_far`. Any damaged page stops it. A refusal is that of the first
+// journey that can't be counted.
+pub fn of_journeys(edit pages: Pool, journeys: [Journey], so_far: Tally) -> (Tally, Counts) {
   map = Atlas.read(pages, :length)
   (tasks, unknown) = tasks_for(map, journeys)
   least_room = Int(u32.max_value() - map.most_trips)
@@ -53,7 +56,7 @@ pub fn of_journeys(edit pages: Pool, journeys: [Journey]) -> Counts {
   if unknown is some(id) and not may_overflow { fail Refusal.no_junction(id) }
 
   landmarks = Landmarks.survey(map)
-  counts = count_all(edit pages, map, landmarks, tasks)
+  (tally, counts) = count_all(edit pages, map, landmarks, tasks, so_far)
   rooms = counts.overfull_roads(pages, least_room)
   if not rooms.is_empty() {
     fail first_overflow(edit pages, map, landmarks, tasks, rooms)
@@ -61,7 +64,7 @@ pub fn of_journeys(edit pages: Pool, journeys: [Journey]) -> Counts {
 
   if unknown is some(id) { fail Refusal.no_junction(id) }
 
-  counts
+  (tally, counts)
 }
 
 // Stops at the first junction that isn't on the map, and returns that too.
@@ -77,12 +80,19 @@ fn tasks_for(map: Atlas, journeys: [Journey]) -> (List<Task>, JunctionId?) {
   (tasks, none)
 }
 
-fn count_all(edit pages: Pool, map: Atlas, landmarks: Landmarks, tasks: [Task]) -> Counts {
+fn count_all(
+  edit pages: Pool,
+  map: Atlas,
+  landmarks: Landmarks,
+  tasks: [Task],
+  so_far: Tally,
+) -> (Tally, Counts) {
   proved require landmarks.suit(map)
 
   core_count = min(cores.count(), tasks.size)
-  var (counts, tangled) = with Desk = Agenda {
+  with Desk = Agenda {
     tasks,
+    tally: so_far,
     counts: Counts { by_page: List.filled(map.page_count(), []) },
   } {
     cores.each(core_count, _ => {
@@ -92,11 +102,12 @@ fn count_all(edit pages: Pool, map: Atlas, landmarks: Landmarks, tasks: [Task]) 
       }
     })
 
+    for journey in Desk.take_tangled() {
+      Desk.finish(journey, :route(untangle(edit pages, journey)))
+    }
+
     Desk.close()
   }
-
-  for journey in tangled { counts.add(untangle(edit pages, journey), journey.trips) }
-  counts
 }
 
 fn untangle(edit pages: Pool, journey: Journey) -> List<Stop> {
@@ -116,8 +127,6 @@ fn find(edit finder: Finder, map: Atlas, landmarks: Landmarks, task: Task) -> Fi
 }
 
 fn Counts.add(edit self, stops: [Stop], trips: u32) {
-  @tally.trips += trips
-  @tally.crossings += dijkstra.crossings_along(stops) * trips
   for at in 1..stops.size {
     (from, to) = (stops[at - 1].id, stops[at].id)
     edit additions = @by_page[stops[at - 1].page]

@@ -1,10 +1,10 @@
 // A plain model of a road network, which knows nothing of pages, and generated edits to try on
 // both.
-import ./counts { Tally }
 import ./layout { Header }
 import ./listings { Journey }
 import ./network { Refusal }
 import ./pool { Pool, Rewrite }
+import ./tallies { Tally }
 import ./traffic
 
 // With this many, a store has several pages of 512 bytes, and no junction can outgrow one.

@@ -1,12 +1,13 @@
 // Counts the trips of sample routes on each road, which is what makes some crossings cost more.
 import ./atlas { Atlas }
-import ./counts { Counts, Tally }
+import ./counts { Counts }
 import ./dijkstra { Route }
 import ./junctions { PageNumber }
 import ./listings { Journey }
 import ./network { Refusal }
 import ./pool { Pool }
 import ./routes
+import ./tallies { Tally }
 
 pub type Percent = Int where 0 <= it <= 100
 
@@ -28,23 +29,21 @@ pub fn sample(edit pages: Pool, journeys: [Journey]) -> (Tally, Counts) {
 
   if done == journeys.size { return (tally, Counts {}) }
 
-  found = counts.of_journeys(edit pages, journeys[done..])
-  tally.trips += found.tally.trips
-  tally.crossings += found.tally.crossings
-  tally.trips_without_route += found.tally.trips_without_route
-  (tally, found)
+  counts.of_journeys(edit pages, journeys[done..], tally)
 }
 
 // Returns about how many pages it searched.
 fn sample_one(edit pages: Pool, edit tally: Tally, journey: Journey) -> Size {
   route = routes.shortest(edit pages, journey.from, journey.to) else {
-    tally.trips_without_route += journey.trips
+    tally.add_without_route(journey.trips)
+
+    // A search that finds no route doesn't say how much it read, which is anything from one page to
+    // all of them. Guessing half means that at most two are made before the whole map is read.
     return pages.header.page_count / 2
   }
 
   add_trips(edit pages, route, journey.trips)
-  tally.trips += journey.trips
-  tally.crossings += route.crossings() * journey.trips
+  tally.add_route(route.stops, journey.trips)
   route.pages_read
 }
 
