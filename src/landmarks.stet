@@ -5,6 +5,7 @@ part landmarks/bounds, landmarks/shortest
 import parallel
 import ./atlas { Arc, Atlas }
 import ./islands
+import ./landmark_sites
 import ./routes
 import ./searches { Way }
 import ./trails { is_trail, length_of, stop_on }
@@ -19,8 +20,9 @@ const part_size = 1 << 12
 const out_of_reach = u32.max_value()
 const very_far = out_of_reach - 1
 
-// A junction's distance from each landmark, and then its distance to each with the bits flipped. So
-// either way, a route is at least as long as its end's number exceeds its start's.
+// A junction's distance from each site's `measured_from`, and then its distance to each site's
+// `measured_to`, with the bits flipped. So in any column, a route is at least as long as its end's
+// number exceeds its start's. No column depends on another, so a site's two junctions may differ.
 type Row = [u32; 2 * landmark_count]
 
 // Each island has landmarks of its own, so only rows on the same island can be compared.
@@ -30,17 +32,17 @@ pub fn Landmarks.survey(map: Atlas) -> Landmarks {
   claim result.suit(map)
 
   (backward, island_of) = parallel.both_complete(() => map.reversed(), () => islands.of(map))
-  chosen = islands.outlying_junctions(map, island_of, landmark_count)
-  inward = parallel.map(chosen, starts => distances_from(backward, starts))
-  origins = parallel.map(chosen, starts => {
-    starts.map(start => islands.before_dead_end(map, backward, start))
-  })
+  sites = landmark_sites.choose(map, backward, island_of, landmark_count)
+  to_sites = parallel.map(sites, site => distances_from(backward, site.measured_to))
 
+  // Each large list is dropped before the next is made, which keeps the peak of memory down.
   _ = take backward
   rows = List.filled(map.ids.size, [u32(0); 2 * landmark_count])
   var landmarks = Landmarks { rows, island_of }
-  landmarks.fill(inward, landmark_count, flipped: u32.max_value())
-  landmarks.fill(parallel.map(origins, starts => distances_from(map, starts)), 0, flipped: 0)
+  landmarks.fill(to_sites, first_column: landmark_count, flipped: u32.max_value())
+
+  from_sites = parallel.map(sites, site => distances_from(map, site.measured_from))
+  landmarks.fill(from_sites, first_column: 0, flipped: 0)
   if not landmarks.check(map) { panic("a landmark's distances are wrong") }
 
   landmarks
