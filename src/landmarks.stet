@@ -128,13 +128,14 @@ pub fn Finder.route(
 
   prove every trail: List<Arc> {
     if landmarks.cover(start) and is_trail(map, trail, start, end) {
-      landmarks.allow(start, end, any_length)
+      not landmarks.rule_out(start, end)
     }
   } by {
     bounds_are_true(landmarks, map, trail, start, end)
   }
 
-  if not landmarks.is_possible(start, end, any_length) { return none }
+  if not could_lead_to(landmarks.rows[start], landmarks.rows[end]) { return none }
+  if not landmarks.are_on_one_island(start, end) { return none }
 
   @restart(start)
   @search(map, landmarks, start, end)
@@ -181,7 +182,7 @@ simd fn Finder.search(edit self, map: Atlas, landmarks: Landmarks, start: u32, e
   claim @has_searched(map, start)
 
   var queue = Wheel(), best = searches.unreached
-  targets = copy landmarks.rows[end]
+  end_row = copy landmarks.rows[end]
   queue.push(0, @step_to[start])
   while queue.pop() is some(from) and queue.key <= best {
     invariant are_linked(@step_to, @steps) and @has_searched(map, start)
@@ -202,12 +203,12 @@ simd fn Finder.search(edit self, map: Atlas, landmarks: Landmarks, start: u32, e
         @offer(Step { distance: step.distance + arc.amount, junction: arc.to, from }) else continue
 
       // Otherwise a journey with no route could search all that its start leads to.
-      if not is_allowed(landmarks.rows[arc.to], targets, any_length) { continue }
+      if not could_lead_to(landmarks.rows[arc.to], end_row) { continue }
 
       // The junctions with nearby numbers are on the same page, and are likely to come soon.
       for offset in [-4, -2, 2, 4] { landmarks.rows.prefetch(Int(arc.to) + offset) }
       map.arcs.prefetch(map.arc_starts[arc.to])
-      queue.push(step.distance + arc.amount + still_to_go(landmarks.rows[arc.to], targets), next)
+      queue.push(step.distance + arc.amount + still_to_go(landmarks.rows[arc.to], end_row), next)
     }
   }
 }

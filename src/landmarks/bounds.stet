@@ -1,8 +1,11 @@
 // What the landmarks' distances say about routes. The searches that found them aren't trusted: the
 // bounds are checked for every single road, and are then proved to hold for every route.
+//
+// The claims say what the landmarks `allow` or `rule_out`. The code asks where a junction
+// `could_lead`.
 part of landmarks
 
-// No bound is above this, so a journey that isn't allowed at this length is ruled out.
+// No bound is above this, so it never rules a journey out by its length.
 const any_length = u32.max_value()
 
 // A route from one junction to the other can't be ruled out, and could be as short as this.
@@ -21,7 +24,7 @@ inline fn is_barred(from: u32, to: u32, column: Int) -> Bool {
   }
 }
 
-inline fn is_allowed(from: Row, to: Row, length: u32) -> Bool {
+inline fn could_lead_within(from: Row, to: Row, length: u32) -> Bool {
   claim result == allows(from, to, length)
 
   var faults: u32 = 0
@@ -32,6 +35,13 @@ inline fn is_allowed(from: Row, to: Row, length: u32) -> Bool {
   faults == 0
 }
 
+// If this is false, there's no route of any length.
+inline fn could_lead_to(from: Row, to: Row) -> Bool { could_lead_within(from, to, any_length) }
+
+inline fn Landmarks.are_on_one_island(self, a: Int, b: Int) -> Bool {
+  @island_of[a] == @island_of[b]
+}
+
 spec fn Landmarks.allow(self, from: Int, to: Int, length: Int) -> Bool {
   @cover(from)
     and @cover(to)
@@ -39,11 +49,7 @@ spec fn Landmarks.allow(self, from: Int, to: Int, length: Int) -> Bool {
     and allows(@rows[from], @rows[to], length)
 }
 
-inline fn Landmarks.is_possible(self, from: Int, to: Int, length: u32) -> Bool {
-  claim result == @allow(from, to, length) and @cover(from)
-
-  is_allowed(@rows[from], @rows[to], length) and @island_of[from] == @island_of[to]
-}
+spec fn Landmarks.rule_out(self, from: Int, to: Int) -> Bool { not @allow(from, to, any_length) }
 
 spec fn Landmarks.allow_roads_from(self, map: Atlas, from: Int) -> Bool {
   every arc in map.arcs_of(from) { @allow(from, arc.to, arc.amount) }
@@ -72,11 +78,17 @@ simd fn Landmarks.check_part(self, map: Atlas, first: Int, end: Int) -> Bool {
 
   for from in first..end {
     for arc in map.arcs_from(u32(from)) {
-      if not @is_possible(from, arc.to, arc.amount) { return false }
+      if not @check_road(from, arc.to, arc.amount) { return false }
     }
   }
 
   true
+}
+
+inline fn Landmarks.check_road(self, from: Int, to: Int, length: u32) -> Bool {
+  claim result == @allow(from, to, length) and @cover(from)
+
+  could_lead_within(@rows[from], @rows[to], length) and @are_on_one_island(from, to)
 }
 
 proof fn trail_is_allowed(landmarks: Landmarks, map: Atlas, trail: [Arc], start: u32, end: u32) {
@@ -88,9 +100,9 @@ proof fn trail_is_allowed(landmarks: Landmarks, map: Atlas, trail: [Arc], start:
   }
 }
 
-inline fn still_to_go(row: Row, targets: Row) -> u32 {
+inline fn still_to_go(row: Row, end_row: Row) -> u32 {
   var bound: u32 = 0
-  for k in 0..row.size { bound = max(bound, targets[k].saturating_sub(row[k])) }
+  for k in 0..row.size { bound = max(bound, end_row[k].saturating_sub(row[k])) }
   bound
 }
 
@@ -98,7 +110,7 @@ inline fn still_to_go(row: Row, targets: Row) -> u32 {
 pub proof fn bounds_are_true(landmarks: Landmarks, map: Atlas, trail: [Arc], start: u32, end: u32) {
   require landmarks.suit(map), landmarks.cover(start), is_trail(map, trail, start, end)
   claim landmarks.cover(end) and landmarks.bound(start, end) <= length_of(trail)
-  claim landmarks.allow(start, end, any_length)
+  claim not landmarks.rule_out(start, end)
 
   trail_is_allowed(landmarks, map, trail, start, end)
 }

@@ -47,7 +47,7 @@ const distance_limit = searches.unreached / 2
 spec fn Finder.is_done_with(self, landmarks: Landmarks, end: u32, step: Step) -> Bool {
   step.distance < distance_limit
     and (step.is_followed
-      or not landmarks.allow(step.junction, end, any_length)
+      or landmarks.rule_out(step.junction, end)
       or step.distance + landmarks.bound(step.junction, end) >= @distance(end))
 }
 
@@ -58,7 +58,7 @@ spec fn Finder.is_done(self, landmarks: Landmarks, end: u32) -> Bool {
 simd fn Finder.check_done(self, landmarks: Landmarks, end: u32) -> Bool {
   claim if result { @is_done(landmarks, end) }
 
-  (length, targets) = (@steps[@step_to[end]].distance, copy landmarks.rows[end])
+  (length, end_row) = (@steps[@step_to[end]].distance, copy landmarks.rows[end])
   for at in 1..@steps.size {
     invariant every each in @step_to {
       each == 0 or each >= at or @is_done_with(landmarks, end, @steps[each])
@@ -67,8 +67,8 @@ simd fn Finder.check_done(self, landmarks: Landmarks, end: u32) -> Bool {
     step = @steps[at]
     if step.distance >= distance_limit { return false }
     if step.is_followed or @step_to[step.junction] != at { continue }
-    if not is_allowed(landmarks.rows[step.junction], targets, any_length) { continue }
-    if step.distance + still_to_go(landmarks.rows[step.junction], targets) < length { return false }
+    if not could_lead_to(landmarks.rows[step.junction], end_row) { continue }
+    if step.distance + still_to_go(landmarks.rows[step.junction], end_row) < length { return false }
   }
 
   true
