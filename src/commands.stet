@@ -1,4 +1,5 @@
-// What each command does to an open store. Each returns the text to print.
+// What each command does to an open store. Each returns the text to print. One that changes the
+// store also returns a Rewrite, of any pages that have to be saved along with those in the pool.
 import ./audit
 import ./counts { Counts }
 import ./first_import { Import }
@@ -7,7 +8,7 @@ import ./listings { Journey }
 import ./loading
 import ./moves { Moves }
 import ./network { Refusal }
-import ./pool { Pool }
+import ./pool { NoRewrite, Pool }
 import ./release_lines { Line }
 import ./releases
 import ./reorganization { Outcome }
@@ -23,21 +24,26 @@ pub fn add_road(
   to: JunctionId,
   length: u32,
   both_ways: Bool,
-) -> Text {
+) -> (Text, NoRewrite) {
   network.set_road(edit pages, from, to, length)
   if both_ways { network.set_road(edit pages, to, from, length) }
-  ""
+  ("", NoRewrite {})
 }
 
-pub fn remove_road(edit pages: Pool, from: JunctionId, to: JunctionId, both_ways: Bool) -> Text {
+pub fn remove_road(
+  edit pages: Pool,
+  from: JunctionId,
+  to: JunctionId,
+  both_ways: Bool,
+) -> (Text, NoRewrite) {
   network.remove_road(edit pages, from, to)
   if both_ways and from != to { network.remove_road(edit pages, to, from) }
-  ""
+  ("", NoRewrite {})
 }
 
-pub fn remove_junction(edit pages: Pool, id: JunctionId) -> Text {
+pub fn remove_junction(edit pages: Pool, id: JunctionId) -> (Text, NoRewrite) {
   network.remove_junction(edit pages, id)
-  ""
+  ("", NoRewrite {})
 }
 
 pub fn import_roads(edit pages: Pool, take list: RoadList) -> (Text, Import) {
@@ -45,9 +51,9 @@ pub fn import_roads(edit pages: Pool, take list: RoadList) -> (Text, Import) {
   (report, loading.add_all(edit pages, list))
 }
 
-pub fn apply(edit pages: Pool, lines: [Line]) -> Text {
+pub fn apply(edit pages: Pool, lines: [Line]) -> (Text, NoRewrite) {
   difference = releases.apply(edit pages, lines)
-  """
+  report = """
     junctions added: {difference.junctions_added}
     junctions removed: {difference.junctions_removed}
     roads added: {difference.roads_added}
@@ -55,6 +61,7 @@ pub fn apply(edit pages: Pool, lines: [Line]) -> Text {
     lengths changed: {difference.lengths_changed}
 
     """
+  (report, NoRewrite {})
 }
 
 // The roads are sorted, so that the text depends on the map alone, and not on its pages.
@@ -107,9 +114,9 @@ pub fn sample(edit pages: Pool, journeys: [Journey]) -> (Text, Counts) {
   (report, counts)
 }
 
-pub fn forget(edit pages: Pool, keep: Percent) -> Text {
+pub fn forget(edit pages: Pool, keep: Percent) -> (Text, NoRewrite) {
   traffic.forget(edit pages, keep)
-  ""
+  ("", NoRewrite {})
 }
 
 pub fn reorganize(edit pages: Pool) -> (Text, Moves) {

@@ -71,8 +71,6 @@ const refused: u8 = 1
 const bad_input: u8 = 2
 const store_failed: u8 = 3
 
-const dry_run_note = "dry run: nothing changed\n"
-
 fn run(store: Path, command: Command) -> Text {
   // A command's change is one commit, which is what makes it whole or absent.
   claim page_file.PageFile.commit.calls.size <= 1
@@ -94,7 +92,7 @@ fn run(store: Path, command: Command) -> Text {
     :remove_junction(id) => change(store, (edit pages) => commands.remove_junction(edit pages, id))
     :import(file) => {
       var roads = road_lists.read(file?.path())
-      rewrite(
+      change(
         store,
         (edit pages) => commands.import_roads(edit pages, replace(edit roads, RoadList {})),
       )
@@ -102,43 +100,39 @@ fn run(store: Path, command: Command) -> Text {
     :export => inspect(store, (edit pages) => commands.export_roads(pages))
     :apply(file, how) => {
       lines = release_lines.read(file?.path())
-      if how.dry_run {
-        inspect(store, (edit pages) => commands.apply(edit pages, lines)) + dry_run_note
-      } else {
-        change(store, (edit pages) => commands.apply(edit pages, lines))
-      }
+      change(store, (edit pages) => commands.apply(edit pages, lines), dry_run: how.dry_run)
     }
     :show(id) => inspect(store, (edit pages) => commands.show(edit pages, id))
     :route(from, to) => inspect(store, (edit pages) => commands.route(edit pages, from, to))
     :sample(file) => {
       journeys = listings.read_journeys(file?.path())
-      rewrite(store, (edit pages) => commands.sample(edit pages, journeys))
+      change(store, (edit pages) => commands.sample(edit pages, journeys))
     }
     :forget(forgetting) =>
       change(store, (edit pages) => commands.forget(edit pages, forgetting.keep))
-    :reorganize(how) if how.dry_run => {
-      inspect(store, (edit pages) => commands.reorganize(edit pages).0) + dry_run_note
-    }
-    :reorganize(_) => rewrite(store, (edit pages) => commands.reorganize(edit pages))
-    :shrink => rewrite(store, (edit pages) => commands.shrink(edit pages))
+    :reorganize(how) =>
+      change(store, (edit pages) => commands.reorganize(edit pages), dry_run: how.dry_run)
+    :shrink => change(store, (edit pages) => commands.shrink(edit pages))
     :stats => inspect(store, (edit pages) => commands.stats(pages))
     :check => inspect(store, (edit pages) => commands.check(edit pages))
   }
 }
 
-// Saves all that `work` changes, unless it fails.
-fn change<E>(store: Path, work: fn(edit Pool) -> Text fails E) -> Text {
-  var pages = pool.open(store, :writing)
-  output = work(edit pages)
-  warn_if_unfinished(pages.commit())
-  output
-}
+// Saves what `work` changes in the pool, and the rewrite that it returns, unless it fails.
+fn change<R: Rewrite + Owned, E>(
+  store: Path,
+  work: fn(edit Pool) -> (Text, R) fails E,
+  dry_run: Bool = false,
+) -> Text {
+  claim if dry_run { page_file.PageFile.commit never called }
 
-// Also saves the pages that `work` leaves to be rewritten.
-fn rewrite<R: Rewrite + Owned, E>(store: Path, work: fn(edit Pool) -> (Text, R) fails E) -> Text {
+  if dry_run {
+    return inspect(store, (edit pages) => work(edit pages).0) + "dry run: nothing changed\n"
+  }
+
   var pages = pool.open(store, :writing)
-  (output, rest) = work(edit pages)
-  warn_if_unfinished(pages.commit_with(rest))
+  (output, rewrite) = work(edit pages)
+  warn_if_unfinished(pages.commit(rewrite))
   output
 }
 

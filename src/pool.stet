@@ -49,17 +49,16 @@ pub trait Rewrite {
   payloads(self, pages: Pool, numbers: [PageNumber]) -> List<List<u8>> fails io.Error | Damage
 }
 
-data NoRewrite {}
+// For a change that's all in the pool.
+pub data NoRewrite {}
 
-NoRewrite is Rewrite {
+pub NoRewrite is Rewrite {
   fn numbers(self) -> List<PageNumber> { [] }
   fn payloads(self, _pages: Pool, _numbers: [PageNumber]) -> List<List<u8>> { [] }
 }
 
-pub fn Pool.commit(take self) -> Commit { @commit_with(NoRewrite {}) }
-
 // Saves the pool's changes, and the rewrite on top of them.
-pub fn Pool.commit_with(take self, rewrite: any Rewrite) -> Commit {
+pub fn Pool.commit(take self, rewrite: any Rewrite = NoRewrite {}) -> Commit {
   // No changed page is left out.
   claim before PageFile.commit(_, numbers, _, _) {
     every number in old @changed { numbers.has(number) }

@@ -56,7 +56,7 @@ test "a rewrite is saved on top of the pool's changes, wherever the batches divi
   var pool = open("store", :writing)
   numbers = List.filled_by(10, _ => pool.allocate(:junctions([Junction { id: 0 }])))
   rewritten = copy numbers[..each(0..=10)]
-  expect pool.commit_with(Ones { pages: rewritten }) is :finished
+  expect pool.commit(Ones { pages: rewritten }) is :finished
 
   reader = open("store", :reading)
   for number in numbers {

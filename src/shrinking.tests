@@ -40,7 +40,7 @@ fn shrunk(take unsaved: Pool) -> Pool {
   before = (packing(pages), survey.of_store(pages))
   size = Fs.files["store/pages"].size - 512 * free_count(pages)
   rest = run(edit pages)
-  expect rest.file_bytes == size and pages.commit_with(rest) is :finished
+  expect rest.file_bytes == size and pages.commit(rest) is :finished
 
   var after = pool.open("store", :writing)
   audit.check(edit after)
