@@ -6,13 +6,12 @@ import io
 import system
 import ./commands
 import ./junctions { JunctionId }
-import ./listings { InputError }
-import ./network { Refusal }
-import ./page_file { Commit, FolderProblem }
-import ./page_images { Damage, PageSize }
+import ./listings
+import ./messages { LostOutput }
+import ./page_file
+import ./page_images { PageSize }
 import ./pool { Pool, Rewrite }
 import ./release_lines
-import ./releases { RefusedLine }
 import ./road_lists { RoadList }
 import ./traffic { Percent }
 
@@ -66,10 +65,6 @@ claim never uses files except [
   page_file.open,
   page_file.PageFile.commit,
 ]
-
-const refused: u8 = 1
-const bad_input: u8 = 2
-const store_failed: u8 = 3
 
 fn run(store: Path, command: Command) -> Text {
   // A command's change is one commit, which is what makes it whole or absent.
@@ -132,14 +127,8 @@ fn change<R: Rewrite + Owned, E>(
 
   var pages = pool.open(store, :writing)
   (output, rewrite) = work(edit pages)
-  warn_if_unfinished(pages.commit(rewrite))
+  messages.warn_if_left_in_journal(pages.commit(rewrite))
   output
-}
-
-fn warn_if_unfinished(commit: Commit) {
-  if commit is :left_in_journal(reason) {
-    io.print_error("roads: the change is saved, but only in the journal so far: {reason}")
-  }
 }
 
 // Drops anything that `work` changes.
@@ -148,28 +137,10 @@ fn inspect<E>(store: Path, work: fn(edit Pool) -> Text fails E) -> Text {
   work(edit pages)
 }
 
-fn explain(refusal: Refusal) -> Text {
-  match refusal {
-    :no_junction(id) => "there is no junction {id}"
-    :no_road(from, to) => "there is no road from {from} to {to}"
-    :no_route(from, to) => "there is no route from {from} to {to}"
-    :too_many_roads(id) => "junction {id} would have more roads than fit on a page"
-    :too_many_trips(from, to) => "the road from {from} to {to} can't count so many trips"
-    :road_is_loop(id) => "the road from {id} to itself can't be divided"
-    :junction_exists(id) => "there is already a junction {id}"
-    :road_too_short(from, to, length) => "the road from {from} to {to} only has length {length}"
-    :not_along_street(id) => "junction {id} doesn't just lie along a street"
-    :road_exists(from, to) => "there is already a road from {from} to {to}"
-    :road_too_long(from, to) => "the road from {from} to {to} would be too long"
-  }
-}
-
-fn report(exit_code: u8, message: Str) -> u8 {
-  io.report(exit_code, "roads: {system.unquoted_line(message)}")
-}
-
-// In a Path, /./ marks where names from data begin, so a final /. would turn into that when more is
-// added. A setting's own /./ is just a slash.
+// A name such as `map/.` can't be used as it is. Its file of pages would be `map/./pages`, and a
+// Path that's built up to contain `/./` is invalid, since Paths reserve that for their own use. But
+// a Path that's made from a Setting has each `/./` turned into `/`. So this adds a slash while the
+// name is still a Setting, which gives `map/`.
 fn folder_path(folder: cli.File) -> Path {
   if not folder.text().ends_with("/.") { return folder.path() }
 
@@ -179,32 +150,10 @@ fn folder_path(folder: cli.File) -> Path {
 
 fn main() -> u8 {
   options = cli.read<Options>("roads") catch e { return cli.report(e) }
-  name = options.store.text()
-  output = run(folder_path(options.store), options.command) catch e {
-    return match e {
-      Refusal(refusal) => report(refused, explain(refusal))
-      RefusedLine(line) => report(refused, "line {line.number}: {explain(line.reason)}")
-      FolderProblem(:store_exists) => report(refused, "{name} already holds a store")
-      FolderProblem(:no_store) => report(bad_input, "{name} holds no store")
-      FolderProblem(:foreign_journal) => report(
-        store_failed,
-        "the journal doesn't belong to these pages, "
-          + "and removing it ({name}/journal) keeps the pages as they are",
-      )
-      FolderProblem(:missing_journal) =>
-        report(store_failed, "a change is unfinished, and its journal is missing ({name}/journal)")
-      InputError(:bad_line(number, expected)) =>
-        report(bad_input, "line {number}: expected {expected}")
-      InputError(:unreadable(reason)) => report(bad_input, reason)
-      Damage(damage) => report(store_failed, "the store is damaged: {damage.detail}")
-      io.Error(error) => report(store_failed, "{error}")
-    }
-  }
+  messages.report_failure(options.store.text(), () => {
+    output = run(folder_path(options.store), options.command)
 
-  // The store is unlocked by now, so a slow reader of the output holds nobody up.
-  io.with_stdout(add => add(output)) catch e {
-    return report(store_failed, "the command was done, but its output was lost: {e}")
-  }
-
-  0
+    // The store is unlocked by now, so a slow reader of the output holds nobody up.
+    io.with_stdout(add => add(output)) catch cause { fail LostOutput { cause } }
+  })
 }
