@@ -2,7 +2,7 @@
 // in the order of their pages.
 import cores
 import parallel
-import ./junctions { JunctionId, PageNumber, Stop, junction_bytes, road_bytes }
+import ./junctions { JunctionId, PageNumber, Stop, bare_junction_bytes, road_bytes }
 import ./layout
 import ./page_images { Batch, damage }
 import ./pool { Pool }
@@ -38,9 +38,9 @@ pub fn Atlas.read(pages: Pool, measure: Measure) -> Atlas {
   // Reserving the most that the pages could hold saves copying, and what isn't used costs nothing.
   var empty = Atlas {}
   room = Int(pages.header.page_count) * pages.capacity()
-  empty.ids.reserve_exact(room / junction_bytes)
-  empty.bytes.reserve_exact(room / junction_bytes)
-  empty.arc_starts.reserve_exact(room / junction_bytes)
+  empty.ids.reserve_exact(room / bare_junction_bytes)
+  empty.bytes.reserve_exact(room / bare_junction_bytes)
+  empty.arc_starts.reserve_exact(room / bare_junction_bytes)
   empty.arcs.reserve_exact(room / road_bytes)
   var (atlas, joints) = cores.fold(
     pages.batches(),

@@ -2,7 +2,7 @@
 // number of roads.
 part drafts/streets
 
-import ./junctions { Junction, JunctionId, junction_bytes, road_bytes, source_bytes }
+import ./junctions { Junction, JunctionId, junction_size }
 import ./listings { ListedRoad }
 import ./network { Refusal }
 import ./page_images { Damage }
@@ -26,9 +26,7 @@ pub fn Links.of(junction: Junction) -> Links {
   }
 }
 
-pub fn Links.bytes(self) -> Int {
-  junction_bytes + road_bytes * @roads.size + source_bytes * @sources.size
-}
+pub fn Links.bytes(self) -> Int { junction_size(@roads.size, @sources.size) }
 
 pub fn Draft.road(self, from: JunctionId, to: JunctionId) -> Stretch? {
   (try @junctions.get(from)).roads.get(to)

@@ -9,8 +9,8 @@ part first_pages/growing, first_pages/bookkeeping
 import parallel
 import ./cuts { Group, Tie }
 import ./first_directory { FirstDirectory }
-import ./first_roads { Roads, size_of }
-import ./junctions { PageNumber, junction_bytes, road_bytes, source_bytes }
+import ./first_roads { Roads }
+import ./junctions { PageNumber, bare_junction_bytes, junction_size, road_bytes, source_bytes }
 import ./lanes { Board }
 import ./pairs
 import ./pool { directory_root }
@@ -75,7 +75,7 @@ pub fn FirstPages.of(
   directory: FirstDirectory,
   capacity: Size,
 ) -> FirstPages {
-  require capacity >= junction_bytes
+  require capacity >= bare_junction_bytes
   claim result.all_fit(capacity)
 
   var pages = FirstPages {

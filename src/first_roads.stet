@@ -1,6 +1,6 @@
 // The roads and sources that each junction of a new store ends up with, in the order they're added.
 import ./atlas { Arc }
-import ./junctions { JunctionId, junction_bytes, road_bytes, source_bytes }
+import ./junctions { JunctionId, junction_size }
 import ./network { Refusal }
 import ./road_lists { NumberedRoad }
 
@@ -8,10 +8,6 @@ import ./road_lists { NumberedRoad }
 pub data Span { first_arc: u32 = 0, first_source: u32 = 0, arcs: u16 = 0, sources: u16 = 0 }
 
 pub data Roads { spans: List<Span> = [], arcs: List<Arc> = [], sources: List<u32> = [] }
-
-pub fn size_of(arcs: u16, sources: u16) -> Int {
-  junction_bytes + road_bytes * Int(arcs) + source_bytes * Int(sources)
-}
 
 // Removes each line that only sets the length of an earlier one's road.
 pub fn Roads.gather(edit listed: List<NumberedRoad>, ids: [JunctionId], capacity: Int) -> Roads {
@@ -40,12 +36,15 @@ pub fn Roads.gather(edit listed: List<NumberedRoad>, ids: [JunctionId], capacity
     edit end = spans[road.to]
     sources[end.first_source + end.sources] = road.from
     end.sources += 1
-    if size_of(end.arcs, end.sources) > capacity { fail Refusal.too_many_roads(ids[road.to]) }
+    if junction_size(end.arcs, end.sources) > capacity { fail Refusal.too_many_roads(ids[road.to]) }
 
     edit grown = spans[road.from]
     arcs[grown.first_arc + grown.arcs] = Arc { to: road.to, amount: road.length }
     grown.arcs += 1
-    if size_of(grown.arcs, grown.sources) > capacity { fail Refusal.too_many_roads(ids[road.from]) }
+    if junction_size(grown.arcs, grown.sources) > capacity {
+      fail Refusal.too_many_roads(ids[road.from])
+    }
+
     true
   })
 

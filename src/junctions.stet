@@ -17,13 +17,16 @@ pub data Page { number: PageNumber, junctions: List<Junction> = [] }
 pub data Stop { id: JunctionId, page: PageNumber }
 
 // Every field has a fixed width, so counting a trip or mending a road never overfills a page.
-pub const junction_bytes = 12
+pub const bare_junction_bytes = 12
 pub const road_bytes = 20
 pub const source_bytes = 8
 
-pub fn Junction.bytes(self) -> Size {
-  junction_bytes + road_bytes * @roads.size + source_bytes * @sources.size
+// The room that a junction takes on its page.
+pub inline fn junction_size(road_count: Size, source_count: Size) -> Int {
+  bare_junction_bytes + road_bytes * road_count + source_bytes * source_count
 }
+
+pub fn Junction.bytes(self) -> Size { junction_size(@roads.size, @sources.size) }
 
 pub fn Page.bytes(self) -> Int { @junctions.sum(junction => junction.bytes()) }
 

@@ -1,7 +1,8 @@
 // What each kind of page holds, and how that is written as bytes. Numbers are little-endian.
 import ./format
 import ./junctions {
-  Junction, JunctionId, PageNumber, Road, junction_bytes, road_bytes, source_bytes,
+  Junction, JunctionId, PageNumber, Road, bare_junction_bytes, junction_size, road_bytes,
+  source_bytes,
 }
 
 // Free pages form a list, which ends with 0.
@@ -200,7 +201,7 @@ pub inline fn read_junction(bytes: [u8], record: Record, edit into: Junction) {
     if record.is_of(bytes, junction) { into == junction }
   }
 
-  roads_at = record.at + junction_bytes
+  roads_at = record.at + bare_junction_bytes
   sources_at = roads_at + road_bytes * Int(record.road_count)
   into.id = record.id
   into.roads.clear()
@@ -248,9 +249,9 @@ inline fn record_at(payload: [u8], at: Size) -> Record? {
     }
   }
 
-  head = try payload.slice(at, at + junction_bytes)
+  head = try payload.slice(at, at + bare_junction_bytes)
   (road_count, source_count) = (head.load_le16(8), head.load_le16(10))
-  end = at + junction_bytes + road_bytes * Int(road_count) + source_bytes * Int(source_count)
+  end = at + junction_size(road_count, source_count)
   if end > payload.size { return none }
 
   Record { id: head.load_le64(0), at, end, road_count, source_count }

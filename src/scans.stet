@@ -1,5 +1,5 @@
 // Reads a page of junctions in place, and finds which of its roads stay on it.
-import ./junctions { JunctionId, PageNumber, Road, junction_bytes, road_bytes }
+import ./junctions { JunctionId, PageNumber, Road, bare_junction_bytes, road_bytes }
 import ./layout { Record }
 import ./page_images { damage }
 
@@ -16,7 +16,7 @@ pub type Scanner {
 pub fn Scanner.new(page_size: Size) -> Scanner {
   Scanner {
     slots: List.filled(page_size / 4, 0),
-    ids: List.filled(page_size / junction_bytes + 1, 0),
+    ids: List.filled(page_size / bare_junction_bytes + 1, 0),
     roads: List.filled(page_size / road_bytes + 4, RoadPlace { offset: 0, from: 0 }),
   }
 }
@@ -50,7 +50,7 @@ pub inline fn Scanner.scan(
     if slots[slot] == 0 { slots[slot] = at + 1 }
 
     // Most junctions have up to four roads, and always writing that many saves a hard branch.
-    first = record.at + junction_bytes
+    first = record.at + bare_junction_bytes
     edit places = @roads[road_count..]
     for k in 0..4 {
       places[k] = RoadPlace { offset: u16.wrap(first + k * road_bytes), from: at }

@@ -105,7 +105,7 @@ inline fn Grower.put(edit self, at: u32, part: u32) {
   edit local = @locals[at]
   (local.part, local.position) = (part, u16(growing.locals.size))
   growing.locals.push(at)
-  growing.bytes += size_of(local.member.arcs, local.member.sources)
+  growing.bytes += junction_size(local.member.arcs, local.member.sources)
 }
 
 inline fn Grower.grow(edit self, at: u32, arcs: u16, sources: u16) {
@@ -189,7 +189,7 @@ fn Grower.choose_sides(
   @group.ties.clear()
   for from, at in full.locals {
     Member { junction, arcs, sources } = @locals[at].member
-    @group.bytes.push(u16(size_of(arcs, sources)))
+    @group.bytes.push(u16(junction_size(arcs, sources)))
     for arc in roads.arcs_from(junction)[..arcs] {
       place = pages.places[arc.to]
       if place.home == page and @locals[place.position].part == part and arc.to != junction {
