@@ -8,7 +8,7 @@ import ./page_images { damage }
 import ./pool { Pool, directory_root }
 
 // A node on the way from the root to an id. In a leaf, `at` is where that id is or would go.
-data Step { page: PageNumber, at: Size }
+data Waypoint { page: PageNumber, at: Size }
 
 pub fn find(edit pages: Pool, id: JunctionId) -> PageNumber? {
   entry = try nearest(edit pages, id)
@@ -64,17 +64,17 @@ fn set_in_leaf(edit entries: List<Entry>, at: Size, entry: Entry) {
 // The id has to be in the directory.
 pub fn remove(edit pages: Pool, id: JunctionId) {
   (branches, leaf) = path_to(edit pages, id)
-  for step in reverse branches + [leaf] {
-    edit node = pages.edit_node(step.page)
-    _ = node.entries.remove(step.at)
+  for waypoint in reverse branches + [leaf] {
+    edit node = pages.edit_node(waypoint.page)
+    _ = node.entries.remove(waypoint.at)
     if not node.entries.is_empty() { return }
-    if step.page == directory_root { node.level = 0 } else { pages.free(step.page) }
+    if waypoint.page == directory_root { node.level = 0 } else { pages.free(waypoint.page) }
   }
 }
 
-// Returns the steps through the branches, from the root down, and then the one in the leaf.
-fn path_to(edit pages: Pool, id: JunctionId) -> (List<Step>, Step) {
-  var branches = List<Step>(), page = directory_root, level_above = 256
+// Returns the waypoints through the branches, from the root down, and then the one in the leaf.
+fn path_to(edit pages: Pool, id: JunctionId) -> (List<Waypoint>, Waypoint) {
+  var branches = List<Waypoint>(), page = directory_root, level_above = 256
   loop {
     (level, at, child) = pages.read_node(page, node => {
       position = position_in(node, id)
@@ -82,9 +82,9 @@ fn path_to(edit pages: Pool, id: JunctionId) -> (List<Step>, Step) {
     })
 
     if level >= level_above { fail damage(page, "is at the wrong level of the directory") }
-    if level == 0 { return (branches, Step { page, at }) }
+    if level == 0 { return (branches, Waypoint { page, at }) }
 
-    branches.push(Step { page, at })
+    branches.push(Waypoint { page, at })
     page = child else fail damage(page, "is an empty branch of the directory")
     level_above = level
   }

@@ -6,12 +6,12 @@ import ./layout { Entry, Node }
 
 // `items` are a leaf's junctions, in no order, or else a branch's children. Child i takes the ids
 // from keys[i] up.
-data Draft { level: u8, keys: List<JunctionId> = [], items: List<u32> = [] }
+data PlannedNode { level: u8, keys: List<JunctionId> = [], items: List<u32> = [] }
 
 // Node 0 is the root, and node n was allocated when the junction births[n - 1] was put in.
 // `nearest` has what `directory.nearest` would have said of each origin but the first.
 pub type FirstDirectory {
-  nodes: List<Draft> = [Draft { level: 0 }],
+  nodes: List<PlannedNode> = [PlannedNode { level: 0 }],
   pub readonly births: List<u32> = [],
   pub readonly nearest: List<u32> = [],
 }
@@ -39,7 +39,7 @@ pub fn FirstDirectory.of(ids: [JunctionId], origins: [u32], capacity: Size) -> F
 }
 
 // A binary search with no branches on the keys, since the ids come in no order.
-inline fn Draft.position_of(self, id: JunctionId) -> Size {
+inline fn PlannedNode.position_of(self, id: JunctionId) -> Size {
   var at: Size = 0, count = @keys.size
   while count > 1 {
     half = count / 2
@@ -66,8 +66,12 @@ fn nearest_in(leaf: [u32], ids: [JunctionId], id: JunctionId) -> u32 {
 fn FirstDirectory.split_up_from(edit self, ids: [JunctionId], id: JunctionId, most_entries: Size) {
   (key, sibling) = @split_below(0, ids, id, most_entries) else return
   level = @nodes[0].level + 1
-  lower =
-    replace(edit @nodes[0], Draft { level, keys: [0, key], items: [u32(@nodes.size), sibling] })
+  lower = replace(edit @nodes[0], PlannedNode {
+    level,
+    keys: [0, key],
+    items: [u32(@nodes.size), sibling],
+  })
+
   @nodes.push(lower)
 }
 
@@ -93,10 +97,15 @@ fn FirstDirectory.split_below(
 }
 
 // Takes out the upper half, and returns it with its lowest id.
-fn Draft.split(edit self, ids: [JunctionId]) -> (JunctionId, Draft) {
+fn PlannedNode.split(edit self, ids: [JunctionId]) -> (JunctionId, PlannedNode) {
   half = @items.size / 2
   if @level > 0 {
-    upper = Draft { level: @level, keys: @keys.split_off(half), items: @items.split_off(half) }
+    upper = PlannedNode {
+      level: @level,
+      keys: @keys.split_off(half),
+      items: @items.split_off(half),
+    }
+
     return (upper.keys[0], upper)
   }
 
@@ -113,7 +122,7 @@ fn Draft.split(edit self, ids: [JunctionId]) -> (JunctionId, Draft) {
 
   @items.truncate(lower_count)
   upper.truncate(upper_count)
-  (middle, Draft { level: 0, items: upper })
+  (middle, PlannedNode { level: 0, items: upper })
 }
 
 // `pages` has the page of each node.
@@ -124,7 +133,7 @@ pub fn FirstDirectory.node(
   homes: [PageNumber],
   pages: [PageNumber],
 ) -> Node {
-  Draft { level, keys, items } = @nodes[number]
+  PlannedNode { level, keys, items } = @nodes[number]
   if level > 0 {
     return Node {
       level,

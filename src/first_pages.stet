@@ -2,7 +2,7 @@
 // `network.set_road`.
 //
 // What becomes of a page depends only on the roads of its own junctions, since a new junction joins
-// a neighbor's page. So the roads are taken a stretch at a time, and dealt out to the pages as they
+// a neighbor's page. So the roads are taken a portion at a time, and dealt out to the pages as they
 // were at its start. Those then grow and split side by side, and the new pages are numbered last.
 part first_pages/growing, first_pages/bookkeeping
 
@@ -16,7 +16,7 @@ import ./pairs
 import ./pool { directory_root }
 import ./road_lists { NumberedRoad }
 
-const longest_stretch = 1 << 17
+const longest_portion = 1 << 17
 
 // A junction, and how many of its roads and sources it has so far.
 pub data Member { junction: u32, arcs: u16 = 0, sources: u16 = 0 }
@@ -44,17 +44,17 @@ pub spec fn FirstPages.all_fit(self, capacity: Int) -> Bool {
 // Adding a road has these parts, in this order, and each may allocate pages.
 type Phase = origin_entered | origin_placed | end_entered | end_placed | source_added | road_added
 
-// `road` is a position in the stretch.
+// `road` is a position in the portion.
 fn time_of(road: u32, phase: Phase) -> Int { Int(road) * Phase.all.size + Int(phase) }
 
-// A road, with the positions of those of its ends that are on the page. If it isn't `is_road`, it
-// only puts the newcomer `to`, from which a walk starts, beside `from`.
-data Step { road: u32, from: u32, to: u32, is_road: Bool = true }
+// The adding of a road, with the positions of those of its ends that are on the page. If it isn't
+// `is_road`, it only puts the newcomer `to`, from which a walk starts, beside `from`.
+data Event { road: u32, from: u32, to: u32, is_road: Bool = true }
 
 const elsewhere = u32.max_value()
 
-// What happens to a page in a stretch.
-data Job { page: PageNumber, newcomers: List<u32> = [], steps: List<Step> = [] }
+// What happens to a page in a portion.
+data Job { page: PageNumber, newcomers: List<u32> = [], events: List<Event> = [] }
 
 // A page that a job ends up with, and when it was split off.
 data Part { birth: Int, members: List<Member> }
@@ -88,12 +88,12 @@ pub fn FirstPages.of(
   pages.places.push(Place { home: directory_root + 1, position: 0 })
   var dealer = Dealer {}, done = 0
   while done < listed.size {
-    stretch = listed[done..].first_items((done / 8).clamp(256, longest_stretch))
-    dealer.deal(stretch, edit pages, directory)
+    portion = listed[done..].first_items((done / 8).clamp(256, longest_portion))
+    dealer.deal(portion, edit pages, directory)
     outcomes =
       parallel.map(dealer.jobs.chunks(8).list(), jobs => run_jobs(jobs, pages, roads, capacity))
     pages.settle(dealer.jobs, outcomes, dealer.node_births)
-    done += stretch.size
+    done += portion.size
   }
 
   pages
@@ -121,7 +121,7 @@ type Dealer {
 // Gives each new junction a place on the page that it will join, or that one will be split from.
 fn Dealer.deal(
   edit self,
-  stretch: [NumberedRoad],
+  portion: [NumberedRoad],
   edit pages: FirstPages,
   directory: FirstDirectory,
 ) {
@@ -129,14 +129,18 @@ fn Dealer.deal(
   @job_of_page.grow_to(pages.members.size, 0)
   @jobs.clear()
   @node_births.clear()
-  for at, NumberedRoad { from, to, .. } in stretch {
+  for at, NumberedRoad { from, to, .. } in portion {
     road = u32(at)
     if from == pages.places.size and from <= to {
       beside = copy pages.places[directory.nearest[@origins]]
       @origins += 1
       @welcome(beside.home, time_of(road, :origin_entered), edit pages, directory)
-      @job(beside.home).steps
-        .push(Step { road, from: beside.position, to: pages.places[from].position, is_road: false })
+      @job(beside.home).events.push(Event {
+        road,
+        from: beside.position,
+        to: pages.places[from].position,
+        is_road: false,
+      })
     }
 
     if max(from, to) == pages.places.size {
@@ -145,10 +149,10 @@ fn Dealer.deal(
 
     (start, end) = (pages.places[from], pages.places[to])
     if start.home == end.home {
-      @job(start.home).steps.push(Step { road, from: start.position, to: end.position })
+      @job(start.home).events.push(Event { road, from: start.position, to: end.position })
     } else {
-      @job(start.home).steps.push(Step { road, from: start.position, to: elsewhere })
-      @job(end.home).steps.push(Step { road, from: elsewhere, to: end.position })
+      @job(start.home).events.push(Event { road, from: start.position, to: elsewhere })
+      @job(end.home).events.push(Event { road, from: elsewhere, to: end.position })
     }
   }
 }

@@ -36,7 +36,7 @@ test "so does a town, with a directory of up to three levels" {
   expect_plain_pages([town(side, :varied, 1)], page_size)
 }
 
-test "so does any town, whose roads are dealt out in several stretches" (seed: u32) {
+test "so does any town, whose roads are dealt out in several portions" (seed: u32) {
   expect_plain_pages([town(16, :varied, seed)])
 }
 

@@ -1,4 +1,5 @@
-// A release's lines on a plain list of roads, from the ticket's words, and generated lines to try.
+// A release's lines on a plain list of roads, and generated lines to try. It follows the rules in
+// README.md and NOTES.md, and shares no logic with the drafts that it checks.
 import random
 import ./network { Refusal }
 import ./release_lines { Change }

@@ -13,7 +13,7 @@ type Value = u8 where it < 3
 type Change = [Value?; 4] where it.any(value => value is not none)
 
 // Each change is made to one of the stores so far, which may be an old backup.
-type Steps = List<(u8, Change)> where it.size <= 4
+type History = List<(u8, Change)> where it.size <= 4
 
 // The file of pages, and the first byte of each page's payload.
 data Store { file: List<u8>, values: List<u8> }
@@ -63,12 +63,12 @@ fn save(before: Store, change: Change) -> Saving {
 }
 
 test "a journal finishes its change on its own pages, and is refused beside any others" (
-  steps: Steps,
+  history: History,
 ) {
   var stores =
     [new_store(512, [0, 0, 0]), new_store(512, [0, 0, 1]), new_store(1024, [0, 0, 0])].list()
   var savings = List<Saving>()
-  for (choice, change) in steps {
+  for (choice, change) in history {
     saving = save(stores[stores.size - 1 - Int(choice) % stores.size], change)
     stores.push(saving.after)
     savings.push(saving)

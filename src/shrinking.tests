@@ -59,7 +59,7 @@ test "any edits agree with a model, with shrinks between them" (rounds: List<Lis
   }
 }
 
-// Reorganizes a town and removes a stretch of its ids, until none are left. That empties nodes of
+// Reorganizes a town and removes a range of its ids, until none are left. That empties nodes of
 // the directory too.
 fn wear_down(side: Size, seed: Int) {
   roads = town(side, :varied, seed)

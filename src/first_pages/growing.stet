@@ -1,4 +1,4 @@
-// Takes one page through a job's steps, and splits it whenever it's overfull.
+// Takes one page through a job's events, and splits it whenever it's overfull.
 part of first_pages
 
 // A junction of a job, and where it is among the job's pages.
@@ -40,7 +40,7 @@ fn Grower.run(edit self, job: Job, pages: FirstPages, roads: Roads) -> List<Part
     @add(member, 0)
   }
 
-  for Step { road, from, to, is_road } in job.steps {
+  for Event { road, from, to, is_road } in job.events {
     invariant @is_in_order() and begin_with(@locals, before)
     invariant if fit_in(before, @capacity) { @all_fit() }
 
