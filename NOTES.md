@@ -33,8 +33,6 @@ None.
 - There is at most one road in each direction between two junctions. If an import lists a road twice,
   the later line sets its length.
 - A road may have length 0, or lead back to its own junction.
-- A junction and its roads must fit on one page, and a road past that is refused. A junction takes
-  12 bytes, a road out 20 and a road in 8, so a page of 4096 bytes allows 145 two-way roads.
 - Removing a junction's last road leaves the junction, though `export` doesn't list it.
 - Setting a road's length keeps its trips. No edit sends earlier samples along another route.
 - `remove-road --both-ways` is refused unless both roads exist.
@@ -42,8 +40,7 @@ None.
 **Input**
 - A STORE that ends in `/` or `/.` is the folder itself.
 - In the input of `import`, `sample` and `apply`, a line ends at LF, CR LF or CR alone, in any mix.
-  Blank lines are skipped, and `#` starts a comment that any ending closes. Line numbers count them
-  all.
+  Any ending closes a comment. Line numbers count blank lines and comments too.
 - One bad line, unknown junction or overflowing count refuses a whole import or sample.
 
 **Routes and samples**
@@ -77,8 +74,8 @@ None.
   more roads.
 - `shrink` moves the last pages in use into the gaps, and the rest keep their numbers. The trades that
   `reorganize` finds depend on those numbers, so a later one may differ from what it would have been.
-- `shrink` reads every page, even an emptied one, and even if there's nothing to give back. At the
-  first damaged page it exits with 3, and changes nothing.
+- `shrink` reads every page, even if there's nothing to give back. At the first damaged page it exits
+  with 3, and changes nothing.
 - `shrink` measures the file once any leftover journal is finished. If that's a killed shrink's own,
   finishing it cuts the file, so the same size is printed twice.
 
@@ -86,8 +83,7 @@ None.
 - Commands that only read run side by side. A change waits for those that are running, and any that
   come later wait for it. So a change behind a long `check` holds up routes too.
 - A change counts once its journal is saved. If the disk fails after that, the command warns and
-  exits with 0, and the next change finishes the work. After exit code 3, a change may be wholly
-  saved or wholly absent, so look before repeating a `sample` or a `forget --keep`.
+  exits with 0, and the next change finishes the work.
 - A journal goes by a store's history, and not by its folder. Pages from before a change that was
   later undone are from another moment. Two stores that had just the same changes count as one.
 - Pages with an unfinished change, beside some other journal, get the message that it doesn't belong

@@ -1,11 +1,28 @@
 # Roads Packed by Connection
 
-A road network store that keeps well-connected junctions on the same page, so that a route search
-fetches few pages. A full page is split where it cuts few roads. Sample routes record how the roads
-are used, and `reorganize` then trades junctions between neighboring pages to save page crossings.
+This program stores a road map on disk, and finds shortest routes in it. On a large map, a search
+spends most of its time fetching data. So the program keeps junctions that are used together close
+together in its file, and can repack them as roads and travel patterns change.
+
+It uses these words:
+- A *junction* is a point on the map, with a number as its id. A *road* leads one way from one
+  junction to another, and has a length.
+- A *store* is a folder that holds one map, in a file named `pages`.
+- A *page* is a block of that file, usually of 4096 bytes, which is always read whole. Most pages hold
+  some junctions and the roads that leave them.
+- A *crossing* is a step along a road from one page to another, which may make a search fetch a page.
+- A *sample* is a list of typical journeys. Each has a start, an end and a number of *trips*, which is
+  how often it's made. The store adds those trips to each road of the journey's shortest route.
+- *Weighted crossings* measure how badly a map is packed. Each road between two pages counts as 1,
+  plus 1 for each of its trips. A *reorganization* lowers that count by *trades*, each of which moves
+  junctions between two pages.
+- A *journal* is a second file in the store. A change is saved there before it's copied into `pages`,
+  so if a command is killed, the next one recovers by itself.
 
 ## Try it
-This builds the program, loads a grid of 30 by 30 junctions, and packs it for east-west traffic.
+The main job has three steps: import a map, give it a sample, and reorganize it. Run these commands
+from the project's top folder. They build the program, make the store `tmp/map` from a grid of 30 by
+30 junctions, and pack it for traffic along the grid's rows.
 
     stet build -o tmp/roads
     cd tmp
@@ -26,8 +43,23 @@ The last command prints:
     weighted crossings: 4102 -> 1330
     saved: 2772
 
+So the sample's 300 trips now make 500 crossings, where they made 3,130. To find a route, name its
+two ends:
+
+    ./roads map route 0 5
+
+That prints:
+
+    length: 500
+    junctions: 0 1 2 3 4 5
+    page crossings: 0
+    pages searched: 2
+
+The later examples go on in order from here, in the folder `tmp`. To start again, remove `tmp/map`.
+
 ## Commands
-Each is `roads STORE COMMAND`, where STORE is a folder. A FILE that's left out is standard input.
+Run each as `roads STORE COMMAND`, where STORE is the store's folder. A FILE that's left out is
+standard input.
 
 | Command | What it does |
 |-|-|
@@ -46,24 +78,24 @@ Each is `roads STORE COMMAND`, where STORE is a folder. A FILE that's left out i
 | `stats` | Prints sizes and crossings |
 | `check` | Reads the whole store, and reports any damage |
 
-Ids are whole numbers below 2^64, and lengths and trips below 2^32. A road between two pages counts
-as 1 weighted crossing, plus 1 for each sampled trip. The exit code is 1 for a refusal, such as no
-route, 2 for bad input, and 3 for damage or a failed disk. NOTES.md has the finer rules.
+The exit code is 0 for success, 1 for a refusal such as no route, 2 for bad input, and 3 for damage or
+a failed disk. NOTES.md has the finer rules.
 
 ## Giving back space
 A reorganization or a removal can empty pages. Later changes reuse them, but only `shrink` makes the
-file smaller. On the grid above, where the reorganization emptied 18 pages, `./roads map shrink`
-prints:
+file smaller. Take the grid as "Try it" left it, just after the reorganization emptied 18 pages:
+
+    ./roads map shrink
+
+That prints:
 
     bytes: 229376 -> 155648
 
 Pages move whole, so `stats` prints just what it did, though the page numbers in `show` may change.
-Like any change, it first needs room on the disk for its journal. That has each page that moves or
-leads to one that does, which is 52 MB for the map under Speed.
 
 ## Applying a map release
-A release's lines take effect in order, and are saved all together or not at all. Comments, blank
-lines and endings are as for `import`.
+A *release* is a list of edits, one on each line. They take effect in order, and are saved all
+together or not at all. As in all input, blank lines are skipped, and `#` starts a comment.
 
 | Line | What it does |
 |-|-|
@@ -71,24 +103,26 @@ lines and endings are as for `import`.
 | `divide FROM TO NEW DISTANCE` | Puts the junction NEW that far along the road, and divides any road back in proportion. Each part keeps all the trips |
 | `join ID` | Removes a junction that only lies along a street. Each way, its two roads become one, with the sum of their lengths and the smaller of their trips |
 
-On the grid above, this opens a side street, makes a street one-way and rounds off a corner:
+Take the grid as it is now: sampled, reorganized and shrunk. This release opens a side street, makes
+a street one-way and rounds off a corner:
 
-    ./roads map apply <<END
-    divide 14 15 900 40
-    add-road 900 901 25
-    add-road 901 900 25
-    remove-road 44 45
-    join 899
-    END
+    printf '%s\n' \
+      'divide 14 15 900 40' \
+      'add-road 900 901 25' \
+      'add-road 901 900 25' \
+      'remove-road 44 45' \
+      'join 899' | ./roads map apply
 
-`route 0 29` still has length 2900, and its street keeps its trips. The report compares the map
-before with the map after, so lines that cancel out count for nothing:
+That prints:
 
     junctions added: 2
     junctions removed: 1
     roads added: 8
     roads removed: 7
     lengths changed: 0
+
+The report compares the map before with the map after, so lines that cancel out count for nothing.
+The route from 0 to 29 still has length 2900, and its street keeps its trips.
 
 The first malformed line exits with 2, and otherwise the first refused line exits with 1. Only the
 finished map has to fit its pages. `--dry-run` gives the same report or error, and saves nothing.
@@ -125,28 +159,67 @@ the killed change has that change finished on it.
 If a kill left the pages with part of a change, and their journal is then lost, as in a copy of `pages`
 alone, every command that opens the store exits with 3, says that a change is unfinished and its
 journal is missing, and changes nothing. Put that journal back, and the store recovers. Otherwise
-restore a backup. Pages that the kill left wholly old or wholly new may be refused too. A missing
-journal may go unnoticed:
-- after a power cut,
-- after an earlier version was killed, or
-- in a copy that was made while a change was running.
+restore a backup. Pages that the kill left wholly old or wholly new may be refused too.
 
-Stores from earlier versions (format 1) still open and recover. Their next change makes them format
-2, which those versions can't open. There are two limits:
-- A journal that an earlier version left isn't told apart. It's used with any pages of format 1, so
-  remove it yourself when you restore.
-- A single stale page inside the file isn't told apart either, if its checksum is right. `check`
-  only notices one that disagrees with the other pages.
+## Limits
+**Sizes and input**
+- Ids are whole numbers below 2^64, and lengths and trips are below 2^32.
+- A junction and its roads must fit on one page, and a road past that is refused. A junction takes
+  12 bytes, a road out 20 and a road in 8, so a page of 4096 bytes allows 145 two-way roads.
+- The last line of input needs no ending. So input that's cut short inside its last number is saved,
+  with the shorter number.
+- The packing is good, but it isn't the best possible.
+
+**Disks and failures**
+- Every change needs room on the disk for its journal, so even `shrink` fails on a full disk. Its
+  journal has each page that moves or leads to one that does, which is 52 MB for the map under Speed.
+- A killed command may leave a large hidden file in the store's folder, until the next saved change.
+- After exit code 3, a change may be wholly saved or wholly absent, so look before you repeat a
+  `sample` or a `forget --keep`.
+- With very few open files allowed, the exit code can be 102.
+- The first 512 bytes of `pages` are rewritten in place. So a power cut has to leave that disk sector
+  old or new, and not garbled.
+
+**Damage and backups**
+- Damage to an emptied page stops `export`, `stats`, `forget`, `reorganize` and `shrink`, though every
+  road is intact. It also stops a sample that reads the whole map, and `check` reports it.
+- A single stale page inside the file is taken as current if its checksum is right. `check` only
+  notices one that disagrees with the other pages.
+- A copy by hard links, as `cp -al` makes, isn't a backup, since later changes alter it too.
+- A missing journal may go unnoticed after a power cut, after an earlier version was killed, or in a
+  copy that was made while a change was running.
+
+**Earlier versions**
+- Stores from the first versions (format 1) still open and recover. Their next change makes them
+  format 2, which those versions can't open.
+- A journal of format 1 doesn't say which pages it's for. It's used with any pages of format 1, so
+  remove it yourself if you restore in some other way than the one above.
+- Don't go back to an earlier version while a journal is left. If this version is killed as it recovers
+  a journal of format 1, and an earlier one finishes that journal, this version then refuses the pages.
+
+**Slow cases,** compared with the times under Speed
+- An import into a store that has been used is about ten times slower than one into a new store.
+- Loading a whole map by `apply` is slow. The map under Speed takes 13 s and 660 MB that way.
+- A reorganization is about 40 times slower with pages of 64 KB. It's slow too where roads have
+  millions of trips, and on a long chain whose trips rise at every road.
+- A route through a large patch of roads of length 0 can take half a second, and so can each such
+  journey in a sample.
+- A sample is slow if its journeys go into a dead end of the greatest length, 4,294,967,295.
+- If a map has one-way dead ends of thousands of junctions on every side, each sampled journey with
+  no route may search all of it.
+- The first change to a store of format 1 reads all of it, which takes about 70 ms for the map under
+  Speed.
 
 ## How it works
-A junction is stored with its outgoing roads, and each road names the page of its far end, so a
-search follows roads without asking the directory (a B+ tree). Divisions are proposed by a
-Fiduccia-Mattheyses search and judged by a recount. It's a heuristic, so the packing is good but not
-the best possible. Each command saves its changed pages in a journal before it overwrites any
-(src/page_file.stet), and the next command recovers by itself. The first page has a stamp, a 64-bit
-checksum of the store's history, which ties a journal to its pages, and a mark that's set while a
-journal is copied in. It's rewritten in place, so a power cut has to leave that 512-byte sector old or
-new, and not garbled.
+A junction is stored with its outgoing roads, and each road names the page of its far end. So a search
+only needs the *directory*, a B+ tree that gives each junction's page, for its two ends. A full page
+is split where that cuts few roads. For a split or a trade, a Fiduccia-Mattheyses search proposes a
+division of the junctions, and a recount judges it.
+
+A command saves its change by one *commit*, which writes the changed pages to the journal before it
+overwrites any (src/page_file.stet). The first page is the store's *label* (src/labels.stet). It has a
+stamp, a 64-bit checksum of the store's history, which ties a journal to its pages. It also has a mark
+that's set while a journal is copied in, which shows if that journal is missing.
 
 A release's lines change a *draft*, which has just the junctions that they touch, and no pages
 (src/drafts.stet). The pages then get only the difference (src/releases.stet).
@@ -161,13 +234,18 @@ output and the same pages on any number of cores. These are the modules in src/:
 |-|-|-|
 | Find a division | cuts | lanes, in vectors |
 | Find a route | dijkstra | routes, searches and crews, a page at a time |
-| Count a large sample | traffic, one journey at a time | counts, landmarks and islands, by A* |
+| Count a large sample | traffic, one journey at a time | counts, landmarks, landmark_sites and islands, by A* |
 | Reorganize | pairs, plain_reorganization.tests | reorganization, trades and moves |
 | Import into a new store | network, plain_loading.tests | road_lists, walks and first_import |
 
+Each module's tests are beside it. Those that run whole commands are in src/scenes/, by subject, and
+the scripts in test/ run the built program. `stet test --scripts` runs them all, and `stet prove`
+checks the proofs.
+
 ## Speed
-`slow/national.py FOLDER PROGRAM...` times a map of a million junctions and 2.8 million roads
-(180 MB), and checks that the programs agree. On four cores:
+From the project's top folder, `slow/national.py tmp/national tmp/roads` times a map of a million
+junctions and 2.8 million roads (180 MB). If you name several builds, it checks that they agree. These
+are its times on four cores:
 
 | | Time | Peak memory |
 |-|-|-|
@@ -180,20 +258,25 @@ output and the same pages on any number of cores. These are the modules in src/:
 | An edit | 1.3 ms | under 20 MB |
 | `apply` of 100,000 lines all over the map, a fifth of each kind | 2.2 s | 350 MB |
 
-Some inputs miss the fast forms. An import into a store that has been used is about ten times slower.
-A reorganization is about 40 times slower with pages of 64 KB, and slower too where roads have
-millions of trips. A route through a large patch of roads of length 0 can take half a second, and so
-can each such journey in a sample. The first change to a store of format 1 reads all of it, which
-takes about 70 ms on this map. A release has no fast form for a new store, so loading this whole map
-by `apply` takes 13 s and 660 MB. If a map has one-way dead ends of thousands of junctions on
-every side, each sampled journey with no route may search all of it.
-
 ## What's proved, checked and tested
-A reorganization works on an *atlas*, which is the whole map read into memory. So does a *large*
-sample, which is one whose searches would otherwise read more pages than the store has.
+What's *proved* holds for every input. What's *checked on every call* is tested by the program as it
+runs. Apart from a checksum, such a check can only fail through a bug, and the command then stops with
+exit code 101 and saves nothing. What's *only tested* has held for the cases that were tried.
 
-Apart from a checksum, anything that's *checked on every call* can only fail through a bug. The
-command then stops with exit code 101, and saves nothing.
+In short:
+- It's proved that a page reads back as it was written, and that a commit saves its journal before it
+  overwrites a page. It's also proved that each trade, on the map as it was read into memory, leaves
+  both of its pages fitting, saves the weighted crossings that it says, and loses or alters no junction
+  or connection.
+- It's checked on every call that a written page fits, that a reorganization only changes pages if a
+  recount shows a saving, and that a printed route takes real roads and has their length.
+- It's only tested that `route` finds a shortest route, and that a whole reorganization, from reading
+  the map to saving it, leaves every shortest length as it was. It's also only tested that a change is
+  whole or absent after a kill or a power cut, so that every road still leads to its junction's page.
+
+The rest of this section says just where each proof stops. A reorganization works on an *atlas*, which
+is the whole map read into memory. So does a *large* sample, which is one whose searches would
+otherwise read more pages than the store has.
 
 **Pages**
 - *Proved:* a page's bytes decode to what was written, whichever command wrote them, and the readers
